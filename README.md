@@ -1,0 +1,2 @@
+# fingermap
+An ordered map whose fingers make nearby searches cheap. SPEC.md describes it.

@@ -1,0 +1,3 @@
+// An ordered map whose fingers make nearby searches cheap.
+
+pub module
