@@ -40,6 +40,9 @@ pub type Tree<K: Copy + Owned, V: Owned> {
   // These two are indexed by EntryId.
   leaves: List<NodeId>,
   values: List<V?>,
+  // Ids that were given up, to be used again.
+  spare_nodes: List<NodeId> = [],
+  spare_entries: List<EntryId> = [],
 }
 
 pub fn Tree.new(min_width: Int) -> Tree<K, V> {
@@ -110,11 +113,18 @@ pub fn Tree.backward(self, start: Place, steps: Int) -> (Place, Int) {
 pub fn Tree.insert(edit self, place: Place, take key: K, take value: V) -> EntryId {
   require @node(place.node).is_leaf
 
-  entry = EntryId(u32(@values.size))
-  @values.push(value)
-  @leaves.push(place.node)
+  entry = @spare_entries.pop() else { @new_entry_id() }
+  @values[u32(entry)] = value
+  @leaves[u32(entry)] = place.node
   @size += 1
   @add_slot(place, key, u32(entry))
+  entry
+}
+
+fn Tree.new_entry_id(edit self) -> EntryId {
+  entry = EntryId(u32(@values.size))
+  @values.push(none)
+  @leaves.push(first_leaf)
   entry
 }
 
@@ -155,10 +165,67 @@ fn Tree.add_root(edit self, old_root: NodeId) -> Place {
 }
 
 fn Tree.add_node(edit self, take node: Node<K>) -> NodeId {
-  id = NodeId(u32(@nodes.size))
-  @nodes.push(node)
+  id = @spare_nodes.pop() else { NodeId(u32(@nodes.size)) }
+  if u32(id) < @nodes.size { @nodes[u32(id)] = node } else { @nodes.push(node) }
   @adopt_children(id)
   id
+}
+
+// Removes the entry at `place`, and returns its value. Its id may be given to a later entry.
+pub fn Tree.remove(edit self, place: Place) -> V {
+  entry = @entry_at(place)
+  value = @values[u32(entry)].take() else panic("the end is never removed")
+  @spare_entries.push(entry)
+  @size -= 1
+
+  edit leaf = @node(place.node)
+  leaf.keys.remove(place.index)
+  leaf.children.remove(place.index)
+  if place.index == leaf.children.size { @copy_last_key_up(place.node) }
+  @merge_if_too_narrow(place.node)
+  value
+}
+
+// Gives a node's new last key to each slot above it that had the old one.
+fn Tree.copy_last_key_up(edit self, id: NodeId) {
+  above = @place_above(id) else panic("only the last node of a level can be the root")
+  last_key = copy @node(id).keys[@node(id).keys.size - 1]
+  edit parent = @node(above.node)
+  parent.keys[above.index] = last_key
+  if above.index == parent.children.size - 1 { @copy_last_key_up(above.node) }
+}
+
+// Joins a node to a sibling. If that makes one that's too wide, it's split evenly again.
+fn Tree.merge_if_too_narrow(edit self, id: NodeId) {
+  if @node(id).children.size >= @min_width { return }
+  above = @place_above(id) else return @drop_root_if_needless(id)
+
+  // The left node takes over the right one's key in the parent, since that's now its last.
+  index = max(above.index - 1, 0)
+  edit parent = @node(above.node)
+  left_id = NodeId(parent.children[index])
+  right_id = NodeId(parent.children.remove(index + 1))
+  parent.keys.remove(index)
+
+  right = @remove_node(right_id)
+  @link(left_id, right.next)
+  @node(left_id).keys.append(take right.keys)
+  @node(left_id).children.append(take right.children)
+  @adopt_children(left_id)
+
+  @split_if_too_wide(left_id)
+  @merge_if_too_narrow(above.node)
+}
+
+fn Tree.drop_root_if_needless(edit self, root: NodeId) {
+  if @node(root).is_leaf or @node(root).children.size > 1 { return }
+  only_child = NodeId(@remove_node(root).children[0])
+  @node(only_child).parent = none
+}
+
+fn Tree.remove_node(edit self, id: NodeId) -> Node<K> {
+  @spare_nodes.push(id)
+  replace(edit @node(id), Node { keys: [], children: [], is_leaf: true })
 }
 
 // Points each of a node's children back at it.

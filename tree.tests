@@ -1,3 +1,5 @@
+import random
+
 // Checks every link, key and width in the tree, a level at a time from the root. Returns the
 // entries in order, with the end last.
 pub fn checked_entries<V: Owned>(tree: Tree<Int, V>) -> List<EntryId> {
@@ -31,7 +33,8 @@ pub fn checked_entries<V: Owned>(tree: Tree<Int, V>) -> List<EntryId> {
       expect level[0] == first_leaf and children.last() == u32(end)
       expect children.size == tree.size + 1
       expect tree.values.count(value => value is not none) == tree.size
-      expect tree.nodes.size == node_count
+      expect tree.values.size == children.size + tree.spare_entries.size
+      expect tree.nodes.size == node_count + tree.spare_nodes.size
       return children.map(child => EntryId(child))
     }
 
@@ -62,6 +65,10 @@ fn Pair.insert(edit self, at: Int) {
   @serial += 1
   @entries.insert(at, @tree.insert(@tree.place_of(@entries[at]), @serial, "v{@serial}"))
   @keys.insert(at, @serial)
+}
+
+fn Pair.remove(edit self, at: Int) {
+  expect @tree.remove(@tree.place_of(@entries.remove(at))) == "v{@keys.remove(at)}"
 }
 
 fn Pair.check(self) {
@@ -112,4 +119,53 @@ test "steps along a level cross its links and stop at its ends" {
       expect pair.tree.backward(place, steps) == (places[behind], at - behind)
     }
   }
+}
+
+test "entries keep their ids and their order through merges, until the tree is empty" {
+  grown_at = each(Side.all)
+  cut_at = each(Side.all)
+  var pair = Pair {}
+  for _ in 0..250 { pair.insert(grown_at.pick(pair.entries.size)) }
+  while not pair.keys.is_empty() {
+    pair.remove(cut_at.pick(pair.keys.size))
+    pair.check()
+  }
+
+  expect height(pair.tree) == 1
+}
+
+test "a merge with a full sibling is split again" {
+  var pair = Pair {}
+  for _ in 0..11 { pair.insert(pair.keys.size) }
+  expect pair.tree.nodes.filter(node => node.is_leaf).map(node => node.children.size) == [4, 8]
+  for _ in 0..3 { pair.remove(0) }
+  pair.check()
+  expect pair.tree.node(first_leaf).children.size == 4 and height(pair.tree) == 2
+}
+
+test "a tree stays sound as it grows and shrinks at random" {
+  var rng = random.new(each(0..4)), pair = Pair {}
+  for percent_inserts in [90, 50, 15, 80, 10] {
+    for _ in 0..250 {
+      if pair.keys.is_empty() or rng.below(100) < percent_inserts {
+        pair.insert(rng.below(pair.entries.size))
+      } else {
+        pair.remove(rng.below(pair.keys.size))
+      }
+
+      pair.check()
+    }
+  }
+}
+
+test "a steady turnover of entries needs no more memory" {
+  var pair = Pair {}
+  for at in 0..50 { pair.insert(at) }
+  for _ in 0..2000 {
+    pair.remove(0)
+    pair.insert(49)
+  }
+
+  pair.check()
+  expect pair.tree.values.size == 51 and pair.tree.nodes.size <= 20
 }
