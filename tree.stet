@@ -64,6 +64,14 @@ fn Tree.node(self, id: NodeId) -> edit Node<K> { @nodes[u32(id)] }
 // Returns the place of the first entry, which is the end if the tree is empty.
 pub fn Tree.first(self) -> Place { Place { node: first_leaf, index: 0 } }
 
+pub fn Tree.keys_in(self, id: NodeId) -> [K] { @node(id).keys }
+
+// Returns the node in a branch's slot, or none for a leaf's slot.
+pub fn Tree.node_below(self, place: Place) -> NodeId? {
+  node = @node(place.node)
+  if node.is_leaf { none } else { NodeId(node.children[place.index]) }
+}
+
 // Returns none for the last slot of a level.
 pub fn Tree.key_at(self, place: Place) -> read K? { @node(place.node).keys.get(place.index) }
 

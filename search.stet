@@ -1,0 +1,114 @@
+// Finger search. The answer to a search is the first entry whose key isn't before the wanted one,
+// or else the end.
+//
+// A search gallops along a level in growing strides, and climbs once they outgrow a node. When it
+// has overshot, it bisects the last stride and comes straight down. The level links mean that it
+// never has to climb just to get around a boundary between subtrees.
+//
+// Keys aren't Ordered here either. The caller's `is_before` makes every comparison, and can count
+// them.
+
+import ./tree { Place, Tree }
+
+// Each stride is this many times the last. It takes fewer comparisons than doubling at nearly every
+// distance, since the probes that it saves on the way out outnumber those that it adds to
+// bisecting.
+const stride_growth = 4
+
+// Returns how many of `count` sorted items are before the wanted key.
+pub fn bisect(count: Size, is_before: fn(Int) -> Bool) -> Size {
+  var low: Size = 0, high = count
+  while low < high {
+    middle = (low + high) / 2
+    if is_before(middle) { low = middle + 1 } else { high = middle }
+  }
+
+  low
+}
+
+// On one level, the answer is at or under `first`, or one of the `unknown` slots that follow it.
+type Span { first: Place, unknown: Size }
+
+type Direction = forward | backward
+
+// A gallop in progress. Going forward, the answer isn't before `place`, and going backward it isn't
+// after it. Both stay true of the slot above, so climbing costs no comparison.
+type Scout { direction: Direction, place: Place, stride: Int = 1 }
+
+// Makes at most one comparison. Returns where the answer is, once that's been passed.
+fn Scout.step<K: Copy + Owned, V: Owned>(
+  edit self,
+  tree: Tree<K, V>,
+  is_before: fn(K) -> Bool,
+) -> Span? {
+  if @stride > tree.min_width and tree.place_above(@place.node) is some(above) {
+    @place = above
+    @stride = 1
+  }
+
+  match @direction {
+    :forward => {
+      (probe, steps) = tree.forward(@place, @stride - 1)
+      if not is_slot_before(tree, probe, is_before) {
+        return Span { first: @place, unknown: steps }
+      }
+
+      @place = tree.forward(probe, 1).0
+    }
+    :backward => {
+      (probe, steps) = tree.backward(@place, @stride)
+      if steps == 0 { return Span { first: @place, unknown: 0 } }
+      if is_slot_before(tree, probe, is_before) {
+        return Span { first: tree.forward(probe, 1).0, unknown: steps - 1 }
+      }
+
+      @place = probe
+    }
+  }
+
+  @stride *= stride_growth
+  none
+}
+
+fn is_slot_before<K: Copy + Owned, V: Owned>(
+  tree: Tree<K, V>,
+  place: Place,
+  is_before: fn(K) -> Bool,
+) -> Bool {
+  tree.key_at(place) is some(key) and is_before(key)
+}
+
+// Narrows a span to one slot, and follows that down to a leaf.
+fn descend<K: Copy + Owned, V: Owned>(
+  tree: Tree<K, V>,
+  span: Span,
+  is_before: fn(K) -> Bool,
+) -> Place {
+  steps = bisect(span.unknown, n => is_slot_before(tree, tree.forward(span.first, n).0, is_before))
+  var place = tree.forward(span.first, steps).0
+  while tree.node_below(place) is some(node) {
+    // The node's last slot has the same key as the slot above, so it's known not to be before.
+    keys = tree.keys_in(node)
+    unknown = keys.size - Int(tree.key_at(place) is not none)
+    place = Place { node, index: bisect(unknown, index => is_before(keys[index])) }
+  }
+
+  place
+}
+
+// Searches from any place in a leaf.
+pub fn from_place<K: Copy + Owned, V: Owned>(
+  tree: Tree<K, V>,
+  start: Place,
+  is_before: fn(K) -> Bool,
+) -> Place {
+  var scout = if is_slot_before(tree, start, is_before) {
+    Scout { direction: :forward, place: tree.forward(start, 1).0 }
+  } else {
+    Scout { direction: :backward, place: start }
+  }
+
+  loop {
+    if scout.step(tree, is_before) is some(span) { return descend(tree, span, is_before) }
+  }
+}

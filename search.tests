@@ -1,0 +1,90 @@
+import random
+import ./tree { EntryId }
+
+test "bisect finds every boundary, in as many comparisons as the count has bits" {
+  for count in 0..70 {
+    for boundary in 0..=count {
+      var comparisons = 0
+      found = bisect(count, index => {
+        comparisons += 1
+        index < boundary
+      })
+
+      expect found == boundary and comparisons <= u64(count).bit_width()
+    }
+  }
+}
+
+// How full a tree's nodes are depends on its history. `thinned` leaves many at their narrowest.
+type History = ascending | descending | shuffled | thinned
+
+// A tree whose keys are 0 up to its size, so that a key is also its entry's rank.
+type Sample { tree: Tree<Int, Int>, places: List<Place> }
+
+fn sample(min_width: Int, size: Size, history: History) -> Sample {
+  var keys = List.filled_by(size, n => n), rng = random.new(size)
+  match history {
+    :ascending => {}
+    :descending => keys.reverse()
+    :shuffled => rng.shuffle(edit keys)
+    :thinned => keys = List.filled_by(2 * size, n => n / 2)
+  }
+
+  var built = Tree<Int, Int>.new(min_width), entries = List<EntryId>(), start = built.first()
+  for key in keys {
+    entry = built.insert(from_place(built, start, other => other < key), key, key)
+    entries.push(entry)
+    start = built.place_of(entry)
+  }
+
+  if history is :thinned {
+    for at in 0..entries.size by 2 { _ = built.remove(built.place_of(entries[at])) }
+  }
+
+  places = tree.checked_entries(built).map(entry => built.place_of(entry))
+  expect places.size == size + 1
+  for rank in 0..size { expect built.key_at(places[rank]) == rank }
+  Sample { tree: built, places }
+}
+
+test "every start finds every answer" {
+  Sample { tree, places } = sample(each(2, 4), each(0, 1, 2, 8, 9, 17, 200), each(History.all))
+  for start in places {
+    for wanted, answer in places {
+      expect from_place(tree, start, key => key < wanted) == answer
+    }
+  }
+}
+
+// With the width that the map uses. The map adds one comparison, to see if the key is there.
+test "passing d entries takes at most 2 + 3 log2(d + 1) comparisons" {
+  set_time_limit(120s)
+  Sample { tree, places } = sample(16, 40_000, each(History.all))
+  for start in [0, 1, 15, 16, 31, 32, 255, 256, 1023, 1024, 16_383, 16_384, 39_999, 40_000] {
+    for wanted, answer in places {
+      distance = (wanted - start).abs()
+      if distance > 2000 and wanted % 37 != 0 { continue }
+      var comparisons = 0
+      found = from_place(tree, places[start], key => {
+        comparisons += 1
+        key < wanted
+      })
+
+      expect found == answer and F64(comparisons) <= 2.0 + 3.0 * F64(distance + 1).log2()
+    }
+  }
+}
+
+// A tree without level links would have to climb to its root at some of these.
+test "a step to the next entry takes at most two comparisons, across every boundary" {
+  Sample { tree, places } = sample(2, 3000, each(History.all))
+  for start in 0..3000 {
+    var comparisons = 0
+    _ = from_place(tree, places[start], key => {
+      comparisons += 1
+      key < start + 1
+    })
+
+    expect comparisons <= 2
+  }
+}
