@@ -1,3 +1,124 @@
 // An ordered map whose fingers make nearby searches cheap.
+//
+// A finger is a saved position: on an entry, or at the end. A search that starts from one and
+// passes d entries makes at most 3 + 3 log2(d + 1) comparisons, however large the map is. A
+// comparison is one `<` or `==` between two keys.
 
 pub module
+
+import ./named { Fingers }
+import ./search
+import ./tree { EntryId, Place, Tree }
+
+// Nodes have 16 to 64 slots. The limits on comparisons depend on this number.
+const min_node_width = 16
+
+// Keys can't be floats, since a NaN has no place in the order.
+pub type FingerMap<K: Key + Ordered + Copy + Owned, V: Owned> { tree: Tree<K, V>, named: Fingers }
+
+// A handle for a named finger. Use it only with the map that it came from, or a later copy of that.
+pub type Finger { id: named.FingerId }
+
+Finger is Equal
+
+// The value that a key had before the call, if it had one, and what it cost to find that out.
+pub data Outcome<V> { value: V?, comparisons: Size }
+
+pub data Search { is_found: Bool, comparisons: Size }
+
+pub data NameTaken { name: Text }
+
+NameTaken is Shown {
+  fn text(self) -> Text { "there's already a finger named \"{@name}\"" }
+}
+
+// Where a search ended: on the key's entry, or else on the one that would follow it.
+type Landing { place: Place, is_found: Bool, comparisons: Size }
+
+pub fn FingerMap.new() -> FingerMap<K, V> {
+  FingerMap { tree: Tree.new(min_node_width), named: Fingers.new() }
+}
+
+pub fn FingerMap.size(self) -> Size { @tree.size }
+
+pub fn FingerMap.is_empty(self) -> Bool { @tree.size == 0 }
+
+// Moves the finger to the first entry whose key is at least `key`, or to the end if there's none.
+pub fn FingerMap.seek(edit self, key: read K, finger: Finger) -> Search {
+  landing = @locate(key, finger)
+  @named.move(finger.id, @tree.entry_at(landing.place))
+  Search { is_found: landing.is_found, comparisons: landing.comparisons }
+}
+
+// Seeks a key, and returns a copy of its value. To avoid the copy, use `seek` and `value_at`.
+pub fn FingerMap.get<K, V: Owned + Copy>(edit self, key: read K, finger: Finger) -> Outcome<V> {
+  Search { is_found, comparisons } = @seek(key, finger)
+  Outcome { value: if is_found { @value_at(finger) } else { none }, comparisons }
+}
+
+// Sets a key's value, and returns the one that it replaces. The finger ends on the key's entry.
+pub fn FingerMap.put(
+  edit self,
+  take key: K,
+  take value: V,
+  finger: Finger,
+) -> ignorable Outcome<V> {
+  Landing { place, is_found, comparisons } = @locate(key, finger)
+  if not is_found {
+    @named.move(finger.id, @tree.insert(place, key, value))
+    return Outcome { value: none, comparisons }
+  }
+
+  entry = @tree.entry_at(place)
+  @named.move(finger.id, entry)
+  edit stored = @tree.value_of(entry) else panic("an entry that has a key has a value")
+  Outcome { value: replace(edit stored, value), comparisons }
+}
+
+// Removes a key, and returns its value. Whether or not the key was there, the finger ends on the
+// next greater entry, or at the end. So does every finger that was on the removed entry.
+pub fn FingerMap.remove(edit self, key: read K, finger: Finger) -> ignorable Outcome<V> {
+  Landing { place, is_found, comparisons } = @locate(key, finger)
+  @named.move(finger.id, @tree.entry_at(place))
+  Outcome { value: if is_found { @remove_entry(place) } else { none }, comparisons }
+}
+
+// Makes a finger on the first entry, or at the end if the map is empty.
+pub fn FingerMap.add_finger(edit self, name: Str) -> Finger fails NameTaken {
+  Finger { id: @named.add(name, @tree.entry_at(@tree.first())) else fail NameTaken { name } }
+}
+
+pub fn FingerMap.finger_named(self, name: Str) -> Finger? { Finger { id: try @named.find(name) } }
+
+// Returns false once the finger has been dropped. Every other use of a dropped finger panics.
+pub fn FingerMap.has_finger(self, finger: Finger) -> Bool { @named.has(finger.id) }
+
+// Forgets a finger, and frees its name.
+pub fn FingerMap.drop_finger(edit self, finger: Finger) { @named.remove(finger.id) }
+
+// Returns the key of the finger's entry, or none at the end.
+pub fn FingerMap.key_at(self, finger: Finger) -> read K? { @tree.key_at(@place_of(finger)) }
+
+// Returns the value of the finger's entry, to read or edit in place, or none at the end.
+pub fn FingerMap.value_at(self, finger: Finger) -> edit V? { @tree.value_of(@entry_of(finger)) }
+
+// Every comparison of two keys is made here, and counted.
+fn FingerMap.locate(self, key: read K, finger: Finger) -> Landing {
+  var comparisons: Size = 0
+  place = search.from_place(@tree, @place_of(finger), other => {
+    comparisons += 1
+    other < key
+  })
+
+  other = @tree.key_at(place) else return Landing { place, is_found: false, comparisons }
+  Landing { place, is_found: other == key, comparisons: comparisons + 1 }
+}
+
+fn FingerMap.remove_entry(edit self, place: Place) -> V {
+  @named.move_all(@tree.entry_at(place), @tree.entry_at(@tree.forward(place, 1).0))
+  @tree.remove(place)
+}
+
+fn FingerMap.entry_of(self, finger: Finger) -> EntryId { @named.entry_of(finger.id) }
+
+fn FingerMap.place_of(self, finger: Finger) -> Place { @tree.place_of(@entry_of(finger)) }
