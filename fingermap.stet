@@ -56,6 +56,15 @@ pub fn FingerMap.get<K, V: Owned + Copy>(edit self, key: read K, finger: Finger)
   Outcome { value: if is_found { @value_at(finger) } else { none }, comparisons }
 }
 
+// Looks a key up without moving the finger, so it works on a map that can only be read.
+pub fn FingerMap.peek(self, key: read K, finger: Finger) -> Outcome<read V> {
+  from self
+
+  Landing { place, is_found, comparisons } = @locate(key, finger)
+  if not is_found { return Outcome { value: none, comparisons } }
+  Outcome { value: @tree.value_of(@tree.entry_at(place)), comparisons }
+}
+
 // Sets a key's value, and returns the one that it replaces. The finger ends on the key's entry.
 pub fn FingerMap.put(
   edit self,
@@ -101,6 +110,57 @@ pub fn FingerMap.key_at(self, finger: Finger) -> read K? { @tree.key_at(@place_o
 
 // Returns the value of the finger's entry, to read or edit in place, or none at the end.
 pub fn FingerMap.value_at(self, finger: Finger) -> edit V? { @tree.value_of(@entry_of(finger)) }
+
+// Moves a finger to the next entry, or from the last one to the end. Returns false if it was
+// already at the end.
+pub fn FingerMap.advance(edit self, finger: Finger) -> ignorable Bool {
+  (place, steps) = @tree.forward(@place_of(finger), 1)
+  @named.move(finger.id, @tree.entry_at(place))
+  steps == 1
+}
+
+// Moves a finger to the previous entry. Returns false, and leaves it alone, if there isn't one.
+pub fn FingerMap.retreat(edit self, finger: Finger) -> ignorable Bool {
+  (place, steps) = @tree.backward(@place_of(finger), 1)
+  @named.move(finger.id, @tree.entry_at(place))
+  steps == 1
+}
+
+pub fn FingerMap.move_to_first(edit self, finger: Finger) {
+  @named.move(finger.id, @tree.entry_at(@tree.first()))
+}
+
+pub fn FingerMap.move_to_end(edit self, finger: Finger) { @named.move(finger.id, tree.end) }
+
+// Puts a finger where another one is.
+pub fn FingerMap.move_to(edit self, finger: Finger, other: Finger) {
+  @named.move(finger.id, @entry_of(other))
+}
+
+// Removes the finger's entry, as `remove` does, with no comparisons. At the end, it does nothing.
+pub fn FingerMap.remove_at(edit self, finger: Finger) -> ignorable Outcome<V> {
+  if @entry_of(finger) == tree.end { return Outcome { value: none, comparisons: 0 } }
+  Outcome { value: @remove_entry(@place_of(finger)), comparisons: 0 }
+}
+
+// Goes through the keys and values in ascending order, as in `for (key, value) in map.entries()`.
+pub fn FingerMap.entries(self) -> Entries<K, V> { Entries { tree: @tree, place: @tree.first() } }
+
+// Goes through the finger's entry and those after it, without moving the finger.
+pub fn FingerMap.entries_from(self, finger: Finger) -> Entries<K, V> {
+  Entries { tree: @tree, place: @place_of(finger) }
+}
+
+pub type Entries<K: Copy + Owned, V: Owned> { tree: read Tree<K, V>, place: Place }
+
+pub Entries<K, V> is Iterator {
+  fn next(edit self) -> (read K, read V)? {
+    key = try @tree.key_at(@place)
+    value = @tree.value_of(@tree.entry_at(@place)) else panic("an entry that has a key has a value")
+    @place = @tree.forward(@place, 1).0
+    (key, value)
+  }
+}
 
 // Every comparison of two keys is made here, and counted.
 fn FingerMap.locate(self, key: read K, finger: Finger) -> Landing {

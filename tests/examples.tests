@@ -103,3 +103,33 @@ test "a copy of a map has its own entries and fingers" {
   other.remove(10, finger)
   expect map.key_at(finger) == 10 and other.key_at(finger) == 20
 }
+
+test "a finger walks to either end and stops there" {
+  var map = tens(200)
+  finger = map.add_finger("a")
+  for n in 1..=200 { expect map.key_at(finger) == 10 * n and map.advance(finger) }
+  expect not map.advance(finger) and map.key_at(finger) is none
+  for n in reverse 1..=200 { expect map.retreat(finger) and map.key_at(finger) == 10 * n }
+  expect not map.retreat(finger) and map.key_at(finger) == 10
+}
+
+test "reading the map leaves its fingers alone" {
+  var map = tens(3)
+  finger = map.add_finger("a")
+  map.advance(finger)
+  expect map.peek(30, finger).value == "30" and map.peek(5, finger).value is none
+  expect map.entries().map(((key, value)) => "{key}={value}") == ["10=10", "20=20", "30=30"]
+  expect map.entries_from(finger).map(((key, _)) => key) == [20, 30]
+  expect map.key_at(finger) == 20
+}
+
+test "a sweep can remove entries as it goes" {
+  var map = tens(300)
+  finger = map.add_finger("a")
+  while map.key_at(finger) is some(key) {
+    if key % 1000 == 0 { map.advance(finger) } else { map.remove_at(finger) }
+  }
+
+  expect map.remove_at(finger) == Outcome { value: none, comparisons: 0 }
+  expect map.entries().map(((key, _)) => key) == [1000, 2000, 3000]
+}
