@@ -29,7 +29,7 @@ pub fn bisect(count: Size, is_before: fn(Int) -> Bool) -> Size {
 // On one level, the answer is at or under `first`, or one of the `unknown` slots that follow it.
 type Span { first: Place, unknown: Size }
 
-type Direction = forward | backward
+pub type Direction = forward | backward
 
 // A gallop in progress. Going forward, the answer isn't before `place`, and going backward it isn't
 // after it. Both stay true of the slot above, so climbing costs no comparison.
@@ -110,5 +110,27 @@ pub fn from_place<K: Copy + Owned, V: Owned>(
 
   loop {
     if scout.step(tree, is_before) is some(span) { return descend(tree, span, is_before) }
+  }
+}
+
+// Searches from both sides at once, so that the cost depends on the nearer. The answer has to be in
+// the leaves from `low` to `high`. If it was found without climbing, this also says which way the
+// gallop that found it was going.
+pub fn between<K: Copy + Owned, V: Owned>(
+  tree: Tree<K, V>,
+  low: Place,
+  high: Place,
+  is_before: fn(K) -> Bool,
+) -> (Place, Direction?) {
+  var scouts = [
+    Scout { direction: :forward, place: low },
+    Scout { direction: :backward, place: high },
+  ]
+  loop {
+    for edit scout in scouts {
+      span = scout.step(tree, is_before) else continue
+      has_climbed = tree.node_below(span.first) is not none
+      return (descend(tree, span, is_before), if has_climbed { none } else { scout.direction })
+    }
   }
 }

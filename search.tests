@@ -88,3 +88,36 @@ test "a step to the next entry takes at most two comparisons, across every bound
     expect comparisons <= 2
   }
 }
+
+test "every pair of starts finds every answer between them" {
+  Sample { tree, places } = sample(each(2, 4), each(0, 1, 9, 60), each(History.all))
+  for low in 0..places.size {
+    for high in low..places.size {
+      for wanted in low..=high {
+        (found, _) = between(tree, places[low], places[high], key => key < wanted)
+        expect found == places[wanted]
+      }
+    }
+  }
+}
+
+// The map adds three comparisons to pick the starts, and one to see if the key is there. `low` is
+// the entry after a finger, so it's one closer than the finger is.
+test "from two sides, it takes at most 5 + 3 log2(d + 1) comparisons, where d is to the nearer" {
+  set_time_limit(120s)
+  Sample { tree, places } = sample(16, 40_000, each(History.all))
+  for (low, high) in [(0, 40_000), (31, 16_384), (256, 39_999), (1023, 1100)] {
+    for wanted in low..=high {
+      distance = min(wanted - low + 1, high - wanted)
+      if distance > 2000 and wanted % 37 != 0 { continue }
+      var comparisons = 0
+      (found, near) = between(tree, places[low], places[high], key => {
+        comparisons += 1
+        key < wanted
+      })
+
+      expect found == places[wanted] and F64(comparisons) <= 5.0 + 3.0 * F64(distance + 1).log2()
+      expect (near is not none) == (wanted - low < 21 or high - wanted < 21)
+    }
+  }
+}
