@@ -3,10 +3,14 @@
 // A finger is a saved position: on an entry, or at the end. A search that starts from one and
 // passes d entries makes at most 3 + 3 log2(d + 1) comparisons, however large the map is. A
 // comparison is one `<` or `==` between two keys.
+//
+// A call that's given no finger uses seven automatic ones, which follow the latest searches. That
+// costs at most 6 more comparisons, with d counted from the nearest of them.
 
 pub module
 
-import ./named { Fingers }
+import ./automatic
+import ./named
 import ./search
 import ./tree { EntryId, Place, Tree }
 
@@ -14,7 +18,11 @@ import ./tree { EntryId, Place, Tree }
 const min_node_width = 16
 
 // Keys can't be floats, since a NaN has no place in the order.
-pub type FingerMap<K: Key + Ordered + Copy + Owned, V: Owned> { tree: Tree<K, V>, named: Fingers }
+pub type FingerMap<K: Key + Ordered + Copy + Owned, V: Owned> {
+  tree: Tree<K, V>,
+  named: named.Fingers,
+  automatic: automatic.Fingers,
+}
 
 // A handle for a named finger. Use it only with the map that it came from, or a later copy of that.
 pub type Finger { id: named.FingerId }
@@ -33,10 +41,17 @@ NameTaken is Shown {
 }
 
 // Where a search ended: on the key's entry, or else on the one that would follow it.
-type Landing { place: Place, is_found: Bool, comparisons: Size }
+type Landing { place: Place, is_found: Bool, comparisons: Size, follower: Follower }
+
+// The finger that's to end up where a search did.
+type Follower = named(named.FingerId) | automatic(automatic.Choice)
 
 pub fn FingerMap.new() -> FingerMap<K, V> {
-  FingerMap { tree: Tree.new(min_node_width), named: Fingers.new() }
+  FingerMap {
+    tree: Tree.new(min_node_width),
+    named: named.Fingers.new(),
+    automatic: automatic.Fingers.new(),
+  }
 }
 
 pub fn FingerMap.size(self) -> Size { @tree.size }
@@ -44,23 +59,27 @@ pub fn FingerMap.size(self) -> Size { @tree.size }
 pub fn FingerMap.is_empty(self) -> Bool { @tree.size == 0 }
 
 // Moves the finger to the first entry whose key is at least `key`, or to the end if there's none.
-pub fn FingerMap.seek(edit self, key: read K, finger: Finger) -> Search {
+pub fn FingerMap.seek(edit self, key: read K, finger: Finger? = none) -> Search {
   landing = @locate(key, finger)
-  @named.move(finger.id, @tree.entry_at(landing.place))
+  @follow(landing.follower, @tree.entry_at(landing.place))
   Search { is_found: landing.is_found, comparisons: landing.comparisons }
 }
 
 // Seeks a key, and returns a copy of its value. To avoid the copy, use `seek` and `value_at`.
-pub fn FingerMap.get<K, V: Owned + Copy>(edit self, key: read K, finger: Finger) -> Outcome<V> {
+pub fn FingerMap.get<K, V: Owned + Copy>(
+  edit self,
+  key: read K,
+  finger: Finger? = none,
+) -> Outcome<V> {
   Search { is_found, comparisons } = @seek(key, finger)
   Outcome { value: if is_found { @value_at(finger) } else { none }, comparisons }
 }
 
 // Looks a key up without moving the finger, so it works on a map that can only be read.
-pub fn FingerMap.peek(self, key: read K, finger: Finger) -> Outcome<read V> {
+pub fn FingerMap.peek(self, key: read K, finger: Finger? = none) -> Outcome<read V> {
   from self
 
-  Landing { place, is_found, comparisons } = @locate(key, finger)
+  Landing { place, is_found, comparisons, .. } = @locate(key, finger)
   if not is_found { return Outcome { value: none, comparisons } }
   Outcome { value: @tree.value_of(@tree.entry_at(place)), comparisons }
 }
@@ -70,25 +89,25 @@ pub fn FingerMap.put(
   edit self,
   take key: K,
   take value: V,
-  finger: Finger,
+  finger: Finger? = none,
 ) -> ignorable Outcome<V> {
-  Landing { place, is_found, comparisons } = @locate(key, finger)
+  Landing { place, is_found, comparisons, follower } = @locate(key, finger)
   if not is_found {
-    @named.move(finger.id, @tree.insert(place, key, value))
+    @follow(follower, @tree.insert(place, key, value))
     return Outcome { value: none, comparisons }
   }
 
   entry = @tree.entry_at(place)
-  @named.move(finger.id, entry)
+  @follow(follower, entry)
   edit stored = @tree.value_of(entry) else panic("an entry that has a key has a value")
   Outcome { value: replace(edit stored, value), comparisons }
 }
 
 // Removes a key, and returns its value. Whether or not the key was there, the finger ends on the
 // next greater entry, or at the end. So does every finger that was on the removed entry.
-pub fn FingerMap.remove(edit self, key: read K, finger: Finger) -> ignorable Outcome<V> {
-  Landing { place, is_found, comparisons } = @locate(key, finger)
-  @named.move(finger.id, @tree.entry_at(place))
+pub fn FingerMap.remove(edit self, key: read K, finger: Finger? = none) -> ignorable Outcome<V> {
+  Landing { place, is_found, comparisons, follower } = @locate(key, finger)
+  @follow(follower, @tree.entry_at(place))
   Outcome { value: if is_found { @remove_entry(place) } else { none }, comparisons }
 }
 
@@ -105,11 +124,14 @@ pub fn FingerMap.has_finger(self, finger: Finger) -> Bool { @named.has(finger.id
 // Forgets a finger, and frees its name.
 pub fn FingerMap.drop_finger(edit self, finger: Finger) { @named.remove(finger.id) }
 
-// Returns the key of the finger's entry, or none at the end.
-pub fn FingerMap.key_at(self, finger: Finger) -> read K? { @tree.key_at(@place_of(finger)) }
+// Returns the key of the finger's entry, or none at the end. Here and below, leaving the finger out
+// means the automatic one that moved last.
+pub fn FingerMap.key_at(self, finger: Finger? = none) -> read K? { @tree.key_at(@place_of(finger)) }
 
 // Returns the value of the finger's entry, to read or edit in place, or none at the end.
-pub fn FingerMap.value_at(self, finger: Finger) -> edit V? { @tree.value_of(@entry_of(finger)) }
+pub fn FingerMap.value_at(self, finger: Finger? = none) -> edit V? {
+  @tree.value_of(@entry_of(finger))
+}
 
 // Moves a finger to the next entry, or from the last one to the end. Returns false if it was
 // already at the end.
@@ -133,7 +155,7 @@ pub fn FingerMap.move_to_first(edit self, finger: Finger) {
 pub fn FingerMap.move_to_end(edit self, finger: Finger) { @named.move(finger.id, tree.end) }
 
 // Puts a finger where another one is.
-pub fn FingerMap.move_to(edit self, finger: Finger, other: Finger) {
+pub fn FingerMap.move_to(edit self, finger: Finger, other: Finger? = none) {
   @named.move(finger.id, @entry_of(other))
 }
 
@@ -147,7 +169,7 @@ pub fn FingerMap.remove_at(edit self, finger: Finger) -> ignorable Outcome<V> {
 pub fn FingerMap.entries(self) -> Entries<K, V> { Entries { tree: @tree, place: @tree.first() } }
 
 // Goes through the finger's entry and those after it, without moving the finger.
-pub fn FingerMap.entries_from(self, finger: Finger) -> Entries<K, V> {
+pub fn FingerMap.entries_from(self, finger: Finger? = none) -> Entries<K, V> {
   Entries { tree: @tree, place: @place_of(finger) }
 }
 
@@ -162,23 +184,44 @@ pub Entries<K, V> is Iterator {
   }
 }
 
-// Every comparison of two keys is made here, and counted.
-fn FingerMap.locate(self, key: read K, finger: Finger) -> Landing {
+fn FingerMap.locate(self, key: read K, finger: Finger?) -> Landing {
   var comparisons: Size = 0
-  place = search.from_place(@tree, @place_of(finger), other => {
+  (place, follower) = @search(finger, other => {
     comparisons += 1
     other < key
   })
 
-  other = @tree.key_at(place) else return Landing { place, is_found: false, comparisons }
-  Landing { place, is_found: other == key, comparisons: comparisons + 1 }
+  // This is the only other comparison, since the modules below don't know that keys have an order.
+  other = @tree.key_at(place) else return Landing { place, is_found: false, comparisons, follower }
+  Landing { place, is_found: other == key, comparisons: comparisons + 1, follower }
+}
+
+fn FingerMap.search(self, finger: Finger?, is_before: fn(K) -> Bool) -> (Place, Follower) {
+  if finger is some(held) {
+    return (search.from_place(@tree, @place_of(held), is_before), :named(held.id))
+  }
+
+  (place, choice) = @automatic.search(@tree, is_before)
+  (place, :automatic(choice))
+}
+
+fn FingerMap.follow(edit self, follower: Follower, entry: EntryId) {
+  match follower {
+    :named(id) => @named.move(id, entry)
+    :automatic(choice) => @automatic.move(choice, entry)
+  }
 }
 
 fn FingerMap.remove_entry(edit self, place: Place) -> V {
-  @named.move_all(@tree.entry_at(place), @tree.entry_at(@tree.forward(place, 1).0))
+  entry = @tree.entry_at(place)
+  next = @tree.entry_at(@tree.forward(place, 1).0)
+  @named.move_all(entry, next)
+  @automatic.move_all(entry, next)
   @tree.remove(place)
 }
 
-fn FingerMap.entry_of(self, finger: Finger) -> EntryId { @named.entry_of(finger.id) }
+fn FingerMap.entry_of(self, finger: Finger?) -> EntryId {
+  if finger is some(held) { @named.entry_of(held.id) } else { @automatic.latest_entry() }
+}
 
-fn FingerMap.place_of(self, finger: Finger) -> Place { @tree.place_of(@entry_of(finger)) }
+fn FingerMap.place_of(self, finger: Finger?) -> Place { @tree.place_of(@entry_of(finger)) }

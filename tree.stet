@@ -64,6 +64,9 @@ fn Tree.node(self, id: NodeId) -> edit Node<K> { @nodes[u32(id)] }
 // Returns the place of the first entry, which is the end if the tree is empty.
 pub fn Tree.first(self) -> Place { Place { node: first_leaf, index: 0 } }
 
+// Returns the place of the end.
+pub fn Tree.last(self) -> Place { @place_of(end) }
+
 pub fn Tree.keys_in(self, id: NodeId) -> [K] { @node(id).keys }
 
 // Returns the node in a branch's slot, or none for a leaf's slot.
