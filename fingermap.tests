@@ -1,0 +1,216 @@
+// Compares the map with a sorted list that's searched from its start. tests/ has the examples.
+
+import random
+
+type Hand = first | second | third
+
+// A step with no hand uses the automatic fingers.
+type Step =
+  | get(Int, Hand?)
+  | peek(Int, Hand?)
+  | put(Int, Hand?)
+  | remove(Int, Hand?)
+  | remove_at(Hand)
+  | advance(Hand)
+  | retreat(Hand)
+  | move_to_first(Hand)
+  | move_to_end(Hand)
+  | move_to(Hand, Hand?)
+  | make_again(Hand)
+
+type Model {
+  keys: List<Int> = [],
+  values: List<Int> = [],
+  // How many entries are before each hand's finger, and then before the latest automatic one.
+  ranks: [Int; 4] = [0; 4],
+}
+
+fn seat(hand: Hand?) -> Int {
+  if hand is some(held) { Int(held) } else { 3 }
+}
+
+fn Model.rank_of(self, key: Int) -> Int { @keys.find_where(other => other >= key) else @keys.size }
+
+fn Model.value_of(self, key: Int) -> Int? { @values[try @keys.find(key)] }
+
+fn Model.put(edit self, key: Int, value: Int) {
+  at = @rank_of(key)
+  if @keys.has(key) {
+    @values[at] = value
+    return
+  }
+
+  @keys.insert(at, key)
+  @values.insert(at, value)
+  for edit rank in @ranks { rank += Int(rank >= at) }
+}
+
+fn Model.remove(edit self, key: Int) {
+  at = @keys.find(key) else return
+  @keys.remove(at)
+  @values.remove(at)
+  for edit rank in @ranks { rank -= Int(rank > at) }
+}
+
+type Trial { map: FingerMap<Int, Int>, fingers: List<Finger>, model: Model, serial: Int = 0 }
+
+// Narrow nodes make a deep tree out of a few entries.
+fn Trial.new(min_width: Int) -> Trial {
+  var map = FingerMap<Int, Int> { ..FingerMap<Int, Int>.new(), tree: Tree.new(min_width) }
+  fingers = Hand.all.map(hand => map.add_finger(hand.name))
+  Trial { map, fingers, model: Model {} }
+}
+
+fn Trial.finger(self, hand: Hand?) -> Finger? { @fingers[Int(try hand)] }
+
+fn Trial.take_step(edit self, step: Step) {
+  match step {
+    :get(key, hand) => {
+      @check_outcome(@map.get(key, @finger(hand)), key, hand)
+      @model.ranks[seat(hand)] = @model.rank_of(key)
+    }
+    :peek(key, hand) => {
+      found = @map.peek(key, @finger(hand))
+      @check_outcome(Outcome { value: found.value, comparisons: found.comparisons }, key, hand)
+    }
+    :put(key, hand) => {
+      @serial += 1
+      @check_outcome(@map.put(key, @serial, @finger(hand)), key, hand)
+      @model.put(key, @serial)
+      @model.ranks[seat(hand)] = @model.rank_of(key)
+    }
+    :remove(key, hand) => {
+      @check_outcome(@map.remove(key, @finger(hand)), key, hand)
+      @model.remove(key)
+      @model.ranks[seat(hand)] = @model.rank_of(key)
+    }
+    :remove_at(hand) => {
+      rank = @model.ranks[seat(hand)]
+      expect @map.remove_at(@fingers[Int(hand)]).value == @model.values.get(rank)
+      if rank < @model.keys.size { @model.remove(@model.keys[rank]) }
+    }
+    :advance(hand) => {
+      can_move = @model.ranks[seat(hand)] < @model.keys.size
+      expect @map.advance(@fingers[Int(hand)]) == can_move
+      @model.ranks[seat(hand)] += Int(can_move)
+    }
+    :retreat(hand) => {
+      can_move = @model.ranks[seat(hand)] > 0
+      expect @map.retreat(@fingers[Int(hand)]) == can_move
+      @model.ranks[seat(hand)] -= Int(can_move)
+    }
+    :move_to_first(hand) => {
+      @map.move_to_first(@fingers[Int(hand)])
+      @model.ranks[seat(hand)] = 0
+    }
+    :move_to_end(hand) => {
+      @map.move_to_end(@fingers[Int(hand)])
+      @model.ranks[seat(hand)] = @model.keys.size
+    }
+    :move_to(hand, other) => {
+      @map.move_to(@fingers[Int(hand)], @finger(other))
+      @model.ranks[seat(hand)] = @model.ranks[seat(other)]
+    }
+    :make_again(hand) => {
+      @map.drop_finger(@fingers[Int(hand)])
+      @fingers[Int(hand)] = @map.add_finger(hand.name)
+      @model.ranks[seat(hand)] = 0
+    }
+  }
+
+  expect @map.size() == @model.keys.size
+  for hand in [none, some(Hand.first), some(Hand.second), some(Hand.third)] {
+    expect @map.key_at(@finger(hand)) == @model.keys.get(@model.ranks[seat(hand)])
+    expect @map.value_at(@finger(hand)) == @model.values.get(@model.ranks[seat(hand)])
+  }
+
+  expect @automatic_ranks().is_sorted()
+}
+
+// The model hasn't taken the step yet.
+fn Trial.check_outcome(self, outcome: Outcome<Int>, key: Int, hand: Hand?) {
+  expect outcome.value == @model.value_of(key)
+  if @map.tree.min_width != min_node_width { return }
+  distance = (@model.rank_of(key) - @model.ranks[seat(hand)]).abs()
+  expect outcome.comparisons <= comparison_limit(distance) + if hand is none { 6 } else { 0 }
+}
+
+fn comparison_limit(distance: Int) -> Int {
+  (3.0 + 3.0 * F64(distance + 1).log2()).to_int() else panic("it's finite")
+}
+
+fn Trial.automatic_ranks(self) -> List<Int> {
+  automatic.entries_in_row(@map.automatic).map(entry => {
+    key = @map.tree.key_at(@map.tree.place_of(entry)) else return @model.keys.size
+    @model.keys.partition_point(other => other < key)
+  })
+}
+
+fn Trial.check_everything(self) {
+  _ = tree.checked_entries(@map.tree)
+  var rank = 0
+  for (key, value) in @map.entries() {
+    expect key == @model.keys[rank] and value == @model.values[rank]
+    rank += 1
+  }
+
+  expect rank == @model.keys.size
+}
+
+test "any steps give what the model does" (steps: List<Step>, size: u8, is_narrow: Bool) {
+  var trial = Trial(if is_narrow { 2 } else { min_node_width })
+  for n in 0..Int(size) { trial.take_step(:put(2 * n - 20, :third)) }
+  for step in steps {
+    trial.take_step(step)
+    trial.check_everything()
+  }
+}
+
+// Most keys are near a finger, at a distance of any scale.
+fn Trial.random_step(self, edit rng: random.Rng, percent_puts: Int) -> Step {
+  hand = Hand.all[rng.below(3)]
+  either: Hand? = if rng.below(2) == 0 { hand } else { none }
+  reach = 1 << rng.below(15)
+  key = (@model.keys.get(@model.ranks[rng.below(4)]) else 0) + rng.below(2 * reach + 1) - reach
+  if rng.below(100) < percent_puts { return :put(key, either) }
+  match rng.below(16) {
+    0 => :get(key, either)
+    1 => :peek(key, either)
+    2 => :advance(hand)
+    3 => :retreat(hand)
+    4 => :move_to(hand, if rng.below(2) == 0 { Hand.all[rng.below(3)] } else { none })
+    5 => [Step.move_to_first(hand), :move_to_end(hand), :make_again(hand)][rng.below(3)]
+    6..=8 => :remove_at(hand)
+    9 => :remove(key, either)
+    else => :remove(@model.keys.get(@model.rank_of(key)) else key, either)
+  }
+}
+
+test "long runs that fill and empty the map give what the model does" {
+  set_time_limit(120s)
+  (min_width, peak) = each((2, 400), (min_node_width, 4000))
+  var trial = Trial(min_width), rng = random.new(each(1, 2)), steps = 0
+  for (goal, percent_puts) in [(peak, 80), (20, 10), (200, 50), (0, 0)] {
+    while trial.map.size() != goal {
+      trial.take_step(trial.random_step(edit rng, percent_puts))
+      steps += 1
+      if steps % 200 == 0 { trial.check_everything() }
+    }
+
+    trial.check_everything()
+    if goal == peak { expect tree.height(trial.map.tree) >= 3 }
+  }
+}
+
+test "an automatic search is within its limit for the nearest of the seven fingers" {
+  var trial = Trial(min_node_width), rng = random.new(3)
+  for key in 0..3000 { trial.take_step(:put(key, :first)) }
+  for _ in 0..40 {
+    trial.take_step(:get(rng.below(3000), none))
+    ranks = trial.automatic_ranks()
+    for key in 0..=3000 {
+      distance = try ranks.map(rank => (rank - key).abs()).min()
+      expect trial.map.peek(key).comparisons <= comparison_limit(distance) + 6
+    }
+  }
+}
