@@ -143,6 +143,8 @@ fn Tree.add_slot(edit self, place: Place, take key: K, child: u32) {
   edit node = @node(place.node)
   node.keys.insert(place.index, key)
   node.children.insert(place.index, child)
+
+  // allow(may-not-terminate): each call is one level nearer the root.
   @split_if_too_wide(place.node)
 }
 
@@ -203,6 +205,8 @@ fn Tree.copy_last_key_up(edit self, id: NodeId) {
   last_key = copy @node(id).keys[@node(id).keys.size - 1]
   edit parent = @node(above.node)
   parent.keys[above.index] = last_key
+
+  // allow(may-not-terminate): each call is one level nearer the root.
   if above.index == parent.children.size - 1 { @copy_last_key_up(above.node) }
 }
 
@@ -225,6 +229,8 @@ fn Tree.merge_if_too_narrow(edit self, id: NodeId) {
   @adopt_children(left_id)
 
   @split_if_too_wide(left_id)
+
+  // allow(may-not-terminate): each call is one level nearer the root.
   @merge_if_too_narrow(above.node)
 }
 
