@@ -23,6 +23,7 @@ pub type FingerMap<K: Key + Ordered + Copy + Owned, V: Owned> {
   named: named.Fingers,
   automatic: automatic.Fingers,
 }
+  claim @named.is_valid()
 
 // A handle for a named finger. Use it only with the map that it came from, or a later copy of that.
 pub type Finger { id: named.FingerId }
