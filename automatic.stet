@@ -64,6 +64,10 @@ pub fn Fingers.move(edit self, choice: Choice, entry: EntryId) {
 
 // Moves every finger that's on one entry to another, which has to be the next, to keep the order.
 pub fn Fingers.move_all(edit self, from: EntryId, to: EntryId) {
+  claim every index, was in old @row {
+    @row[index].entry == if was.entry == from { to } else { was.entry }
+  }
+
   for edit finger in @row {
     if finger.entry == from { finger.entry = to }
   }

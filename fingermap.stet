@@ -61,6 +61,8 @@ pub fn FingerMap.is_empty(self) -> Bool { @tree.size == 0 }
 
 // Moves the finger to the first entry whose key is at least `key`, or to the end if there's none.
 pub fn FingerMap.seek(edit self, key: read K, finger: Finger? = none) -> Search {
+  claim @kept_other_fingers(old self, finger)
+
   landing = @locate(key, finger)
   @follow(landing.follower, @tree.entry_at(landing.place))
   Search { is_found: landing.is_found, comparisons: landing.comparisons }
@@ -72,6 +74,8 @@ pub fn FingerMap.get<K, V: Owned + Copy>(
   key: read K,
   finger: Finger? = none,
 ) -> Outcome<V> {
+  claim @kept_other_fingers(old self, finger)
+
   Search { is_found, comparisons } = @seek(key, finger)
   Outcome { value: if is_found { @value_at(finger) } else { none }, comparisons }
 }
@@ -92,6 +96,8 @@ pub fn FingerMap.put(
   take value: V,
   finger: Finger? = none,
 ) -> ignorable Outcome<V> {
+  claim @kept_other_fingers(old self, finger)
+
   Landing { place, is_found, comparisons, follower } = @locate(key, finger)
   if not is_found {
     @follow(follower, @tree.insert(place, key, value))
@@ -107,6 +113,11 @@ pub fn FingerMap.put(
 // Removes a key, and returns its value. Whether or not the key was there, the finger ends on the
 // next greater entry, or at the end. So does every finger that was on the removed entry.
 pub fn FingerMap.remove(edit self, key: read K, finger: Finger? = none) -> ignorable Outcome<V> {
+  claim if result.value is none { @kept_other_fingers(old self, finger) }
+  claim if result.value is not none {
+    @passed_fingers_on(old self, (old self).locate(key, finger).place, finger)
+  }
+
   Landing { place, is_found, comparisons, follower } = @locate(key, finger)
   @follow(follower, @tree.entry_at(place))
   Outcome { value: if is_found { @remove_entry(place) } else { none }, comparisons }
@@ -162,6 +173,12 @@ pub fn FingerMap.move_to(edit self, finger: Finger, other: Finger? = none) {
 
 // Removes the finger's entry, as `remove` does, with no comparisons. At the end, it does nothing.
 pub fn FingerMap.remove_at(edit self, finger: Finger) -> ignorable Outcome<V> {
+  claim if result.value is none {
+    identical(self, old self)
+  } else {
+    @passed_fingers_on(old self, (old self).place_of(finger), none)
+  }
+
   if @entry_of(finger) == tree.end { return Outcome { value: none, comparisons: 0 } }
   Outcome { value: @remove_entry(@place_of(finger)), comparisons: 0 }
 }
@@ -214,6 +231,8 @@ fn FingerMap.follow(edit self, follower: Follower, entry: EntryId) {
 }
 
 fn FingerMap.remove_entry(edit self, place: Place) -> V {
+  claim @passed_fingers_on(old self, place, none)
+
   entry = @tree.entry_at(place)
   next = @tree.entry_at(@tree.forward(place, 1).0)
   @named.move_all(entry, next)
@@ -226,3 +245,27 @@ fn FingerMap.entry_of(self, finger: Finger?) -> EntryId {
 }
 
 fn FingerMap.place_of(self, finger: Finger?) -> Place { @tree.place_of(@entry_of(finger)) }
+
+// The claims are written in these terms, which are never compiled.
+
+// Every named finger but the one that was used is on the entry that it was on before.
+spec fn FingerMap.kept_other_fingers(self, before: FingerMap<K, V>, used: Finger?) -> Bool {
+  every id: named.FingerId {
+    used?.id == id or @named.position(id) == before.named.position(id)
+  }
+}
+
+// The same, except that those that were on the entry at `removed` are on the one in the next slot.
+spec fn FingerMap.passed_fingers_on(
+  self,
+  before: FingerMap<K, V>,
+  removed: Place,
+  used: Finger?,
+) -> Bool {
+  gone = before.tree.entry_at(removed)
+  next = before.tree.entry_at(before.tree.forward(removed, 1).0)
+  every id: named.FingerId {
+    was = before.named.position(id)
+    used?.id == id or @named.position(id) == if was == gone { some(next) } else { was }
+  }
+}
