@@ -203,6 +203,12 @@ pub Entries<K, V> is Iterator {
 }
 
 fn FingerMap.locate(self, key: read K, finger: Finger?) -> Landing {
+  // The search ends on the first entry that isn't before the key, wherever it started.
+  tested claim if @tree.key_at(result.place) is some(found) { key <= found }
+  tested claim if @tree.backward(result.place, 1) is (previous, 1) {
+    @tree.key_at(previous) is some(passed) and passed < key
+  }
+
   var comparisons: Size = 0
   (place, follower) = @search(finger, other => {
     comparisons += 1
