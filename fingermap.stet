@@ -62,6 +62,8 @@ pub fn FingerMap.is_empty(self) -> Bool { @tree.size == 0 }
 // Moves the finger to the first entry whose key is at least `key`, or to the end if there's none.
 pub fn FingerMap.seek(edit self, key: read K, finger: Finger? = none) -> Search {
   claim @kept_other_fingers(old self, finger)
+  claim @entry_of(finger) == @tree.entry_at((old self).locate(key, finger).place)
+  claim identical(@tree, old @tree)
 
   landing = @locate(key, finger)
   @follow(landing.follower, @tree.entry_at(landing.place))
@@ -75,6 +77,8 @@ pub fn FingerMap.get<K, V: Owned + Copy>(
   finger: Finger? = none,
 ) -> Outcome<V> {
   claim @kept_other_fingers(old self, finger)
+  claim @entry_of(finger) == @tree.entry_at((old self).locate(key, finger).place)
+  claim identical(@tree, old @tree)
 
   Search { is_found, comparisons } = @seek(key, finger)
   Outcome { value: if is_found { @value_at(finger) } else { none }, comparisons }
@@ -97,6 +101,8 @@ pub fn FingerMap.put(
   finger: Finger? = none,
 ) -> ignorable Outcome<V> {
   claim @kept_other_fingers(old self, finger)
+  claim identical(@value_at(finger), some(old value))
+  claim @size() == (old self).size() + Int(result.value is none)
 
   Landing { place, is_found, comparisons, follower } = @locate(key, finger)
   if not is_found {
