@@ -15,3 +15,13 @@
 5. If my finger's entry is removed, the finger is on the next entry, or at the end.
 6. The count that I'm given is all the comparisons that were made, including those that picked an
    automatic finger.
+
+## Other rules
+- A finger at the end stays at the end when a greater key is added. So does one that was made while
+  the map was empty.
+- `put` on a key that's already there keeps the entry, so the fingers on it stay.
+- Any text can be a finger's name, and a dropped finger's name is free again. The old handle doesn't
+  stand for the new finger.
+- A call that's given a named finger doesn't move the automatic ones, unless it removes their entry.
+- The automatic fingers start at the end. A short move, which takes its finger along, is one of up
+  to about 20 entries, or up to 64 in a small map.
