@@ -48,14 +48,15 @@ test "up to seven interleaved sweeps each keep a finger, whichever way they go" 
   }
 }
 
-test "a busy sweep doesn't take the fingers of six slow ones" {
+test "a busy sweep doesn't take the fingers of six slow ones, whichever way it goes" {
+  (start, step) = each((0, 1), (1000, -1))
   var map = counting(8000)
   for round in 0..10 {
     for slow in 2..8 {
       expect map.get(1000 * slow + round).comparisons <= 5 or round == 0
     }
 
-    for busy in 0..100 { _ = map.get(100 * round + busy) }
+    for busy in 0..100 { _ = map.get(start + step * (100 * round + busy)) }
   }
 }
 
