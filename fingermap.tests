@@ -214,3 +214,39 @@ test "an automatic search is within its limit for the nearest of the seven finge
     }
   }
 }
+
+// The load that bench/timeline.stet times, in small. With no hands, the map picks its own fingers.
+test "a timeline that's loaded, played, merged into and swept gives what the model does" {
+  set_time_limit(120s)
+  hands: [Hand?; 3] = each([some(Hand.first), some(Hand.second), some(Hand.third)], [none; 3])
+  size = 2000
+  var trial = Trial(min_node_width), rng = random.new(4)
+  arrivals = List.filled_by(size, rank => {
+    (rank + if rng.below(10) == 0 { 1 + rng.below(100) } else { 0 }, 8 * rank)
+  })
+
+  for (_, key) in arrivals.sorted() { trial.take_step(:put(key, hands[0])) }
+  trial.check_everything()
+
+  var ranks = [0, size / 2, size - 1]
+  for at in 0..3000 {
+    step = if rng.below(20) == 0 { rng.below(201) } else { rng.below(4) }
+    ranks[at % 3] = (ranks[at % 3] + if at % 3 == 2 { -step } else { step }).floor_mod(size)
+    trial.take_step(:get(8 * ranks[at % 3] + Int(rng.below(3) == 0), hands[at % 3]))
+  }
+
+  ranks = [0; 3]
+  for at in 0..size / 2 {
+    ranks[at % 3] += 1 + rng.below(11)
+    trial.take_step(:put(8 * ranks[at % 3] + 1 + at % 3, hands[at % 3]))
+  }
+
+  trial.check_everything()
+  for at, key in copy trial.model.keys {
+    if at % 3 == 2 { trial.take_step(:remove(key, hands[0])) }
+  }
+
+  trial.check_everything()
+  for _ in 0..size / 2 { trial.take_step(:remove(trial.model.keys[0], hands[0])) }
+  trial.check_everything()
+}
