@@ -10,9 +10,10 @@
 pub module
 
 import ./automatic
+import ./level { Place }
 import ./named
 import ./search
-import ./tree { EntryId, Place, Tree }
+import ./tree { Shift, Tree }
 
 // Nodes have 16 to 64 slots. The limits on comparisons depend on this number.
 const min_node_width = 16
@@ -23,7 +24,7 @@ pub type FingerMap<K: Key + Ordered + Copy + Owned, V: Owned> {
   named: named.Fingers,
   automatic: automatic.Fingers,
 }
-  claim @named.is_valid()
+  tested claim @is_valid()
 
 // A handle for a named finger. Use it only with the map that it came from, or a later copy of that.
 pub type Finger { id: named.FingerId }
@@ -61,12 +62,12 @@ pub fn FingerMap.is_empty(self) -> Bool { @tree.size == 0 }
 
 // Moves the finger to the first entry whose key is at least `key`, or to the end if there's none.
 pub fn FingerMap.seek(edit self, key: read K, finger: Finger? = none) -> Search {
-  claim @kept_other_fingers(old self, finger)
-  claim @entry_of(finger) == @tree.entry_at((old self).locate(key, finger).place)
-  claim identical(@tree, old @tree)
+  tested claim @kept_other_fingers(old self, finger)
+  tested claim @place_of(finger) == (old self).locate(key, finger).place
+  tested claim identical(@tree, old @tree)
 
   landing = @locate(key, finger)
-  @follow(landing.follower, @tree.entry_at(landing.place))
+  @move(landing.follower, landing.place)
   Search { is_found: landing.is_found, comparisons: landing.comparisons }
 }
 
@@ -76,9 +77,9 @@ pub fn FingerMap.get<K, V: Owned + Copy>(
   key: read K,
   finger: Finger? = none,
 ) -> Outcome<V> {
-  claim @kept_other_fingers(old self, finger)
-  claim @entry_of(finger) == @tree.entry_at((old self).locate(key, finger).place)
-  claim identical(@tree, old @tree)
+  tested claim @kept_other_fingers(old self, finger)
+  tested claim @place_of(finger) == (old self).locate(key, finger).place
+  tested claim identical(@tree, old @tree)
 
   Search { is_found, comparisons } = @seek(key, finger)
   Outcome { value: if is_found { @value_at(finger) } else { none }, comparisons }
@@ -90,7 +91,7 @@ pub fn FingerMap.peek(self, key: read K, finger: Finger? = none) -> Outcome<read
 
   Landing { place, is_found, comparisons, .. } = @locate(key, finger)
   if not is_found { return Outcome { value: none, comparisons } }
-  Outcome { value: @tree.value_of(@tree.entry_at(place)), comparisons }
+  Outcome { value: @tree.value_at(place), comparisons }
 }
 
 // Sets a key's value, and returns the one that it replaces. The finger ends on the key's entry.
@@ -100,38 +101,38 @@ pub fn FingerMap.put(
   take value: V,
   finger: Finger? = none,
 ) -> ignorable Outcome<V> {
-  claim @kept_other_fingers(old self, finger)
-  claim identical(@value_at(finger), some(old value))
-  claim @size() == (old self).size() + Int(result.value is none)
+  tested claim @kept_other_fingers(old self, finger)
+  tested claim identical(@value_at(finger), some(old value))
+  tested claim @size() == (old self).size() + Int(result.value is none)
 
   Landing { place, is_found, comparisons, follower } = @locate(key, finger)
   if not is_found {
-    @follow(follower, @tree.insert(place, key, value))
+    inserted = @tree.insert(place, key, value, shift => follow(edit @named, edit @automatic, shift))
+    @move(follower, inserted)
     return Outcome { value: none, comparisons }
   }
 
-  entry = @tree.entry_at(place)
-  @follow(follower, entry)
-  edit stored = @tree.value_of(entry) else panic("an entry that has a key has a value")
+  @move(follower, place)
+  edit stored = @tree.value_at(place) else panic("an entry that has a key has a value")
   Outcome { value: replace(edit stored, value), comparisons }
 }
 
 // Removes a key, and returns its value. Whether or not the key was there, the finger ends on the
 // next greater entry, or at the end. So does every finger that was on the removed entry.
 pub fn FingerMap.remove(edit self, key: read K, finger: Finger? = none) -> ignorable Outcome<V> {
-  claim if result.value is none { @kept_other_fingers(old self, finger) }
-  claim if result.value is not none {
+  tested claim if result.value is none { @kept_other_fingers(old self, finger) }
+  tested claim if result.value is not none {
     @passed_fingers_on(old self, (old self).locate(key, finger).place, finger)
   }
 
   Landing { place, is_found, comparisons, follower } = @locate(key, finger)
-  @follow(follower, @tree.entry_at(place))
+  @move(follower, place)
   Outcome { value: if is_found { @remove_entry(place) } else { none }, comparisons }
 }
 
 // Makes a finger on the first entry, or at the end if the map is empty.
 pub fn FingerMap.add_finger(edit self, name: Str) -> Finger fails NameTaken {
-  Finger { id: @named.add(name, @tree.entry_at(@tree.first())) else fail NameTaken { name } }
+  Finger { id: @named.add(name, tree.first) else fail NameTaken { name } }
 }
 
 pub fn FingerMap.finger_named(self, name: Str) -> Finger? { Finger { id: try @named.find(name) } }
@@ -148,49 +149,48 @@ pub fn FingerMap.key_at(self, finger: Finger? = none) -> read K? { @tree.key_at(
 
 // Returns the value of the finger's entry, to read or edit in place, or none at the end.
 pub fn FingerMap.value_at(self, finger: Finger? = none) -> edit V? {
-  @tree.value_of(@entry_of(finger))
+  @tree.value_at(@place_of(finger))
 }
 
 // Moves a finger to the next entry, or from the last one to the end. Returns false if it was
 // already at the end.
 pub fn FingerMap.advance(edit self, finger: Finger) -> ignorable Bool {
-  (place, steps) = @tree.forward(@place_of(finger), 1)
-  @named.move(finger.id, @tree.entry_at(place))
+  (place, steps) = @tree.leaves.forward(@place_of(finger), 1)
+  @named.move(finger.id, place)
   steps == 1
 }
 
 // Moves a finger to the previous entry. Returns false, and leaves it alone, if there isn't one.
 pub fn FingerMap.retreat(edit self, finger: Finger) -> ignorable Bool {
-  (place, steps) = @tree.backward(@place_of(finger), 1)
-  @named.move(finger.id, @tree.entry_at(place))
+  (place, steps) = @tree.leaves.backward(@place_of(finger), 1)
+  @named.move(finger.id, place)
   steps == 1
 }
 
-pub fn FingerMap.move_to_first(edit self, finger: Finger) {
-  @named.move(finger.id, @tree.entry_at(@tree.first()))
-}
+pub fn FingerMap.move_to_first(edit self, finger: Finger) { @named.move(finger.id, tree.first) }
 
-pub fn FingerMap.move_to_end(edit self, finger: Finger) { @named.move(finger.id, tree.end) }
+pub fn FingerMap.move_to_end(edit self, finger: Finger) { @named.move(finger.id, @tree.last()) }
 
 // Puts a finger where another one is.
 pub fn FingerMap.move_to(edit self, finger: Finger, other: Finger? = none) {
-  @named.move(finger.id, @entry_of(other))
+  @named.move(finger.id, @place_of(other))
 }
 
 // Removes the finger's entry, as `remove` does, with no comparisons. At the end, it does nothing.
 pub fn FingerMap.remove_at(edit self, finger: Finger) -> ignorable Outcome<V> {
-  claim if result.value is none {
+  tested claim if result.value is none {
     identical(self, old self)
   } else {
     @passed_fingers_on(old self, (old self).place_of(finger), none)
   }
 
-  if @entry_of(finger) == tree.end { return Outcome { value: none, comparisons: 0 } }
-  Outcome { value: @remove_entry(@place_of(finger)), comparisons: 0 }
+  place = @place_of(finger)
+  if @tree.key_at(place) is none { return Outcome { value: none, comparisons: 0 } }
+  Outcome { value: @remove_entry(place), comparisons: 0 }
 }
 
 // Goes through the keys and values in ascending order, as in `for (key, value) in map.entries()`.
-pub fn FingerMap.entries(self) -> Entries<K, V> { Entries { tree: @tree, place: @tree.first() } }
+pub fn FingerMap.entries(self) -> Entries<K, V> { Entries { tree: @tree, place: tree.first } }
 
 // Goes through the finger's entry and those after it, without moving the finger.
 pub fn FingerMap.entries_from(self, finger: Finger? = none) -> Entries<K, V> {
@@ -202,8 +202,8 @@ pub type Entries<K: Copy + Owned, V: Owned> { tree: read Tree<K, V>, place: Plac
 pub Entries<K, V> is Iterator {
   fn next(edit self) -> (read K, read V)? {
     key = try @tree.key_at(@place)
-    value = @tree.value_of(@tree.entry_at(@place)) else panic("an entry that has a key has a value")
-    @place = @tree.forward(@place, 1).0
+    value = @tree.value_at(@place) else panic("an entry that has a key has a value")
+    @place = @tree.leaves.forward(@place, 1).0
     (key, value)
   }
 }
@@ -211,7 +211,7 @@ pub Entries<K, V> is Iterator {
 fn FingerMap.locate(self, key: read K, finger: Finger?) -> Landing {
   // The search ends on the first entry that isn't before the key, wherever it started.
   tested claim if @tree.key_at(result.place) is some(found) { key <= found }
-  tested claim if @tree.backward(result.place, 1) is (previous, 1) {
+  tested claim if @tree.leaves.backward(result.place, 1) is (previous, 1) {
     @tree.key_at(previous) is some(passed) and passed < key
   }
 
@@ -235,35 +235,49 @@ fn FingerMap.search(self, finger: Finger?, is_before: fn(K) -> Bool) -> (Place, 
   (place, :automatic(choice))
 }
 
-fn FingerMap.follow(edit self, follower: Follower, entry: EntryId) {
+fn FingerMap.move(edit self, follower: Follower, place: Place) {
   match follower {
-    :named(id) => @named.move(id, entry)
-    :automatic(choice) => @automatic.move(choice, entry)
+    :named(id) => @named.move(id, place)
+    :automatic(choice) => @automatic.move(choice, place)
   }
 }
 
 fn FingerMap.remove_entry(edit self, place: Place) -> V {
-  claim @passed_fingers_on(old self, place, none)
+  tested claim @passed_fingers_on(old self, place, none)
 
-  entry = @tree.entry_at(place)
-  next = @tree.entry_at(@tree.forward(place, 1).0)
-  @named.move_all(entry, next)
-  @automatic.move_all(entry, next)
-  @tree.remove(place)
+  @tree.remove(place, shift => follow(edit @named, edit @automatic, shift))
 }
 
-fn FingerMap.entry_of(self, finger: Finger?) -> EntryId {
-  if finger is some(held) { @named.entry_of(held.id) } else { @automatic.latest_entry() }
+// Keeps every finger on its entry while the tree changes.
+fn follow(edit by_name: named.Fingers, edit unnamed: automatic.Fingers, shift: Shift) {
+  by_name.follow(shift)
+  unnamed.follow(shift)
 }
 
-fn FingerMap.place_of(self, finger: Finger?) -> Place { @tree.place_of(@entry_of(finger)) }
+fn FingerMap.place_of(self, finger: Finger?) -> Place {
+  if finger is some(held) { @named.place_of(held.id) } else { @automatic.latest_place() }
+}
 
 // The claims are written in these terms, which are never compiled.
 
-// Every named finger but the one that was used is on the entry that it was on before.
+// The keys ascend, and every finger is on a slot.
+spec fn FingerMap.is_valid(self) -> Bool {
+  @tree.is_valid()
+    and @named.is_valid()
+    and (every id in @named.all() { @tree.has_slot(@named.place_of(id)) })
+    and @automatic.places().all(place => @tree.has_slot(place))
+    and every leaf in @tree.leaves.all {
+      (every index in 1..leaf.keys.size { leaf.keys[index - 1] < leaf.keys[index] })
+        and if leaf.next is some(next) {
+          leaf.keys[leaf.keys.size - 1] < @tree.leaves.at(next).keys[0]
+        }
+    }
+}
+
+// Every named finger but the one that was used is on the key that it was on before.
 spec fn FingerMap.kept_other_fingers(self, before: FingerMap<K, V>, used: Finger?) -> Bool {
-  every id: named.FingerId {
-    used?.id == id or @named.position(id) == before.named.position(id)
+  every id in before.named.all() {
+    used?.id == id or (@named.has(id) and @key_at(Finger { id }) == before.key_at(Finger { id }))
   }
 }
 
@@ -274,10 +288,10 @@ spec fn FingerMap.passed_fingers_on(
   removed: Place,
   used: Finger?,
 ) -> Bool {
-  gone = before.tree.entry_at(removed)
-  next = before.tree.entry_at(before.tree.forward(removed, 1).0)
-  every id: named.FingerId {
-    was = before.named.position(id)
-    used?.id == id or @named.position(id) == if was == gone { some(next) } else { was }
+  next = before.tree.leaves.forward(removed, 1).0
+  every id in before.named.all() {
+    was = before.named.place_of(id)
+    key = before.tree.key_at(if was == removed { next } else { was })
+    used?.id == id or (@named.has(id) and @key_at(Finger { id }) == key)
   }
 }

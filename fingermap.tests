@@ -140,14 +140,14 @@ fn comparison_limit(distance: Int) -> Int {
 }
 
 fn Trial.automatic_ranks(self) -> List<Int> {
-  automatic.entries_in_row(@map.automatic).map(entry => {
-    key = @map.tree.key_at(@map.tree.place_of(entry)) else return @model.keys.size
+  automatic.places_in_row(@map.automatic).map(place => {
+    key = @map.tree.key_at(place) else return @model.keys.size
     @model.keys.partition_point(other => other < key)
   })
 }
 
 fn Trial.check_everything(self) {
-  _ = tree.checked_entries(@map.tree)
+  _ = tree.checked_places(@map.tree)
   var rank = 0
   for (key, value) in @map.entries() {
     expect key == @model.keys[rank] and value == @model.values[rank]

@@ -1,53 +1,83 @@
 import random
 
+fn slot(leaf: Int, index: Int) -> Place { Place { node: NodeId(u32(leaf)), index } }
+
+fn Fingers.chain_length(self, leaf: NodeId) -> Int {
+  var rest = @chain_of(leaf), length = 0
+  while rest is some(id) {
+    rest = @mark(id).next
+    length += 1
+  }
+
+  length
+}
+
 test "a name has one finger at a time, and a removed finger never comes back" {
   var fingers = Fingers.new()
-  first = try fingers.add("audio", EntryId(1))
-  expect fingers.add("audio", EntryId(2)) is none
-  expect fingers.find("audio") == first and fingers.entry_of(first) == EntryId(1)
+  first = try fingers.add("audio", slot(0, 1))
+  expect fingers.add("audio", slot(0, 2)) is none
+  expect fingers.find("audio") == first and fingers.place_of(first) == slot(0, 1)
 
   fingers.remove(first)
   expect fingers.find("audio") is none
-  second = try fingers.add("audio", EntryId(2))
+  second = try fingers.add("audio", slot(0, 2))
   expect fingers.has(second) and not fingers.has(first)
 }
 
-test "fingers agree with a plain map from name to entry" {
-  var rng = random.new(each(0..8)), fingers = Fingers.new(), model = Map<Text, EntryId>()
+// With many names, crowds form, meet and break up.
+test "fingers agree with a plain map from name to place" {
+  set_time_limit(120s)
+  name_count = each(8, 60)
+  var rng = random.new(each(0..8)), fingers = Fingers.new(), model = Map<Text, Place>()
   for _ in 0..2000 {
-    name = "finger {rng.below(8)}"
-    entry = EntryId(u32(rng.below(6)))
-    other = EntryId(u32(rng.below(6)))
+    name = "finger {rng.below(name_count)}"
+    place = slot(rng.below(2), rng.below(3))
     match (fingers.find(name), rng.below(6)) {
       (none, _) => {
-        expect not model.has(name) and fingers.add(name, entry) is not none
-        model[name] = entry
+        expect not model.has(name) and fingers.add(name, place) is not none
+        model[name] = place
       }
       (some(finger), 0) => {
         fingers.remove(finger)
         _ = model.swap_remove(name)
       }
       (some(finger), 1..=3) => {
-        fingers.move(finger, entry)
-        model[name] = entry
+        fingers.move(finger, place)
+        model[name] = place
       }
-      else => if entry != other {
-        fingers.move_all(entry, other)
+      else => {
+        to = slot(rng.below(2), rng.below(place.index + 1))
+        fingers.follow(Shift { from: place, to })
         for _, edit on in model {
-          if on == entry { on = other }
+          if on.node == place.node and on.index >= place.index {
+            on = Place { node: to.node, index: on.index - place.index + to.index }
+          }
         }
+
+        expect to.node != place.node or fingers.chain_length(to.node) <= 8
       }
     }
 
-    for held, on in model { expect fingers.entry_of(try fingers.find(held)) == on }
-    expect fingers.groups.size <= 6
+    for held, on in model { expect fingers.place_of(try fingers.find(held)) == on }
+    expect fingers.marks.size <= name_count + 12
   }
 }
 
-// If each move touched every finger that had been gathered, this would take five billion steps.
+// If each shift touched every finger that had been gathered, this would take five billion steps.
 test "gathering 100,000 fingers an entry at a time is quick" {
+  set_time_limit(120s)
   var fingers = Fingers.new()
-  all = List.filled_by(100_000, n => fingers.add("{n}", EntryId(u32(n))) else panic("a new name"))
-  for n in 0..100_000 { fingers.move_all(EntryId(u32(n)), EntryId(u32(n + 1))) }
-  expect all.all(finger => fingers.entry_of(finger) == EntryId(100_000))
+  all = List.filled_by(100_000, n => {
+    fingers.add("{n}", slot(n / 10, n % 10)) else panic("a new name")
+  })
+
+  for leaf in 0..10_000 {
+    for _ in 0..10 {
+      fingers.follow(Shift { from: slot(leaf, 1), to: slot(leaf, 0) })
+    }
+
+    fingers.follow(Shift { from: slot(leaf, 0), to: slot(leaf + 1, 0) })
+  }
+
+  expect all.all(finger => fingers.place_of(finger) == slot(10_000, 0))
 }

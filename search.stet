@@ -8,7 +8,8 @@
 // Keys aren't Ordered here either. The caller's `is_before` makes every comparison, and can count
 // them.
 
-import ./tree { Place, Tree }
+import ./level { Node, Nodes, Place }
+import ./tree { Tree }
 
 // Each stride is this many times the last. It takes fewer comparisons than doubling at nearly every
 // distance, since the probes that it saves on the way out outnumber those that it adds to
@@ -33,33 +34,48 @@ pub type Direction = forward | backward
 
 // A gallop in progress. Going forward, the answer isn't before `place`, and going backward it isn't
 // after it. Both stay true of the slot above, so climbing costs no comparison.
-type Scout { direction: Direction, place: Place, stride: Int = 1 }
+type Scout { direction: Direction, place: Place, height: Int = 0, stride: Int = 1 }
 
-// Makes at most one comparison. Returns where the answer is, once that's been passed.
+// Makes at most one stride. Returns the answer, once that's been passed.
 fn Scout.step<K: Copy + Owned, V: Owned>(
   edit self,
   tree: Tree<K, V>,
   is_before: fn(K) -> Bool,
-) -> Span? {
-  if @stride > tree.min_width and tree.place_above(@place.node) is some(above) {
+) -> Place? {
+  if @stride > tree.min_width and tree.place_above(@place.node, @height) is some(above) {
     @place = above
+    @height += 1
     @stride = 1
   }
 
+  if @height == 0 {
+    return narrow(tree.leaves, try @probe(tree.leaves, is_before), is_before)
+  }
+
+  place = narrow(tree.branches, try @probe(tree.branches, is_before), is_before)
+  descend(tree, place, @height, is_before)
+}
+
+// Makes at most one comparison.
+fn Scout.probe<K: Copy + Owned, T: Owned>(
+  edit self,
+  nodes: Nodes<K, T>,
+  is_before: fn(K) -> Bool,
+) -> Span? {
   match @direction {
     :forward => {
-      (probe, steps) = tree.forward(@place, @stride - 1)
-      if not is_slot_before(tree, probe, is_before) {
+      (probe, steps) = nodes.forward(@place, @stride - 1)
+      if not is_slot_before(nodes, probe, is_before) {
         return Span { first: @place, unknown: steps }
       }
 
-      @place = tree.forward(probe, 1).0
+      @place = nodes.forward(probe, 1).0
     }
     :backward => {
-      (probe, steps) = tree.backward(@place, @stride)
+      (probe, steps) = nodes.backward(@place, @stride)
       if steps == 0 { return Span { first: @place, unknown: 0 } }
-      if is_slot_before(tree, probe, is_before) {
-        return Span { first: tree.forward(probe, 1).0, unknown: steps - 1 }
+      if is_slot_before(nodes, probe, is_before) {
+        return Span { first: nodes.forward(probe, 1).0, unknown: steps - 1 }
       }
 
       @place = probe
@@ -70,30 +86,44 @@ fn Scout.step<K: Copy + Owned, V: Owned>(
   none
 }
 
-fn is_slot_before<K: Copy + Owned, V: Owned>(
-  tree: Tree<K, V>,
+fn is_slot_before<K: Copy + Owned, T: Owned>(
+  nodes: Nodes<K, T>,
   place: Place,
   is_before: fn(K) -> Bool,
 ) -> Bool {
-  tree.key_at(place) is some(key) and is_before(key)
+  nodes.key_at(place) is some(key) and is_before(key)
 }
 
-// Narrows a span to one slot, and follows that down to a leaf.
-fn descend<K: Copy + Owned, V: Owned>(
-  tree: Tree<K, V>,
+// Narrows a span to one slot.
+fn narrow<K: Copy + Owned, T: Owned>(
+  nodes: Nodes<K, T>,
   span: Span,
   is_before: fn(K) -> Bool,
 ) -> Place {
-  steps = bisect(span.unknown, n => is_slot_before(tree, tree.forward(span.first, n).0, is_before))
-  var place = tree.forward(span.first, steps).0
-  while tree.node_below(place) is some(node) {
-    // The node's last slot has the same key as the slot above, so it's known not to be before.
-    keys = tree.keys_in(node)
-    unknown = keys.size - Int(tree.key_at(place) is not none)
-    place = Place { node, index: bisect(unknown, index => is_before(keys[index])) }
+  steps =
+    bisect(span.unknown, n => is_slot_before(nodes, nodes.forward(span.first, n).0, is_before))
+  nodes.forward(span.first, steps).0
+}
+
+// Follows a branch's slot down to a leaf.
+fn descend<K: Copy + Owned, V: Owned>(
+  tree: Tree<K, V>,
+  start: Place,
+  height: Int,
+  is_before: fn(K) -> Bool,
+) -> Place {
+  var child = tree.branches.at(start.node).items[start.index]
+  for _ in 1..height {
+    branch = tree.branches.at(child)
+    child = branch.items[index_in(branch, is_before)]
   }
 
-  place
+  Place { node: child, index: index_in(tree.leaves.at(child), is_before) }
+}
+
+// A node's last slot has the same key as the slot above, so it's known not to be before.
+fn index_in<K: Owned, T: Owned>(node: Node<K, T>, is_before: fn(K) -> Bool) -> Size {
+  bisect(node.width() - 1, index => is_before(node.keys[index]))
 }
 
 // Searches from any place in a leaf.
@@ -102,14 +132,14 @@ pub fn from_place<K: Copy + Owned, V: Owned>(
   start: Place,
   is_before: fn(K) -> Bool,
 ) -> Place {
-  var scout = if is_slot_before(tree, start, is_before) {
-    Scout { direction: :forward, place: tree.forward(start, 1).0 }
+  var scout = if is_slot_before(tree.leaves, start, is_before) {
+    Scout { direction: :forward, place: tree.leaves.forward(start, 1).0 }
   } else {
     Scout { direction: :backward, place: start }
   }
 
   loop {
-    if scout.step(tree, is_before) is some(span) { return descend(tree, span, is_before) }
+    if scout.step(tree, is_before) is some(answer) { return answer }
   }
 }
 
@@ -128,9 +158,8 @@ pub fn between<K: Copy + Owned, V: Owned>(
   ]
   loop {
     for edit scout in scouts {
-      span = scout.step(tree, is_before) else continue
-      has_climbed = tree.node_below(span.first) is not none
-      return (descend(tree, span, is_before), if has_climbed { none } else { scout.direction })
+      answer = scout.step(tree, is_before) else continue
+      return (answer, if scout.height > 0 { none } else { scout.direction })
     }
   }
 }

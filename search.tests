@@ -1,5 +1,4 @@
 import random
-import ./tree { EntryId }
 
 test "bisect finds every boundary, in as many comparisons as the count has bits" {
   for count in 0..70 {
@@ -30,18 +29,22 @@ fn sample(min_width: Int, size: Size, history: History) -> Sample {
     :thinned => keys = List.filled_by(2 * size, n => n / 2)
   }
 
-  var built = Tree<Int, Int>.new(min_width), entries = List<EntryId>(), start = built.first()
+  var built = Tree<Int, Int>.new(min_width), start = tree.first
   for key in keys {
-    entry = built.insert(from_place(built, start, other => other < key), key, key)
-    entries.push(entry)
-    start = built.place_of(entry)
+    start = built.insert(from_place(built, start, other => other < key), key, key, _ => {})
   }
 
   if history is :thinned {
-    for at in 0..entries.size by 2 { _ = built.remove(built.place_of(entries[at])) }
+    // Each key is there twice.
+    start = tree.first
+    for _ in 0..size {
+      second = built.leaves.forward(start, 1).0
+      start = second
+      _ = built.remove(second, shift => { start = shift.apply(start) })
+    }
   }
 
-  places = tree.checked_entries(built).map(entry => built.place_of(entry))
+  places = tree.checked_places(built)
   expect places.size == size + 1
   for rank in 0..size { expect built.key_at(places[rank]) == rank }
   Sample { tree: built, places }

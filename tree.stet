@@ -1,259 +1,247 @@
 // A level-linked B+ tree. It keeps entries in the places where it's told to put them, and can't
 // compare keys, since its K isn't Ordered.
 //
-// Every level has the same form: a row of slots, cut into nodes that are linked both ways. A leaf's
-// slot holds an entry and its key. A branch's slot holds a node and a copy of that node's last key.
-// The last slot of each level has no key, and stands for the end of the map. So an insertion, which
-// always goes before some slot, never changes the key above it.
+// A branch's slot holds a child and a copy of that child's last key. An insertion always goes
+// before some slot, so it never changes the key above it. A node's height is 0 for a leaf, 1 for a
+// leaf's parent, and so on.
 
-// An entry keeps its id for as long as it's in the tree, whichever leaf it moves to. That's how a
-// finger survives splits and merges.
-pub type EntryId = distinct u32
+import ./level { Node, NodeId, Nodes, Place }
 
-pub type NodeId = distinct u32
-
-// The entry in the last slot of the leaves. It has no key or value.
-pub const end = EntryId(0)
+// A slot's index has to fit in a byte, even in two nodes that were just joined.
+const max_min_width = 32
 
 // A split or a merge keeps its left node, so the first leaf never changes.
 const first_leaf = NodeId(0)
 
-// A slot on any level. It's only good until the tree is next changed.
-pub data Place { node: NodeId, index: Int }
+// Says that the slots from `from` to the end of its leaf have moved, and now start at `to`. A
+// change reports each of these as it goes, which is how a finger survives splits and merges.
+pub data Shift { from: Place, to: Place }
 
-type Node<K: Owned> {
-  // One for each child, except that the last node of a level has one fewer.
-  keys: List<K>,
-  // EntryIds in a leaf, and NodeIds in a branch.
-  children: List<u32>,
-  is_leaf: Bool,
-  parent: NodeId? = none,
-  previous: NodeId? = none,
-  next: NodeId? = none,
+// Returns where the slot at `place` is after the shift.
+pub fn Shift.apply(self, place: Place) -> Place {
+  if place.node != @from.node or place.index < @from.index { return place }
+  Place { node: @to.node, index: @to.index + place.index - @from.index }
 }
 
 pub type Tree<K: Copy + Owned, V: Owned> {
   // The fewest slots that a node may have, unless it's the root.
   pub readonly min_width: Int,
   pub readonly size: Size = 0,
-  nodes: List<Node<K>>,
-  // These two are indexed by EntryId.
-  leaves: List<NodeId>,
-  values: List<V?>,
-  // Ids that were given up, to be used again.
-  spare_nodes: List<NodeId> = [],
-  spare_entries: List<EntryId> = [],
+  pub readonly leaves: Nodes<K, V>,
+  pub readonly branches: Nodes<K, NodeId>,
+  last_leaf: NodeId = first_leaf,
 }
 
 pub fn Tree.new(min_width: Int) -> Tree<K, V> {
-  require min_width >= 2
+  require 2 <= min_width <= max_min_width
 
-  Tree {
-    min_width,
-    nodes: [Node { keys: [], children: [u32(end)], is_leaf: true }],
-    leaves: [first_leaf],
-    values: [none],
-  }
+  var leaves = Nodes<K, V>.new()
+  _ = leaves.add(Node {})
+  Tree { min_width, leaves, branches: Nodes.new() }
 }
 
 // The halves of a split are well above the minimum, so they aren't soon merged again.
 fn Tree.max_width(self) -> Int { 4 * @min_width }
 
-fn Tree.node(self, id: NodeId) -> edit Node<K> { @nodes[u32(id)] }
-
-// Returns the place of the first entry, which is the end if the tree is empty.
-pub fn Tree.first(self) -> Place { Place { node: first_leaf, index: 0 } }
+// The place of the first entry, which is the end if the tree is empty.
+pub const first = Place { node: first_leaf, index: 0 }
 
 // Returns the place of the end.
-pub fn Tree.last(self) -> Place { @place_of(end) }
-
-pub fn Tree.keys_in(self, id: NodeId) -> [K] { @node(id).keys }
-
-// Returns the node in a branch's slot, or none for a leaf's slot.
-pub fn Tree.node_below(self, place: Place) -> NodeId? {
-  node = @node(place.node)
-  if node.is_leaf { none } else { NodeId(node.children[place.index]) }
-}
-
-// Returns none for the last slot of a level.
-pub fn Tree.key_at(self, place: Place) -> read K? { @node(place.node).keys.get(place.index) }
-
-pub fn Tree.entry_at(self, place: Place) -> EntryId {
-  require @node(place.node).is_leaf
-
-  EntryId(@node(place.node).children[place.index])
+pub fn Tree.last(self) -> Place {
+  Place { node: @last_leaf, index: @leaves.at(@last_leaf).keys.size }
 }
 
 // Returns none for the end.
-pub fn Tree.value_of(self, entry: EntryId) -> edit V? { try @values[u32(entry)] }
+pub fn Tree.key_at(self, place: Place) -> read K? { @leaves.key_at(place) }
 
-pub fn Tree.place_of(self, entry: EntryId) -> Place { @place_in(@leaves[u32(entry)], u32(entry)) }
-
-// Returns the slot that holds this node, or none for the root.
-pub fn Tree.place_above(self, id: NodeId) -> Place? { @place_in(try @node(id).parent, u32(id)) }
-
-fn Tree.place_in(self, node: NodeId, child: u32) -> Place {
-  index = @node(node).children.find(child) else panic("a child is listed in its parent")
-  Place { node, index }
+// Returns none for the end.
+pub fn Tree.value_at(self, place: Place) -> edit V? {
+  @leaves.at(place.node).items.get(place.index)
 }
 
-// Goes `steps` slots along a level, stopping at its last. Also returns how many steps it took.
-pub fn Tree.forward(self, start: Place, steps: Int) -> (Place, Int) {
-  var id = start.node, index = start.index + steps
-  loop {
-    node = @node(id)
-    last = node.children.size - 1
-    if index <= last { return (Place { node: id, index }, steps) }
-    id = node.next else return (Place { node: id, index: last }, steps - (index - last))
-    index -= node.children.size
-  }
+// Returns the slot that holds a node, or none for the root.
+pub fn Tree.place_above(self, id: NodeId, height: Int) -> Place? {
+  if height == 0 { @leaves.at(id).place_above() } else { @branches.at(id).place_above() }
 }
 
-// Goes `steps` slots back along a level, stopping at its first. Also returns how many it took.
-pub fn Tree.backward(self, start: Place, steps: Int) -> (Place, Int) {
-  var id = start.node, index = start.index - steps
-  while index < 0 {
-    id = @node(id).previous else return (Place { node: id, index: 0 }, steps + index)
-    index += @node(id).children.size
-  }
-
-  (Place { node: id, index }, steps)
-}
-
-// Adds an entry just before the one at `place`. The caller sees to it that the key belongs there.
-pub fn Tree.insert(edit self, place: Place, take key: K, take value: V) -> EntryId {
-  require @node(place.node).is_leaf
-
-  entry = @spare_entries.pop() else { @new_entry_id() }
-  @values[u32(entry)] = value
-  @leaves[u32(entry)] = place.node
+// Adds an entry just before the one at `place`, and returns where it ends up. The caller sees to it
+// that the key belongs there.
+pub fn Tree.insert(
+  edit self,
+  place: Place,
+  take key: K,
+  take value: V,
+  report: fn(Shift),
+) -> Place {
+  edit leaf = @leaves.at(place.node)
+  leaf.keys.insert(place.index, key)
+  leaf.items.insert(place.index, value)
   @size += 1
-  @add_slot(place, key, u32(entry))
-  entry
+  report(Shift { from: place, to: Place { ..place, index: place.index + 1 } })
+  if leaf.width() <= @max_width() { return place }
+
+  report(@split_leaf(place.node))
+  @leaves.forward(place, 0).0
 }
 
-fn Tree.new_entry_id(edit self) -> EntryId {
-  entry = EntryId(u32(@values.size))
-  @values.push(none)
-  @leaves.push(first_leaf)
-  entry
+// Moves the second half of a leaf to a new neighbor.
+fn Tree.split_leaf(edit self, left: NodeId) -> Shift {
+  above = @leaves.at(left).place_above() else { @add_root(left, 1) }
+  cut = Place { node: left, index: @leaves.at(left).width() / 2 }
+  right = @leaves.split(cut)
+  if left == @last_leaf { @last_leaf = right }
+  @add_child_after(above, 1, copy @leaves.at(left).keys[cut.index - 1], right)
+  Shift { from: cut, to: Place { node: right, index: 0 } }
 }
 
-fn Tree.add_slot(edit self, place: Place, take key: K, child: u32) {
-  edit node = @node(place.node)
-  node.keys.insert(place.index, key)
-  node.children.insert(place.index, child)
+fn Tree.split_branch_if_too_wide(edit self, left: NodeId, height: Int) {
+  if @branches.at(left).width() <= @max_width() { return }
+  above = @branches.at(left).place_above() else { @add_root(left, height + 1) }
+  cut = Place { node: left, index: @branches.at(left).width() / 2 }
+  right = @branches.split(cut)
+  @adopt_children(Place { node: right, index: 0 }, height)
+  @add_child_after(above, height + 1, copy @branches.at(left).keys[cut.index - 1], right)
+}
+
+// The child at `place` was split. Its old key is now the right half's last, and `key` is its own.
+fn Tree.add_child_after(edit self, place: Place, height: Int, take key: K, right: NodeId) {
+  edit branch = @branches.at(place.node)
+  branch.keys.insert(place.index, key)
+  branch.items.insert(place.index + 1, right)
+  @adopt_children(place, height)
 
   // allow(may-not-terminate): each call is one level nearer the root.
-  @split_if_too_wide(place.node)
-}
-
-// Moves the second half of a node to a new neighbor.
-fn Tree.split_if_too_wide(edit self, left_id: NodeId) {
-  if @node(left_id).children.size <= @max_width() { return }
-  above = @place_above(left_id) else { @add_root(left_id) }
-
-  edit left = @node(left_id)
-  half = left.children.size / 2
-  last_key = copy left.keys[half - 1]
-  right = Node {
-    keys: left.keys.split_off(half),
-    children: left.children.split_off(half),
-    is_leaf: left.is_leaf,
-    parent: above.node,
-  }
-
-  right_id = @add_node(right)
-  @link(right_id, @node(left_id).next)
-  @link(left_id, right_id)
-
-  // The old slot's key is now the right half's last, so it's the left half that needs a new slot.
-  @node(above.node).children[above.index] = u32(right_id)
-  @add_slot(above, last_key, u32(left_id))
+  @split_branch_if_too_wide(place.node, height)
 }
 
 // Puts a new root above the old one, and returns its only slot.
-fn Tree.add_root(edit self, old_root: NodeId) -> Place {
-  Place { node: @add_node(Node { keys: [], children: [u32(old_root)], is_leaf: false }), index: 0 }
+fn Tree.add_root(edit self, old_root: NodeId, height: Int) -> Place {
+  place = Place { node: @branches.add(Node { items: [old_root] }), index: 0 }
+  @adopt_children(place, height)
+  place
 }
 
-fn Tree.add_node(edit self, take node: Node<K>) -> NodeId {
-  id = @spare_nodes.pop() else { NodeId(u32(@nodes.size)) }
-  if u32(id) < @nodes.size { @nodes[u32(id)] = node } else { @nodes.push(node) }
-  @adopt_children(id)
-  id
-}
-
-// Removes the entry at `place`, and returns its value. Its id may be given to a later entry.
-pub fn Tree.remove(edit self, place: Place) -> V {
-  entry = @entry_at(place)
-  value = @values[u32(entry)].take() else panic("the end is never removed")
-  @spare_entries.push(entry)
-  @size -= 1
-
-  edit leaf = @node(place.node)
+// Removes the entry at `place`, and returns its value. The shifts leave that place on the next
+// entry.
+pub fn Tree.remove(edit self, place: Place, report: fn(Shift)) -> V {
+  edit leaf = @leaves.at(place.node)
   leaf.keys.remove(place.index)
-  leaf.children.remove(place.index)
-  if place.index == leaf.children.size { @copy_last_key_up(place.node) }
-  @merge_if_too_narrow(place.node)
+  value = leaf.items.remove(place.index)
+  @size -= 1
+  report(Shift { from: Place { ..place, index: place.index + 1 }, to: place })
+
+  if place.index == leaf.keys.size and leaf.next is some(next) {
+    report(Shift { from: place, to: Place { node: next, index: 0 } })
+    @copy_last_key_up(place.node)
+  }
+
+  if @leaves.at(place.node).width() < @min_width { @merge_leaf(place.node, report) }
   value
 }
 
-// Gives a node's new last key to each slot above it that had the old one.
+// Gives a leaf's new last key to each slot above it that had the old one.
 fn Tree.copy_last_key_up(edit self, id: NodeId) {
-  above = @place_above(id) else panic("only the last node of a level can be the root")
-  last_key = copy @node(id).keys[@node(id).keys.size - 1]
-  edit parent = @node(above.node)
-  parent.keys[above.index] = last_key
-
-  // allow(may-not-terminate): each call is one level nearer the root.
-  if above.index == parent.children.size - 1 { @copy_last_key_up(above.node) }
-}
-
-// Joins a node to a sibling. If that makes one that's too wide, it's split evenly again.
-fn Tree.merge_if_too_narrow(edit self, id: NodeId) {
-  if @node(id).children.size >= @min_width { return }
-  above = @place_above(id) else return @drop_root_if_needless(id)
-
-  // The left node takes over the right one's key in the parent, since that's now its last.
-  index = max(above.index - 1, 0)
-  edit parent = @node(above.node)
-  left_id = NodeId(parent.children[index])
-  right_id = NodeId(parent.children.remove(index + 1))
-  parent.keys.remove(index)
-
-  right = @remove_node(right_id)
-  @link(left_id, right.next)
-  @node(left_id).keys.append(take right.keys)
-  @node(left_id).children.append(take right.children)
-  @adopt_children(left_id)
-
-  @split_if_too_wide(left_id)
-
-  // allow(may-not-terminate): each call is one level nearer the root.
-  @merge_if_too_narrow(above.node)
-}
-
-fn Tree.drop_root_if_needless(edit self, root: NodeId) {
-  if @node(root).is_leaf or @node(root).children.size > 1 { return }
-  only_child = NodeId(@remove_node(root).children[0])
-  @node(only_child).parent = none
-}
-
-fn Tree.remove_node(edit self, id: NodeId) -> Node<K> {
-  @spare_nodes.push(id)
-  replace(edit @node(id), Node { keys: [], children: [], is_leaf: true })
-}
-
-// Points each of a node's children back at it.
-fn Tree.adopt_children(edit self, id: NodeId) {
-  for index in 0..@node(id).children.size {
-    child = @node(id).children[index]
-    if @node(id).is_leaf { @leaves[child] = id } else { @nodes[child].parent = id }
+  leaf = @leaves.at(id)
+  var above = leaf.place_above()
+  loop {
+    place = above else panic("only the last node of a level can be the root")
+    edit branch = @branches.at(place.node)
+    branch.keys[place.index] = leaf.keys[leaf.keys.size - 1]
+    if place.index < branch.width() - 1 { return }
+    above = branch.place_above()
   }
 }
 
-fn Tree.link(edit self, left: NodeId, right: NodeId?) {
-  @node(left).next = right
-  if right is some(id) { @node(id).previous = left }
+// Joins a leaf to a sibling. If that makes one that's too wide, it's split evenly again.
+fn Tree.merge_leaf(edit self, id: NodeId, report: fn(Shift)) {
+  above = @leaves.at(id).place_above() else return
+  (left, right) = @remove_boundary_beside(above, 1)
+  if right == @last_leaf { @last_leaf = left }
+  report(Shift { from: Place { node: right, index: 0 }, to: @leaves.join(left, right) })
+  if @leaves.at(left).width() > @max_width() { report(@split_leaf(left)) }
+  @merge_branch_if_too_narrow(above.node, 1)
+}
+
+fn Tree.merge_branch_if_too_narrow(edit self, id: NodeId, height: Int) {
+  if @branches.at(id).width() >= @min_width { return }
+  above = @branches.at(id).place_above() else return @drop_root_if_needless(id, height)
+  (left, right) = @remove_boundary_beside(above, height + 1)
+  @adopt_children(@branches.join(left, right), height)
+  @split_branch_if_too_wide(left, height)
+
+  // allow(may-not-terminate): each call is one level nearer the root.
+  @merge_branch_if_too_narrow(above.node, height + 1)
+}
+
+// Makes one slot of a branch's slot and its neighbor, and returns the two children, to be joined.
+// The left one takes over the right one's key, since that will be its last.
+fn Tree.remove_boundary_beside(edit self, place: Place, height: Int) -> (NodeId, NodeId) {
+  index = max(place.index - 1, 0)
+  edit branch = @branches.at(place.node)
+  branch.keys.remove(index)
+  children = (branch.items[index], branch.items.remove(index + 1))
+  @adopt_children(Place { ..place, index }, height)
+  children
+}
+
+fn Tree.drop_root_if_needless(edit self, root: NodeId, height: Int) {
+  if @branches.at(root).width() > 1 { return }
+  child = @branches.remove(root).items[0]
+  if height == 1 { @leaves.at(child).parent = none } else { @branches.at(child).parent = none }
+}
+
+// Points a branch's children back at their slots, from `start` on.
+fn Tree.adopt_children(edit self, start: Place, height: Int) {
+  for index in start.index..@branches.at(start.node).items.size {
+    place = Place { ..start, index }
+    child = @branches.at(start.node).items[index]
+    if height == 1 {
+      @leaves.at(child).hang_from(place)
+    } else {
+      @branches.at(child).hang_from(place)
+    }
+  }
+}
+
+// The claims are written in these terms, which are never compiled.
+
+pub spec fn Tree.has_slot(self, place: Place) -> Bool {
+  @leaves.is_in_use(place.node) and 0 <= place.index < @leaves.at(place.node).width()
+}
+
+// What can be seen of the tree's shape from each node. The tests check the rest.
+pub spec fn Tree.is_valid(self) -> Bool {
+  2 <= @min_width <= max_min_width
+    and @leaves.is_valid()
+    and @branches.is_valid()
+    and @leaves.ids().filter(id => @leaves.at(id).previous is none) == [first_leaf]
+    and @leaves.ids().filter(id => @leaves.at(id).next is none) == [@last_leaf]
+    and @size == @leaves.all.sum(leaf => leaf.items.size)
+    and @branches.all.sum(branch => branch.items.size)
+      == @leaves.ids().size + @branches.ids().size - 1
+    and (every id in @leaves.ids() {
+      leaf = @leaves.at(id)
+      leaf.items.size == leaf.keys.size and @fits_in(id, leaf)
+    })
+    and every id in @branches.ids() {
+      branch = @branches.at(id)
+      branch.items.size == branch.width() and branch.width() >= 2 and @fits_in(id, branch)
+    }
+}
+
+// The node has a fair width, and the slot above it has its id and its last key.
+spec fn Tree.fits_in<K: Copy + Owned, V: Owned, T: Owned>(
+  self,
+  id: NodeId,
+  node: Node<K, T>,
+) -> Bool {
+  node.width() <= @max_width()
+    and if node.place_above() is some(above) {
+      node.width() >= @min_width
+        and @branches.is_in_use(above.node)
+        and @branches.at(above.node).items.get(above.index) == id
+        and identical(@branches.key_at(above), node.keys.get(node.width() - 1))
+    } else {
+      node.previous is none and node.next is none
+    }
 }

@@ -1,51 +1,63 @@
 import random
 
-// Checks every link, key and width in the tree, a level at a time from the root. Returns the
-// entries in order, with the end last.
-pub fn checked_entries<V: Owned>(tree: Tree<Int, V>) -> List<EntryId> {
-  var root = first_leaf
-  while tree.node(root).parent is some(parent) { root = parent }
-  expect tree.node(root).is_leaf or tree.node(root).children.size >= 2
-
-  var level: List<NodeId> = [root], node_count = 0
-  loop {
-    node_count += level.size
-    for at, id in level {
-      node = tree.node(id)
-      expect node.previous == level.get(at - 1) and node.next == level.get(at + 1)
-      expect node.is_leaf == tree.node(level[0]).is_leaf
-      expect node.keys.size == node.children.size - Int(node.next is none)
-      expect node.children.size <= 4 * tree.min_width
-      expect id == root or node.children.size >= tree.min_width
-      for index, child in node.children {
-        if node.is_leaf {
-          expect tree.place_of(EntryId(child)) == Place { node: id, index }
-        } else {
-          below = tree.node(NodeId(child))
-          expect tree.place_above(NodeId(child)) == Place { node: id, index }
-          expect node.keys.get(index) == below.keys.get(below.children.size - 1)
-        }
-      }
-    }
-
-    children = level.flat_map(id => copy tree.node(id).children)
-    if tree.node(level[0]).is_leaf {
-      expect level[0] == first_leaf and children.last() == u32(end)
-      expect children.size == tree.size + 1
-      expect tree.values.count(value => value is not none) == tree.size
-      expect tree.values.size == children.size + tree.spare_entries.size
-      expect tree.nodes.size == node_count + tree.spare_nodes.size
-      return children.map(child => EntryId(child))
-    }
-
-    level = children.map(child => NodeId(child))
+// Checks the links and widths of one level, whose nodes are listed in order.
+fn check_level<T: Owned>(nodes: Nodes<Int, T>, ids: [NodeId], min_width: Int) {
+  for at, id in ids {
+    node = nodes.at(id)
+    expect node.previous == ids.get(at - 1) and node.next == ids.get(at + 1)
+    expect node.width() <= 4 * min_width
+    expect node.parent is none or node.width() >= min_width
   }
 }
 
+// Checks every link, key and width in the tree, a level at a time from the root. Returns the places
+// of the entries in order, with the end last.
+pub fn checked_places<V: Owned>(tree: Tree<Int, V>) -> List<Place> {
+  var root = first_leaf
+  for below in 0..height(tree) - 1 { root = tree.place_above(root, below)?.node else root }
+  expect height(tree) == 1 or tree.branches.at(root).width() >= 2
+
+  var ids: List<NodeId> = [root], branch_count = 0
+  for below in reverse 0..height(tree) - 1 {
+    branch_count += ids.size
+    check_level(tree.branches, ids, tree.min_width)
+    for id in ids {
+      branch = tree.branches.at(id)
+      expect branch.items.size == branch.width()
+      for index, child in branch.items {
+        expect tree.place_above(child, below) == Place { node: id, index }
+        expect branch.keys.get(index)
+          == if below == 0 {
+            last_key(tree.leaves.at(child))
+          } else {
+            last_key(tree.branches.at(child))
+          }
+      }
+    }
+
+    ids = ids.flat_map(id => copy tree.branches.at(id).items)
+  }
+
+  check_level(tree.leaves, ids, tree.min_width)
+  expect ids.all(id => tree.leaves.at(id).items.size == tree.leaves.at(id).keys.size)
+  expect tree.branches.all.size == branch_count + tree.branches.spare.size
+  expect tree.leaves.all.size == ids.size + tree.leaves.spare.size
+  expect tree.leaves.all.sum(leaf => leaf.items.size) == tree.size
+
+  places = ids.flat_map(node => {
+    List.filled_by(tree.leaves.at(node).width(), index => Place { node, index })
+  })
+
+  expect places.size == tree.size + 1 and places[0] == first and places.last() == tree.last()
+  places
+}
+
+fn last_key<T: Owned>(node: Node<Int, T>) -> Int? { node.keys.get(node.width() - 1) }
+
 pub fn height<V: Owned>(tree: Tree<Int, V>) -> Int {
   var id = first_leaf, levels = 1
-  while tree.node(id).parent is some(parent) {
-    id = parent
+  while tree.place_above(id, levels - 1) is some(above) {
+    id = above.node
     levels += 1
   }
 
@@ -53,37 +65,46 @@ pub fn height<V: Owned>(tree: Tree<Int, V>) -> Int {
 }
 
 // A tree with the narrowest nodes, beside a list of what it should hold. The tree never compares
-// keys, so here they're just serial numbers.
+// keys, so here they're just serial numbers. Each entry's place is kept up by the shifts alone.
 type Pair {
   tree: Tree<Int, Text> = Tree.new(2),
-  entries: List<EntryId> = [end],
+  places: List<Place> = [first],
   keys: List<Int> = [],
   serial: Int = 0,
 }
 
+fn follow(edit places: [Place], shift: Shift) {
+  for edit place in places { place = shift.apply(place) }
+}
+
 fn Pair.insert(edit self, at: Int) {
   @serial += 1
-  @entries.insert(at, @tree.insert(@tree.place_of(@entries[at]), @serial, "v{@serial}"))
+  before = @places[at]
+  place = @tree.insert(before, @serial, "v{@serial}", shift => follow(edit @places, shift))
+  @places.insert(at, place)
   @keys.insert(at, @serial)
 }
 
 fn Pair.remove(edit self, at: Int) {
-  expect @tree.remove(@tree.place_of(@entries.remove(at))) == "v{@keys.remove(at)}"
+  place = @places[at]
+  expect @tree.remove(place, shift => follow(edit @places, shift)) == "v{@keys.remove(at)}"
+  expect @places[at] == @places[at + 1]
+  @places.remove(at)
 }
 
 fn Pair.check(self) {
-  expect checked_entries(@tree) == @entries
+  expect checked_places(@tree) == @places
   for at, key in @keys {
-    expect @tree.key_at(@tree.place_of(@entries[at])) == key
-    expect @tree.value_of(@entries[at]) == "v{key}"
+    expect @tree.key_at(@places[at]) == key
+    expect @tree.value_at(@places[at]) == "v{key}"
   }
 }
 
 test "an empty tree has only its end" {
   tree = Tree<Int, Text>.new(2)
-  expect checked_entries(tree) == [end]
-  expect tree.entry_at(tree.first()) == end
-  expect tree.key_at(tree.first()) is none and tree.value_of(end) is none
+  expect checked_places(tree) == [first]
+  expect tree.last() == first
+  expect tree.key_at(first) is none and tree.value_at(first) is none
 }
 
 type Side = front | middle | back
@@ -96,11 +117,11 @@ fn Side.pick(self, count: Int) -> Int {
   }
 }
 
-test "entries keep their ids and their order through splits on every level" {
+test "entries keep their order, and can be followed, through splits on every level" {
   side = each(Side.all)
   var pair = Pair {}
   for _ in 0..250 {
-    pair.insert(side.pick(pair.entries.size))
+    pair.insert(side.pick(pair.places.size))
     pair.check()
   }
 
@@ -110,22 +131,22 @@ test "entries keep their ids and their order through splits on every level" {
 test "steps along a level cross its links and stop at its ends" {
   var pair = Pair {}
   for at in 0..30 { pair.insert(at) }
-  places = pair.entries.map(entry => pair.tree.place_of(entry))
+  places = pair.places
   for at, place in places {
     for steps in 0..35 {
       ahead = min(at + steps, 30)
       behind = max(at - steps, 0)
-      expect pair.tree.forward(place, steps) == (places[ahead], ahead - at)
-      expect pair.tree.backward(place, steps) == (places[behind], at - behind)
+      expect pair.tree.leaves.forward(place, steps) == (places[ahead], ahead - at)
+      expect pair.tree.leaves.backward(place, steps) == (places[behind], at - behind)
     }
   }
 }
 
-test "entries keep their ids and their order through merges, until the tree is empty" {
+test "entries keep their order, and can be followed, through merges, until the tree is empty" {
   grown_at = each(Side.all)
   cut_at = each(Side.all)
   var pair = Pair {}
-  for _ in 0..250 { pair.insert(grown_at.pick(pair.entries.size)) }
+  for _ in 0..250 { pair.insert(grown_at.pick(pair.places.size)) }
   while not pair.keys.is_empty() {
     pair.remove(cut_at.pick(pair.keys.size))
     pair.check()
@@ -137,10 +158,10 @@ test "entries keep their ids and their order through merges, until the tree is e
 test "a merge with a full sibling is split again" {
   var pair = Pair {}
   for _ in 0..11 { pair.insert(pair.keys.size) }
-  expect pair.tree.nodes.filter(node => node.is_leaf).map(node => node.children.size) == [4, 8]
+  expect pair.tree.leaves.all.map(leaf => leaf.width()) == [4, 8]
   for _ in 0..3 { pair.remove(0) }
   pair.check()
-  expect pair.tree.node(first_leaf).children.size == 4 and height(pair.tree) == 2
+  expect pair.tree.leaves.at(first_leaf).width() == 4 and height(pair.tree) == 2
 }
 
 test "a tree stays sound as it grows and shrinks at random" {
@@ -148,7 +169,7 @@ test "a tree stays sound as it grows and shrinks at random" {
   for percent_inserts in [90, 50, 15, 80, 10] {
     for _ in 0..250 {
       if pair.keys.is_empty() or rng.below(100) < percent_inserts {
-        pair.insert(rng.below(pair.entries.size))
+        pair.insert(rng.below(pair.places.size))
       } else {
         pair.remove(rng.below(pair.keys.size))
       }
@@ -167,5 +188,5 @@ test "a steady turnover of entries needs no more memory" {
   }
 
   pair.check()
-  expect pair.tree.values.size == 51 and pair.tree.nodes.size <= 20
+  expect pair.tree.size == 50 and pair.tree.leaves.all.size + pair.tree.branches.all.size <= 20
 }

@@ -1,0 +1,130 @@
+// The nodes of a tree, and the links along its levels. It can't compare keys, since its K isn't
+// Ordered.
+//
+// Every level has the same form: a row of slots, cut into nodes that are linked both ways. A slot
+// holds a key and an item, which is a value in a leaf and a child in a branch. The last slot of
+// each level has no key, and stands for the end of the map.
+
+pub type NodeId = distinct u32
+
+// A slot on any level. Inserting or removing one changes the places of those after it in the node.
+pub data Place { node: NodeId, index: Int }
+
+// These fields come to 64 bytes, which is one line of the processor's cache.
+pub data Node<K: Owned, T: Owned> {
+  // One for each slot, except that the last node of a level has one fewer.
+  keys: List<K> = [],
+  // One for each slot, except that the last leaf has one fewer.
+  items: List<T> = [],
+  previous: NodeId? = none,
+  next: NodeId? = none,
+  parent: NodeId? = none,
+  index_in_parent: u8 = 0,
+}
+
+// Returns how many slots the node has.
+pub fn Node.width(self) -> Int { @keys.size + Int(@next is none) }
+
+// Returns the slot that holds this node, or none for the root.
+pub fn Node.place_above(self) -> Place? { Place { node: try @parent, index: @index_in_parent } }
+
+pub fn Node.hang_from(edit self, place: Place) {
+  @parent = place.node
+  @index_in_parent = u8(place.index)
+}
+
+// All the leaves of a tree, or all its branches.
+pub type Nodes<K: Copy + Owned, T: Owned> {
+  pub readonly all: List<Node<K, T>>,
+  // Ids that were given up, to be used again.
+  pub readonly spare: List<NodeId>,
+}
+
+pub fn Nodes.new() -> Nodes<K, T> { Nodes { all: [], spare: [] } }
+
+pub fn Nodes.at(self, id: NodeId) -> edit Node<K, T> { @all[u32(id)] }
+
+// Returns none for the last slot of a level.
+pub fn Nodes.key_at(self, place: Place) -> read K? { @at(place.node).keys.get(place.index) }
+
+// Goes `steps` slots along a level, stopping at its last. Also returns how many steps it took.
+pub fn Nodes.forward(self, start: Place, steps: Int) -> (Place, Int) {
+  var id = start.node, index = start.index + steps
+  loop {
+    node = @at(id)
+    size = node.keys.size
+    if index < size { return (Place { node: id, index }, steps) }
+    id = node.next else return (Place { node: id, index: size }, steps - (index - size))
+    index -= size
+  }
+}
+
+// Goes `steps` slots back along a level, stopping at its first. Also returns how many it took.
+pub fn Nodes.backward(self, start: Place, steps: Int) -> (Place, Int) {
+  var id = start.node, index = start.index - steps
+  while index < 0 {
+    id = @at(id).previous else return (Place { node: id, index: 0 }, steps + index)
+    index += @at(id).keys.size
+  }
+
+  (Place { node: id, index }, steps)
+}
+
+pub fn Nodes.add(edit self, take node: Node<K, T>) -> NodeId {
+  id = @spare.pop() else { NodeId(u32(@all.size)) }
+  if u32(id) < @all.size { @all[u32(id)] = node } else { @all.push(node) }
+  id
+}
+
+pub fn Nodes.remove(edit self, id: NodeId) -> Node<K, T> {
+  @spare.push(id)
+  replace(edit @at(id), Node {})
+}
+
+// Moves the slots from `cut` on to a new neighbor, which has no parent yet.
+pub fn Nodes.split(edit self, cut: Place) -> NodeId {
+  edit left = @at(cut.node)
+  right = Node { keys: left.keys.split_off(cut.index), items: left.items.split_off(cut.index) }
+  right_id = @add(right)
+  @link(right_id, @at(cut.node).next)
+  @link(cut.node, right_id)
+  right_id
+}
+
+// Moves all the slots of a node to the one before it. Returns the place of the first that moved.
+pub fn Nodes.join(edit self, left_id: NodeId, right_id: NodeId) -> Place {
+  right = @remove(right_id)
+  @link(left_id, right.next)
+  edit left = @at(left_id)
+  seam = Place { node: left_id, index: left.keys.size }
+  left.keys.append(take right.keys)
+  left.items.append(take right.items)
+  seam
+}
+
+fn Nodes.link(edit self, left: NodeId, right: NodeId?) {
+  @at(left).next = right
+  if right is some(id) { @at(id).previous = left }
+}
+
+// The claims are written in these terms, which are never compiled.
+
+pub spec fn Nodes.is_in_use(self, id: NodeId) -> Bool { u32(id) < @all.size and not @spare.has(id) }
+
+pub spec fn Nodes.ids(self) -> List<NodeId> {
+  range_list(0, @all.size).map(at => NodeId(u32(at))).filter(id => @is_in_use(id))
+}
+
+// Neighbors point at each other. A spare node is empty, and is listed once.
+pub spec fn Nodes.is_valid(self) -> Bool {
+  @ids().size + @spare.size == @all.size
+    and (every id in @spare { u32(id) < @all.size and identical(@at(id), Node<K, T> {}) })
+    and every id in @ids() {
+      (if @at(id).next is some(next) {
+        next != id and @is_in_use(next) and @at(next).previous == id
+      })
+        and if @at(id).previous is some(previous) {
+          @is_in_use(previous) and @at(previous).next == id
+        }
+    }
+}
