@@ -1,17 +1,20 @@
 // For tests of the whole map, which check that these stay in key order.
-pub fn places_in_row(fingers: Fingers) -> List<Place> { fingers.row.map(finger => finger.place) }
+pub fn places_in_row(fingers: Fingers) -> List<Place> { copy fingers.row[1..=finger_count] }
 
 fn slot(index: Int) -> Place { Place { ..first, index } }
 
 test "a finger can move from any part of the row to any other" {
-  from = each(0..finger_count)
-  to = each(0..finger_count)
+  oldest = each(1..=finger_count)
+  gap = each(0..=finger_count)
   var fingers = Fingers.new()
-  for index in 0..finger_count { fingers.move(Choice { from: index, to: index }, slot(index)) }
+  for turn in 0..finger_count {
+    seat = (oldest - 1 + turn) % finger_count + 1
+    fingers.move(Choice { gap: seat, near: seat }, slot(seat))
+  }
 
   var expected = places_in_row(fingers)
-  expected.remove(from)
-  expected.insert(to, slot(99))
-  fingers.move(Choice { from, to }, slot(99))
+  expected.insert(gap, slot(99))
+  expected.retain(place => place != slot(oldest))
+  fingers.move(Choice { gap, near: none }, slot(99))
   expect places_in_row(fingers) == expected and fingers.latest_place() == slot(99)
 }

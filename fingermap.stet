@@ -72,7 +72,7 @@ pub fn FingerMap.seek(edit self, key: read K, finger: Finger? = none) -> Search 
 }
 
 // Seeks a key, and returns a copy of its value. To avoid the copy, use `seek` and `value_at`.
-pub fn FingerMap.get<K, V: Owned + Copy>(
+pub inline fn FingerMap.get<K, V: Owned + Copy>(
   edit self,
   key: read K,
   finger: Finger? = none,
@@ -81,8 +81,10 @@ pub fn FingerMap.get<K, V: Owned + Copy>(
   tested claim @place_of(finger) == (old self).locate(key, finger).place
   tested claim identical(@tree, old @tree)
 
-  Search { is_found, comparisons } = @seek(key, finger)
-  Outcome { value: if is_found { @value_at(finger) } else { none }, comparisons }
+  Landing { place, is_found, comparisons, follower } = @locate(key, finger)
+  @move(follower, place)
+  value = @tree.value_at(place) else return Outcome { value: none, comparisons }
+  Outcome { value: if is_found { value } else { none }, comparisons }
 }
 
 // Looks a key up without moving the finger, so it works on a map that can only be read.
@@ -155,16 +157,18 @@ pub fn FingerMap.value_at(self, finger: Finger? = none) -> edit V? {
 // Moves a finger to the next entry, or from the last one to the end. Returns false if it was
 // already at the end.
 pub fn FingerMap.advance(edit self, finger: Finger) -> ignorable Bool {
-  (place, steps) = @tree.leaves.forward(@place_of(finger), 1)
-  @named.move(finger.id, place)
-  steps == 1
+  place = @place_of(finger)
+  if @tree.key_at(place) is none { return false }
+  @named.move(finger.id, @tree.leaves.step(place, 1))
+  true
 }
 
 // Moves a finger to the previous entry. Returns false, and leaves it alone, if there isn't one.
 pub fn FingerMap.retreat(edit self, finger: Finger) -> ignorable Bool {
-  (place, steps) = @tree.leaves.backward(@place_of(finger), 1)
-  @named.move(finger.id, place)
-  steps == 1
+  place = @place_of(finger)
+  if place == tree.first { return false }
+  @named.move(finger.id, @tree.leaves.step(place, -1))
+  true
 }
 
 pub fn FingerMap.move_to_first(edit self, finger: Finger) { @named.move(finger.id, tree.first) }
@@ -203,16 +207,16 @@ pub Entries<K, V> is Iterator {
   fn next(edit self) -> (read K, read V)? {
     key = try @tree.key_at(@place)
     value = @tree.value_at(@place) else panic("an entry that has a key has a value")
-    @place = @tree.leaves.forward(@place, 1).0
+    @place = @tree.leaves.step(@place, 1)
     (key, value)
   }
 }
 
-fn FingerMap.locate(self, key: read K, finger: Finger?) -> Landing {
+inline fn FingerMap.locate(self, key: read K, finger: Finger?) -> Landing {
   // The search ends on the first entry that isn't before the key, wherever it started.
   tested claim if @tree.key_at(result.place) is some(found) { key <= found }
-  tested claim if @tree.leaves.backward(result.place, 1) is (previous, 1) {
-    @tree.key_at(previous) is some(passed) and passed < key
+  tested claim if result.place != tree.first {
+    @tree.key_at(@tree.leaves.step(result.place, -1)) is some(passed) and passed < key
   }
 
   var comparisons: Size = 0
@@ -226,7 +230,7 @@ fn FingerMap.locate(self, key: read K, finger: Finger?) -> Landing {
   Landing { place, is_found: other == key, comparisons: comparisons + 1, follower }
 }
 
-fn FingerMap.search(self, finger: Finger?, is_before: fn(K) -> Bool) -> (Place, Follower) {
+inline fn FingerMap.search(self, finger: Finger?, is_before: fn(K) -> Bool) -> (Place, Follower) {
   if finger is some(held) {
     return (search.from_place(@tree, @place_of(held), is_before), :named(held.id))
   }
@@ -235,7 +239,7 @@ fn FingerMap.search(self, finger: Finger?, is_before: fn(K) -> Bool) -> (Place, 
   (place, :automatic(choice))
 }
 
-fn FingerMap.move(edit self, follower: Follower, place: Place) {
+inline fn FingerMap.move(edit self, follower: Follower, place: Place) {
   match follower {
     :named(id) => @named.move(id, place)
     :automatic(choice) => @automatic.move(choice, place)
@@ -288,7 +292,7 @@ spec fn FingerMap.passed_fingers_on(
   removed: Place,
   used: Finger?,
 ) -> Bool {
-  next = before.tree.leaves.forward(removed, 1).0
+  next = before.tree.leaves.step(removed, 1)
   every id in before.named.all() {
     was = before.named.place_of(id)
     key = before.tree.key_at(if was == removed { next } else { was })

@@ -5,6 +5,8 @@
 // holds a key and an item, which is a value in a leaf and a child in a branch. The last slot of
 // each level has no key, and stands for the end of the map.
 
+import hint
+
 pub type NodeId = distinct u32
 
 // A slot on any level. Inserting or removing one changes the places of those after it in the node.
@@ -45,29 +47,32 @@ pub fn Nodes.new() -> Nodes<K, T> { Nodes { all: [], spare: [] } }
 pub fn Nodes.at(self, id: NodeId) -> edit Node<K, T> { @all[u32(id)] }
 
 // Returns none for the last slot of a level.
-pub fn Nodes.key_at(self, place: Place) -> read K? { @at(place.node).keys.get(place.index) }
+pub inline fn Nodes.key_at(self, place: Place) -> read K? { @at(place.node).keys.get(place.index) }
 
-// Goes `steps` slots along a level, stopping at its last. Also returns how many steps it took.
-pub fn Nodes.forward(self, start: Place, steps: Int) -> (Place, Int) {
-  var id = start.node, index = start.index + steps
-  loop {
-    node = @at(id)
-    size = node.keys.size
-    if index < size { return (Place { node: id, index }, steps) }
-    id = node.next else return (Place { node: id, index: size }, steps - (index - size))
-    index -= size
-  }
+// Returns the place that's `steps` slots along a level, either way. If that's beyond one of the
+// level's ends, its index is out of range for the node at that end.
+pub inline fn Nodes.step(self, start: Place, steps: Int) -> Place {
+  index = start.index + steps
+  if 0 <= index < @at(start.node).keys.size { return Place { ..start, index } }
+  hint.cold_path()
+  @cross(start, steps)
 }
 
-// Goes `steps` slots back along a level, stopping at its first. Also returns how many it took.
-pub fn Nodes.backward(self, start: Place, steps: Int) -> (Place, Int) {
-  var id = start.node, index = start.index - steps
-  while index < 0 {
-    id = @at(id).previous else return (Place { node: id, index: 0 }, steps + index)
+// The same, for a step that's likely to leave the node.
+pub fn Nodes.cross(self, start: Place, steps: Int) -> Place {
+  hint.no_inline()
+  var id = start.node, index = start.index + steps
+  while index < 0 and @at(id).previous is some(previous) {
+    id = previous
     index += @at(id).keys.size
   }
 
-  (Place { node: id, index }, steps)
+  while index >= @at(id).keys.size and @at(id).next is some(next) {
+    index -= @at(id).keys.size
+    id = next
+  }
+
+  Place { node: id, index }
 }
 
 pub fn Nodes.add(edit self, take node: Node<K, T>) -> NodeId {

@@ -53,7 +53,7 @@ pub fn Fingers.has(self, finger: FingerId) -> Bool {
 
 pub fn Fingers.find(self, name: Str) -> FingerId? { @by_name.get(name) }
 
-pub fn Fingers.place_of(self, finger: FingerId) -> Place {
+pub inline fn Fingers.place_of(self, finger: FingerId) -> Place {
   require @has(finger)
   tested claim @position(finger) == result
 
@@ -92,7 +92,7 @@ pub fn Fingers.remove(edit self, finger: FingerId) {
   @spare_marks.push(finger.mark)
 }
 
-pub fn Fingers.move(edit self, finger: FingerId, to: Place) {
+pub inline fn Fingers.move(edit self, finger: FingerId, to: Place) {
   require @has(finger)
   tested claim if (old self).is_valid() { @is_valid() }
   tested claim @position(finger) == to

@@ -6,8 +6,10 @@
 // never has to climb just to get around a boundary between subtrees.
 //
 // Keys aren't Ordered here either. The caller's `is_before` makes every comparison, and can count
-// them.
+// them. A processor can't guess how one will turn out, so where it can be, the result is used as a
+// number and not to choose a branch.
 
+import hint
 import ./level { Node, Nodes, Place }
 import ./tree { Tree }
 
@@ -16,28 +18,47 @@ import ./tree { Tree }
 // bisecting.
 const stride_growth = 4
 
-// Returns how many of `count` sorted items are before the wanted key.
-pub fn bisect(count: Size, is_before: fn(Int) -> Bool) -> Size {
-  var low: Size = 0, high = count
-  while low < high {
-    middle = (low + high) / 2
-    if is_before(middle) { low = middle + 1 } else { high = middle }
+// Finds which of `count` sorted items is the first that isn't before the wanted key, given that the
+// last one isn't.
+pub inline fn bisect(count: Int, is_before: fn(Int) -> Bool) -> Int {
+  var low = 0, left = count
+  while left > 1 {
+    half = left >> 1
+    low += half * Int(is_before(low + half - 1))
+    left -= half
   }
 
   low
 }
 
-// On one level, the answer is at or under `first`, or one of the `unknown` slots that follow it.
-type Span { first: Place, unknown: Size }
+// The same for four items, with no loop.
+inline fn bisect_four(is_before: fn(Int) -> Bool) -> Int {
+  low = 2 * Int(is_before(1))
+  low + Int(is_before(low))
+}
+
+// Says whether the slot that's `steps` from `start` is before the wanted key. A level is taken to
+// go on for ever both ways, with keys so low or high that they needn't be compared.
+inline fn probe<K: Copy + Owned, T: Owned>(
+  nodes: Nodes<K, T>,
+  start: Place,
+  steps: Int,
+  is_before: fn(K) -> Bool,
+) -> Bool {
+  if nodes.at(start.node).keys.get(start.index + steps) is some(key) { return is_before(key) }
+  hint.cold_path()
+  place = nodes.cross(start, steps)
+  if nodes.key_at(place) is some(key) { is_before(key) } else { place.index < 0 }
+}
 
 pub type Direction = forward | backward
 
 // A gallop in progress. Going forward, the answer isn't before `place`, and going backward it isn't
 // after it. Both stay true of the slot above, so climbing costs no comparison.
-type Scout { direction: Direction, place: Place, height: Int = 0, stride: Int = 1 }
+type Scout { direction: Direction, place: Place, stride: Int, height: Int = 0 }
 
-// Makes at most one stride. Returns the answer, once that's been passed.
-fn Scout.step<K: Copy + Owned, V: Owned>(
+// Makes one stride. Returns the answer, if that's been passed.
+inline fn Scout.step<K: Copy + Owned, V: Owned>(
   edit self,
   tree: Tree<K, V>,
   is_before: fn(K) -> Bool,
@@ -45,68 +66,33 @@ fn Scout.step<K: Copy + Owned, V: Owned>(
   if @stride > tree.min_width and tree.place_above(@place.node, @height) is some(above) {
     @place = above
     @height += 1
-    @stride = 1
+    @stride = stride_growth
   }
 
-  if @height == 0 {
-    return narrow(tree.leaves, try @probe(tree.leaves, is_before), is_before)
-  }
-
-  place = narrow(tree.branches, try @probe(tree.branches, is_before), is_before)
-  descend(tree, place, @height, is_before)
+  if @height == 0 { return @stride_along(tree.leaves, is_before) }
+  descend(tree, try @stride_along(tree.branches, is_before), @height, is_before)
 }
 
-// Makes at most one comparison.
-fn Scout.probe<K: Copy + Owned, T: Owned>(
+// Returns the slot that the answer is at or under, if that's been passed.
+inline fn Scout.stride_along<K: Copy + Owned, T: Owned>(
   edit self,
   nodes: Nodes<K, T>,
   is_before: fn(K) -> Bool,
-) -> Span? {
-  match @direction {
-    :forward => {
-      (probe, steps) = nodes.forward(@place, @stride - 1)
-      if not is_slot_before(nodes, probe, is_before) {
-        return Span { first: @place, unknown: steps }
-      }
-
-      @place = nodes.forward(probe, 1).0
-    }
-    :backward => {
-      (probe, steps) = nodes.backward(@place, @stride)
-      if steps == 0 { return Span { first: @place, unknown: 0 } }
-      if is_slot_before(nodes, probe, is_before) {
-        return Span { first: nodes.forward(probe, 1).0, unknown: steps - 1 }
-      }
-
-      @place = probe
-    }
+) -> Place? {
+  is_forward = @direction is :forward
+  if probe(nodes, @place, if is_forward { @stride - 1 } else { -@stride }, is_before)
+      == is_forward {
+    @place = nodes.step(@place, if is_forward { @stride } else { -@stride })
+    @stride *= stride_growth
+    return none
   }
 
-  @stride *= stride_growth
-  none
-}
-
-fn is_slot_before<K: Copy + Owned, T: Owned>(
-  nodes: Nodes<K, T>,
-  place: Place,
-  is_before: fn(K) -> Bool,
-) -> Bool {
-  nodes.key_at(place) is some(key) and is_before(key)
-}
-
-// Narrows a span to one slot.
-fn narrow<K: Copy + Owned, T: Owned>(
-  nodes: Nodes<K, T>,
-  span: Span,
-  is_before: fn(K) -> Bool,
-) -> Place {
-  steps =
-    bisect(span.unknown, n => is_slot_before(nodes, nodes.forward(span.first, n).0, is_before))
-  nodes.forward(span.first, steps).0
+  low = if is_forward { 0 } else { 1 - @stride }
+  nodes.step(@place, low + bisect(@stride, n => probe(nodes, @place, low + n, is_before)))
 }
 
 // Follows a branch's slot down to a leaf.
-fn descend<K: Copy + Owned, V: Owned>(
+inline fn descend<K: Copy + Owned, V: Owned>(
   tree: Tree<K, V>,
   start: Place,
   height: Int,
@@ -122,44 +108,98 @@ fn descend<K: Copy + Owned, V: Owned>(
 }
 
 // A node's last slot has the same key as the slot above, so it's known not to be before.
-fn index_in<K: Owned, T: Owned>(node: Node<K, T>, is_before: fn(K) -> Bool) -> Size {
-  bisect(node.width() - 1, index => is_before(node.keys[index]))
+inline fn index_in<K: Owned, T: Owned>(node: Node<K, T>, is_before: fn(K) -> Bool) -> Int {
+  bisect(node.width(), index => is_before(node.keys[index]))
 }
 
-// Searches from any place in a leaf.
-pub fn from_place<K: Copy + Owned, V: Owned>(
+// Searches from any place in a leaf. Most searches end within the first two strides, so those are
+// written out, with one path for both directions.
+pub inline fn from_place<K: Copy + Owned, V: Owned>(
   tree: Tree<K, V>,
   start: Place,
   is_before: fn(K) -> Bool,
 ) -> Place {
-  var scout = if is_slot_before(tree.leaves, start, is_before) {
-    Scout { direction: :forward, place: tree.leaves.forward(start, 1).0 }
-  } else {
-    Scout { direction: :backward, place: start }
+  leaves = tree.leaves
+
+  // Going forward, the strides land 1 and then 5 slots on, and leave the answer among 2 to 5. Going
+  // backward, they land on -1 and -5, and leave it among -4 to -1.
+  ahead = Int(probe(leaves, start, 0, is_before))
+  sign = 2 * ahead - 1
+  var steps = ahead
+  if Int(probe(leaves, start, sign, is_before)) == ahead {
+    if Int(probe(leaves, start, 5 * sign, is_before)) == ahead {
+      return gallop_from(tree, start, if ahead == 1 { :forward } else { :backward }, is_before)
+    }
+
+    low = 6 * ahead - 4
+    steps = low + bisect_four(n => probe(leaves, start, low + n, is_before))
   }
 
+  leaves.step(start, steps)
+}
+
+// Makes a scout that has taken its first two strides from a finger.
+inline fn scout_from<K: Copy + Owned, V: Owned>(
+  tree: Tree<K, V>,
+  finger: Place,
+  direction: Direction,
+) -> Scout {
+  place = tree.leaves.step(finger, if direction is :forward { 6 } else { -5 })
+  Scout { direction, place, stride: stride_growth * stride_growth }
+}
+
+fn gallop_from<K: Copy + Owned, V: Owned>(
+  tree: Tree<K, V>,
+  start: Place,
+  direction: Direction,
+  is_before: fn(K) -> Bool,
+) -> Place {
+  hint.no_inline()
+  var scout = scout_from(tree, start, direction)
   loop {
     if scout.step(tree, is_before) is some(answer) { return answer }
   }
 }
 
-// Searches from both sides at once, so that the cost depends on the nearer. The answer has to be in
-// the leaves from `low` to `high`. If it was found without climbing, this also says which way the
-// gallop that found it was going.
-pub fn between<K: Copy + Owned, V: Owned>(
+// Searches from both sides at once, so that the cost depends on the nearer. The answer has to be
+// after `low`, which may be just before the first entry, and not after `high`. If it was found
+// without climbing, this also says which way the gallop that found it was going.
+pub inline fn between<K: Copy + Owned, V: Owned>(
   tree: Tree<K, V>,
   low: Place,
   high: Place,
   is_before: fn(K) -> Bool,
 ) -> (Place, Direction?) {
-  var scouts = [
-    Scout { direction: :forward, place: low },
-    Scout { direction: :backward, place: high },
-  ]
+  leaves = tree.leaves
+  if not probe(leaves, low, 1, is_before) { return (leaves.step(low, 1), :forward) }
+  if probe(leaves, high, -1, is_before) { return (high, :backward) }
+  if not probe(leaves, low, 5, is_before) {
+    return (leaves.step(low, 2 + bisect_four(n => probe(leaves, low, 2 + n, is_before))), :forward)
+  }
+
+  if probe(leaves, high, -5, is_before) {
+    steps = bisect_four(n => probe(leaves, high, n - 4, is_before)) - 4
+    return (leaves.step(high, steps), :backward)
+  }
+
+  gallop_between(tree, low, high, is_before)
+}
+
+fn gallop_between<K: Copy + Owned, V: Owned>(
+  tree: Tree<K, V>,
+  low: Place,
+  high: Place,
+  is_before: fn(K) -> Bool,
+) -> (Place, Direction?) {
+  hint.no_inline()
+  var rising = scout_from(tree, low, :forward), falling = scout_from(tree, high, :backward)
   loop {
-    for edit scout in scouts {
-      answer = scout.step(tree, is_before) else continue
-      return (answer, if scout.height > 0 { none } else { scout.direction })
+    if rising.step(tree, is_before) is some(answer) {
+      return (answer, if rising.height > 0 { none } else { :forward })
+    }
+
+    if falling.step(tree, is_before) is some(answer) {
+      return (answer, if falling.height > 0 { none } else { :backward })
     }
   }
 }

@@ -4,7 +4,7 @@ test "bisect finds every boundary, in as many comparisons as the count has bits"
   for count in 0..70 {
     for boundary in 0..=count {
       var comparisons = 0
-      found = bisect(count, index => {
+      found = bisect(count + 1, index => {
         comparisons += 1
         index < boundary
       })
@@ -38,7 +38,7 @@ fn sample(min_width: Int, size: Size, history: History) -> Sample {
     // Each key is there twice.
     start = tree.first
     for _ in 0..size {
-      second = built.leaves.forward(start, 1).0
+      second = built.leaves.step(start, 1)
       start = second
       _ = built.remove(second, shift => { start = shift.apply(start) })
     }
@@ -97,7 +97,8 @@ test "every pair of starts finds every answer between them" {
   for low in 0..places.size {
     for high in low..places.size {
       for wanted in low..=high {
-        (found, _) = between(tree, places[low], places[high], key => key < wanted)
+        (found, _) =
+          between(tree, tree.leaves.step(places[low], -1), places[high], key => key < wanted)
         expect found == places[wanted]
       }
     }
@@ -114,7 +115,7 @@ test "from two sides, it takes at most 5 + 3 log2(d + 1) comparisons, where d is
       distance = min(wanted - low + 1, high - wanted)
       if distance > 2000 and wanted % 37 != 0 { continue }
       var comparisons = 0
-      (found, near) = between(tree, places[low], places[high], key => {
+      (found, near) = between(tree, tree.leaves.step(places[low], -1), places[high], key => {
         comparisons += 1
         key < wanted
       })

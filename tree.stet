@@ -81,7 +81,7 @@ pub fn Tree.insert(
   if leaf.width() <= @max_width() { return place }
 
   report(@split_leaf(place.node))
-  @leaves.forward(place, 0).0
+  @leaves.step(place, 0)
 }
 
 // Moves the second half of a leaf to a new neighbor.

@@ -128,7 +128,7 @@ test "entries keep their order, and can be followed, through splits on every lev
   expect height(pair.tree) == 4
 }
 
-test "steps along a level cross its links and stop at its ends" {
+test "steps along a level cross its links, and run off its ends" {
   var pair = Pair {}
   for at in 0..30 { pair.insert(at) }
   places = pair.places
@@ -136,8 +136,10 @@ test "steps along a level cross its links and stop at its ends" {
     for steps in 0..35 {
       ahead = min(at + steps, 30)
       behind = max(at - steps, 0)
-      expect pair.tree.leaves.forward(place, steps) == (places[ahead], ahead - at)
-      expect pair.tree.leaves.backward(place, steps) == (places[behind], at - behind)
+      expect pair.tree.leaves.step(place, steps)
+        == Place { ..places[ahead], index: places[ahead].index + at + steps - ahead }
+      expect pair.tree.leaves.step(place, -steps)
+        == Place { ..places[behind], index: places[behind].index + at - steps - behind }
     }
   }
 }
