@@ -15,8 +15,8 @@ import ./named
 import ./search
 import ./tree { Shift, Tree }
 
-// Nodes have 16 to 64 slots. The limits on comparisons depend on this number.
-const min_node_width = 16
+// Nodes have 32 to 128 slots. The limits on comparisons depend on this number.
+const min_node_width = 32
 
 // Keys can't be floats, since a NaN has no place in the order.
 pub type FingerMap<K: Key + Ordered + Copy + Owned, V: Owned> {

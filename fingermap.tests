@@ -130,7 +130,7 @@ fn Trial.take_step(edit self, step: Step) {
 // The model hasn't taken the step yet.
 fn Trial.check_outcome(self, outcome: Outcome<Int>, key: Int, hand: Hand?) {
   expect outcome.value == @model.value_of(key)
-  if @map.tree.min_width != min_node_width { return }
+  if @map.tree.min_width < 16 { return }
   distance = (@model.rank_of(key) - @model.ranks[seat(hand)]).abs()
   expect outcome.comparisons <= comparison_limit(distance) + if hand is none { 6 } else { 0 }
 }
@@ -188,7 +188,7 @@ fn Trial.random_step(self, edit rng: random.Rng, percent_puts: Int) -> Step {
 
 test "long runs that fill and empty the map give what the model does" {
   set_time_limit(120s)
-  (min_width, peak) = each((2, 400), (min_node_width, 4000))
+  (min_width, peak, height) = each((2, 400, 3), (16, 4000, 3), (min_node_width, 4000, 2))
   var trial = Trial(min_width), rng = random.new(each(1, 2)), steps = 0
   for (goal, percent_puts) in [(peak, 80), (20, 10), (200, 50), (0, 0)] {
     while trial.map.size() != goal {
@@ -198,7 +198,7 @@ test "long runs that fill and empty the map give what the model does" {
     }
 
     trial.check_everything()
-    if goal == peak { expect tree.height(trial.map.tree) >= 3 }
+    if goal == peak { expect tree.height(trial.map.tree) >= height }
   }
 }
 

@@ -35,6 +35,12 @@ pub fn Node.hang_from(edit self, place: Place) {
   @index_in_parent = u8(place.index)
 }
 
+// Starts loading a list into the processor's cache. Its items' size isn't known here. Asking for
+// every third reaches all of a list of Texts, and costs little more for Ints than every eighth.
+pub inline fn prefetch_all<T>(items: [T]) {
+  for index in 0..items.size by 3 { items.prefetch(index) }
+}
+
 // All the leaves of a tree, or all its branches.
 pub type Nodes<K: Copy + Owned, T: Owned> {
   pub readonly all: List<Node<K, T>>,

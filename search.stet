@@ -10,7 +10,7 @@
 // number and not to choose a branch.
 
 import hint
-import ./level { Node, Nodes, Place }
+import ./level { Node, Nodes, Place, prefetch_all }
 import ./tree { Tree }
 
 // Each stride is this many times the last. It takes fewer comparisons than doubling at nearly every
@@ -104,7 +104,11 @@ inline fn descend<K: Copy + Owned, V: Owned>(
     child = branch.items[index_in(branch, is_before)]
   }
 
-  Place { node: child, index: index_in(tree.leaves.at(child), is_before) }
+  // Otherwise each step of bisecting could wait for memory in turn.
+  leaf = tree.leaves.at(child)
+  prefetch_all(leaf.keys)
+  prefetch_all(leaf.items)
+  Place { node: child, index: index_in(leaf, is_before) }
 }
 
 // A node's last slot has the same key as the slot above, so it's known not to be before.
@@ -135,7 +139,24 @@ pub inline fn from_place<K: Copy + Owned, V: Owned>(
     steps = low + bisect_four(n => probe(leaves, start, low + n, is_before))
   }
 
-  leaves.step(start, steps)
+  arrive(tree, start, steps)
+}
+
+// Returns the place that's a few steps from a finger.
+inline fn arrive<K: Copy + Owned, V: Owned>(tree: Tree<K, V>, start: Place, steps: Int) -> Place {
+  index = start.index + steps
+  if 0 <= index < tree.leaves.at(start.node).keys.size { return Place { ..start, index } }
+  hint.cold_path()
+  arrive_at(tree, start, tree.leaves.cross(start, steps))
+}
+
+inline fn arrive_at<K: Copy + Owned, V: Owned>(
+  tree: Tree<K, V>,
+  start: Place,
+  answer: Place,
+) -> Place {
+  if answer.node != start.node { tree.prefetch_beyond(start.node, answer.node) }
+  answer
 }
 
 // Makes a scout that has taken its first two strides from a finger.
@@ -157,7 +178,7 @@ fn gallop_from<K: Copy + Owned, V: Owned>(
   hint.no_inline()
   var scout = scout_from(tree, start, direction)
   loop {
-    if scout.step(tree, is_before) is some(answer) { return answer }
+    if scout.step(tree, is_before) is some(answer) { return arrive_at(tree, start, answer) }
   }
 }
 
@@ -171,15 +192,15 @@ pub inline fn between<K: Copy + Owned, V: Owned>(
   is_before: fn(K) -> Bool,
 ) -> (Place, Direction?) {
   leaves = tree.leaves
-  if not probe(leaves, low, 1, is_before) { return (leaves.step(low, 1), :forward) }
+  if not probe(leaves, low, 1, is_before) { return (arrive(tree, low, 1), :forward) }
   if probe(leaves, high, -1, is_before) { return (high, :backward) }
   if not probe(leaves, low, 5, is_before) {
-    return (leaves.step(low, 2 + bisect_four(n => probe(leaves, low, 2 + n, is_before))), :forward)
+    return (arrive(tree, low, 2 + bisect_four(n => probe(leaves, low, 2 + n, is_before))), :forward)
   }
 
   if probe(leaves, high, -5, is_before) {
     steps = bisect_four(n => probe(leaves, high, n - 4, is_before)) - 4
-    return (leaves.step(high, steps), :backward)
+    return (arrive(tree, high, steps), :backward)
   }
 
   gallop_between(tree, low, high, is_before)
@@ -195,11 +216,11 @@ fn gallop_between<K: Copy + Owned, V: Owned>(
   var rising = scout_from(tree, low, :forward), falling = scout_from(tree, high, :backward)
   loop {
     if rising.step(tree, is_before) is some(answer) {
-      return (answer, if rising.height > 0 { none } else { :forward })
+      return (arrive_at(tree, low, answer), if rising.height > 0 { none } else { :forward })
     }
 
     if falling.step(tree, is_before) is some(answer) {
-      return (answer, if falling.height > 0 { none } else { :backward })
+      return (arrive_at(tree, high, answer), if falling.height > 0 { none } else { :backward })
     }
   }
 }

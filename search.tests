@@ -62,8 +62,8 @@ test "every start finds every answer" {
 // With the width that the map uses. The map adds one comparison, to see if the key is there.
 test "passing d entries takes at most 2 + 3 log2(d + 1) comparisons" {
   set_time_limit(120s)
-  Sample { tree, places } = sample(16, 40_000, each(History.all))
-  for start in [0, 1, 15, 16, 31, 32, 255, 256, 1023, 1024, 16_383, 16_384, 39_999, 40_000] {
+  Sample { tree, places } = sample(32, 40_000, each(History.all))
+  for start in [0, 1, 31, 32, 63, 64, 1023, 1024, 4095, 4096, 16_383, 16_384, 39_999, 40_000] {
     for wanted, answer in places {
       distance = (wanted - start).abs()
       if distance > 2000 and wanted % 37 != 0 { continue }
@@ -109,7 +109,7 @@ test "every pair of starts finds every answer between them" {
 // the entry after a finger, so it's one closer than the finger is.
 test "from two sides, it takes at most 5 + 3 log2(d + 1) comparisons, where d is to the nearer" {
   set_time_limit(120s)
-  Sample { tree, places } = sample(16, 40_000, each(History.all))
+  Sample { tree, places } = sample(32, 40_000, each(History.all))
   for (low, high) in [(0, 40_000), (31, 16_384), (256, 39_999), (1023, 1100)] {
     for wanted in low..=high {
       distance = min(wanted - low + 1, high - wanted)

@@ -5,10 +5,14 @@
 // before some slot, so it never changes the key above it. A node's height is 0 for a leaf, 1 for a
 // leaf's parent, and so on.
 
-import ./level { Node, NodeId, Nodes, Place }
+import hint
+import ./level { Node, NodeId, Nodes, Place, prefetch_all }
 
 // A slot's index has to fit in a byte, even in two nodes that were just joined.
 const max_min_width = 32
+
+// Three leaves hold about 200 entries. Two, or four, were slower for a playhead that skips.
+const leaves_ahead = 3
 
 // A split or a merge keeps its left node, so the first leaf never changes.
 const first_leaf = NodeId(0)
@@ -62,6 +66,35 @@ pub fn Tree.value_at(self, place: Place) -> edit V? {
 // Returns the slot that holds a node, or none for the root.
 pub fn Tree.place_above(self, id: NodeId, height: Int) -> Place? {
   if height == 0 { @leaves.at(id).place_above() } else { @branches.at(id).place_above() }
+}
+
+// A finger that has moved from one leaf to another will probably go on the same way, so this starts
+// loading the next few leaves. Those that were already near the old leaf have been loaded before.
+pub fn Tree.prefetch_beyond(self, from: NodeId, to: NodeId) {
+  hint.no_inline()
+  was = @leaves.at(from).place_above() else return
+  now = @leaves.at(to).place_above() else return
+
+  // A finger that has gone on to another branch is near the start of that one.
+  sign = if (was.index < now.index) == (was.node == now.node) { 1 } else { -1 }
+  passed = if was.node == now.node {
+    min((now.index - was.index).abs(), leaves_ahead)
+  } else {
+    leaves_ahead
+  }
+
+  for n in leaves_ahead - passed..leaves_ahead {
+    // A leaf's own fields are needed to find its keys, so they're loaded further ahead.
+    if @child_near(now, sign * (n + 1 + leaves_ahead)) is some(id) { @leaves.all.prefetch(u32(id)) }
+    if @child_near(now, sign * (n + 1)) is some(id) { prefetch_all(@leaves.at(id).keys) }
+  }
+
+  if @child_near(now, sign) is some(id) { prefetch_all(@leaves.at(id).items) }
+}
+
+inline fn Tree.child_near(self, place: Place, steps: Int) -> NodeId? {
+  near = @branches.step(place, steps)
+  @branches.at(near.node).items.get(near.index)
 }
 
 // Adds an entry just before the one at `place`, and returns where it ends up. The caller sees to it
