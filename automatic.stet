@@ -41,20 +41,25 @@ pub inline fn Fingers.search<K: Copy + Owned, V: Owned>(
   tree: Tree<K, V>,
   is_before: fn(K) -> Bool,
 ) -> (Place, Choice) {
-  var gap = 4 * @count_if_before(4, tree, is_before)
-  gap += 2 * @count_if_before(gap + 2, tree, is_before)
-  gap += @count_if_before(gap + 1, tree, is_before)
+  gap = gap_among_seven(seat => tree.key_at(@row[seat]) is some(key) and is_before(key))
   (place, direction) = search.between(tree, @row[gap], @row[gap + 1], is_before)
   (place, Choice { gap, near: direction.map(way => gap + Int(way is :backward)) })
 }
 
-inline fn Fingers.count_if_before<K: Copy + Owned, V: Owned>(
-  self,
-  seat: Int,
-  tree: Tree<K, V>,
-  is_before: fn(K) -> Bool,
-) -> Int {
-  if tree.key_at(@row[seat]) is some(key) { Int(is_before(key)) } else { 0 }
+// Bisects by branching, since sweeps tend to take turns in a pattern that the processor can learn.
+// It then starts on the search while these comparisons are still being made.
+inline fn gap_among_seven(is_before: fn(Seat) -> Bool) -> Int {
+  if is_before(4) {
+    if is_before(6) { gap_beside(7, is_before) } else { gap_beside(5, is_before) }
+  } else {
+    if is_before(2) { gap_beside(3, is_before) } else { gap_beside(1, is_before) }
+  }
+}
+
+inline fn gap_beside(seat: Seat, is_before: fn(Seat) -> Bool) -> Int {
+  if not is_before(seat) { return seat - 1 }
+  hint.cold_path()  // It isn't rare, but this keeps the compiler from replacing the branch.
+  seat
 }
 
 // Puts a finger on the entry where a search ended, or one that was just inserted there.
