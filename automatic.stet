@@ -92,10 +92,12 @@ fn Fingers.reseat(edit self, from: Int, to: Int) {
 }
 
 // Keeps each finger on its slot. A shift never changes the order of slots.
-pub fn Fingers.follow(edit self, shift: Shift) {
-  tested claim every index, was in old @row { @row[index] == shift.apply(was) }
+pub inline fn Fingers.follow(edit self, shift: Shift) {
+  tested claim every seat in 1..seat_count { @row[seat] == shift.apply((old @row)[seat]) }
 
-  for edit place in @row { place = shift.apply(place) }
+  for seat in 1..seat_count {
+    if @row[seat].node == shift.from.node { @row[seat] = shift.apply(@row[seat]) }
+  }
 }
 
 // For claims, so it's never compiled.

@@ -246,14 +246,14 @@ inline fn FingerMap.move(edit self, follower: Follower, place: Place) {
   }
 }
 
-fn FingerMap.remove_entry(edit self, place: Place) -> V {
+inline fn FingerMap.remove_entry(edit self, place: Place) -> V {
   tested claim @passed_fingers_on(old self, place, none)
 
   @tree.remove(place, shift => follow(edit @named, edit @automatic, shift))
 }
 
 // Keeps every finger on its entry while the tree changes.
-fn follow(edit by_name: named.Fingers, edit unnamed: automatic.Fingers, shift: Shift) {
+inline fn follow(edit by_name: named.Fingers, edit unnamed: automatic.Fingers, shift: Shift) {
   by_name.follow(shift)
   unnamed.follow(shift)
 }

@@ -5,6 +5,7 @@
 // crowd, which has one mark for them all. A chain then stays about as short as its leaf is wide,
 // however many fingers there are.
 
+import hint
 import ./level { NodeId, Place }
 import ./tree { Shift }
 
@@ -107,7 +108,7 @@ pub inline fn Fingers.move(edit self, finger: FingerId, to: Place) {
 }
 
 // Keeps each finger on its slot.
-pub fn Fingers.follow(edit self, shift: Shift) {
+pub inline fn Fingers.follow(edit self, shift: Shift) {
   tested claim if (old self).is_valid() { @is_valid() }
   tested claim if (old self).is_valid() {
     every finger in (old self).all() {
@@ -115,23 +116,30 @@ pub fn Fingers.follow(edit self, shift: Shift) {
     }
   }
 
+  if shift.to.node != shift.from.node { return @follow_to_other_leaf(shift) }
+  distance = shift.to.index - shift.from.index
   var rest = @chain_of(shift.from.node), count = 0, indexes: u64 = 0
   while rest is some(id) {
     edit mark = @mark(id)
     rest = mark.next
-    place = shift.apply(mark.place)
-    if place.node == shift.from.node {
-      mark.place = place
-      count += 1
-      indexes |= u64(1) << (place.index & 63)
-    } else {
-      @move_mark(id, place)
-    }
+    mark.place.index += distance * Int(mark.place.index >= shift.from.index)
+    count += 1
+    indexes |= u64(1) << (mark.place.index & 63)
   }
 
   // Only two of a leaf's indexes can share a bit, so this many marks can't all be apart. A few are
   // let be, or a finger that sweeps up others would join and leave them at every step.
   if count > 4 and count > 2 * indexes.count_ones() + 2 { @gather(shift.from.node) }
+}
+
+fn Fingers.follow_to_other_leaf(edit self, shift: Shift) {
+  hint.no_inline()
+  var rest = @chain_of(shift.from.node)
+  while rest is some(id) {
+    Mark { place, next, .. } = @mark(id)
+    rest = next
+    if place.index >= shift.from.index { @move_mark(id, shift.apply(place)) }
+  }
 }
 
 fn Fingers.mark(self, id: MarkId) -> edit Mark { @marks[u32(id)] }
@@ -140,6 +148,7 @@ fn Fingers.chain_of(self, leaf: NodeId) -> MarkId? { try @chains.get(u32(leaf)) 
 
 // Leaves at most one mark on each entry of a leaf.
 fn Fingers.gather(edit self, leaf: NodeId) {
+  hint.no_inline()
   var rest = @chain_of(leaf), by_index = List<MarkId?>()
   while rest is some(id) {
     rest = @mark(id).next
@@ -179,6 +188,7 @@ fn Fingers.add_mark(edit self, mark: Mark) -> MarkId {
 }
 
 fn Fingers.move_mark(edit self, id: MarkId, to: Place) {
+  hint.no_inline()
   @leave(id)
   @join(id, to)
 }

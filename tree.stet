@@ -99,7 +99,7 @@ inline fn Tree.child_near(self, place: Place, steps: Int) -> NodeId? {
 
 // Adds an entry just before the one at `place`, and returns where it ends up. The caller sees to it
 // that the key belongs there.
-pub fn Tree.insert(
+pub inline fn Tree.insert(
   edit self,
   place: Place,
   take key: K,
@@ -119,6 +119,7 @@ pub fn Tree.insert(
 
 // Moves the second half of a leaf to a new neighbor.
 fn Tree.split_leaf(edit self, left: NodeId) -> Shift {
+  hint.no_inline()
   above = @leaves.at(left).place_above() else { @add_root(left, 1) }
   cut = Place { node: left, index: @leaves.at(left).width() / 2 }
   right = @leaves.split(cut)
@@ -156,7 +157,7 @@ fn Tree.add_root(edit self, old_root: NodeId, height: Int) -> Place {
 
 // Removes the entry at `place`, and returns its value. The shifts leave that place on the next
 // entry.
-pub fn Tree.remove(edit self, place: Place, report: fn(Shift)) -> V {
+pub inline fn Tree.remove(edit self, place: Place, report: fn(Shift)) -> V {
   edit leaf = @leaves.at(place.node)
   leaf.keys.remove(place.index)
   value = leaf.items.remove(place.index)
@@ -174,6 +175,7 @@ pub fn Tree.remove(edit self, place: Place, report: fn(Shift)) -> V {
 
 // Gives a leaf's new last key to each slot above it that had the old one.
 fn Tree.copy_last_key_up(edit self, id: NodeId) {
+  hint.no_inline()
   leaf = @leaves.at(id)
   var above = leaf.place_above()
   loop {
@@ -187,6 +189,7 @@ fn Tree.copy_last_key_up(edit self, id: NodeId) {
 
 // Joins a leaf to a sibling. If that makes one that's too wide, it's split evenly again.
 fn Tree.merge_leaf(edit self, id: NodeId, report: fn(Shift)) {
+  hint.no_inline()
   above = @leaves.at(id).place_above() else return
   (left, right) = @remove_boundary_beside(above, 1)
   if right == @last_leaf { @last_leaf = left }
