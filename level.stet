@@ -41,6 +41,17 @@ pub inline fn prefetch_all<T>(items: [T]) {
   for index in 0..items.size by 3 { items.prefetch(index) }
 }
 
+// A leaf's lists grow by this many slots at a time. Doubling would leave a third of them unused.
+const growth_step = 4
+
+// Makes room for one more slot. The last leaf is left to double, since appending soon fills it.
+pub inline fn Node.make_room(edit self) {
+  if @next is none { return }
+  more = growth_step - @keys.size % growth_step
+  @keys.reserve_exact(more)
+  @items.reserve_exact(more)
+}
+
 // All the leaves of a tree, or all its branches.
 pub type Nodes<K: Copy + Owned, T: Owned> {
   pub readonly all: List<Node<K, T>>,
@@ -96,6 +107,8 @@ pub fn Nodes.remove(edit self, id: NodeId) -> Node<K, T> {
 pub fn Nodes.split(edit self, cut: Place) -> NodeId {
   edit left = @at(cut.node)
   right = Node { keys: left.keys.split_off(cut.index), items: left.items.split_off(cut.index) }
+  left.keys.shrink_to_fit()
+  left.items.shrink_to_fit()
   right_id = @add(right)
   @link(right_id, @at(cut.node).next)
   @link(cut.node, right_id)
@@ -108,6 +121,8 @@ pub fn Nodes.join(edit self, left_id: NodeId, right_id: NodeId) -> Place {
   @link(left_id, right.next)
   edit left = @at(left_id)
   seam = Place { node: left_id, index: left.keys.size }
+  left.keys.reserve_exact(right.keys.size)
+  left.items.reserve_exact(right.items.size)
   left.keys.append(take right.keys)
   left.items.append(take right.items)
   seam

@@ -107,6 +107,7 @@ pub inline fn Tree.insert(
   report: fn(Shift),
 ) -> Place {
   edit leaf = @leaves.at(place.node)
+  leaf.make_room()
   leaf.keys.insert(place.index, key)
   leaf.items.insert(place.index, value)
   @size += 1
