@@ -35,10 +35,15 @@ pub fn Node.hang_from(edit self, place: Place) {
   @index_in_parent = u8(place.index)
 }
 
-// Starts loading a list into the processor's cache. Its items' size isn't known here. Asking for
-// every third reaches all of a list of Texts, and costs little more for Ints than every eighth.
-pub inline fn prefetch_all<T>(items: [T]) {
-  for index in 0..items.size by 3 { items.prefetch(index) }
+// Starts loading the keys into the processor's cache. Their size isn't known here. Asking for every
+// third reaches all of a list of Texts, and costs little more for Ints than every eighth.
+pub inline fn Node.prefetch_keys(self) {
+  for index in 0..@keys.size by 3 { @keys.prefetch(index) }
+}
+
+// Only one item is wanted at a time, and they may be large, so this asks for fewer.
+pub inline fn Node.prefetch_items(self) {
+  for index in 0..@items.size by 8 { @items.prefetch(index) }
 }
 
 // A leaf's lists grow by this many slots at a time. Doubling would leave a third of them unused.

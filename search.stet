@@ -10,7 +10,7 @@
 // number and not to choose a branch.
 
 import hint
-import ./level { Node, Nodes, Place, prefetch_all }
+import ./level { Node, Nodes, Place }
 import ./tree { Tree }
 
 // Each stride is this many times the last. It takes fewer comparisons than doubling at nearly every
@@ -104,15 +104,14 @@ inline fn descend<K: Copy + Owned, V: Owned>(
     child = branch.items[index_in(branch, is_before)]
   }
 
-  // Otherwise each step of bisecting could wait for memory in turn.
-  leaf = tree.leaves.at(child)
-  prefetch_all(leaf.keys)
-  prefetch_all(leaf.items)
-  Place { node: child, index: index_in(leaf, is_before) }
+  Place { node: child, index: index_in(tree.leaves.at(child), is_before) }
 }
 
 // A node's last slot has the same key as the slot above, so it's known not to be before.
 inline fn index_in<K: Owned, T: Owned>(node: Node<K, T>, is_before: fn(K) -> Bool) -> Int {
+  // Otherwise each step of bisecting could wait for memory in turn.
+  node.prefetch_keys()
+  node.prefetch_items()
   bisect(node.width(), index => is_before(node.keys[index]))
 }
 
@@ -147,15 +146,19 @@ inline fn arrive<K: Copy + Owned, V: Owned>(tree: Tree<K, V>, start: Place, step
   index = start.index + steps
   if 0 <= index < tree.leaves.at(start.node).keys.size { return Place { ..start, index } }
   hint.cold_path()
-  arrive_at(tree, start, tree.leaves.cross(start, steps))
+  answer = tree.leaves.cross(start, steps)
+  if answer.node != start.node { tree.prefetch_beyond(start.node, answer.node) }
+  answer
 }
 
-inline fn arrive_at<K: Copy + Owned, V: Owned>(
+// A jump that had to climb twice says little about where the finger will go next.
+inline fn Scout.finish<K: Copy + Owned, V: Owned>(
+  self,
   tree: Tree<K, V>,
   start: Place,
   answer: Place,
 ) -> Place {
-  if answer.node != start.node { tree.prefetch_beyond(start.node, answer.node) }
+  if answer.node != start.node and @height < 2 { tree.prefetch_beyond(start.node, answer.node) }
   answer
 }
 
@@ -178,7 +181,7 @@ fn gallop_from<K: Copy + Owned, V: Owned>(
   hint.no_inline()
   var scout = scout_from(tree, start, direction)
   loop {
-    if scout.step(tree, is_before) is some(answer) { return arrive_at(tree, start, answer) }
+    if scout.step(tree, is_before) is some(answer) { return scout.finish(tree, start, answer) }
   }
 }
 
@@ -216,11 +219,11 @@ fn gallop_between<K: Copy + Owned, V: Owned>(
   var rising = scout_from(tree, low, :forward), falling = scout_from(tree, high, :backward)
   loop {
     if rising.step(tree, is_before) is some(answer) {
-      return (arrive_at(tree, low, answer), if rising.height > 0 { none } else { :forward })
+      return (rising.finish(tree, low, answer), if rising.height > 0 { none } else { :forward })
     }
 
     if falling.step(tree, is_before) is some(answer) {
-      return (arrive_at(tree, high, answer), if falling.height > 0 { none } else { :backward })
+      return (falling.finish(tree, high, answer), if falling.height > 0 { none } else { :backward })
     }
   }
 }

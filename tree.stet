@@ -6,7 +6,7 @@
 // leaf's parent, and so on.
 
 import hint
-import ./level { Node, NodeId, Nodes, Place, prefetch_all }
+import ./level { Node, NodeId, Nodes, Place }
 
 // A slot's index has to fit in a byte, even in two nodes that were just joined.
 const max_min_width = 32
@@ -86,10 +86,12 @@ pub fn Tree.prefetch_beyond(self, from: NodeId, to: NodeId) {
   for n in leaves_ahead - passed..leaves_ahead {
     // A leaf's own fields are needed to find its keys, so they're loaded further ahead.
     if @child_near(now, sign * (n + 1 + leaves_ahead)) is some(id) { @leaves.all.prefetch(u32(id)) }
-    if @child_near(now, sign * (n + 1)) is some(id) { prefetch_all(@leaves.at(id).keys) }
+    if @child_near(now, sign * (n + 1)) is some(id) { @leaves.at(id).prefetch_keys() }
   }
 
-  if @child_near(now, sign) is some(id) { prefetch_all(@leaves.at(id).items) }
+  if @child_near(now, sign) is some(id) { @leaves.at(id).prefetch_items() }
+  @branches.at(now.node).keys.prefetch(now.index + 8 * sign)
+  @branches.at(now.node).items.prefetch(now.index + 16 * sign)
 }
 
 inline fn Tree.child_near(self, place: Place, steps: Int) -> NodeId? {
