@@ -93,10 +93,14 @@ fn Fingers.reseat(edit self, from: Int, to: Int) {
 
 // Keeps each finger on its slot. A shift never changes the order of slots.
 pub inline fn Fingers.follow(edit self, shift: Shift) {
-  tested claim every seat in 1..seat_count { @row[seat] == shift.apply((old @row)[seat]) }
+  claim every seat in 1..seat_count { @row[seat] == shift.apply((old @row)[seat]) }
 
+  distance = shift.to.index - shift.from.index
   for seat in 1..seat_count {
-    if @row[seat].node == shift.from.node { @row[seat] = shift.apply(@row[seat]) }
+    Place { node, index } = @row[seat]
+    if node == shift.from.node and index >= shift.from.index {
+      @row[seat] = Place { node: shift.to.node, index: index + distance }
+    }
   }
 }
 

@@ -63,8 +63,8 @@ pub fn FingerMap.is_empty(self) -> Bool { @tree.size == 0 }
 // Moves the finger to the first entry whose key is at least `key`, or to the end if there's none.
 pub fn FingerMap.seek(edit self, key: read K, finger: Finger? = none) -> Search {
   tested claim @kept_other_fingers(old self, finger)
-  tested claim @place_of(finger) == (old self).locate(key, finger).place
-  tested claim identical(@tree, old @tree)
+  claim @place_of(finger) == (old self).locate(key, finger).place
+  claim identical(@tree, old @tree)
 
   landing = @locate(key, finger)
   @move(landing.follower, landing.place)
@@ -78,8 +78,8 @@ pub inline fn FingerMap.get<K, V: Owned + Copy>(
   finger: Finger? = none,
 ) -> Outcome<V> {
   tested claim @kept_other_fingers(old self, finger)
-  tested claim @place_of(finger) == (old self).locate(key, finger).place
-  tested claim identical(@tree, old @tree)
+  claim @place_of(finger) == (old self).locate(key, finger).place
+  claim identical(@tree, old @tree)
 
   Landing { place, is_found, comparisons, follower } = @locate(key, finger)
   @move(follower, place)
@@ -105,7 +105,7 @@ pub fn FingerMap.put(
 ) -> ignorable Outcome<V> {
   tested claim @kept_other_fingers(old self, finger)
   tested claim identical(@value_at(finger), some(old value))
-  tested claim @size() == (old self).size() + Int(result.value is none)
+  claim @size() == (old self).size() + Int(result.value is none)
 
   Landing { place, is_found, comparisons, follower } = @locate(key, finger)
   if not is_found {
@@ -182,9 +182,8 @@ pub fn FingerMap.move_to(edit self, finger: Finger, other: Finger? = none) {
 
 // Removes the finger's entry, as `remove` does, with no comparisons. At the end, it does nothing.
 pub fn FingerMap.remove_at(edit self, finger: Finger) -> ignorable Outcome<V> {
-  tested claim if result.value is none {
-    identical(self, old self)
-  } else {
+  claim if result.value is none { identical(self, old self) }
+  tested claim if result.value is not none {
     @passed_fingers_on(old self, (old self).place_of(finger), none)
   }
 

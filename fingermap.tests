@@ -250,3 +250,35 @@ test "a timeline that's loaded, played, merged into and swept gives what the mod
   for _ in 0..size / 2 { trial.take_step(:remove(trial.model.keys[0], hands[0])) }
   trial.check_everything()
 }
+
+// Removals sweep these into crowds, which then go through splits and merges.
+test "hundreds of bookmarks are always on the keys that a plain list gives" {
+  set_time_limit(120s)
+  var map = Trial(each(2, min_node_width)).map, rng = random.new(each(1, 2))
+  bookmarks = List.filled_by(200, n => map.add_finger("bookmark {n}"))
+  var keys = List<Int>(), marked: List<Int?> = List.filled(200, none)
+  for percent_puts in [90, 10, 90, 0] {
+    for _ in 0..800 {
+      is_put = rng.below(100) < percent_puts
+      key = if is_put or keys.is_empty() { rng.below(5000) } else { keys[rng.below(keys.size)] }
+      at = keys.partition_point(other => other < key)
+      if is_put {
+        map.put(key, 0)
+        if keys.get(at) != key { keys.insert(at, key) }
+      } else if map.remove(key).value is not none {
+        keys.remove(at)
+        for edit on in marked {
+          if on == key { on = keys.get(at) }
+        }
+      }
+
+      if rng.below(4) == 0 {
+        moved = rng.below(200)
+        map.move_to(bookmarks[moved])
+        marked[moved] = keys.get(at)
+      }
+
+      for n, bookmark in bookmarks { expect map.key_at(bookmark) == marked[n] }
+    }
+  }
+}

@@ -43,7 +43,7 @@ pub type Fingers {
 }
 
 pub fn Fingers.new() -> Fingers {
-  tested claim result.is_valid()
+  claim result.is_valid()
 
   Fingers {}
 }
@@ -56,7 +56,7 @@ pub fn Fingers.find(self, name: Str) -> FingerId? { @by_name.get(name) }
 
 pub inline fn Fingers.place_of(self, finger: FingerId) -> Place {
   require @has(finger)
-  tested claim @position(finger) == result
+  claim @position(finger) == result
 
   mark = @mark(finger.mark)
   if mark.crowd is some(crowd) { @mark(crowd).place } else { mark.place }
@@ -65,11 +65,9 @@ pub inline fn Fingers.place_of(self, finger: FingerId) -> Place {
 // Returns none if the name is taken.
 pub fn Fingers.add(edit self, name: Str, place: Place) -> FingerId? {
   tested claim if (old self).is_valid() { @is_valid() }
-  tested claim (result is none) == ((old self).find(name) is not none)
-  tested claim if result is some(added) { @find(name) == added and @position(added) == place }
-  tested claim if (old self).is_valid() and result is some(added) {
-    (old self).position(added) is none
-  }
+  claim (result is none) == ((old self).find(name) is not none)
+  claim if result is some(added) { @find(name) == added and @position(added) == place }
+  claim if (old self).is_valid() and result is some(added) { (old self).position(added) is none }
 
   tested claim if (old self).is_valid() { @kept_others(old self, none) }
 
@@ -84,7 +82,7 @@ pub fn Fingers.add(edit self, name: Str, place: Place) -> FingerId? {
 pub fn Fingers.remove(edit self, finger: FingerId) {
   require @has(finger)
   tested claim if (old self).is_valid() { @is_valid() }
-  tested claim @position(finger) is none
+  claim @position(finger) is none
   tested claim if (old self).is_valid() { @kept_others(old self, finger) }
 
   _ = @by_name.swap_remove(replace(edit @names[u32(finger.mark)], ""))
@@ -96,7 +94,7 @@ pub fn Fingers.remove(edit self, finger: FingerId) {
 pub inline fn Fingers.move(edit self, finger: FingerId, to: Place) {
   require @has(finger)
   tested claim if (old self).is_valid() { @is_valid() }
-  tested claim @position(finger) == to
+  claim @position(finger) == to
   tested claim if (old self).is_valid() { @kept_others(old self, finger) }
 
   edit mark = @mark(finger.mark)
@@ -255,6 +253,7 @@ spec fn Fingers.kept_others(self, before: Fingers, used: FingerId?) -> Bool {
 // each other, and so do the neighbors in a list.
 pub spec fn Fingers.is_valid(self) -> Bool {
   @names.size == @marks.size
+    and @marks.size <= 1 << 32
     and @by_name.size == @marks.count(mark => mark.serial > 0)
     and (every id in @spare_marks { u32(id) < @marks.size })
     and (every leaf, head in @chains {

@@ -14,8 +14,9 @@ test "bisect finds every boundary, in as many comparisons as the count has bits"
   }
 }
 
-// How full a tree's nodes are depends on its history. `thinned` leaves many at their narrowest.
-type History = ascending | descending | shuffled | thinned
+// How full a tree's nodes are depends on its history. `thinned` leaves many at their narrowest, and
+// `packed` at their widest.
+type History = ascending | descending | shuffled | thinned | packed
 
 // A tree whose keys are 0 up to its size, so that a key is also its entry's rank.
 type Sample { tree: Tree<Int, Int>, places: List<Place> }
@@ -27,6 +28,7 @@ fn sample(min_width: Int, size: Size, history: History) -> Sample {
     :descending => keys.reverse()
     :shuffled => rng.shuffle(edit keys)
     :thinned => keys = List.filled_by(2 * size, n => n / 2)
+    :packed => keys.sort_by(key => key % 2)
   }
 
   var built = Tree<Int, Int>.new(min_width), start = tree.first
