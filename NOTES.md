@@ -5,6 +5,8 @@
   its place and then ask whether the key there is the one it wants, so the shortest usually costs 3.
 - **Where does a search for a missing key leave its finger?** On the next greater entry, or at the
   end. That's where the spec sends a finger whose entry is removed.
+- **Is a long search's exact count part of its answer?** Taken as no. It has to be true and within
+  the limit, but it depends on the tree's shape, which tuning changed.
 - **Is a "named finger" a handle or a text?** Both. It's made with a name, and used by its handle.
 
 ## Rules that must always hold
@@ -24,4 +26,4 @@
   stand for the new finger.
 - A call that's given a named finger doesn't move the automatic ones, unless it removes their entry.
 - The automatic fingers start at the end. A short move, which takes its finger along, is one of up
-  to about 20 entries, or up to 64 in a small map.
+  to about 20 entries, or any move in a map of under 128 entries that has never been larger.

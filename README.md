@@ -53,25 +53,41 @@ A comparison is one `<` or `==` between two keys. A search, insertion or removal
 
 The automatic fingers can follow seven places at once. A short move takes its finger along, and a long jump takes the one that has gone unused longest. You can hold any number of named ones.
 
-bench/main.stet times a million Int keys. On one machine, a `get` in a sweep took about 22 ns from a named finger and 45 ns from an automatic one, the same as with ten thousand keys. `SortedMap` took 40 ns. For Int keys in no order, `SortedMap` is up to three times as fast, and it appends them ten times as fast, so choose this map for its fingers, or where comparisons are costly.
+Within those limits, the exact count of a long search depends on the tree's shape, and may change from one version to the next.
 
-The space of removed entries is reused, but isn't given back. A map holds up to 2^32 - 1 entries.
+These times are from one machine, and vary by a fifth or so from run to run. bench/timeline.stet runs the load in TICKET.md, on 2 million Int keys or half a million Text keys:
+
+| Nanoseconds for each | Int, named | Int, automatic | Text, named | Text, automatic |
+|-|-|-|-|-|
+| `put`, in nearly ascending order | 45 | 32 | 63 | 55 |
+| `get`, from four playheads that sometimes skip | 23 | 30 | 75 | 90 |
+| `put`, merging four sorted runs | 73 | 73 | 160 | 170 |
+| Removal, from the front | 29 | 34 | 42 | 60 |
+
+bench/main.stet compares it with `SortedMap` on a million Int keys. A `get` in a plain sweep takes under 15 ns, where `SortedMap` takes about 50 ns. For keys in no order they're about even, though at ten thousand keys `SortedMap` is up to three times as fast. It also appends about twice as fast.
+
+An insertion or a removal slides the entries beside it, up to 128 of them, and adjusts the named fingers on those. So it's slower with large values (about 3 µs at 512 bytes, so put those in a `Box`), or with a finger on nearly every entry (about 200 ns). Any number of fingers on one entry cost about as much as a few.
+
+An entry with an Int key and an Int value takes about 18 bytes. The space of removed entries is reused, and is given back only as leaves merge.
 
 ## How it works
-tree.stet is a B+ tree whose nodes are linked to their neighbors on every level. A finger holds an entry's id, which splits and merges don't change. search.stet gallops along a level, climbs when its strides outgrow a node, and comes down once it has overshot. named.stet and automatic.stet keep the fingers. None of those four can compare keys, so every comparison is made, and counted, in one function of fingermap.stet.
+tree.stet is a B+ tree, and level.stet links its nodes to their neighbors on every level. A finger holds a slot in a leaf, and the tree reports every slot that a change moves, so that the fingers can follow. search.stet gallops along a level, climbs when its strides outgrow a node, and comes down once it has overshot. When a finger enters another leaf, the next few are prefetched. named.stet and automatic.stet keep the fingers. None of those five can compare keys, so every comparison is made, and counted, in one function of fingermap.stet.
 
 ## What's proved
 These are proved for maps from Int to Int, and for calls that return.
-- `seek`, `get` and `put` move no named finger but the one that you gave them. Nor does `remove`, if it finds nothing.
-- A removal moves every other named finger on the removed entry to the one that the tree lists next, and leaves the rest alone.
 - `seek` and `get` change no entry, and leave your finger where the tree's search ended.
-- After `put`, your finger is on the value that you put, and the size has grown only if no value was replaced.
+- After `put`, the size has grown by one if no value was replaced, and is otherwise the same.
+- If `remove_at` returns no value, it has changed nothing.
+- The table of named fingers refuses a name only if it's in use. A finger that it adds or moves is where it was asked to be, and one that it drops is gone.
+- The automatic fingers follow each move of slots that the tree reports. That it reports the right ones is only tested.
 
 ## What's only tested
-Nothing is proved about the tree's shape or the search itself. The tests compare the map with a sorted list, and check every link of the tree as it splits and merges. They cover:
+Nothing is proved about the tree's shape or the search itself, or about what a call does to the other named fingers. The tests compare the map with a sorted list, and check every link of the tree as it splits and merges. They cover:
 - That the map holds the right entries in order, and that each keeps its key and value through splits and merges.
+- That every finger stays on its entry, or goes to the next when that's removed, and that `put` leaves yours on the value that you put. These are also stated as `tested claim`s.
 - That a search gives the same answer from any finger. Every pair of start and answer is tried on small, deep trees.
 - The limits on comparisons, and the exact counts of some short searches that were worked by hand.
 - Picking and moving the automatic fingers, walking and iterating.
+- That the whole of the benchmark's load gives the answers that it did before the map was tuned.
 
 Indexes and dropped fingers are checked at run time.
