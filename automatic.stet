@@ -1,7 +1,6 @@
 // The automatic fingers. They're kept in key order, so that the two around a key can be found by
 // bisecting. Keeping that order takes no comparisons, since a search ends between those two.
 
-import hint
 import ./level { Place }
 import ./search
 import ./tree { Shift, Tree, first }
@@ -56,9 +55,9 @@ inline fn gap_among_seven(is_before: fn(Seat) -> Bool) -> Int {
   }
 }
 
+// This was faster than adding the comparison to `seat - 1`.
 inline fn gap_beside(seat: Seat, is_before: fn(Seat) -> Bool) -> Int {
   if not is_before(seat) { return seat - 1 }
-  hint.cold_path()  // It isn't rare, but this keeps the compiler from replacing the branch.
   seat
 }
 
@@ -77,7 +76,6 @@ pub inline fn Fingers.move(edit self, choice: Choice, place: Place) {
 
 // Drops the finger that has waited longest, and slides the others along to leave a seat in the gap.
 fn Fingers.free_seat_in(edit self, gap: Int) -> Seat {
-  hint.no_inline()
   oldest =
     1 + (@last_used[1..=finger_count].find_min_by(time => time) else panic("there are seven"))
   seat = if oldest <= gap { gap } else { gap + 1 }

@@ -5,8 +5,6 @@
 // holds a key and an item, which is a value in a leaf and a child in a branch. The last slot of
 // each level has no key, and stands for the end of the map.
 
-import hint
-
 pub type NodeId = distinct u32
 
 // A slot on any level. Inserting or removing one changes the places of those after it in the node.
@@ -76,13 +74,11 @@ pub inline fn Nodes.key_at(self, place: Place) -> read K? { @at(place.node).keys
 pub inline fn Nodes.step(self, start: Place, steps: Int) -> Place {
   index = start.index + steps
   if 0 <= index < @at(start.node).keys.size { return Place { ..start, index } }
-  hint.cold_path()
   @cross(start, steps)
 }
 
 // The same, for a step that's likely to leave the node.
 pub fn Nodes.cross(self, start: Place, steps: Int) -> Place {
-  hint.no_inline()
   var id = start.node, index = start.index + steps
   while index < 0 and @at(id).previous is some(previous) {
     id = previous

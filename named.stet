@@ -5,7 +5,6 @@
 // crowd, which has one mark for them all. A chain then stays about as short as its leaf is wide,
 // however many fingers there are.
 
-import hint
 import ./level { NodeId, Place }
 import ./tree { Shift }
 
@@ -131,7 +130,6 @@ pub inline fn Fingers.follow(edit self, shift: Shift) {
 }
 
 fn Fingers.follow_to_other_leaf(edit self, shift: Shift) {
-  hint.no_inline()
   var rest = @chain_of(shift.from.node)
   while rest is some(id) {
     Mark { place, next, .. } = @mark(id)
@@ -146,7 +144,6 @@ fn Fingers.chain_of(self, leaf: NodeId) -> MarkId? { try @chains.get(u32(leaf)) 
 
 // Leaves at most one mark on each entry of a leaf.
 fn Fingers.gather(edit self, leaf: NodeId) {
-  hint.no_inline()
   var rest = @chain_of(leaf), by_index = List<MarkId?>()
   while rest is some(id) {
     rest = @mark(id).next
@@ -186,7 +183,6 @@ fn Fingers.add_mark(edit self, mark: Mark) -> MarkId {
 }
 
 fn Fingers.move_mark(edit self, id: MarkId, to: Place) {
-  hint.no_inline()
   @leave(id)
   @join(id, to)
 }

@@ -9,7 +9,6 @@
 // them. A processor can't guess how one will turn out, so where it can be, the result is used as a
 // number and not to choose a branch.
 
-import hint
 import ./level { Node, Nodes, Place }
 import ./tree { Tree }
 
@@ -46,7 +45,6 @@ inline fn probe<K: Copy + Owned, T: Owned>(
   is_before: fn(K) -> Bool,
 ) -> Bool {
   if nodes.at(start.node).keys.get(start.index + steps) is some(key) { return is_before(key) }
-  hint.cold_path()
   place = nodes.cross(start, steps)
   if nodes.key_at(place) is some(key) { is_before(key) } else { place.index < 0 }
 }
@@ -145,7 +143,6 @@ pub inline fn from_place<K: Copy + Owned, V: Owned>(
 inline fn arrive<K: Copy + Owned, V: Owned>(tree: Tree<K, V>, start: Place, steps: Int) -> Place {
   index = start.index + steps
   if 0 <= index < tree.leaves.at(start.node).keys.size { return Place { ..start, index } }
-  hint.cold_path()
   answer = tree.leaves.cross(start, steps)
   if answer.node != start.node { tree.prefetch_beyond(start.node, answer.node) }
   answer
@@ -178,7 +175,6 @@ fn gallop_from<K: Copy + Owned, V: Owned>(
   direction: Direction,
   is_before: fn(K) -> Bool,
 ) -> Place {
-  hint.no_inline()
   var scout = scout_from(tree, start, direction)
   loop {
     if scout.step(tree, is_before) is some(answer) { return scout.finish(tree, start, answer) }
@@ -215,7 +211,6 @@ fn gallop_between<K: Copy + Owned, V: Owned>(
   high: Place,
   is_before: fn(K) -> Bool,
 ) -> (Place, Direction?) {
-  hint.no_inline()
   var rising = scout_from(tree, low, :forward), falling = scout_from(tree, high, :backward)
   loop {
     if rising.step(tree, is_before) is some(answer) {

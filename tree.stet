@@ -5,7 +5,6 @@
 // before some slot, so it never changes the key above it. A node's height is 0 for a leaf, 1 for a
 // leaf's parent, and so on.
 
-import hint
 import ./level { Node, NodeId, Nodes, Place }
 
 // A slot's index has to fit in a byte, even in two nodes that were just joined.
@@ -71,7 +70,6 @@ pub fn Tree.place_above(self, id: NodeId, height: Int) -> Place? {
 // A finger that has moved from one leaf to another will probably go on the same way, so this starts
 // loading the next few leaves. Those that were already near the old leaf have been loaded before.
 pub fn Tree.prefetch_beyond(self, from: NodeId, to: NodeId) {
-  hint.no_inline()
   was = @leaves.at(from).place_above() else return
   now = @leaves.at(to).place_above() else return
 
@@ -122,7 +120,6 @@ pub inline fn Tree.insert(
 
 // Moves the second half of a leaf to a new neighbor.
 fn Tree.split_leaf(edit self, left: NodeId) -> Shift {
-  hint.no_inline()
   above = @leaves.at(left).place_above() else { @add_root(left, 1) }
   cut = Place { node: left, index: @leaves.at(left).width() / 2 }
   right = @leaves.split(cut)
@@ -178,7 +175,6 @@ pub inline fn Tree.remove(edit self, place: Place, report: fn(Shift)) -> V {
 
 // Gives a leaf's new last key to each slot above it that had the old one.
 fn Tree.copy_last_key_up(edit self, id: NodeId) {
-  hint.no_inline()
   leaf = @leaves.at(id)
   var above = leaf.place_above()
   loop {
@@ -192,7 +188,6 @@ fn Tree.copy_last_key_up(edit self, id: NodeId) {
 
 // Joins a leaf to a sibling. If that makes one that's too wide, it's split evenly again.
 fn Tree.merge_leaf(edit self, id: NodeId, report: fn(Shift)) {
-  hint.no_inline()
   above = @leaves.at(id).place_above() else return
   (left, right) = @remove_boundary_beside(above, 1)
   if right == @last_leaf { @last_leaf = left }
