@@ -24,6 +24,7 @@ pub type FingerMap<K: Key + Ordered + Copy + Owned, V: Owned> {
   named: named.Fingers,
   automatic: automatic.Fingers,
 }
+  claim @named.is_valid()
   tested claim @is_valid()
 
 // A handle for a named finger. Use it only with the map that it came from, or a later copy of that.
@@ -266,7 +267,6 @@ fn FingerMap.place_of(self, finger: Finger?) -> Place {
 // The keys ascend, and every finger is on a slot.
 spec fn FingerMap.is_valid(self) -> Bool {
   @tree.is_valid()
-    and @named.is_valid()
     and (every id in @named.all() { @tree.has_slot(@named.place_of(id)) })
     and @automatic.places().all(place => @tree.has_slot(place))
     and every leaf in @tree.leaves.all {

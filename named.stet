@@ -5,6 +5,8 @@
 // crowd, which has one mark for them all. A chain then stays about as short as its leaf is wide,
 // however many fingers there are.
 
+part proofs/named
+
 import ./level { NodeId, Place }
 import ./tree { Shift }
 
@@ -27,6 +29,7 @@ type Mark {
   // Only a crowd's own mark has members.
   first_member: MarkId? = none,
   member_count: u32 = 0,
+  stamp: ProofOnly<Stamp> = proof_only(Stamp { value: 0 }),
 }
 
 pub type Fingers {
@@ -62,39 +65,41 @@ pub inline fn Fingers.place_of(self, finger: FingerId) -> Place {
 }
 
 // Returns none if the name is taken.
-pub fn Fingers.add(edit self, name: Str, place: Place) -> FingerId? {
-  tested claim if (old self).is_valid() { @is_valid() }
+internal fn Fingers.add(edit self, name: Str, place: Place) -> FingerId? {
+  proved require @is_valid()
+  claim @is_valid()
   claim (result is none) == ((old self).find(name) is not none)
   claim if result is some(added) { @find(name) == added and @position(added) == place }
-  claim if (old self).is_valid() and result is some(added) { (old self).position(added) is none }
-
-  tested claim if (old self).is_valid() { @kept_others(old self, none) }
+  claim if result is some(added) { (old self).position(added) is none }
+  claim @kept_others(old self, result)
 
   if @by_name.has(name) { return none }
   @last_serial += 1
-  finger = FingerId { mark: @add_mark(Mark { place, serial: @last_serial }), serial: @last_serial }
+  finger = FingerId { mark: @add_mark(place, @last_serial), serial: @last_serial }
   @names[u32(finger.mark)] = name
   @by_name[name] = finger
   finger
 }
 
-pub fn Fingers.remove(edit self, finger: FingerId) {
+internal fn Fingers.remove(edit self, finger: FingerId) {
   require @has(finger)
-  tested claim if (old self).is_valid() { @is_valid() }
+  proved require @is_valid()
+  claim @is_valid()
   claim @position(finger) is none
-  tested claim if (old self).is_valid() { @kept_others(old self, finger) }
+  claim @kept_others(old self, finger)
 
-  _ = @by_name.swap_remove(replace(edit @names[u32(finger.mark)], ""))
   @leave(finger.mark)
+  _ = @by_name.swap_remove(replace(edit @names[u32(finger.mark)], ""))
   @mark(finger.mark).serial = 0
   @spare_marks.push(finger.mark)
 }
 
-pub inline fn Fingers.move(edit self, finger: FingerId, to: Place) {
+internal inline fn Fingers.move(edit self, finger: FingerId, to: Place) {
   require @has(finger)
-  tested claim if (old self).is_valid() { @is_valid() }
+  proved require @is_valid()
+  claim @is_valid()
   claim @position(finger) == to
-  tested claim if (old self).is_valid() { @kept_others(old self, finger) }
+  claim @kept_others(old self, finger)
 
   edit mark = @mark(finger.mark)
   if mark.crowd is none and mark.place.node == to.node {
@@ -105,18 +110,30 @@ pub inline fn Fingers.move(edit self, finger: FingerId, to: Place) {
 }
 
 // Keeps each finger on its slot.
-pub inline fn Fingers.follow(edit self, shift: Shift) {
-  tested claim if (old self).is_valid() { @is_valid() }
-  tested claim if (old self).is_valid() {
-    every finger in (old self).all() {
-      @position(finger) == shift.apply((old self).place_of(finger))
-    }
-  }
+internal inline fn Fingers.follow(edit self, shift: Shift) {
+  proved require @is_valid()
+  claim @is_valid()
+  claim @followed(old self, shift)
 
   if shift.to.node != shift.from.node { return @follow_to_other_leaf(shift) }
   distance = shift.to.index - shift.from.index
   var rest = @chain_of(shift.from.node), count = 0, indexes: u64 = 0
   while rest is some(id) {
+    invariant (old self).is_rest_of_chain(rest, shift.from.node)
+    invariant identical(self, Fingers { ..old self, marks: @marks }), @marks.size == old @marks.size
+    invariant every other: MarkId {
+      if @has_mark(other) {
+        was = (old self).mark(other)
+        now = @mark(other)
+        identical(now, Mark { ..was, place: Place { ..was.place, index: now.place.index } })
+          and if (old self).is_passed(other, rest, shift.from.node) {
+            shift.sends(was.place, now.place)
+          } else {
+            now.place == was.place
+          }
+      }
+    }
+
     edit mark = @mark(id)
     rest = mark.next
     mark.place.index += distance * Int(mark.place.index >= shift.from.index)
@@ -124,14 +141,46 @@ pub inline fn Fingers.follow(edit self, shift: Shift) {
     indexes |= u64(1) << (mark.place.index & 63)
   }
 
+  prove @lists_are_sound()
+  prove @is_sound()
+  prove @is_valid()
+  prove @followed(old self, shift)
+
   // Only two of a leaf's indexes can share a bit, so this many marks can't all be apart. A few are
   // let be, or a finger that sweeps up others would join and leave them at every step.
   if count > 4 and count > 2 * indexes.count_ones() + 2 { @gather(shift.from.node) }
 }
 
 fn Fingers.follow_to_other_leaf(edit self, shift: Shift) {
+  proved require @is_valid(), shift.to.node != shift.from.node
+  claim @is_valid()
+  claim @followed(old self, shift)
+
   var rest = @chain_of(shift.from.node)
   while rest is some(id) {
+    invariant @is_valid(), @marks.size == old @marks.size
+    invariant @is_rest_of_chain(rest, shift.from.node)
+    invariant (old self).is_rest_of_chain(rest, shift.from.node)
+    invariant every other: MarkId {
+      if @has_mark(other) {
+        was = (old self).mark(other)
+        now = @mark(other)
+        now.serial == was.serial
+          and now.crowd == was.crowd
+          and if (old self).is_passed(other, rest, shift.from.node) {
+            shift.sends(was.place, now.place)
+          } else {
+            now.place == was.place and now.stamp.value == was.stamp.value
+          }
+      }
+    }
+
+    invariant every other: MarkId {
+      if @is_chained(other, shift.from.node) {
+        (old self).is_chained(other, shift.from.node) and @stamp(other) == (old self).stamp(other)
+      }
+    }
+
     Mark { place, next, .. } = @mark(id)
     rest = next
     if place.index >= shift.from.index { @move_mark(id, shift.apply(place)) }
@@ -144,8 +193,19 @@ fn Fingers.chain_of(self, leaf: NodeId) -> MarkId? { try @chains.get(u32(leaf)) 
 
 // Leaves at most one mark on each entry of a leaf.
 fn Fingers.gather(edit self, leaf: NodeId) {
+  proved require @is_valid()
+  claim @is_valid()
+  claim @kept_others(old self, none)
+
   var rest = @chain_of(leaf), by_index = List<MarkId?>()
   while rest is some(id) {
+    invariant @is_valid(), @kept_others(old self, none), @is_rest_of_chain(rest, leaf)
+    invariant every at in 0..by_index.size {
+      if by_index[at] is some(kept) {
+        @is_passed(kept, rest, leaf) and @mark(kept).place.index == at
+      }
+    }
+
     rest = @mark(id).next
     index = @mark(id).place.index
     by_index.grow_to(index + 1, none)
@@ -155,53 +215,137 @@ fn Fingers.gather(edit self, leaf: NodeId) {
 
 // Makes one crowd of two marks on the same entry. It only touches the fingers of the smaller.
 fn Fingers.unite(edit self, a: MarkId, b: MarkId) -> MarkId {
+  spec place = (old self).mark(a).place
+
+  proved require @is_valid(), a != b, @is_listed(a), @is_listed(b)
+  proved require @mark(a).crowd is none, @mark(b).crowd is none, @mark(a).place == @mark(b).place
+  claim @is_valid()
+  claim @kept_others(old self, none)
+  claim @is_chained(result, place.node) and @mark(result).place == place
+  claim @stamp(result) >= min((old self).stamp(a), (old self).stamp(b))
+  claim @kept_chain(old self, place.node, a, b)
+
   (small, large) = if @mark(a).member_count < @mark(b).member_count { (a, b) } else { (b, a) }
   var crowd = large
-  if @mark(large).member_count == 0 {
-    crowd = @add_mark(Mark { place: @mark(large).place })
+  if @mark(large).serial > 0 {
+    crowd = @add_mark(@mark(large).place, 0)
+    prove @is_valid()
+    prove @kept_others(old self, none)
     @enlist(large, crowd)
   }
 
-  if @mark(small).member_count == 0 { @enlist(small, crowd) }
-  while @mark(small).first_member is some(member) { @enlist(member, crowd) }
+  prove @kept_others(old self, none)
+  prove @kept_chain(old self, place.node, large, large)
+  if @mark(small).serial > 0 { @enlist(small, crowd) }
+  while @mark(small).first_member is some(member) {
+    invariant @is_valid(), @kept_others(old self, none), @kept_chain(old self, place.node, a, b)
+    invariant @is_chained(crowd, place.node), @mark(crowd).place == place, @mark(crowd).serial == 0
+    invariant @has_mark(small), @mark(small).place == place
+    invariant @stamp(crowd) >= (old self).stamp(large)
+
+    @enlist(member, crowd)
+  }
+
   crowd
 }
 
 fn Fingers.enlist(edit self, id: MarkId, crowd: MarkId) {
+  proved require @is_valid(), @has_mark(id), @mark(id).serial > 0, @mark(id).crowd != crowd
+  proved require @is_listed(crowd),
+    @mark(crowd).serial == 0,
+    @place_of_mark(id) == @mark(crowd).place
+  claim @is_valid()
+  claim @kept_others(old self, none)
+  claim @kept_marks(old self, id), @mark(id).place == (old self).mark(id).place
+  claim @kept_stamps(old self, id, (old self).mark(id).crowd)
+
   @leave(id)
   @mark(id).crowd = crowd
   @mark(crowd).member_count += 1
+  prove @lists_are_sound()
   @link(id)
+  prove @is_sound()
 }
 
-fn Fingers.add_mark(edit self, mark: Mark) -> MarkId {
+fn Fingers.add_mark(edit self, place: Place, serial: Size) -> MarkId {
+  proved require @is_sound()
+  claim @is_sound()
+  claim @is_chained(result, place.node),
+    @mark(result).place == place,
+    @mark(result).serial == serial
+  claim if (old self).has_mark(result) { (old @spare_marks).has(result) }
+  claim @marks.size == max(old @marks.size, u32(result) + 1), u32(result) <= old @marks.size
+  claim every other: MarkId {
+    if (old self).has_mark(other) and other != result {
+      @mark(other).is_like((old self).mark(other)) and @stamp(other) == (old self).stamp(other)
+    }
+  }
+
+  claim every other: MarkId {
+    if (old self).is_chained(other, place.node) { @stamp(other) < @stamp(result) }
+  }
+
+  claim identical(@by_name, old @by_name), @last_serial == old @last_serial
+  claim every at in 0..old @names.size { at < @names.size and @names[at] == (old @names)[at] }
+
   id = @spare_marks.pop() else { MarkId(u32(@marks.size)) }
+  mark = Mark { place, serial }
   if u32(id) < @marks.size { @marks[u32(id)] = mark } else { @marks.push(mark) }
   @names.grow_to(@marks.size, "")
-  @join(id, mark.place)
+  prove @lists_are_sound()
+  @join(id, place)
   id
 }
 
 fn Fingers.move_mark(edit self, id: MarkId, to: Place) {
+  proved require @is_valid(), @is_listed(id)
+  claim @is_valid()
+  claim @kept_marks(old self, id), @kept_stamps(old self, id, (old self).mark(id).crowd)
+  claim @is_chained(id, to.node), @mark(id).place == to
+
   @leave(id)
   @join(id, to)
 }
 
 // Puts a mark in a leaf's chain.
 fn Fingers.join(edit self, id: MarkId, place: Place) {
+  proved require @is_sound(), @is_loose(id)
+  claim @is_sound()
+  claim @kept_marks(old self, id), @kept_stamps(old self, id, none)
+  claim @is_chained(id, place.node), @mark(id).place == place
+  claim every other: MarkId {
+    if (old self).is_chained(other, place.node) { @stamp(other) < @stamp(id) }
+  }
+
   @chains.grow_to(Int(u32(place.node)) + 1, none)
   @mark(id).place = place
+  prove @lists_are_sound()
   @link(id)
 }
 
 // Takes a mark out of its leaf's chain or its crowd. A crowd ends when its last member leaves.
 fn Fingers.leave(edit self, id: MarkId) {
+  proved require @is_valid(), @is_listed(id)
+  claim @is_sound()
+  claim @kept_marks(old self, id), @kept_stamps(old self, id, (old self).mark(id).crowd)
+  claim @is_loose(id), @mark(id).place == (old self).mark(id).place
+  claim every other: MarkId {
+    if @has_mark(other) and @mark(other).crowd is some(own) { own == id or @is_listed(own) }
+  }
+
   @unlink(id)
   crowd = @mark(id).crowd.take() else return
   @mark(crowd).member_count -= 1
-  if @mark(crowd).member_count > 0 { return }
+  prove @lists_are_sound()
+  prove @is_sound()
+  if @mark(crowd).first_member is not none { return }
+  prove every other: MarkId {
+    if @has_mark(other) { @mark(other).crowd != crowd }
+  }
+
   @unlink(crowd)
   @spare_marks.push(crowd)
+  prove @lists_are_sound()
 }
 
 // Sets the start of the list that a mark belongs in, and returns the old one.
@@ -212,14 +356,29 @@ fn Fingers.replace_head(edit self, id: MarkId, head: MarkId?) -> MarkId? {
 }
 
 fn Fingers.link(edit self, id: MarkId) {
+  proved require @lists_are_sound(), @has_mark(id), not @is_listed(id)
+  claim @lists_are_sound()
+  claim @only_relinked(old self, id), @is_listed(id)
+  claim every other: MarkId {
+    if (old self).is_listed(other) and @mark(other).shares_list(@mark(id)) {
+      @stamp(other) < @stamp(id)
+    }
+  }
+
   next = @replace_head(id, id)
+  @mark(id).stamp = proof_only(Stamp { value: (old self).stamp_or_0(next) + 1 })
   @mark(id).previous = none
   @mark(id).next = next
   if next is some(other) { @mark(other).previous = id }
 }
 
 fn Fingers.unlink(edit self, id: MarkId) {
+  proved require @lists_are_sound(), @is_listed(id)
+  claim @lists_are_sound()
+  claim @only_relinked(old self, id), not @is_listed(id)
+
   Mark { previous, next, .. } = @mark(id)
+  @mark(id).stamp = proof_only(Stamp { value: 0 })
   if previous is some(other) { @mark(other).next = next } else { _ = @replace_head(id, next) }
   if next is some(other) { @mark(other).previous = previous }
 }
@@ -238,60 +397,39 @@ pub spec fn Fingers.position(self, finger: FingerId) -> Place? {
   }
 }
 
-// Every finger but the one that was used is where it was before.
-spec fn Fingers.kept_others(self, before: Fingers, used: FingerId?) -> Bool {
-  every finger in before.all() {
+// Every finger but the one that was used is where it was before, and no other has come or gone.
+pub spec fn Fingers.kept_others(self, before: Fingers, used: FingerId?) -> Bool {
+  every finger: FingerId {
     finger == used or @position(finger) == before.position(finger)
   }
 }
 
-// Each mark is a finger's, a crowd's or spare, and only one of those. Names and fingers point at
-// each other, and so do the neighbors in a list.
-pub spec fn Fingers.is_valid(self) -> Bool {
-  @names.size == @marks.size
-    and @marks.size <= 1 << 32
-    and @by_name.size == @marks.count(mark => mark.serial > 0)
-    and (every id in @spare_marks { u32(id) < @marks.size })
-    and (every leaf, head in @chains {
-      if head is some(id) { @starts_list(id, none) and u32(@mark(id).place.node) == leaf }
-    })
-    and every at, mark in @marks {
-      id = MarkId(u32(at))
-      spares = @spare_marks.count(spare => spare == id)
-      spares + Int(mark.serial > 0) + Int(mark.member_count > 0) == 1
-        and mark.serial <= @last_serial
-        and mark.member_count == @marks.count(other => other.crowd == id)
-        and (if mark.first_member is some(first) { @starts_list(first, id) })
-        and (if mark.serial > 0 {
-          @find(@names[at]) == FingerId { mark: id, serial: mark.serial }
-        })
-        and (if mark.crowd is not none { mark.serial > 0 })
-        and if spares == 0 { @is_linked(id) }
-    }
-}
-
-spec fn Fingers.is_in_use(self, id: MarkId) -> Bool {
-  u32(id) < @marks.size and not @spare_marks.has(id)
-}
-
-spec fn Fingers.starts_list(self, id: MarkId, crowd: MarkId?) -> Bool {
-  @is_in_use(id) and @mark(id).previous is none and @mark(id).crowd == crowd
-}
-
-spec fn Fingers.is_linked(self, id: MarkId) -> Bool {
-  Mark { place, crowd, previous, next, .. } = @mark(id)
-  head = if crowd is some(own) { @marks.get(u32(own))?.first_member } else { @chain_of(place.node) }
-  (if crowd is some(own) { @is_in_use(own) })
-    and (if previous is some(other) {
-      @is_in_use(other) and @mark(other).next == id
+// The fingers are the same ones, and each is where the shift sent it.
+pub spec fn Fingers.followed(self, before: Fingers, shift: Shift) -> Bool {
+  every finger: FingerId {
+    if before.position(finger) is some(was) {
+      @position(finger) is some(now) and shift.sends(was, now)
     } else {
-      head == id
+      @position(finger) is none
+    }
+  }
+}
+
+// Each finger can be reached from its leaf, and names and fingers point at each other.
+pub spec fn Fingers.is_valid(self) -> Bool {
+  @is_sound()
+    and (every id: MarkId {
+      if @has_mark(id) and @mark(id).serial > 0 {
+        @is_listed(id)
+          and (if @mark(id).crowd is some(crowd) { @is_listed(crowd) })
+          and @mark(id).serial <= @last_serial
+          and @by_name.get(@names[u32(id)]) is some(finger)
+          and finger.mark == id
+      }
     })
-    and if next is some(other) {
-      other != id
-        and @is_in_use(other)
-        and @mark(other).previous == id
-        and @mark(other).crowd == crowd
-        and (crowd is not none or @mark(other).place.node == place.node)
+    and every name, finger in @by_name {
+      @has_mark(finger.mark)
+        and @mark(finger.mark).serial == finger.serial
+        and @names[u32(finger.mark)] == name
     }
 }

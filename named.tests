@@ -12,6 +12,17 @@ fn Fingers.chain_length(self, leaf: NodeId) -> Int {
   length
 }
 
+// The proofs leave out the counts, which only steer `unite`, and whether a mark is ever wasted.
+fn Fingers.check_bookkeeping(self) {
+  expect @by_name.size == @marks.count(mark => mark.serial > 0)
+  for at, mark in @marks {
+    id = MarkId(u32(at))
+    spares = @spare_marks.count(spare => spare == id)
+    expect spares + Int(mark.serial > 0) + Int(mark.member_count > 0) == 1
+    expect mark.member_count == @marks.count(other => other.crowd == id)
+  }
+}
+
 test "a name has one finger at a time, and a removed finger never comes back" {
   var fingers = Fingers.new()
   first = try fingers.add("audio", slot(0, 1))
@@ -60,6 +71,7 @@ test "fingers agree with a plain map from name to place" {
 
     for held, on in model { expect fingers.place_of(try fingers.find(held)) == on }
     expect fingers.marks.size <= name_count + 12
+    fingers.check_bookkeeping()
   }
 }
 

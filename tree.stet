@@ -26,6 +26,15 @@ pub fn Shift.apply(self, place: Place) -> Place {
   Place { node: @to.node, index: @to.index + place.index - @from.index }
 }
 
+// Says the same for claims, where a number can't overflow.
+pub spec fn Shift.sends(self, before: Place, after: Place) -> Bool {
+  if before.node == @from.node and before.index >= @from.index {
+    after.node == @to.node and after.index == @to.index + before.index - @from.index
+  } else {
+    after == before
+  }
+}
+
 pub type Tree<K: Copy + Owned, V: Owned> {
   // The fewest slots that a node may have, unless it's the root.
   pub readonly min_width: Int,
