@@ -72,6 +72,8 @@ pub inline fn Nodes.key_at(self, place: Place) -> read K? { @at(place.node).keys
 // Returns the place that's `steps` slots along a level, either way. If that's beyond one of the
 // level's ends, its index is out of range for the node at that end.
 pub inline fn Nodes.step(self, start: Place, steps: Int) -> Place {
+  claim if @can_walk_from(start.node) { @settle(start.node, start.index + steps).is_at(result) }
+
   index = start.index + steps
   if 0 <= index < @at(start.node).keys.size { return Place { ..start, index } }
   @cross(start, steps)
@@ -79,13 +81,21 @@ pub inline fn Nodes.step(self, start: Place, steps: Int) -> Place {
 
 // The same, for a step that's likely to leave the node.
 pub fn Nodes.cross(self, start: Place, steps: Int) -> Place {
+  claim if @can_walk_from(start.node) { @settle(start.node, start.index + steps).is_at(result) }
+
+  spec goal = @settle(start.node, start.index + steps)
   var id = start.node, index = start.index + steps
   while index < 0 and @at(id).previous is some(previous) {
+    invariant if @can_walk_from(start.node) { @is_in_use(id) and @settle(id, index) == goal }
+
     id = previous
     index += @at(id).keys.size
   }
 
   while index >= @at(id).keys.size and @at(id).next is some(next) {
+    invariant if @can_walk_from(start.node) { @is_in_use(id) and @settle(id, index) == goal }
+    invariant index >= 0 or @at(id).previous is none
+
     index -= @at(id).keys.size
     id = next
   }
@@ -105,7 +115,32 @@ pub fn Nodes.remove(edit self, id: NodeId) -> Node<K, T> {
 }
 
 // Moves the slots from `cut` on to a new neighbor, which has no parent yet.
-pub fn Nodes.split(edit self, cut: Place) -> NodeId {
+internal fn Nodes.split(edit self, cut: Place) -> NodeId {
+  spec was = (old self).at(cut.node)
+
+  proved require @is_valid(), @is_in_use(cut.node)
+  claim @is_valid()
+  claim not (old self).is_in_use(result),
+    @all.size == max(old @all.size, u32(result) + 1),
+    u32(result) <= old @all.size
+  claim every id: NodeId { @is_in_use(id) == ((old self).is_in_use(id) or id == result) }
+  claim 0 <= cut.index <= min(was.keys.size, was.items.size)
+  claim @at(cut.node).is_like(Node {
+    ..was,
+    keys: was.keys[..cut.index],
+    items: was.items[..cut.index],
+    next: result,
+  })
+
+  claim @at(result).is_like(Node {
+    keys: was.keys[cut.index..],
+    items: was.items[cut.index..],
+    previous: cut.node,
+    next: was.next,
+  })
+
+  claim @kept_others(old self, cut.node, result)
+
   edit left = @at(cut.node)
   right = Node { keys: left.keys.split_off(cut.index), items: left.items.split_off(cut.index) }
   left.keys.shrink_to_fit()
@@ -117,7 +152,25 @@ pub fn Nodes.split(edit self, cut: Place) -> NodeId {
 }
 
 // Moves all the slots of a node to the one before it. Returns the place of the first that moved.
-pub fn Nodes.join(edit self, left_id: NodeId, right_id: NodeId) -> Place {
+internal fn Nodes.join(edit self, left_id: NodeId, right_id: NodeId) -> Place {
+  spec a = (old self).at(left_id)
+  spec b = (old self).at(right_id)
+
+  proved require @is_valid(),
+    @is_in_use(left_id),
+    @at(left_id).next == right_id,
+    left_id != right_id
+  claim @is_valid()
+  claim @all.size == old @all.size
+  claim every id: NodeId {
+    @is_in_use(id) == ((old self).is_in_use(id) and id != right_id)
+  }
+
+  claim result.node == left_id and result.index == a.keys.size
+  claim @at(left_id)
+    .is_like(Node { ..a, keys: a.keys + b.keys, items: a.items + b.items, next: b.next })
+  claim @kept_others(old self, left_id, right_id)
+
   right = @remove(right_id)
   @link(left_id, right.next)
   edit left = @at(left_id)
@@ -142,16 +195,67 @@ pub spec fn Nodes.ids(self) -> List<NodeId> {
   range_list(0, @all.size).map(at => NodeId(u32(at))).filter(id => @is_in_use(id))
 }
 
-// Neighbors point at each other. A spare node is empty, and is listed once.
+// Neighbors point at each other, and no id is spare twice.
 pub spec fn Nodes.is_valid(self) -> Bool {
-  @ids().size + @spare.size == @all.size
-    and (every id in @spare { u32(id) < @all.size and identical(@at(id), Node<K, T> {}) })
-    and every id in @ids() {
-      (if @at(id).next is some(next) {
-        next != id and @is_in_use(next) and @at(next).previous == id
-      })
-        and if @at(id).previous is some(previous) {
-          @is_in_use(previous) and @at(previous).next == id
-        }
+  (every id in @spare { u32(id) < @all.size })
+    and (every j in 0..@spare.size {
+      every i in 0..j { @spare[i] != @spare[j] }
+    })
+    and every id: NodeId {
+      if @is_in_use(id) {
+        (if @at(id).next is some(next) { @is_in_use(next) and @at(next).previous == id })
+          and if @at(id).previous is some(previous) {
+            @is_in_use(previous) and @at(previous).next == id
+          }
+      }
     }
+}
+
+// The nodes are the same, though they may come after different neighbors.
+pub inline spec fn Node.is_like(self, other: Node<K, T>) -> Bool {
+  identical(self, Node { ..other, previous: @previous })
+    and (@previous is none) == (other.previous is none)
+}
+
+pub spec fn Nodes.kept_others(self, before: Nodes<K, T>, a: NodeId, b: NodeId) -> Bool {
+  every id: NodeId {
+    if before.is_in_use(id) and id != a and id != b {
+      @is_in_use(id) and @at(id).is_like(before.at(id))
+    }
+  }
+}
+
+pub spec fn Nodes.can_walk_from(self, start: NodeId) -> Bool {
+  @is_valid() and @is_in_use(start) and every id: NodeId {
+    if @is_in_use(id) { @at(id).slots() > 0 }
+  }
+}
+
+// The width, for claims.
+pub inline spec fn Node.slots(self) -> Int { @keys.size + Int(@next is none) }
+
+// A place whose index can be any number.
+pub spec data Spot { node: NodeId, index: Int }
+
+pub inline spec fn Spot.is_at(self, place: Place) -> Bool {
+  @node == place.node and @index == place.index
+}
+
+// Finds the slot that an index stands for, when it runs on into the nodes on either side.
+pub spec fn Nodes.settle(self, id: NodeId, index: Int) -> Spot {
+  decreases if @is_in_use(id) and 0 <= index < @at(id).keys.size {
+    0
+  } else {
+    max(index, -index) + 1
+  }
+
+  if not @can_walk_from(id) { return Spot { node: id, index } }
+  node = @at(id)
+  if index < 0 and node.previous is some(previous) {
+    @settle(previous, index + @at(previous).keys.size)
+  } else if index >= node.keys.size and node.next is some(next) {
+    @settle(next, index - node.keys.size)
+  } else {
+    Spot { node: id, index }
+  }
 }
