@@ -191,10 +191,6 @@ fn Nodes.link(edit self, left: NodeId, right: NodeId?) {
 
 pub spec fn Nodes.is_in_use(self, id: NodeId) -> Bool { u32(id) < @all.size and not @spare.has(id) }
 
-pub spec fn Nodes.ids(self) -> List<NodeId> {
-  range_list(0, @all.size).map(at => NodeId(u32(at))).filter(id => @is_in_use(id))
-}
-
 // Neighbors point at each other, and no id is spare twice.
 pub spec fn Nodes.is_valid(self) -> Bool {
   (every id in @spare { u32(id) < @all.size })
@@ -225,6 +221,42 @@ pub spec fn Nodes.kept_others(self, before: Nodes<K, T>, a: NodeId, b: NodeId) -
   }
 }
 
+// Nothing has changed, except for the slots that the nodes hang from.
+pub spec fn Nodes.only_rehung(self, before: Nodes<K, T>) -> Bool {
+  identical(@spare, before.spare) and @all.size == before.all.size and every id: NodeId {
+    if u32(id) < @all.size {
+      was = before.at(id)
+      now = @at(id)
+      identical(now.keys, was.keys)
+        and identical(now.items, was.items)
+        and now.next == was.next
+        and now.previous == was.previous
+    }
+  }
+}
+
+// These four have an answer for any id.
+
+pub inline spec fn Nodes.above(self, id: NodeId) -> Place? {
+  if u32(id) < @all.size and @at(id).parent is some(node) {
+    Place { node, index: @at(id).index_in_parent }
+  } else {
+    none
+  }
+}
+
+pub inline spec fn Nodes.next_of(self, id: NodeId) -> NodeId? {
+  if u32(id) < @all.size { @at(id).next } else { none }
+}
+
+pub inline spec fn Nodes.has_previous(self, id: NodeId) -> Bool {
+  u32(id) < @all.size and @at(id).previous is not none
+}
+
+pub inline spec fn Nodes.last_key_of(self, id: NodeId) -> K? {
+  if @next_of(id) is not none { @at(id).keys.get(@at(id).keys.size - 1) } else { none }
+}
+
 pub spec fn Nodes.can_walk_from(self, start: NodeId) -> Bool {
   @is_valid() and @is_in_use(start) and every id: NodeId {
     if @is_in_use(id) { @at(id).slots() > 0 }
@@ -233,6 +265,8 @@ pub spec fn Nodes.can_walk_from(self, start: NodeId) -> Bool {
 
 // The width, for claims.
 pub inline spec fn Node.slots(self) -> Int { @keys.size + Int(@next is none) }
+
+pub inline spec fn Node.is_alone(self) -> Bool { @previous is none and @next is none }
 
 // A place whose index can be any number.
 pub spec data Spot { node: NodeId, index: Int }

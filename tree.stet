@@ -5,6 +5,8 @@
 // before some slot, so it never changes the key above it. A node's height is 0 for a leaf, 1 for a
 // leaf's parent, and so on.
 
+part proofs/tree
+
 import ./level { Node, NodeId, Nodes, Place }
 
 // A slot's index has to fit in a byte, even in two nodes that were just joined.
@@ -42,10 +44,14 @@ pub type Tree<K: Copy + Owned, V: Owned> {
   pub readonly leaves: Nodes<K, V>,
   pub readonly branches: Nodes<K, NodeId>,
   last_leaf: NodeId = first_leaf,
+  // Only proofs have these.
+  row: ProofOnly<Row<K>> = proof_only(Row { keys: [], starts: [0] }),
+  heights: ProofOnly<SpecMap<NodeId, Int>> = proof_only(SpecMap<NodeId, Int>()),
 }
 
 pub fn Tree.new(min_width: Int) -> Tree<K, V> {
   require 2 <= min_width <= max_min_width
+  claim result.is_valid(), result.size == 0, result.min_width == min_width
 
   var leaves = Nodes<K, V>.new()
   _ = leaves.add(Node {})
@@ -108,46 +114,99 @@ inline fn Tree.child_near(self, place: Place, steps: Int) -> NodeId? {
 
 // Adds an entry just before the one at `place`, and returns where it ends up. The caller sees to it
 // that the key belongs there.
-pub inline fn Tree.insert(
+//
+// A function that's given `report` has no claims, so that its caller's proof reads its body and
+// sees each shift.
+internal inline fn Tree.insert(
   edit self,
   place: Place,
   take key: K,
   take value: V,
   report: fn(Shift),
 ) -> Place {
-  edit leaf = @leaves.at(place.node)
-  leaf.make_room()
-  leaf.keys.insert(place.index, key)
-  leaf.items.insert(place.index, value)
-  @size += 1
-  report(Shift { from: place, to: Place { ..place, index: place.index + 1 } })
-  if leaf.width() <= @max_width() { return place }
+  proved require @is_valid(), @has_slot(place)
+
+  report(@add_slot(place, key, value))
+  if @leaves.at(place.node).width() <= @max_width() { return place }
 
   report(@split_leaf(place.node))
   @leaves.step(place, 0)
 }
 
+inline fn Tree.add_slot(edit self, place: Place, take key: K, take value: V) -> Shift {
+  spec at = (old self).rank(place)
+
+  proved require @is_valid(), @has_slot(place)
+  claim @has_valid_row(), @is_sound(), @has_fair_branches(), @has_fair_leaves_but(place.node)
+  claim @min_width == old @min_width, @size == old @size + 1
+  claim @has_slot(place), @rank(place) == at, not @is_narrow_leaf(place.node)
+  claim @leaves.at(place.node).slots() <= 4 * @min_width + 1
+  claim @added(old self, at, key, value)
+  claim every was: Place {
+    every now: Place {
+      if (old self).has_slot(was) and result.sends(was, now) {
+        @has_slot(now) and @rank(now) == (old self).rank(was) + Int((old self).rank(was) >= at)
+      }
+    }
+  }
+
+  edit leaf = @leaves.at(place.node)
+  leaf.make_room()
+  leaf.keys.insert(place.index, key)
+  leaf.items.insert(place.index, value)
+  @size += 1
+  @row = proof_only(
+    @row.with_key((old self).start(place.node), at, @leaves.at(place.node).keys[place.index])
+  )
+  Shift { from: place, to: Place { ..place, index: place.index + 1 } }
+}
+
 // Moves the second half of a leaf to a new neighbor.
 fn Tree.split_leaf(edit self, left: NodeId) -> Shift {
+  proved require @has_valid_row(),
+    @is_sound(),
+    @has_fair_leaves_but(left),
+    @has_no_wide_branch_but(none)
+  proved require @leaves.is_in_use(left),
+    4 * @min_width < @leaves.at(left).slots() <= 8 * @min_width
+  claim @has_valid_row(), @is_sound(), @has_fair_leaves_but(none), @has_no_wide_branch_but(none)
+  claim @kept_branches(old self), @min_width == old @min_width
+  claim @kept_entries(old self), @kept_ranks(old self, result)
+  claim @leaves.is_in_use(left), @start(left) == (old self).start(left)
+
   above = @leaves.at(left).place_above() else { @add_root(left, 1) }
   cut = Place { node: left, index: @leaves.at(left).width() / 2 }
   right = @leaves.split(cut)
+  @row = proof_only(@row.with_start(right, @start(left) + cut.index))
   if left == @last_leaf { @last_leaf = right }
+  prove @has_valid_row()
+  prove @has_fair_leaves_but(none)
+  prove @kept_entries(old self)
   @add_child_after(above, 1, copy @leaves.at(left).keys[cut.index - 1], right)
   Shift { from: cut, to: Place { node: right, index: 0 } }
 }
 
 fn Tree.split_branch_if_too_wide(edit self, left: NodeId, height: Int) {
+  proved require @is_sound(), height >= 1, @has_node(left, height), @has_no_wide_branch_but(left)
+  claim @is_sound(), @has_no_wide_branch_but(none)
+  claim @kept_row(old self), @kept_branches(old self)
+
   if @branches.at(left).width() <= @max_width() { return }
   above = @branches.at(left).place_above() else { @add_root(left, height + 1) }
   cut = Place { node: left, index: @branches.at(left).width() / 2 }
   right = @branches.split(cut)
+  @heights = proof_only(@heights.with_entry(right, height))
   @adopt_children(Place { node: right, index: 0 }, height)
   @add_child_after(above, height + 1, copy @branches.at(left).keys[cut.index - 1], right)
 }
 
 // The child at `place` was split. Its old key is now the right half's last, and `key` is its own.
 fn Tree.add_child_after(edit self, place: Place, height: Int, take key: K, right: NodeId) {
+  proved require @holds_two(place, height, right), @has_no_wide_branch_but(none)
+  proved require identical(@last_key_of(@child(place), height - 1), some(key))
+  claim @is_sound(), @has_no_wide_branch_but(none)
+  claim @kept_row(old self), @kept_branches(old self)
+
   edit branch = @branches.at(place.node)
   branch.keys.insert(place.index, key)
   branch.items.insert(place.index + 1, right)
@@ -159,20 +218,34 @@ fn Tree.add_child_after(edit self, place: Place, height: Int, take key: K, right
 
 // Puts a new root above the old one, and returns its only slot.
 fn Tree.add_root(edit self, old_root: NodeId, height: Int) -> Place {
+  proved require @is_sound(),
+    height >= 1,
+    @has_node(old_root, height - 1),
+    @above(old_root, height - 1) is none
+  claim @is_sound(), @has_node(result.node, height), @above(old_root, height - 1) == result
+  claim @kept_row(old self), @kept_branches(old self)
+  claim every id: NodeId {
+    if @branches.is_in_use(id) {
+      @branches.at(id).slots()
+        == if (old @branches).is_in_use(id) { (old @branches).at(id).slots() } else { 1 }
+    }
+  }
+
   place = Place { node: @branches.add(Node { items: [old_root] }), index: 0 }
+  @heights = proof_only(@heights.with_entry(place.node, height))
   @adopt_children(place, height)
   place
 }
 
 // Removes the entry at `place`, and returns its value. The shifts leave that place on the next
 // entry.
-pub inline fn Tree.remove(edit self, place: Place, report: fn(Shift)) -> V {
-  edit leaf = @leaves.at(place.node)
-  leaf.keys.remove(place.index)
-  value = leaf.items.remove(place.index)
-  @size -= 1
+internal inline fn Tree.remove(edit self, place: Place, report: fn(Shift)) -> V {
+  proved require @is_valid(), @has_slot(place)
+
+  value = @remove_slot(place)
   report(Shift { from: Place { ..place, index: place.index + 1 }, to: place })
 
+  leaf = @leaves.at(place.node)
   if place.index == leaf.keys.size and leaf.next is some(next) {
     report(Shift { from: place, to: Place { node: next, index: 0 } })
     @copy_last_key_up(place.node)
@@ -182,34 +255,119 @@ pub inline fn Tree.remove(edit self, place: Place, report: fn(Shift)) -> V {
   value
 }
 
+inline fn Tree.remove_slot(edit self, place: Place) -> V {
+  spec at = (old self).rank(place)
+
+  proved require @is_valid(), @has_slot(place)
+  claim @has_valid_row(), @has_fair_branches(), @has_fair_leaves_but(place.node)
+  claim @min_width == old @min_width, @size == old @size - 1
+  claim @leaves.is_in_use(place.node),
+    @rank(place) == at,
+    @leaves.at(place.node).slots() <= 4 * @min_width
+  claim if place.index == @leaves.at(place.node).keys.size
+      and @leaves.at(place.node).next is not none {
+    @has_stale_key_above(place.node, 0)
+  } else {
+    @is_sound()
+  }
+
+  claim @removed(old self, at), identical((old self).value_of(at), some(result))
+  claim if @leaves.at(place.node).next is some(next)
+      and place.index == @leaves.at(place.node).keys.size {
+    @has_slot(Place { node: next, index: 0 }) and @start(next) == at
+  } else {
+    @has_slot(place)
+  }
+
+  claim every was: Place {
+    every now: Place {
+      if (old self).has_slot(was)
+          and Shift { from: Place { ..place, index: place.index + 1 }, to: place }.sends(was, now) {
+        (@has_slot(now) or now == place)
+          and @rank(now) == (old self).rank(was) - Int((old self).rank(was) > at)
+      }
+    }
+  }
+
+  edit leaf = @leaves.at(place.node)
+  leaf.keys.remove(place.index)
+  value = leaf.items.remove(place.index)
+  @size -= 1
+  @row = proof_only(@row.without_key((old self).start(place.node), at))
+  value
+}
+
 // Gives a leaf's new last key to each slot above it that had the old one.
 fn Tree.copy_last_key_up(edit self, id: NodeId) {
+  proved require @has_stale_key_above(id, 0)
+  claim @is_sound()
+  claim @kept_row(old self), identical(@leaves, old @leaves)
+  claim if (old self).has_fair_branches() { @has_fair_branches() }
+
   leaf = @leaves.at(id)
   var above = leaf.place_above()
+  spec var below = id
+  spec var height = 0
   loop {
+    invariant @only_changed_branch_keys(old self)
+    invariant height >= 0, @has_stale_key_above(below, height), above == @above(below, height)
+    invariant identical(@last_key_of(below, height), @last_key_of(id, 0))
+
     place = above else panic("only the last node of a level can be the root")
     edit branch = @branches.at(place.node)
     branch.keys[place.index] = leaf.keys[leaf.keys.size - 1]
     if place.index < branch.width() - 1 { return }
     above = branch.place_above()
+    spec below = place.node
+    spec height += 1
   }
 }
 
 // Joins a leaf to a sibling. If that makes one that's too wide, it's split evenly again.
 fn Tree.merge_leaf(edit self, id: NodeId, report: fn(Shift)) {
+  proved require @has_valid_row(), @is_sound(), @has_fair_branches(), @has_fair_leaves_but(id)
+  proved require @leaves.is_in_use(id), @leaves.at(id).slots() < @min_width
+
   above = @leaves.at(id).place_above() else return
-  (left, right) = @remove_boundary_beside(above, 1)
-  if right == @last_leaf { @last_leaf = left }
-  report(Shift { from: Place { node: right, index: 0 }, to: @leaves.join(left, right) })
-  if @leaves.at(left).width() > @max_width() { report(@split_leaf(left)) }
+  joined = @join_to_sibling(above)
+  report(joined)
+  if @leaves.at(joined.to.node).width() > @max_width() { report(@split_leaf(joined.to.node)) }
   @merge_branch_if_too_narrow(above.node, 1)
 }
 
+fn Tree.join_to_sibling(edit self, above: Place) -> Shift {
+  proved require @has_valid_row(),
+    @is_sound(),
+    @has_fair_branches(),
+    @has_branch_slot(above),
+    @height(above.node) == 1
+  proved require @has_fair_leaves_but(@child(above)), @leaves.at(@child(above)).slots() < @min_width
+  claim @has_valid_row(), @is_sound(), @has_fair_leaves_but(result.to.node)
+  claim @has_no_wide_branch_but(none),
+    @has_no_narrow_branch_but(above.node),
+    @has_node(above.node, 1)
+  claim @leaves.is_in_use(result.to.node),
+    @min_width <= @leaves.at(result.to.node).slots() <= 8 * @min_width
+  claim @min_width == old @min_width
+  claim @kept_entries(old self), @kept_ranks(old self, result)
+
+  (left, right) = @remove_boundary_beside(above, 1)
+  if right == @last_leaf { @last_leaf = left }
+  Shift { from: Place { node: right, index: 0 }, to: @leaves.join(left, right) }
+}
+
 fn Tree.merge_branch_if_too_narrow(edit self, id: NodeId, height: Int) {
+  proved require @is_sound(), height >= 1, @has_node(id, height)
+  proved require @has_no_wide_branch_but(none), @has_no_narrow_branch_but(id)
+  claim @is_sound(), @has_fair_branches()
+  claim @kept_row(old self)
+
   if @branches.at(id).width() >= @min_width { return }
   above = @branches.at(id).place_above() else return @drop_root_if_needless(id, height)
   (left, right) = @remove_boundary_beside(above, height + 1)
   @adopt_children(@branches.join(left, right), height)
+  prove @is_sound()
+  prove @has_no_narrow_branch_but(above.node)
   @split_branch_if_too_wide(left, height)
 
   // allow(may-not-terminate): each call is one level nearer the root.
@@ -219,6 +377,19 @@ fn Tree.merge_branch_if_too_narrow(edit self, id: NodeId, height: Int) {
 // Makes one slot of a branch's slot and its neighbor, and returns the two children, to be joined.
 // The left one takes over the right one's key, since that will be its last.
 fn Tree.remove_boundary_beside(edit self, place: Place, height: Int) -> (NodeId, NodeId) {
+  spec slot = Place { ..place, index: max(place.index - 1, 0) }
+
+  proved require @is_sound(), height >= 1, @has_node(place.node, height), @has_branch_slot(place)
+  claim @holds_two(slot, height, result.1), @child(slot) == result.0
+  claim (old self).child(place) == result.0 or (old self).child(place) == result.1
+  claim @kept_row(old self), @kept_heights(old self)
+  claim every id: NodeId {
+    if @branches.is_in_use(id) {
+      @branches.at(id).slots() == (old @branches).at(id).slots() - Int(id == place.node)
+        and @branches.at(id).is_alone() == (old @branches).at(id).is_alone()
+    }
+  }
+
   index = max(place.index - 1, 0)
   edit branch = @branches.at(place.node)
   branch.keys.remove(index)
@@ -228,14 +399,29 @@ fn Tree.remove_boundary_beside(edit self, place: Place, height: Int) -> (NodeId,
 }
 
 fn Tree.drop_root_if_needless(edit self, root: NodeId, height: Int) {
+  proved require @is_sound(), height >= 1, @has_node(root, height), @above(root, height) is none
+  proved require @has_fair_branches()
+  claim @is_sound(), @has_fair_branches()
+  claim @kept_row(old self)
+
   if @branches.at(root).width() > 1 { return }
+  proof @first_child_starts_level(root)
   child = @branches.remove(root).items[0]
   if height == 1 { @leaves.at(child).parent = none } else { @branches.at(child).parent = none }
 }
 
 // Points a branch's children back at their slots, from `start` on.
 fn Tree.adopt_children(edit self, start: Place, height: Int) {
+  proved require @branches.is_valid(),
+    @branches.is_in_use(start.node),
+    height >= 1,
+    start.index >= 0
+  proved require every child in @branches.at(start.node).items { @has_node(child, height - 1) }
+  claim @adopted(old self, start, @branches.at(start.node).items.size, height)
+
   for index in start.index..@branches.at(start.node).items.size {
+    invariant @adopted(old self, start, index, height)
+
     place = Place { ..start, index }
     child = @branches.at(start.node).items[index]
     if height == 1 {
@@ -249,42 +435,65 @@ fn Tree.adopt_children(edit self, start: Place, height: Int) {
 // The claims are written in these terms, which are never compiled.
 
 pub spec fn Tree.has_slot(self, place: Place) -> Bool {
-  @leaves.is_in_use(place.node) and 0 <= place.index < @leaves.at(place.node).width()
+  @leaves.is_in_use(place.node) and 0 <= place.index < @leaves.at(place.node).slots()
 }
 
-// What can be seen of the tree's shape from each node. The tests check the rest.
+// All the keys, from first to last.
+pub inline spec fn Tree.keys(self) -> [K] { @row.keys }
+
+// How many entries come before a place.
+pub inline spec fn Tree.rank(self, place: Place) -> Int { @start(place.node) + place.index }
+
+// The value that has this many entries before it.
+pub spec fn Tree.value_of(self, rank: Int) -> V? {
+  opaque
+
+  id = @leaf_at(rank)
+  if 0 <= rank < @size and @leaves.is_in_use(id) {
+    @leaves.at(id).items.get(rank - @start(id))
+  } else {
+    none
+  }
+}
+
+// There's one more entry, with this rank, and the others are as they were.
+pub spec fn Tree.added(self, before: Tree<K, V>, at: Int, key: K, value: V) -> Bool {
+  0 <= at <= before.keys().size
+    and identical(@keys(), before.keys()[..at] + [key] + before.keys()[at..])
+    and identical(@value_of(at), some(value))
+    and every rank in 0..before.size {
+      identical(@value_of(rank + Int(rank >= at)), before.value_of(rank))
+    }
+}
+
+// The entry with this rank has gone, and the others are as they were.
+pub spec fn Tree.removed(self, before: Tree<K, V>, at: Int) -> Bool {
+  0 <= at < before.keys().size
+    and identical(@keys(), before.keys()[..at] + before.keys()[at + 1..])
+    and every rank in 0..@size {
+      identical(@value_of(rank), before.value_of(rank + Int(rank >= at)))
+    }
+}
+
+pub spec fn Tree.kept_entries(self, before: Tree<K, V>) -> Bool {
+  @size == before.size
+    and identical(@keys(), before.keys())
+    and every rank in 0..@size { identical(@value_of(rank), before.value_of(rank)) }
+}
+
+// The shift takes every slot to where its entry now is.
+spec fn Tree.kept_ranks(self, before: Tree<K, V>, shift: Shift) -> Bool {
+  every was: Place {
+    every now: Place {
+      if before.has_slot(was) and shift.sends(was, now) {
+        @has_slot(now) and @rank(now) == before.rank(was)
+      }
+    }
+  }
+}
+
+// The leaves hold the keys in one row, the branches agree with the level below them, and every node
+// has a fair width.
 pub spec fn Tree.is_valid(self) -> Bool {
-  2 <= @min_width <= max_min_width
-    and @leaves.is_valid()
-    and @branches.is_valid()
-    and @leaves.ids().filter(id => @leaves.at(id).previous is none) == [first_leaf]
-    and @leaves.ids().filter(id => @leaves.at(id).next is none) == [@last_leaf]
-    and @size == @leaves.all.sum(leaf => leaf.items.size)
-    and @branches.all.sum(branch => branch.items.size)
-      == @leaves.ids().size + @branches.ids().size - 1
-    and (every id in @leaves.ids() {
-      leaf = @leaves.at(id)
-      leaf.items.size == leaf.keys.size and @fits_in(id, leaf)
-    })
-    and every id in @branches.ids() {
-      branch = @branches.at(id)
-      branch.items.size == branch.width() and branch.width() >= 2 and @fits_in(id, branch)
-    }
-}
-
-// The node has a fair width, and the slot above it has its id and its last key.
-spec fn Tree.fits_in<K: Copy + Owned, V: Owned, T: Owned>(
-  self,
-  id: NodeId,
-  node: Node<K, T>,
-) -> Bool {
-  node.width() <= @max_width()
-    and if node.place_above() is some(above) {
-      node.width() >= @min_width
-        and @branches.is_in_use(above.node)
-        and @branches.at(above.node).items.get(above.index) == id
-        and identical(@branches.key_at(above), node.keys.get(node.width() - 1))
-    } else {
-      node.previous is none and node.next is none
-    }
+  @has_valid_row() and @is_sound() and @has_fair_leaves_but(none) and @has_fair_branches()
 }
