@@ -4,6 +4,7 @@
 import ./level { Place }
 import ./search
 import ./tree { Shift, Tree, first }
+import ./wanted { Wanted }
 
 // Three comparisons place a key among seven fingers.
 const finger_count = 7
@@ -38,10 +39,10 @@ pub fn Fingers.latest_place(self) -> Place { @row[@latest] }
 pub inline fn Fingers.search<K: Copy + Owned, V: Owned>(
   self,
   tree: Tree<K, V>,
-  is_before: fn(K) -> Bool,
+  edit wanted: any Wanted<K>,
 ) -> (Place, Choice) {
-  gap = gap_among_seven(seat => tree.key_at(@row[seat]) is some(key) and is_before(key))
-  (place, direction) = search.between(tree, @row[gap], @row[gap + 1], is_before)
+  gap = gap_among_seven(seat => tree.key_at(@row[seat]) is some(key) and wanted.is_after(key))
+  (place, direction) = search.between(tree, @row[gap], @row[gap + 1], edit wanted)
   (place, Choice { gap, near: direction.map(way => gap + Int(way is :backward)) })
 }
 

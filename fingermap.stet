@@ -14,6 +14,7 @@ import ./level { Place }
 import ./named
 import ./search
 import ./tree { Shift, Tree }
+import ./wanted as counting { Counted }
 
 // Nodes have 32 to 128 slots. The limits on comparisons depend on this number.
 const min_node_width = 32
@@ -65,6 +66,7 @@ pub fn FingerMap.is_empty(self) -> Bool { @tree.size == 0 }
 pub fn FingerMap.seek(edit self, key: read K, finger: Finger? = none) -> Search {
   tested claim @kept_other_fingers(old self, finger)
   claim @place_of(finger) == (old self).locate(key, finger).place
+  tested claim result.comparisons == comparisons_made()
   claim identical(@tree, old @tree)
 
   landing = @locate(key, finger)
@@ -80,6 +82,7 @@ pub inline fn FingerMap.get<K, V: Owned + Copy>(
 ) -> Outcome<V> {
   tested claim @kept_other_fingers(old self, finger)
   claim @place_of(finger) == (old self).locate(key, finger).place
+  tested claim result.comparisons == comparisons_made()
   claim identical(@tree, old @tree)
 
   Landing { place, is_found, comparisons, follower } = @locate(key, finger)
@@ -91,6 +94,7 @@ pub inline fn FingerMap.get<K, V: Owned + Copy>(
 // Looks a key up without moving the finger, so it works on a map that can only be read.
 pub fn FingerMap.peek(self, key: read K, finger: Finger? = none) -> Outcome<read V> {
   from self
+  tested claim result.comparisons == comparisons_made()
 
   Landing { place, is_found, comparisons, .. } = @locate(key, finger)
   if not is_found { return Outcome { value: none, comparisons } }
@@ -107,6 +111,7 @@ pub fn FingerMap.put(
   tested claim @kept_other_fingers(old self, finger)
   tested claim identical(@value_at(finger), some(old value))
   claim @size() == (old self).size() + Int(result.value is none)
+  tested claim result.comparisons == comparisons_made()
 
   Landing { place, is_found, comparisons, follower } = @locate(key, finger)
   if not is_found {
@@ -127,6 +132,8 @@ pub fn FingerMap.remove(edit self, key: read K, finger: Finger? = none) -> ignor
   tested claim if result.value is not none {
     @passed_fingers_on(old self, (old self).locate(key, finger).place, finger)
   }
+
+  tested claim result.comparisons == comparisons_made()
 
   Landing { place, is_found, comparisons, follower } = @locate(key, finger)
   @move(follower, place)
@@ -219,23 +226,18 @@ inline fn FingerMap.locate(self, key: read K, finger: Finger?) -> Landing {
     @tree.key_at(@tree.leaves.step(result.place, -1)) is some(passed) and passed < key
   }
 
-  var comparisons: Size = 0
-  (place, follower) = @search(finger, other => {
-    comparisons += 1
-    other < key
-  })
-
-  // This is the only other comparison, since the modules below don't know that keys have an order.
-  other = @tree.key_at(place) else return Landing { place, is_found: false, comparisons, follower }
-  Landing { place, is_found: other == key, comparisons: comparisons + 1, follower }
+  var wanted = Counted.new(key, proof_only(0))
+  (place, follower) = @search(finger, edit wanted)
+  is_found = @tree.key_at(place) is some(other) and wanted.matches(other)
+  Landing { place, is_found, comparisons: wanted.comparisons, follower }
 }
 
-inline fn FingerMap.search(self, finger: Finger?, is_before: fn(K) -> Bool) -> (Place, Follower) {
+inline fn FingerMap.search(self, finger: Finger?, edit wanted: Counted<K>) -> (Place, Follower) {
   if finger is some(held) {
-    return (search.from_place(@tree, @place_of(held), is_before), :named(held.id))
+    return (search.from_place(@tree, @place_of(held), edit wanted), :named(held.id))
   }
 
-  (place, choice) = @automatic.search(@tree, is_before)
+  (place, choice) = @automatic.search(@tree, edit wanted)
   (place, :automatic(choice))
 }
 
@@ -263,6 +265,8 @@ fn FingerMap.place_of(self, finger: Finger?) -> Place {
 }
 
 // The claims are written in these terms, which are never compiled.
+
+spec fn comparisons_made() -> Int { counting.is_less.calls.size + counting.is_same.calls.size }
 
 // The keys ascend, and every finger is on a slot.
 spec fn FingerMap.is_valid(self) -> Bool {

@@ -5,25 +5,32 @@
 // has overshot, it bisects the last stride and comes straight down. The level links mean that it
 // never has to climb just to get around a boundary between subtrees.
 //
-// Keys aren't Ordered here either. The caller's `is_before` makes every comparison, and can count
+// Keys aren't Ordered here either. The `Wanted` key makes every comparison, and counts
 // them. A processor can't guess how one will turn out, so where it can be, the result is used as a
 // number and not to choose a branch.
 
-import ./level { Node, Nodes, Place }
+import ./level { NodeId, Nodes, Place }
 import ./tree { Tree }
+import ./wanted { Wanted }
 
 // Each stride is this many times the last. It takes fewer comparisons than doubling at nearly every
 // distance, since the probes that it saves on the way out outnumber those that it adds to
 // bisecting.
 const stride_growth = 4
 
-// Finds which of `count` sorted items is the first that isn't before the wanted key, given that the
-// last one isn't.
-pub inline fn bisect(count: Int, is_before: fn(Int) -> Bool) -> Int {
-  var low = 0, left = count
+// Finds the first slot that isn't before the wanted key, among `count` that begin `first` steps
+// from `start`, given that the last one isn't. Returns how many steps it is from `start`.
+inline fn bisect<K: Copy + Owned, T: Owned>(
+  nodes: Nodes<K, T>,
+  start: Place,
+  first: Int,
+  count: Int,
+  edit wanted: any Wanted<K>,
+) -> Int {
+  var low = first, left = count
   while left > 1 {
     half = left >> 1
-    low += half * Int(is_before(low + half - 1))
+    low += half * Int(probe(nodes, start, low + half - 1, edit wanted))
     left -= half
   }
 
@@ -42,11 +49,11 @@ inline fn probe<K: Copy + Owned, T: Owned>(
   nodes: Nodes<K, T>,
   start: Place,
   steps: Int,
-  is_before: fn(K) -> Bool,
+  edit wanted: any Wanted<K>,
 ) -> Bool {
-  if nodes.at(start.node).keys.get(start.index + steps) is some(key) { return is_before(key) }
+  if nodes.at(start.node).keys.get(start.index + steps) is some(key) { return wanted.is_after(key) }
   place = nodes.cross(start, steps)
-  if nodes.key_at(place) is some(key) { is_before(key) } else { place.index < 0 }
+  if nodes.key_at(place) is some(key) { wanted.is_after(key) } else { place.index < 0 }
 }
 
 pub type Direction = forward | backward
@@ -59,7 +66,7 @@ type Scout { direction: Direction, place: Place, stride: Int, height: Int = 0 }
 inline fn Scout.step<K: Copy + Owned, V: Owned>(
   edit self,
   tree: Tree<K, V>,
-  is_before: fn(K) -> Bool,
+  edit wanted: any Wanted<K>,
 ) -> Place? {
   if @stride > tree.min_width and tree.place_above(@place.node, @height) is some(above) {
     @place = above
@@ -67,18 +74,18 @@ inline fn Scout.step<K: Copy + Owned, V: Owned>(
     @stride = stride_growth
   }
 
-  if @height == 0 { return @stride_along(tree.leaves, is_before) }
-  descend(tree, try @stride_along(tree.branches, is_before), @height, is_before)
+  if @height == 0 { return @stride_along(tree.leaves, edit wanted) }
+  descend(tree, try @stride_along(tree.branches, edit wanted), @height, edit wanted)
 }
 
 // Returns the slot that the answer is at or under, if that's been passed.
 inline fn Scout.stride_along<K: Copy + Owned, T: Owned>(
   edit self,
   nodes: Nodes<K, T>,
-  is_before: fn(K) -> Bool,
+  edit wanted: any Wanted<K>,
 ) -> Place? {
   is_forward = @direction is :forward
-  if probe(nodes, @place, if is_forward { @stride - 1 } else { -@stride }, is_before)
+  if probe(nodes, @place, if is_forward { @stride - 1 } else { -@stride }, edit wanted)
       == is_forward {
     @place = nodes.step(@place, if is_forward { @stride } else { -@stride })
     @stride *= stride_growth
@@ -86,7 +93,7 @@ inline fn Scout.stride_along<K: Copy + Owned, T: Owned>(
   }
 
   low = if is_forward { 0 } else { 1 - @stride }
-  nodes.step(@place, low + bisect(@stride, n => probe(nodes, @place, low + n, is_before)))
+  nodes.step(@place, bisect(nodes, @place, low, @stride, edit wanted))
 }
 
 // Follows a branch's slot down to a leaf.
@@ -94,23 +101,27 @@ inline fn descend<K: Copy + Owned, V: Owned>(
   tree: Tree<K, V>,
   start: Place,
   height: Int,
-  is_before: fn(K) -> Bool,
+  edit wanted: any Wanted<K>,
 ) -> Place {
   var child = tree.branches.at(start.node).items[start.index]
   for _ in 1..height {
-    branch = tree.branches.at(child)
-    child = branch.items[index_in(branch, is_before)]
+    child = tree.branches.at(child).items[index_in(tree.branches, child, edit wanted)]
   }
 
-  Place { node: child, index: index_in(tree.leaves.at(child), is_before) }
+  Place { node: child, index: index_in(tree.leaves, child, edit wanted) }
 }
 
 // A node's last slot has the same key as the slot above, so it's known not to be before.
-inline fn index_in<K: Owned, T: Owned>(node: Node<K, T>, is_before: fn(K) -> Bool) -> Int {
+inline fn index_in<K: Copy + Owned, T: Owned>(
+  nodes: Nodes<K, T>,
+  id: NodeId,
+  edit wanted: any Wanted<K>,
+) -> Int {
   // Otherwise each step of bisecting could wait for memory in turn.
+  node = nodes.at(id)
   node.prefetch_keys()
   node.prefetch_items()
-  bisect(node.width(), index => is_before(node.keys[index]))
+  bisect(nodes, Place { node: id, index: 0 }, 0, node.width(), edit wanted)
 }
 
 // Searches from any place in a leaf. Most searches end within the first two strides, so those are
@@ -118,22 +129,22 @@ inline fn index_in<K: Owned, T: Owned>(node: Node<K, T>, is_before: fn(K) -> Boo
 pub inline fn from_place<K: Copy + Owned, V: Owned>(
   tree: Tree<K, V>,
   start: Place,
-  is_before: fn(K) -> Bool,
+  edit wanted: any Wanted<K>,
 ) -> Place {
   leaves = tree.leaves
 
   // Going forward, the strides land 1 and then 5 slots on, and leave the answer among 2 to 5. Going
   // backward, they land on -1 and -5, and leave it among -4 to -1.
-  ahead = Int(probe(leaves, start, 0, is_before))
+  ahead = Int(probe(leaves, start, 0, edit wanted))
   sign = 2 * ahead - 1
   var steps = ahead
-  if Int(probe(leaves, start, sign, is_before)) == ahead {
-    if Int(probe(leaves, start, 5 * sign, is_before)) == ahead {
-      return gallop_from(tree, start, if ahead == 1 { :forward } else { :backward }, is_before)
+  if Int(probe(leaves, start, sign, edit wanted)) == ahead {
+    if Int(probe(leaves, start, 5 * sign, edit wanted)) == ahead {
+      return gallop_from(tree, start, if ahead == 1 { :forward } else { :backward }, edit wanted)
     }
 
     low = 6 * ahead - 4
-    steps = low + bisect_four(n => probe(leaves, start, low + n, is_before))
+    steps = low + bisect_four(n => probe(leaves, start, low + n, edit wanted))
   }
 
   arrive(tree, start, steps)
@@ -173,11 +184,11 @@ fn gallop_from<K: Copy + Owned, V: Owned>(
   tree: Tree<K, V>,
   start: Place,
   direction: Direction,
-  is_before: fn(K) -> Bool,
+  edit wanted: any Wanted<K>,
 ) -> Place {
   var scout = scout_from(tree, start, direction)
   loop {
-    if scout.step(tree, is_before) is some(answer) { return scout.finish(tree, start, answer) }
+    if scout.step(tree, edit wanted) is some(answer) { return scout.finish(tree, start, answer) }
   }
 }
 
@@ -188,36 +199,39 @@ pub inline fn between<K: Copy + Owned, V: Owned>(
   tree: Tree<K, V>,
   low: Place,
   high: Place,
-  is_before: fn(K) -> Bool,
+  edit wanted: any Wanted<K>,
 ) -> (Place, Direction?) {
   leaves = tree.leaves
-  if not probe(leaves, low, 1, is_before) { return (arrive(tree, low, 1), :forward) }
-  if probe(leaves, high, -1, is_before) { return (high, :backward) }
-  if not probe(leaves, low, 5, is_before) {
-    return (arrive(tree, low, 2 + bisect_four(n => probe(leaves, low, 2 + n, is_before))), :forward)
+  if not probe(leaves, low, 1, edit wanted) { return (arrive(tree, low, 1), :forward) }
+  if probe(leaves, high, -1, edit wanted) { return (high, :backward) }
+  if not probe(leaves, low, 5, edit wanted) {
+    return (
+      arrive(tree, low, 2 + bisect_four(n => probe(leaves, low, 2 + n, edit wanted))),
+      :forward,
+    )
   }
 
-  if probe(leaves, high, -5, is_before) {
-    steps = bisect_four(n => probe(leaves, high, n - 4, is_before)) - 4
+  if probe(leaves, high, -5, edit wanted) {
+    steps = bisect_four(n => probe(leaves, high, n - 4, edit wanted)) - 4
     return (arrive(tree, high, steps), :backward)
   }
 
-  gallop_between(tree, low, high, is_before)
+  gallop_between(tree, low, high, edit wanted)
 }
 
 fn gallop_between<K: Copy + Owned, V: Owned>(
   tree: Tree<K, V>,
   low: Place,
   high: Place,
-  is_before: fn(K) -> Bool,
+  edit wanted: any Wanted<K>,
 ) -> (Place, Direction?) {
   var rising = scout_from(tree, low, :forward), falling = scout_from(tree, high, :backward)
   loop {
-    if rising.step(tree, is_before) is some(answer) {
+    if rising.step(tree, edit wanted) is some(answer) {
       return (rising.finish(tree, low, answer), if rising.height > 0 { none } else { :forward })
     }
 
-    if falling.step(tree, is_before) is some(answer) {
+    if falling.step(tree, edit wanted) is some(answer) {
       return (falling.finish(tree, high, answer), if falling.height > 0 { none } else { :backward })
     }
   }

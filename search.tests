@@ -1,15 +1,30 @@
 import random
 
+// Stands for a key, and keeps its own count.
+type Goal { key: Int, comparisons: Int = 0 }
+
+Goal is Wanted<Int> {
+  fn is_after(edit self, other: Int) -> Bool {
+    @comparisons += 1
+    other < @key
+  }
+
+  spec fn is_past(self, other: Int) -> Bool { other < @key }
+
+  spec fn rank(self) -> Int { @key }
+
+  spec fn cost(self) -> Int { @comparisons }
+
+  spec fn is_like(self, other: Self) -> Bool { @key == other.key }
+}
+
 test "bisect finds every boundary, in as many comparisons as the count has bits" {
+  Sample { tree, places } = sample(2, 80, :ascending)
   for count in 0..70 {
     for boundary in 0..=count {
-      var comparisons = 0
-      found = bisect(count + 1, index => {
-        comparisons += 1
-        index < boundary
-      })
-
-      expect found == boundary and comparisons <= u64(count).bit_width()
+      var goal = Goal { key: boundary }
+      found = bisect(tree.leaves, places[0], 0, count + 1, edit goal)
+      expect found == boundary and goal.comparisons <= u64(count).bit_width()
     }
   }
 }
@@ -33,7 +48,8 @@ fn sample(min_width: Int, size: Size, history: History) -> Sample {
 
   var built = Tree<Int, Int>.new(min_width), start = tree.first
   for key in keys {
-    start = built.insert(from_place(built, start, other => other < key), key, key, _ => {})
+    var goal = Goal { key }
+    start = built.insert(from_place(built, start, edit goal), key, key, _ => {})
   }
 
   if history is :thinned {
@@ -56,7 +72,8 @@ test "every start finds every answer" {
   Sample { tree, places } = sample(each(2, 4), each(0, 1, 2, 8, 9, 17, 200), each(History.all))
   for start in places {
     for wanted, answer in places {
-      expect from_place(tree, start, key => key < wanted) == answer
+      var goal = Goal { key: wanted }
+      expect from_place(tree, start, edit goal) == answer
     }
   }
 }
@@ -69,13 +86,9 @@ test "passing d entries takes at most 2 + 3 log2(d + 1) comparisons" {
     for wanted, answer in places {
       distance = (wanted - start).abs()
       if distance > 2000 and wanted % 37 != 0 { continue }
-      var comparisons = 0
-      found = from_place(tree, places[start], key => {
-        comparisons += 1
-        key < wanted
-      })
-
-      expect found == answer and F64(comparisons) <= 2.0 + 3.0 * F64(distance + 1).log2()
+      var goal = Goal { key: wanted }
+      found = from_place(tree, places[start], edit goal)
+      expect found == answer and F64(goal.comparisons) <= 2.0 + 3.0 * F64(distance + 1).log2()
     }
   }
 }
@@ -84,13 +97,9 @@ test "passing d entries takes at most 2 + 3 log2(d + 1) comparisons" {
 test "a step to the next entry takes at most two comparisons, across every boundary" {
   Sample { tree, places } = sample(2, 3000, each(History.all))
   for start in 0..3000 {
-    var comparisons = 0
-    _ = from_place(tree, places[start], key => {
-      comparisons += 1
-      key < start + 1
-    })
-
-    expect comparisons <= 2
+    var goal = Goal { key: start + 1 }
+    _ = from_place(tree, places[start], edit goal)
+    expect goal.comparisons <= 2
   }
 }
 
@@ -99,8 +108,8 @@ test "every pair of starts finds every answer between them" {
   for low in 0..places.size {
     for high in low..places.size {
       for wanted in low..=high {
-        (found, _) =
-          between(tree, tree.leaves.step(places[low], -1), places[high], key => key < wanted)
+        var goal = Goal { key: wanted }
+        (found, _) = between(tree, tree.leaves.step(places[low], -1), places[high], edit goal)
         expect found == places[wanted]
       }
     }
@@ -116,13 +125,10 @@ test "from two sides, it takes at most 5 + 3 log2(d + 1) comparisons, where d is
     for wanted in low..=high {
       distance = min(wanted - low + 1, high - wanted)
       if distance > 2000 and wanted % 37 != 0 { continue }
-      var comparisons = 0
-      (found, near) = between(tree, tree.leaves.step(places[low], -1), places[high], key => {
-        comparisons += 1
-        key < wanted
-      })
-
-      expect found == places[wanted] and F64(comparisons) <= 5.0 + 3.0 * F64(distance + 1).log2()
+      var goal = Goal { key: wanted }
+      (found, near) = between(tree, tree.leaves.step(places[low], -1), places[high], edit goal)
+      expect found == places[wanted]
+        and F64(goal.comparisons) <= 5.0 + 3.0 * F64(distance + 1).log2()
       expect (near is not none) == (wanted - low < 21 or high - wanted < 21)
     }
   }

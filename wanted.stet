@@ -1,0 +1,56 @@
+// The key that a search is for. Every comparison is made, and counted, here.
+
+// All that a search can do with the key. It can't read it or copy it, so it can't make a comparison
+// that isn't counted.
+pub trait Wanted<K> {
+  is_after(edit self, other: K) -> Bool
+
+  // What `is_after` would return.
+  spec is_past(self, other: K) -> Bool
+
+  // How many of the map's keys are before this one, which is the answer that a search has to find.
+  spec rank(self) -> Int
+
+  spec cost(self) -> Int
+
+  // They differ at most in their cost.
+  spec is_like(self, other: Self) -> Bool
+}
+
+pub type Counted<K: Ordered + Owned> {
+  key: read K,
+  pub readonly comparisons: Size,
+  keys_before: ProofOnly<Int>,
+}
+
+pub inline fn Counted.new(key: read K, keys_before: ProofOnly<Int>) -> Counted<K> {
+  Counted { key, comparisons: 0, keys_before }
+}
+
+pub inline fn Counted.matches(edit self, other: K) -> Bool {
+  @comparisons += 1
+  is_same(other, @key)
+}
+
+pub Counted<K> is Wanted<K> {
+  inline fn is_after(edit self, other: K) -> Bool {
+    @comparisons += 1
+    is_less(other, @key)
+  }
+
+  spec fn is_past(self, other: K) -> Bool { other < @key }
+
+  spec fn rank(self) -> Int { @keys_before }
+
+  spec fn cost(self) -> Int { @comparisons }
+
+  spec fn is_like(self, other: Self) -> Bool {
+    identical(@key, other.key) and @keys_before == other.keys_before
+  }
+}
+
+// The comparisons themselves are functions, so that a claim can count their calls.
+
+inline fn is_less<K: Ordered>(a: K, b: K) -> Bool { a < b }
+
+inline fn is_same<K: Ordered>(a: K, b: K) -> Bool { a == b }
