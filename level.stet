@@ -277,11 +277,7 @@ pub inline spec fn Spot.is_at(self, place: Place) -> Bool {
 
 // Finds the slot that an index stands for, when it runs on into the nodes on either side.
 pub spec fn Nodes.settle(self, id: NodeId, index: Int) -> Spot {
-  decreases if @is_in_use(id) and 0 <= index < @at(id).keys.size {
-    0
-  } else {
-    max(index, -index) + 1
-  }
+  decreases @way_to_go(id, index)
 
   if not @can_walk_from(id) { return Spot { node: id, index } }
   node = @at(id)
@@ -291,5 +287,51 @@ pub spec fn Nodes.settle(self, id: NodeId, index: Int) -> Spot {
     @settle(next, index - node.keys.size)
   } else {
     Spot { node: id, index }
+  }
+}
+
+// This shrinks with each node that `settle` passes.
+pub inline spec fn Nodes.way_to_go(self, id: NodeId, index: Int) -> Int {
+  if @is_in_use(id) and 0 <= index < @at(id).keys.size { 0 } else { max(index, -index) + 1 }
+}
+
+// An index only stays out of range at an end of its level.
+pub proof fn Nodes.settles(self, id: NodeId, index: Int) {
+  require @can_walk_from(id)
+
+  spot = @settle(id, index)
+
+  claim @is_in_use(spot.node)
+  claim spot.index >= 0 or @at(spot.node).previous is none
+  claim spot.index < @at(spot.node).keys.size or @at(spot.node).next is none
+  claim spot.index >= 0 or index < 0
+  claim spot.index < @at(spot.node).slots() or index >= @at(id).slots()
+
+  decreases @way_to_go(id, index)
+
+  node = @at(id)
+  if index < 0 and node.previous is some(previous) {
+    @settles(previous, index + @at(previous).keys.size)
+  }
+
+  if index >= node.keys.size and node.next is some(next) { @settles(next, index - node.keys.size) }
+}
+
+// Two walks in a row end where one walk of their sum does.
+pub proof fn Nodes.settles_on(self, id: NodeId, index: Int, more: Int) {
+  require @can_walk_from(id)
+  claim @settle(@settle(id, index).node, @settle(id, index).index + more)
+    == @settle(id, index + more)
+  decreases @way_to_go(id, index)
+
+  node = @at(id)
+  if index < 0 and node.previous is some(previous) {
+    @settles_on(previous, index + @at(previous).keys.size, more)
+    prove @settle(previous, index + @at(previous).keys.size + more) == @settle(id, index + more)
+  }
+
+  if index >= node.keys.size and node.next is some(next) {
+    @settles_on(next, index - node.keys.size, more)
+    prove @settle(next, index - node.keys.size + more) == @settle(id, index + more)
   }
 }

@@ -9,6 +9,8 @@
 // them. A processor can't guess how one will turn out, so where it can be, the result is used as a
 // number and not to choose a branch.
 
+part proofs/search
+
 import ./level { NodeId, Nodes, Place }
 import ./tree { Tree }
 import ./wanted { Wanted }
@@ -27,8 +29,24 @@ inline fn bisect<K: Copy + Owned, T: Owned>(
   count: Int,
   edit wanted: any Wanted<K>,
 ) -> Int {
+  proved require can_bisect(
+    nodes,
+    start.node,
+    start.index + first,
+    start.index + first + count,
+    wanted,
+  )
+  claim wanted.is_like(old wanted)
+  claim first <= result < first + count
+  claim result == first or passes(nodes, start.node, start.index + result - 1, old wanted)
+  claim not passes(nodes, start.node, start.index + result, old wanted)
+
   var low = first, left = count
   while left > 1 {
+    invariant wanted.is_like(old wanted), first <= low < low + left <= first + count
+    invariant low == first or passes(nodes, start.node, start.index + low - 1, old wanted)
+    invariant not passes(nodes, start.node, start.index + low + left - 1, old wanted)
+
     half = left >> 1
     low += half * Int(probe(nodes, start, low + half - 1, edit wanted))
     left -= half
@@ -51,6 +69,11 @@ inline fn probe<K: Copy + Owned, T: Owned>(
   steps: Int,
   edit wanted: any Wanted<K>,
 ) -> Bool {
+  proved require nodes.can_walk_from(start.node)
+  claim wanted.is_like(old wanted)
+  claim result == passes(nodes, start.node, start.index + steps, old wanted)
+
+  proof nodes.settles(start.node, start.index + steps)
   if nodes.at(start.node).keys.get(start.index + steps) is some(key) { return wanted.is_after(key) }
   place = nodes.cross(start, steps)
   if nodes.key_at(place) is some(key) { wanted.is_after(key) } else { place.index < 0 }
@@ -68,14 +91,50 @@ inline fn Scout.step<K: Copy + Owned, V: Owned>(
   tree: Tree<K, V>,
   edit wanted: any Wanted<K>,
 ) -> Place? {
+  spec answer = (old wanted).rank()
+
+  proved require is_aimed(tree, wanted), @is_on_track(tree, answer)
+  claim wanted.is_like(old wanted), @direction == old @direction
+  claim if result is some(place) {
+    tree.has_place(place, answer)
+  } else {
+    @is_on_track(tree, answer)
+  }
+
+  @climb_if_outgrown(tree)
+  spec from = self
+  proof probes_tell(
+    tree,
+    @place.node,
+    @height,
+    @place.index - @stride,
+    @place.index + @stride,
+    wanted,
+  )
+  if @height == 0 {
+    found = @stride_along(tree.leaves, edit wanted)
+    proof from.stride_ends_well(self, found, tree, old wanted)
+    return found
+  }
+
+  slot = @stride_along(tree.branches, edit wanted)
+  proof from.stride_ends_well(self, slot, tree, old wanted)
+  descend(tree, try slot, @height, edit wanted)
+}
+
+inline fn Scout.climb_if_outgrown<K: Copy + Owned, V: Owned>(edit self, tree: Tree<K, V>) {
+  proved require tree.is_valid(), @height >= 0, tree.has_node(@place.node, @height)
+  claim @direction == old @direction
+  claim every answer: Int {
+    if (old self).is_on_track(tree, answer) { @is_on_track(tree, answer) }
+  }
+
   if @stride > tree.min_width and tree.place_above(@place.node, @height) is some(above) {
+    proof tree.slot_above_covers(@place.node, @height, @place.index, above)
     @place = above
     @height += 1
     @stride = stride_growth
   }
-
-  if @height == 0 { return @stride_along(tree.leaves, edit wanted) }
-  descend(tree, try @stride_along(tree.branches, edit wanted), @height, edit wanted)
 }
 
 // Returns the slot that the answer is at or under, if that's been passed.
@@ -84,6 +143,18 @@ inline fn Scout.stride_along<K: Copy + Owned, T: Owned>(
   nodes: Nodes<K, T>,
   edit wanted: any Wanted<K>,
 ) -> Place? {
+  proved require nodes.can_walk_from(@place.node), @stride > 0
+  proved require is_divided(
+    nodes,
+    @place.node,
+    @place.index - @stride,
+    @place.index + @stride,
+    wanted,
+  )
+  proved require @direction is :forward or not passes(nodes, @place.node, @place.index, wanted)
+  claim wanted.is_like(old wanted)
+  claim (old self).strode_to(self, result, nodes, old wanted)
+
   is_forward = @direction is :forward
   if probe(nodes, @place, if is_forward { @stride - 1 } else { -@stride }, edit wanted)
       == is_forward {
@@ -103,11 +174,24 @@ inline fn descend<K: Copy + Owned, V: Owned>(
   height: Int,
   edit wanted: any Wanted<K>,
 ) -> Place {
+  spec answer = (old wanted).rank()
+
+  proved require is_aimed(tree, wanted), height > 0, leads_to(tree, start, height, answer)
+  claim wanted.is_like(old wanted)
+  claim tree.has_place(result, answer)
+
+  proof tree.child_fills_slot(start.node, height, start.index)
   var child = tree.branches.at(start.node).items[start.index]
-  for _ in 1..height {
-    child = tree.branches.at(child).items[index_in(tree.branches, child, edit wanted)]
+  for _depth in 1..height {
+    invariant wanted.is_like(old wanted), holds_answer(tree, child, height - _depth, answer)
+
+    proof probes_tell(tree, child, height - _depth, -1, tree.branches.at(child).slots(), wanted)
+    index = index_in(tree.branches, child, edit wanted)
+    proof tree.child_fills_slot(child, height - _depth, index)
+    child = tree.branches.at(child).items[index]
   }
 
+  proof probes_tell(tree, child, 0, -1, tree.leaves.at(child).slots(), wanted)
   Place { node: child, index: index_in(tree.leaves, child, edit wanted) }
 }
 
@@ -126,12 +210,17 @@ inline fn index_in<K: Copy + Owned, T: Owned>(
 
 // Searches from any place in a leaf. Most searches end within the first two strides, so those are
 // written out, with one path for both directions.
-pub inline fn from_place<K: Copy + Owned, V: Owned>(
+internal inline fn from_place<K: Copy + Owned, V: Owned>(
   tree: Tree<K, V>,
   start: Place,
   edit wanted: any Wanted<K>,
 ) -> Place {
+  proved require is_aimed(tree, wanted), tree.has_slot(start)
+  claim wanted.is_like(old wanted)
+  claim tree.has_place(result, wanted.rank())
+
   leaves = tree.leaves
+  proof probes_tell(tree, start.node, 0, start.index - 5, start.index + 6, wanted)
 
   // Going forward, the strides land 1 and then 5 slots on, and leave the answer among 2 to 5. Going
   // backward, they land on -1 and -5, and leave it among -4 to -1.
@@ -152,6 +241,12 @@ pub inline fn from_place<K: Copy + Owned, V: Owned>(
 
 // Returns the place that's a few steps from a finger.
 inline fn arrive<K: Copy + Owned, V: Owned>(tree: Tree<K, V>, start: Place, steps: Int) -> Place {
+  proved require tree.has_valid_row(),
+    tree.leaves.is_in_use(start.node),
+    0 <= tree.rank(start) + steps <= tree.size
+  claim tree.has_place(result, tree.rank(start) + steps)
+
+  proof tree.leaf_settles(start.node, start.index + steps)
   index = start.index + steps
   if 0 <= index < tree.leaves.at(start.node).keys.size { return Place { ..start, index } }
   answer = tree.leaves.cross(start, steps)
@@ -176,6 +271,13 @@ inline fn scout_from<K: Copy + Owned, V: Owned>(
   finger: Place,
   direction: Direction,
 ) -> Scout {
+  spec rank = tree.rank(finger) + if direction is :forward { 6 } else { -5 }
+
+  proved require tree.has_valid_row(), tree.leaves.is_in_use(finger.node), 0 <= rank <= tree.size
+  claim tree.has_place(result.place, rank)
+  claim result.direction == direction, result.stride == 16, result.height == 0
+
+  proof tree.leaf_settles(finger.node, finger.index + if direction is :forward { 6 } else { -5 })
   place = tree.leaves.step(finger, if direction is :forward { 6 } else { -5 })
   Scout { direction, place, stride: stride_growth * stride_growth }
 }
@@ -186,8 +288,20 @@ fn gallop_from<K: Copy + Owned, V: Owned>(
   direction: Direction,
   edit wanted: any Wanted<K>,
 ) -> Place {
+  proved require is_aimed(tree, wanted), tree.has_slot(start)
+  proved require if direction is :forward {
+    tree.rank(start) + 5 < wanted.rank()
+  } else {
+    wanted.rank() <= tree.rank(start) - 5
+  }
+
+  claim wanted.is_like(old wanted)
+  claim tree.has_place(result, wanted.rank())
+
   var scout = scout_from(tree, start, direction)
   loop {
+    invariant wanted.is_like(old wanted), scout.is_on_track(tree, wanted.rank())
+
     if scout.step(tree, edit wanted) is some(answer) { return scout.finish(tree, start, answer) }
   }
 }
@@ -195,13 +309,20 @@ fn gallop_from<K: Copy + Owned, V: Owned>(
 // Searches from both sides at once, so that the cost depends on the nearer. The answer has to be
 // after `low`, which may be just before the first entry, and not after `high`. If it was found
 // without climbing, this also says which way the gallop that found it was going.
-pub inline fn between<K: Copy + Owned, V: Owned>(
+internal inline fn between<K: Copy + Owned, V: Owned>(
   tree: Tree<K, V>,
   low: Place,
   high: Place,
   edit wanted: any Wanted<K>,
 ) -> (Place, Direction?) {
+  proved require is_aimed(tree, wanted), tree.leaves.is_in_use(low.node), tree.has_slot(high)
+  proved require -1 <= tree.rank(low) < wanted.rank() <= tree.rank(high)
+  claim wanted.is_like(old wanted)
+  claim tree.has_place(result.0, wanted.rank())
+
   leaves = tree.leaves
+  proof probes_tell(tree, low.node, 0, low.index, low.index + 6, wanted)
+  proof probes_tell(tree, high.node, 0, high.index - 5, high.index, wanted)
   if not probe(leaves, low, 1, edit wanted) { return (arrive(tree, low, 1), :forward) }
   if probe(leaves, high, -1, edit wanted) { return (high, :backward) }
   if not probe(leaves, low, 5, edit wanted) {
@@ -225,8 +346,16 @@ fn gallop_between<K: Copy + Owned, V: Owned>(
   high: Place,
   edit wanted: any Wanted<K>,
 ) -> (Place, Direction?) {
+  proved require is_aimed(tree, wanted), tree.leaves.is_in_use(low.node), tree.has_slot(high)
+  proved require 4 <= tree.rank(low) + 5 < wanted.rank() <= tree.rank(high) - 5
+  claim wanted.is_like(old wanted)
+  claim tree.has_place(result.0, wanted.rank())
+
   var rising = scout_from(tree, low, :forward), falling = scout_from(tree, high, :backward)
   loop {
+    invariant wanted.is_like(old wanted)
+    invariant rising.is_on_track(tree, wanted.rank()), falling.is_on_track(tree, wanted.rank())
+
     if rising.step(tree, edit wanted) is some(answer) {
       return (rising.finish(tree, low, answer), if rising.height > 0 { none } else { :forward })
     }

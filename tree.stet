@@ -5,9 +5,9 @@
 // before some slot, so it never changes the key above it. A node's height is 0 for a leaf, 1 for a
 // leaf's parent, and so on.
 
-part proofs/tree
+part proofs/ranks, proofs/tree
 
-import ./level { Node, NodeId, Nodes, Place }
+import ./level { Node, NodeId, Nodes, Place, Spot }
 
 // A slot's index has to fit in a byte, even in two nodes that were just joined.
 const max_min_width = 32
@@ -436,6 +436,11 @@ fn Tree.adopt_children(edit self, start: Place, height: Int) {
 
 pub spec fn Tree.has_slot(self, place: Place) -> Bool {
   @leaves.is_in_use(place.node) and 0 <= place.index < @leaves.at(place.node).slots()
+}
+
+// It's the slot that has this many entries before it.
+pub inline spec fn Tree.has_place(self, place: Place, rank: Int) -> Bool {
+  @has_slot(place) and @rank(place) == rank
 }
 
 // All the keys, from first to last.
