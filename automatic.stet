@@ -7,11 +7,13 @@ import ./tree { Shift, Tree, first }
 import ./wanted { Wanted }
 
 // Three comparisons place a key among seven fingers.
-const finger_count = 7
+pub const finger_count = 7
 
 // The fingers are in seats 1 to 7. Seats 0 and 8 hold the map's two ends, so that every key has a
 // seat on each side of it.
 const seat_count = finger_count + 2
+
+const before_first = Place { ..first, index: -1 }
 
 type Seat = Int where 1 <= it <= finger_count
 
@@ -27,8 +29,10 @@ pub type Choice { gap: Int, near: Int? }
 
 // They start at the end of an empty tree.
 pub fn Fingers.new() -> Fingers {
+  claim result.row[0] == before_first, every seat in 1..seat_count { result.row[seat] == first }
+
   var row = [first; seat_count]
-  row[0].index = -1
+  row[0] = before_first
   Fingers { row, last_used: [0; seat_count], clock: 0, latest: 1 }
 }
 
@@ -36,11 +40,22 @@ pub fn Fingers.new() -> Fingers {
 pub fn Fingers.latest_place(self) -> Place { @row[@latest] }
 
 // Searches from the seats on either side of the key.
-pub inline fn Fingers.search<K: Copy + Owned, V: Owned>(
+internal inline fn Fingers.search<K: Copy + Owned, V: Owned>(
   self,
   tree: Tree<K, V>,
-  edit wanted: any Wanted<K>,
+  edit wanted: any Wanted of K,
 ) -> (Place, Choice) {
+  proved require search.is_aimed(tree, wanted), @is_valid(tree)
+  claim wanted.is_like(old wanted)
+  claim tree.has_place(result.0, wanted.rank())
+  claim @has_room_for(result.1, tree, wanted.rank())
+
+  prove every seat in 1..seat_count {
+    identical(tree.key_in(@row[seat]), tree.keys().get(tree.rank(@row[seat])))
+  } by {
+    tree.reads_by_rank(@row[seat])
+  }
+
   gap = gap_among_seven(seat => tree.key_at(@row[seat]) is some(key) and wanted.is_after(key))
   (place, direction) = search.between(tree, @row[gap], @row[gap + 1], edit wanted)
   (place, Choice { gap, near: direction.map(way => gap + Int(way is :backward)) })
@@ -67,7 +82,15 @@ inline fn gap_beside(seat: Seat, is_before: fn(Seat) -> Bool) -> Int {
 // A short move is taken as the same sweep going on, so a busy sweep keeps to one finger and doesn't
 // crowd out a slow one. A long jump may be the start of another, so it leaves both neighbors where
 // they are.
-pub inline fn Fingers.move(edit self, choice: Choice, place: Place) {
+internal inline fn Fingers.move(edit self, choice: Choice, place: Place) {
+  proved require choice.is_valid()
+  claim @latest_place() == place,
+    @row[0] == (old @row)[0],
+    @row[seat_count - 1] == (old @row)[seat_count - 1]
+  claim any moved in 1..=finger_count {
+    @latest == choice.gap + Int(moved > choice.gap) and @kept_all_but(old self, moved)
+  }
+
   seat = Seat.of(choice.near else 0) else { @free_seat_in(choice.gap) }
   @clock += 1
   @row[seat] = place
@@ -92,7 +115,8 @@ fn Fingers.reseat(edit self, from: Int, to: Int) {
 
 // Keeps each finger on its slot. A shift never changes the order of slots.
 pub inline fn Fingers.follow(edit self, shift: Shift) {
-  claim every seat in 1..seat_count { @row[seat] == shift.apply((old @row)[seat]) }
+  claim every seat in 1..seat_count { shift.sends((old @row)[seat], @row[seat]) }
+  claim @row[0] == (old @row)[0], @latest == old @latest
 
   distance = shift.to.index - shift.from.index
   for seat in 1..seat_count {
@@ -103,5 +127,43 @@ pub inline fn Fingers.follow(edit self, shift: Shift) {
   }
 }
 
-// For claims, so it's never compiled.
-pub spec fn Fingers.places(self) -> List<Place> { copy @row[1..] }
+// The claims are written in these terms, which are never compiled.
+
+// The fingers are on slots, in key order, and the outer seats are at the two ends.
+pub spec fn Fingers.is_valid<K: Copy + Owned, V: Owned>(self, tree: Tree<K, V>) -> Bool {
+  @row[0] == before_first
+    and tree.rank(@row[seat_count - 1]) == tree.size
+    and every seat in 1..seat_count {
+      tree.has_slot(@row[seat]) and tree.rank(@row[seat - 1]) <= tree.rank(@row[seat])
+    }
+}
+
+pub inline spec fn Fingers.place_in(self, seat: Int) -> Place { @row.get(seat) else first }
+
+pub inline spec fn Fingers.latest_seat(self) -> Int { @latest }
+
+spec fn Choice.is_valid(self) -> Bool {
+  0 <= @gap <= finger_count and if @near is some(seat) { @gap <= seat <= @gap + 1 }
+}
+
+// A finger that's moved to this rank, as the choice says, will be in order.
+pub spec fn Fingers.has_room_for<K: Copy + Owned, V: Owned>(
+  self,
+  choice: Choice,
+  tree: Tree<K, V>,
+  rank: Int,
+) -> Bool {
+  choice.is_valid() and tree.rank(@row[choice.gap]) < rank <= tree.rank(@row[choice.gap + 1])
+}
+
+// The seat that a finger slides to when the one in the seat `moved` becomes the latest.
+pub inline spec fn Fingers.seat_after(self, seat: Int, moved: Int) -> Int {
+  closed_up = seat - Int(seat > moved)
+  closed_up + Int(closed_up >= @latest)
+}
+
+spec fn Fingers.kept_all_but(self, before: Fingers, moved: Int) -> Bool {
+  every seat in 1..=finger_count {
+    seat == moved or @place_in(@seat_after(seat, moved)) == before.row[seat]
+  }
+}

@@ -9,24 +9,32 @@
 
 pub module
 
+part proofs/fingermap
+
 import ./automatic
 import ./level { Place }
 import ./named
 import ./search
-import ./tree { Shift, Tree }
+import ./tree { Followers, Shift, Tree }
 import ./wanted as counting { Counted }
 
 // Nodes have 32 to 128 slots. The limits on comparisons depend on this number.
 const min_node_width = 32
 
 // Keys can't be floats, since a NaN has no place in the order.
-pub type FingerMap<K: Key + Ordered + Copy + Owned, V: Owned> {
-  tree: Tree<K, V>,
-  named: named.Fingers,
-  automatic: automatic.Fingers,
-}
-  claim @named.is_valid()
-  tested claim @is_valid()
+pub type FingerMap<K: Key + Ordered + Copy + Owned, V: Owned> { tree: Tree<K, V>, fingers: Fingers }
+  // The keys ascend, so none is there twice.
+  claim every j in 0..@keys().size {
+    every i in 0..j { @keys()[i] < @keys()[j] }
+  }
+  claim @tree.is_valid(), @tree.min_width == min_node_width
+  // Every finger is on an entry or at the end, and the automatic ones are in key order.
+  claim @fingers.named.is_valid(), @fingers.automatic.is_valid(@tree)
+  claim every id: named.FingerId {
+    if @fingers.named.position(id) is some(place) { @tree.has_slot(place) }
+  }
+
+type Fingers { named: named.Fingers, automatic: automatic.Fingers }
 
 // A handle for a named finger. Use it only with the map that it came from, or a later copy of that.
 pub type Finger { id: named.FingerId }
@@ -51,21 +59,31 @@ type Landing { place: Place, is_found: Bool, comparisons: Size, follower: Follow
 type Follower = named(named.FingerId) | automatic(automatic.Choice)
 
 pub fn FingerMap.new() -> FingerMap<K, V> {
+  claim result.keys().is_empty()
+
   FingerMap {
     tree: Tree.new(min_node_width),
-    named: named.Fingers.new(),
-    automatic: automatic.Fingers.new(),
+    fingers: Fingers { named: named.Fingers.new(), automatic: automatic.Fingers.new() },
   }
 }
 
-pub fn FingerMap.size(self) -> Size { @tree.size }
+pub fn FingerMap.size(self) -> Size {
+  claim result == @keys().size
 
-pub fn FingerMap.is_empty(self) -> Bool { @tree.size == 0 }
+  @tree.size
+}
+
+pub fn FingerMap.is_empty(self) -> Bool {
+  claim result == @keys().is_empty()
+
+  @tree.size == 0
+}
 
 // Moves the finger to the first entry whose key is at least `key`, or to the end if there's none.
 pub fn FingerMap.seek(edit self, key: read K, finger: Finger? = none) -> Search {
-  tested claim @kept_other_fingers(old self, finger)
-  claim @place_of(finger) == (old self).locate(key, finger).place
+  claim result.is_found == @keys().has(key)
+  claim @key_on(finger) == @first_from(key)
+  claim @kept_other_fingers(old self, finger, none)
   tested claim result.comparisons == comparisons_made()
   claim identical(@tree, old @tree)
 
@@ -80,8 +98,9 @@ pub inline fn FingerMap.get<K, V: Owned + Copy>(
   key: read K,
   finger: Finger? = none,
 ) -> Outcome<V> {
-  tested claim @kept_other_fingers(old self, finger)
-  claim @place_of(finger) == (old self).locate(key, finger).place
+  claim identical(result.value, @lookup(key))
+  claim @key_on(finger) == @first_from(key)
+  claim @kept_other_fingers(old self, finger, none)
   tested claim result.comparisons == comparisons_made()
   claim identical(@tree, old @tree)
 
@@ -94,6 +113,7 @@ pub inline fn FingerMap.get<K, V: Owned + Copy>(
 // Looks a key up without moving the finger, so it works on a map that can only be read.
 pub fn FingerMap.peek(self, key: read K, finger: Finger? = none) -> Outcome<read V> {
   from self
+  claim identical(result.value, @lookup(key))
   tested claim result.comparisons == comparisons_made()
 
   Landing { place, is_found, comparisons, .. } = @locate(key, finger)
@@ -108,31 +128,31 @@ pub fn FingerMap.put(
   take value: V,
   finger: Finger? = none,
 ) -> ignorable Outcome<V> {
-  tested claim @kept_other_fingers(old self, finger)
-  tested claim identical(@value_at(finger), some(old value))
-  claim @size() == (old self).size() + Int(result.value is none)
+  claim identical(result.value, (old self).lookup(key)), identical(@lookup(key), some(value))
+  claim @kept_other_entries(old self, key)
+  claim @keys().size == (old self).keys().size + Int(result.value is none)
+  claim @key_on(finger) == key, identical(@value_on(finger), some(value))
+  claim @kept_other_fingers(old self, finger, none)
   tested claim result.comparisons == comparisons_made()
 
   Landing { place, is_found, comparisons, follower } = @locate(key, finger)
   if not is_found {
-    inserted = @tree.insert(place, key, value, shift => follow(edit @named, edit @automatic, shift))
-    @move(follower, inserted)
+    @move(follower, @insert_entry(place, key, value))
     return Outcome { value: none, comparisons }
   }
 
   @move(follower, place)
-  edit stored = @tree.value_at(place) else panic("an entry that has a key has a value")
-  Outcome { value: replace(edit stored, value), comparisons }
+  Outcome { value: @replace_value(place, value), comparisons }
 }
 
 // Removes a key, and returns its value. Whether or not the key was there, the finger ends on the
 // next greater entry, or at the end. So does every finger that was on the removed entry.
 pub fn FingerMap.remove(edit self, key: read K, finger: Finger? = none) -> ignorable Outcome<V> {
-  tested claim if result.value is none { @kept_other_fingers(old self, finger) }
-  tested claim if result.value is not none {
-    @passed_fingers_on(old self, (old self).locate(key, finger).place, finger)
-  }
-
+  claim identical(result.value, (old self).lookup(key)), @lookup(key) is none
+  claim @kept_other_entries(old self, key)
+  claim @keys().size == (old self).keys().size - Int(result.value is not none)
+  claim @key_on(finger) == (old self).first_after(key)
+  claim @kept_other_fingers(old self, finger, key)
   tested claim result.comparisons == comparisons_made()
 
   Landing { place, is_found, comparisons, follower } = @locate(key, finger)
@@ -142,20 +162,45 @@ pub fn FingerMap.remove(edit self, key: read K, finger: Finger? = none) -> ignor
 
 // Makes a finger on the first entry, or at the end if the map is empty.
 pub fn FingerMap.add_finger(edit self, name: Str) -> Finger fails NameTaken {
-  Finger { id: @named.add(name, tree.first) else fail NameTaken { name } }
+  claim fails == ((old @fingers.named).find(name) is not none)
+  claim if succeeds {
+    @holds(result) and not (old self).holds(result) and @fingers.named.find(name) == result.id
+  }
+
+  claim if succeeds {
+    @key_on(result) == @keys().first() and @only_moved(old self, result)
+  }
+
+  claim if fails { @only_moved(old self, none) }
+
+  Finger { id: @fingers.named.add(name, tree.first) else fail NameTaken { name } }
 }
 
-pub fn FingerMap.finger_named(self, name: Str) -> Finger? { Finger { id: try @named.find(name) } }
+pub fn FingerMap.finger_named(self, name: Str) -> Finger? {
+  Finger { id: try @fingers.named.find(name) }
+}
 
 // Returns false once the finger has been dropped. Every other use of a dropped finger panics.
-pub fn FingerMap.has_finger(self, finger: Finger) -> Bool { @named.has(finger.id) }
+pub fn FingerMap.has_finger(self, finger: Finger) -> Bool {
+  claim result == @holds(finger)
+
+  @fingers.named.has(finger.id)
+}
 
 // Forgets a finger, and frees its name.
-pub fn FingerMap.drop_finger(edit self, finger: Finger) { @named.remove(finger.id) }
+pub fn FingerMap.drop_finger(edit self, finger: Finger) {
+  claim not @holds(finger), @only_moved(old self, finger)
+
+  @fingers.named.remove(finger.id)
+}
 
 // Returns the key of the finger's entry, or none at the end. Here and below, leaving the finger out
 // means the automatic one that moved last.
-pub fn FingerMap.key_at(self, finger: Finger? = none) -> read K? { @tree.key_at(@place_of(finger)) }
+pub fn FingerMap.key_at(self, finger: Finger? = none) -> read K? {
+  claim result == @key_on(finger)
+
+  @tree.key_at(@place_of(finger))
+}
 
 // Returns the value of the finger's entry, to read or edit in place, or none at the end.
 pub fn FingerMap.value_at(self, finger: Finger? = none) -> edit V? {
@@ -165,35 +210,61 @@ pub fn FingerMap.value_at(self, finger: Finger? = none) -> edit V? {
 // Moves a finger to the next entry, or from the last one to the end. Returns false if it was
 // already at the end.
 pub fn FingerMap.advance(edit self, finger: Finger) -> ignorable Bool {
+  claim result == ((old self).key_on(finger) is not none)
+  claim @rank_on(finger) == (old self).rank_on(finger) + Int(result)
+  claim @holds(finger), @only_moved(old self, finger)
+
   place = @place_of(finger)
   if @tree.key_at(place) is none { return false }
-  @named.move(finger.id, @tree.leaves.step(place, 1))
+  @fingers.named.move(finger.id, @tree.step(place, 1))
   true
 }
 
 // Moves a finger to the previous entry. Returns false, and leaves it alone, if there isn't one.
 pub fn FingerMap.retreat(edit self, finger: Finger) -> ignorable Bool {
+  claim result == ((old self).rank_on(finger) > 0)
+  claim @rank_on(finger) == (old self).rank_on(finger) - Int(result)
+  claim @holds(finger), @only_moved(old self, finger)
+
   place = @place_of(finger)
   if place == tree.first { return false }
-  @named.move(finger.id, @tree.leaves.step(place, -1))
+  @fingers.named.move(finger.id, @tree.step(place, -1))
   true
 }
 
-pub fn FingerMap.move_to_first(edit self, finger: Finger) { @named.move(finger.id, tree.first) }
+pub fn FingerMap.move_to_first(edit self, finger: Finger) {
+  claim @holds(finger), @key_on(finger) == @keys().first(), @only_moved(old self, finger)
 
-pub fn FingerMap.move_to_end(edit self, finger: Finger) { @named.move(finger.id, @tree.last()) }
+  @fingers.named.move(finger.id, tree.first)
+}
+
+pub fn FingerMap.move_to_end(edit self, finger: Finger) {
+  claim @holds(finger), @key_on(finger) is none, @only_moved(old self, finger)
+
+  @fingers.named.move(finger.id, @tree.last())
+}
 
 // Puts a finger where another one is.
 pub fn FingerMap.move_to(edit self, finger: Finger, other: Finger? = none) {
-  @named.move(finger.id, @place_of(other))
+  claim @holds(finger), @key_on(finger) == (old self).key_on(other), @only_moved(old self, finger)
+
+  @fingers.named.move(finger.id, @place_of(other))
 }
 
 // Removes the finger's entry, as `remove` does, with no comparisons. At the end, it does nothing.
 pub fn FingerMap.remove_at(edit self, finger: Finger) -> ignorable Outcome<V> {
-  claim if result.value is none { identical(self, old self) }
-  tested claim if result.value is not none {
-    @passed_fingers_on(old self, (old self).place_of(finger), none)
+  claim if (old self).key_on(finger) is some(key) {
+    identical(result.value, (old self).lookup(key))
+      and @lookup(key) is none
+      and @kept_other_entries(old self, key)
+      and @kept_named(old self, none, key)
+      and @kept_automatic(old self, key)
+  } else {
+    identical(self, old self)
   }
+
+  claim (result.value is none) == ((old self).key_on(finger) is none)
+  claim result.comparisons == 0, comparisons_made() == 0
 
   place = @place_of(finger)
   if @tree.key_at(place) is none { return Outcome { value: none, comparisons: 0 } }
@@ -201,33 +272,49 @@ pub fn FingerMap.remove_at(edit self, finger: Finger) -> ignorable Outcome<V> {
 }
 
 // Goes through the keys and values in ascending order, as in `for (key, value) in map.entries()`.
-pub fn FingerMap.entries(self) -> Entries<K, V> { Entries { tree: @tree, place: tree.first } }
+pub fn FingerMap.entries(self) -> Entries<K, V> {
+  claim identical(result.tree, @tree), result.rank() == 0
+
+  Entries { tree: @tree, place: tree.first }
+}
 
 // Goes through the finger's entry and those after it, without moving the finger.
 pub fn FingerMap.entries_from(self, finger: Finger? = none) -> Entries<K, V> {
+  claim identical(result.tree, @tree), result.rank() == @rank_on(finger)
+
   Entries { tree: @tree, place: @place_of(finger) }
 }
 
 pub type Entries<K: Copy + Owned, V: Owned> { tree: read Tree<K, V>, place: Place }
+  claim @tree.has_valid_row(), @tree.has_slot(@place)
 
 pub Entries<K, V> is Iterator {
   fn next(edit self) -> (read K, read V)? {
+    spec rank = (old self).rank()
+
+    claim identical(@tree, old @tree), (result is none) == (rank == @tree.size)
+    claim @rank() == rank + Int(result is not none)
+    claim if result is some((key, value)) {
+      identical(@tree.keys().get(rank), some(key)) and identical(@tree.value_of(rank), some(value))
+    }
+
+    proof @tree.reads_by_rank(@place)
     key = try @tree.key_at(@place)
     value = @tree.value_at(@place) else panic("an entry that has a key has a value")
-    @place = @tree.leaves.step(@place, 1)
+    @place = @tree.step(@place, 1)
     (key, value)
   }
 }
 
 inline fn FingerMap.locate(self, key: read K, finger: Finger?) -> Landing {
   // The search ends on the first entry that isn't before the key, wherever it started.
-  tested claim if @tree.key_at(result.place) is some(found) { key <= found }
-  tested claim if result.place != tree.first {
-    @tree.key_at(@tree.leaves.step(result.place, -1)) is some(passed) and passed < key
-  }
+  claim @tree.has_place(result.place, @rank_of(key))
+  claim result.is_found == (@keys().get(@rank_of(key)) == key)
+  claim @can_move(result.follower, @rank_of(key)), result.follower.is_for(finger)
 
-  var wanted = Counted.new(key, proof_only(0))
+  var wanted = Counted.new(key, proof_only(@rank_of(key)))
   (place, follower) = @search(finger, edit wanted)
+  proof @tree.reads_by_rank(place)
   is_found = @tree.key_at(place) is some(other) and wanted.matches(other)
   Landing { place, is_found, comparisons: wanted.comparisons, follower }
 }
@@ -237,68 +324,217 @@ inline fn FingerMap.search(self, finger: Finger?, edit wanted: Counted<K>) -> (P
     return (search.from_place(@tree, @place_of(held), edit wanted), :named(held.id))
   }
 
-  (place, choice) = @automatic.search(@tree, edit wanted)
+  (place, choice) = @fingers.automatic.search(@tree, edit wanted)
   (place, :automatic(choice))
 }
 
 inline fn FingerMap.move(edit self, follower: Follower, place: Place) {
+  proved require @tree.has_slot(place), @can_move(follower, @tree.rank(place))
+  claim identical(@tree, old @tree)
+  claim every finger: Finger? {
+    if follower.is_for(finger) {
+      @holds(finger)
+        and @rank_on(finger) == @tree.rank(place)
+        and @kept_other_fingers(old self, finger, none)
+    }
+  }
+
   match follower {
-    :named(id) => @named.move(id, place)
-    :automatic(choice) => @automatic.move(choice, place)
+    :named(id) => @fingers.named.move(id, place)
+    :automatic(choice) => @fingers.automatic.move(choice, place)
   }
 }
 
-inline fn FingerMap.remove_entry(edit self, place: Place) -> V {
-  tested claim @passed_fingers_on(old self, place, none)
+inline fn FingerMap.insert_entry(edit self, place: Place, take key: K, take value: V) -> Place {
+  spec at = (old self).rank_of(old key)
 
-  @tree.remove(place, shift => follow(edit @named, edit @automatic, shift))
+  proved require @tree.has_place(place, at), @keys().get(at) != key
+  claim @tree.added(old @tree, at, key, value), @tree.has_place(result, at)
+  claim (old self).slid_to(@tree, @fingers, at, 1)
+
+  inserted = @tree.insert(place, key, value, edit @fingers)
+  proof fingers_slide(@tree, @fingers, old self, at, 1)
+  inserted
+}
+
+inline fn FingerMap.replace_value(edit self, place: Place, take value: V) -> V {
+  spec at = (old @tree).rank(place)
+
+  proved require @tree.has_slot(place)
+  claim identical((old @tree).value_of(at), some(result)),
+    identical(@tree.value_of(at), some(value))
+  claim identical(@keys(), (old self).keys()), (old self).slid_to(@tree, @fingers, 0, 0)
+  claim every rank in 0..@tree.size {
+    rank == at or identical(@tree.value_of(rank), (old @tree).value_of(rank))
+  }
+
+  edit stored = @tree.value_at(place) else panic("an entry that has a key has a value")
+  replace(edit stored, value)
+}
+
+inline fn FingerMap.remove_entry(edit self, place: Place) -> V {
+  spec at = (old @tree).rank(place)
+
+  proved require @tree.has_slot(place)
+  claim @tree.removed(old @tree, at), identical((old @tree).value_of(at), some(result))
+  claim (old self).slid_to(@tree, @fingers, at + 1, -1)
+
+  value = @tree.remove(place, edit @fingers)
+  proof fingers_slide(@tree, @fingers, old self, at + 1, -1)
+  value
 }
 
 // Keeps every finger on its entry while the tree changes.
-inline fn follow(edit by_name: named.Fingers, edit unnamed: automatic.Fingers, shift: Shift) {
-  by_name.follow(shift)
-  unnamed.follow(shift)
+Fingers is Followers {
+  Id = AnyFinger
+  Rest = (Int, Place)
+
+  inline fn follow(edit self, shift: Shift) {
+    @named.follow(shift)
+    @automatic.follow(shift)
+  }
+
+  spec fn place_of(self, id: AnyFinger) -> Place? {
+    opaque
+
+    match id {
+      :named(finger) => @named.position(finger)
+      :seat(seat) => if 1 <= seat <= automatic.finger_count + 1 {
+        @automatic.place_in(seat)
+      } else {
+        none
+      }
+    }
+  }
+
+  spec fn is_valid(self) -> Bool { @named.is_valid() }
+
+  spec fn rest(self) -> (Int, Place) { (@automatic.latest_seat(), @automatic.place_in(0)) }
 }
 
 fn FingerMap.place_of(self, finger: Finger?) -> Place {
-  if finger is some(held) { @named.place_of(held.id) } else { @automatic.latest_place() }
+  claim @holds(finger), @tree.has_place(result, @rank_on(finger))
+
+  if finger is some(held) {
+    @fingers.named.place_of(held.id)
+  } else {
+    @fingers.automatic.latest_place()
+  }
 }
 
 // The claims are written in these terms, which are never compiled.
 
-spec fn comparisons_made() -> Int { counting.is_less.calls.size + counting.is_same.calls.size }
+// What `entries` yields is these keys, each with the tree's value of the same rank.
+inline spec fn FingerMap.keys(self) -> [K] { @tree.keys() }
 
-// The keys ascend, and every finger is on a slot.
-spec fn FingerMap.is_valid(self) -> Bool {
-  @tree.is_valid()
-    and (every id in @named.all() { @tree.has_slot(@named.place_of(id)) })
-    and @automatic.places().all(place => @tree.has_slot(place))
-    and every leaf in @tree.leaves.all {
-      (every index in 1..leaf.keys.size { leaf.keys[index - 1] < leaf.keys[index] })
-        and if leaf.next is some(next) {
-          leaf.keys[leaf.keys.size - 1] < @tree.leaves.at(next).keys[0]
-        }
+// A key's value, found by looking through all the keys.
+spec fn FingerMap.lookup(self, key: K) -> V? { @tree.value_of(try @keys().find(key)) }
+
+spec fn FingerMap.first_from(self, key: K) -> K? { @keys().get(@rank_of(key)) }
+
+spec fn FingerMap.first_after(self, key: K) -> K? {
+  @keys().get(try @keys().find_where(other => other > key))
+}
+
+// How many keys are less than this one.
+spec fn FingerMap.rank_of(self, key: K) -> Int {
+  @keys().find_where(other => other >= key) else @keys().size
+}
+
+spec fn FingerMap.kept_other_entries(self, before: FingerMap<K, V>, key: K) -> Bool {
+  every other: K {
+    other == key or identical(@lookup(other), before.lookup(other))
+  }
+}
+
+// The finger hasn't been dropped.
+inline spec fn FingerMap.holds(self, finger: Finger?) -> Bool {
+  if finger is some(held) { @fingers.named.position(held.id) is not none }
+}
+
+// How many entries are before a finger.
+inline spec fn FingerMap.rank_on(self, finger: Finger?) -> Int {
+  held = finger else return @rank_in(@fingers.automatic.latest_seat())
+  if @fingers.named.position(held.id) is some(place) { @tree.rank(place) } else { -1 }
+}
+
+// The same, for the automatic finger in a seat from 1 to 7.
+inline spec fn FingerMap.rank_in(self, seat: Int) -> Int {
+  @tree.rank(@fingers.automatic.place_in(seat))
+}
+
+inline spec fn FingerMap.key_on(self, finger: Finger?) -> K? { @keys().get(@rank_on(finger)) }
+
+inline spec fn FingerMap.value_on(self, finger: Finger?) -> V? { @tree.value_of(@rank_on(finger)) }
+
+// A finger that had the rank `was` is still on its key, or at the end. But if that key was removed,
+// it's on the next greater one, or at the end.
+spec fn FingerMap.stayed(self, now: Int, before: FingerMap<K, V>, was: Int, removed: K?) -> Bool {
+  @keys().get(now)
+    == if removed is some(key) and before.keys().get(was) == key {
+      before.first_after(key)
+    } else {
+      before.keys().get(was)
     }
 }
 
-// Every named finger but the one that was used is on the key that it was on before.
-spec fn FingerMap.kept_other_fingers(self, before: FingerMap<K, V>, used: Finger?) -> Bool {
-  every id in before.named.all() {
-    used?.id == id or (@named.has(id) and @key_at(Finger { id }) == before.key_at(Finger { id }))
+// Every named finger but `used` has stayed, and none has come or gone.
+spec fn FingerMap.kept_named(self, before: FingerMap<K, V>, used: Finger?, removed: K?) -> Bool {
+  every id: named.FingerId {
+    finger = Finger { id }
+    finger == used
+      or (@holds(finger) == before.holds(finger)
+        and if @holds(finger) {
+          @stayed(@rank_on(finger), before, before.rank_on(finger), removed)
+        })
   }
 }
 
-// The same, except that those that were on the entry at `removed` are on the one in the next slot.
-spec fn FingerMap.passed_fingers_on(
-  self,
-  before: FingerMap<K, V>,
-  removed: Place,
-  used: Finger?,
-) -> Bool {
-  next = before.tree.leaves.step(removed, 1)
-  every id in before.named.all() {
-    was = before.named.place_of(id)
-    key = before.tree.key_at(if was == removed { next } else { was })
-    used?.id == id or (@named.has(id) and @key_at(Finger { id }) == key)
+spec fn FingerMap.kept_automatic(self, before: FingerMap<K, V>, removed: K?) -> Bool {
+  @fingers.automatic.latest_seat() == before.fingers.automatic.latest_seat()
+    and every seat in 1..=automatic.finger_count {
+      @stayed(@rank_in(seat), before, before.rank_in(seat), removed)
+    }
+}
+
+// Six of the seven have stayed, though they may have slid along by a seat.
+spec fn FingerMap.kept_six_automatic(self, before: FingerMap<K, V>, removed: K?) -> Bool {
+  any moved in 1..=automatic.finger_count {
+    every seat in 1..=automatic.finger_count {
+      seat == moved
+        or @stayed(
+          @rank_in(@fingers.automatic.seat_after(seat, moved)),
+          before,
+          before.rank_in(seat),
+          removed,
+        )
+    }
   }
 }
+
+// Every finger has stayed, except the one that a search was given, or else the one that it picked.
+spec fn FingerMap.kept_other_fingers(
+  self,
+  before: FingerMap<K, V>,
+  used: Finger?,
+  removed: K?,
+) -> Bool {
+  @holds(used)
+    and @kept_named(before, used, removed)
+    and if used is none {
+      @kept_six_automatic(before, removed)
+    } else {
+      @kept_automatic(before, removed)
+    }
+}
+
+// Nothing has changed but this finger.
+spec fn FingerMap.only_moved(self, before: FingerMap<K, V>, finger: Finger?) -> Bool {
+  identical(@tree, before.tree)
+    and identical(@fingers.automatic, before.fingers.automatic)
+    and @kept_named(before, finger, none)
+}
+
+spec fn comparisons_made() -> Int { counting.is_less.calls.size + counting.is_same.calls.size }
+
+inline spec fn Entries.rank(self) -> Int { @tree.rank(@place) }

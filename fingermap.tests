@@ -140,7 +140,7 @@ fn comparison_limit(distance: Int) -> Int {
 }
 
 fn Trial.automatic_ranks(self) -> List<Int> {
-  automatic.places_in_row(@map.automatic).map(place => {
+  automatic.places_in_row(@map.fingers.automatic).map(place => {
     key = @map.tree.key_at(place) else return @model.keys.size
     @model.keys.partition_point(other => other < key)
   })

@@ -385,10 +385,10 @@ fn Fingers.unlink(edit self, id: MarkId) {
 
 // The claims are written in these terms, which are never compiled.
 
-pub spec fn Fingers.all(self) -> List<FingerId> { @by_name.values() }
-
 // The place of a finger, or none if there's no such finger.
 pub spec fn Fingers.position(self, finger: FingerId) -> Place? {
+  opaque
+
   mark = try @marks.get(u32(finger.mark))
   if mark.serial == finger.serial {
     @marks.get(u32(mark.crowd else finger.mark))?.place
@@ -417,6 +417,8 @@ pub spec fn Fingers.followed(self, before: Fingers, shift: Shift) -> Bool {
 
 // Each finger can be reached from its leaf, and names and fingers point at each other.
 pub spec fn Fingers.is_valid(self) -> Bool {
+  opaque
+
   @is_sound()
     and (every id: MarkId {
       if @has_mark(id) and @mark(id).serial > 0 {

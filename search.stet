@@ -27,7 +27,7 @@ inline fn bisect<K: Copy + Owned, T: Owned>(
   start: Place,
   first: Int,
   count: Int,
-  edit wanted: any Wanted<K>,
+  edit wanted: any Wanted of K,
 ) -> Int {
   proved require can_bisect(
     nodes,
@@ -67,7 +67,7 @@ inline fn probe<K: Copy + Owned, T: Owned>(
   nodes: Nodes<K, T>,
   start: Place,
   steps: Int,
-  edit wanted: any Wanted<K>,
+  edit wanted: any Wanted of K,
 ) -> Bool {
   proved require nodes.can_walk_from(start.node)
   claim wanted.is_like(old wanted)
@@ -89,7 +89,7 @@ type Scout { direction: Direction, place: Place, stride: Int, height: Int = 0 }
 inline fn Scout.step<K: Copy + Owned, V: Owned>(
   edit self,
   tree: Tree<K, V>,
-  edit wanted: any Wanted<K>,
+  edit wanted: any Wanted of K,
 ) -> Place? {
   spec answer = (old wanted).rank()
 
@@ -141,7 +141,7 @@ inline fn Scout.climb_if_outgrown<K: Copy + Owned, V: Owned>(edit self, tree: Tr
 inline fn Scout.stride_along<K: Copy + Owned, T: Owned>(
   edit self,
   nodes: Nodes<K, T>,
-  edit wanted: any Wanted<K>,
+  edit wanted: any Wanted of K,
 ) -> Place? {
   proved require nodes.can_walk_from(@place.node), @stride > 0
   proved require is_divided(
@@ -172,7 +172,7 @@ inline fn descend<K: Copy + Owned, V: Owned>(
   tree: Tree<K, V>,
   start: Place,
   height: Int,
-  edit wanted: any Wanted<K>,
+  edit wanted: any Wanted of K,
 ) -> Place {
   spec answer = (old wanted).rank()
 
@@ -199,7 +199,7 @@ inline fn descend<K: Copy + Owned, V: Owned>(
 inline fn index_in<K: Copy + Owned, T: Owned>(
   nodes: Nodes<K, T>,
   id: NodeId,
-  edit wanted: any Wanted<K>,
+  edit wanted: any Wanted of K,
 ) -> Int {
   // Otherwise each step of bisecting could wait for memory in turn.
   node = nodes.at(id)
@@ -213,7 +213,7 @@ inline fn index_in<K: Copy + Owned, T: Owned>(
 internal inline fn from_place<K: Copy + Owned, V: Owned>(
   tree: Tree<K, V>,
   start: Place,
-  edit wanted: any Wanted<K>,
+  edit wanted: any Wanted of K,
 ) -> Place {
   proved require is_aimed(tree, wanted), tree.has_slot(start)
   claim wanted.is_like(old wanted)
@@ -277,8 +277,7 @@ inline fn scout_from<K: Copy + Owned, V: Owned>(
   claim tree.has_place(result.place, rank)
   claim result.direction == direction, result.stride == 16, result.height == 0
 
-  proof tree.leaf_settles(finger.node, finger.index + if direction is :forward { 6 } else { -5 })
-  place = tree.leaves.step(finger, if direction is :forward { 6 } else { -5 })
+  place = tree.step(finger, if direction is :forward { 6 } else { -5 })
   Scout { direction, place, stride: stride_growth * stride_growth }
 }
 
@@ -286,7 +285,7 @@ fn gallop_from<K: Copy + Owned, V: Owned>(
   tree: Tree<K, V>,
   start: Place,
   direction: Direction,
-  edit wanted: any Wanted<K>,
+  edit wanted: any Wanted of K,
 ) -> Place {
   proved require is_aimed(tree, wanted), tree.has_slot(start)
   proved require if direction is :forward {
@@ -313,7 +312,7 @@ internal inline fn between<K: Copy + Owned, V: Owned>(
   tree: Tree<K, V>,
   low: Place,
   high: Place,
-  edit wanted: any Wanted<K>,
+  edit wanted: any Wanted of K,
 ) -> (Place, Direction?) {
   proved require is_aimed(tree, wanted), tree.leaves.is_in_use(low.node), tree.has_slot(high)
   proved require -1 <= tree.rank(low) < wanted.rank() <= tree.rank(high)
@@ -344,7 +343,7 @@ fn gallop_between<K: Copy + Owned, V: Owned>(
   tree: Tree<K, V>,
   low: Place,
   high: Place,
-  edit wanted: any Wanted<K>,
+  edit wanted: any Wanted of K,
 ) -> (Place, Direction?) {
   proved require is_aimed(tree, wanted), tree.leaves.is_in_use(low.node), tree.has_slot(high)
   proved require 4 <= tree.rank(low) + 5 < wanted.rank() <= tree.rank(high) - 5

@@ -3,7 +3,9 @@ import random
 // Stands for a key, and keeps its own count.
 type Goal { key: Int, comparisons: Int = 0 }
 
-Goal is Wanted<Int> {
+Goal is Wanted {
+  Key = Int
+
   fn is_after(edit self, other: Int) -> Bool {
     @comparisons += 1
     other < @key
@@ -14,8 +16,6 @@ Goal is Wanted<Int> {
   spec fn rank(self) -> Int { @key }
 
   spec fn cost(self) -> Int { @comparisons }
-
-  spec fn is_like(self, other: Self) -> Bool { @key == other.key }
 }
 
 test "bisect finds every boundary, in as many comparisons as the count has bits" {
@@ -46,19 +46,19 @@ fn sample(min_width: Int, size: Size, history: History) -> Sample {
     :packed => keys.sort_by(key => key % 2)
   }
 
-  var built = Tree<Int, Int>.new(min_width), start = tree.first
+  var built = Tree<Int, Int>.new(min_width), start = tree.first, followers = tree.Places { all: [] }
   for key in keys {
     var goal = Goal { key }
-    start = built.insert(from_place(built, start, edit goal), key, key, _ => {})
+    start = built.insert(from_place(built, start, edit goal), key, key, edit followers)
   }
 
   if history is :thinned {
     // Each key is there twice.
-    start = tree.first
+    followers.all.push(tree.first)
     for _ in 0..size {
-      second = built.leaves.step(start, 1)
-      start = second
-      _ = built.remove(second, shift => { start = shift.apply(start) })
+      second = built.leaves.step(followers.all[0], 1)
+      followers.all[0] = second
+      _ = built.remove(second, edit followers)
     }
   }
 

@@ -37,6 +37,31 @@ pub spec fn Shift.sends(self, before: Place, after: Place) -> Bool {
   }
 }
 
+// The places that have to keep up with a change. The tree tells them of each shift.
+internal trait Followers {
+  type Id
+  type Rest
+
+  follow(edit self, shift: Shift)
+    proved require @is_valid()
+    claim @is_valid(), identical(@rest(), (old self).rest())
+    claim every id: Self.Id {
+      if (old self).place_of(id) is some(was) {
+        @place_of(id) is some(now) and shift.sends(was, now)
+      } else {
+        @place_of(id) is none
+      }
+    }
+
+  spec place_of(self, id: Self.Id) -> Place?
+
+  // What `follow` needs and keeps, whatever the places are.
+  spec is_valid(self) -> Bool
+
+  // Whatever else they hold, which `follow` leaves alone.
+  spec rest(self) -> Self.Rest
+}
+
 pub type Tree<K: Copy + Owned, V: Owned> {
   // The fewest slots that a node may have, unless it's the root.
   pub readonly min_width: Int,
@@ -66,7 +91,18 @@ pub const first = Place { node: first_leaf, index: 0 }
 
 // Returns the place of the end.
 pub fn Tree.last(self) -> Place {
+  claim if @has_valid_row() { @has_place(result, @size) }
+
   Place { node: @last_leaf, index: @leaves.at(@last_leaf).keys.size }
+}
+
+// Returns the place that's a few entries from another, either way.
+internal inline fn Tree.step(self, place: Place, steps: Int) -> Place {
+  proved require @has_valid_row(), @leaves.is_in_use(place.node), 0 <= @rank(place) + steps <= @size
+  claim @has_place(result, @rank(place) + steps)
+
+  proof @leaf_settles(place.node, place.index + steps)
+  @leaves.step(place, steps)
 }
 
 // Returns none for the end.
@@ -114,23 +150,26 @@ inline fn Tree.child_near(self, place: Place, steps: Int) -> NodeId? {
 
 // Adds an entry just before the one at `place`, and returns where it ends up. The caller sees to it
 // that the key belongs there.
-//
-// A function that's given `report` has no claims, so that its caller's proof reads its body and
-// sees each shift.
 internal inline fn Tree.insert(
   edit self,
   place: Place,
   take key: K,
   take value: V,
-  report: fn(Shift),
+  edit followers: any Followers,
 ) -> Place {
-  proved require @is_valid(), @has_slot(place)
+  spec at = (old self).rank(place)
 
-  report(@add_slot(place, key, value))
+  proved require @is_valid(), @has_slot(place), followers.is_valid()
+  claim @is_valid(), @min_width == old @min_width
+  claim @added(old self, at, key, value), @has_place(result, at)
+  claim @slid(followers, old self, old followers, at, 1)
+
+  followers.follow(@add_slot(place, key, value))
+  prove @slid(followers, old self, old followers, at, 1)
   if @leaves.at(place.node).width() <= @max_width() { return place }
 
-  report(@split_leaf(place.node))
-  @leaves.step(place, 0)
+  followers.follow(@split_leaf(place.node))
+  @step(place, 0)
 }
 
 inline fn Tree.add_slot(edit self, place: Place, take key: K, take value: V) -> Shift {
@@ -182,7 +221,9 @@ fn Tree.split_leaf(edit self, left: NodeId) -> Shift {
   prove @has_valid_row()
   prove @has_fair_leaves_but(none)
   prove @kept_entries(old self)
+  spec halved = self
   @add_child_after(above, 1, copy @leaves.at(left).keys[cut.index - 1], right)
+  proof @row_is_kept(halved)
   Shift { from: cut, to: Place { node: right, index: 0 } }
 }
 
@@ -239,19 +280,25 @@ fn Tree.add_root(edit self, old_root: NodeId, height: Int) -> Place {
 
 // Removes the entry at `place`, and returns its value. The shifts leave that place on the next
 // entry.
-internal inline fn Tree.remove(edit self, place: Place, report: fn(Shift)) -> V {
-  proved require @is_valid(), @has_slot(place)
+internal inline fn Tree.remove(edit self, place: Place, edit followers: any Followers) -> V {
+  spec at = (old self).rank(place)
+
+  proved require @is_valid(), @has_slot(place), followers.is_valid()
+  claim @is_valid(), @min_width == old @min_width
+  claim @removed(old self, at), identical((old self).value_of(at), some(result))
+  claim @slid(followers, old self, old followers, at + 1, -1)
 
   value = @remove_slot(place)
-  report(Shift { from: Place { ..place, index: place.index + 1 }, to: place })
+  followers.follow(Shift { from: Place { ..place, index: place.index + 1 }, to: place })
 
   leaf = @leaves.at(place.node)
   if place.index == leaf.keys.size and leaf.next is some(next) {
-    report(Shift { from: place, to: Place { node: next, index: 0 } })
+    followers.follow(Shift { from: place, to: Place { node: next, index: 0 } })
     @copy_last_key_up(place.node)
   }
 
-  if @leaves.at(place.node).width() < @min_width { @merge_leaf(place.node, report) }
+  prove @slid(followers, old self, old followers, at + 1, -1)
+  if @leaves.at(place.node).width() < @min_width { @merge_leaf(place.node, edit followers) }
   value
 }
 
@@ -299,9 +346,9 @@ inline fn Tree.remove_slot(edit self, place: Place) -> V {
 
 // Gives a leaf's new last key to each slot above it that had the old one.
 fn Tree.copy_last_key_up(edit self, id: NodeId) {
-  proved require @has_stale_key_above(id, 0)
+  proved require @has_valid_row(), @has_stale_key_above(id, 0)
   claim @is_sound()
-  claim @kept_row(old self), identical(@leaves, old @leaves)
+  claim @kept_slots(old self), identical(@leaves, old @leaves)
   claim if (old self).has_fair_branches() { @has_fair_branches() }
 
   leaf = @leaves.at(id)
@@ -316,23 +363,33 @@ fn Tree.copy_last_key_up(edit self, id: NodeId) {
     place = above else panic("only the last node of a level can be the root")
     edit branch = @branches.at(place.node)
     branch.keys[place.index] = leaf.keys[leaf.keys.size - 1]
-    if place.index < branch.width() - 1 { return }
+    if place.index < branch.width() - 1 { break }
     above = branch.place_above()
     spec below = place.node
     spec height += 1
   }
+
+  proof @row_is_kept(old self)
 }
 
 // Joins a leaf to a sibling. If that makes one that's too wide, it's split evenly again.
-fn Tree.merge_leaf(edit self, id: NodeId, report: fn(Shift)) {
+fn Tree.merge_leaf(edit self, id: NodeId, edit followers: any Followers) {
   proved require @has_valid_row(), @is_sound(), @has_fair_branches(), @has_fair_leaves_but(id)
-  proved require @leaves.is_in_use(id), @leaves.at(id).slots() < @min_width
+  proved require @leaves.is_in_use(id), @leaves.at(id).slots() < @min_width, followers.is_valid()
+  claim @is_valid(), @min_width == old @min_width
+  claim @kept_entries(old self), @slid(followers, old self, old followers, 0, 0)
 
   above = @leaves.at(id).place_above() else return
   joined = @join_to_sibling(above)
-  report(joined)
-  if @leaves.at(joined.to.node).width() > @max_width() { report(@split_leaf(joined.to.node)) }
+  followers.follow(joined)
+  if @leaves.at(joined.to.node).width() > @max_width() {
+    followers.follow(@split_leaf(joined.to.node))
+  }
+
+  prove @slid(followers, old self, old followers, 0, 0)
+  spec merged = self
   @merge_branch_if_too_narrow(above.node, 1)
+  proof @row_is_kept(merged)
 }
 
 fn Tree.join_to_sibling(edit self, above: Place) -> Shift {
@@ -435,12 +492,19 @@ fn Tree.adopt_children(edit self, start: Place, height: Int) {
 // The claims are written in these terms, which are never compiled.
 
 pub spec fn Tree.has_slot(self, place: Place) -> Bool {
+  opaque
+
   @leaves.is_in_use(place.node) and 0 <= place.index < @leaves.at(place.node).slots()
 }
 
 // It's the slot that has this many entries before it.
 pub inline spec fn Tree.has_place(self, place: Place, rank: Int) -> Bool {
   @has_slot(place) and @rank(place) == rank
+}
+
+// What `key_at` returns.
+pub inline spec fn Tree.key_in(self, place: Place) -> K? {
+  if @leaves.is_in_use(place.node) { @leaves.at(place.node).keys.get(place.index) } else { none }
 }
 
 // All the keys, from first to last.
@@ -484,6 +548,28 @@ pub spec fn Tree.kept_entries(self, before: Tree<K, V>) -> Bool {
   @size == before.size
     and identical(@keys(), before.keys())
     and every rank in 0..@size { identical(@value_of(rank), before.value_of(rank)) }
+}
+
+// Each follower is still on a slot. Those from a rank on have slid by `change`, and the others have
+// the rank that they had.
+pub spec fn Tree.slid<K: Copy + Owned, V: Owned, F: Followers>(
+  self,
+  followers: F,
+  before: Tree<K, V>,
+  followers_before: F,
+  from: Int,
+  change: Int,
+) -> Bool {
+  followers.is_valid() and identical(followers.rest(), followers_before.rest()) and every id: F.Id {
+    if followers_before.place_of(id) is some(was) {
+      followers.place_of(id) is some(now)
+        and if before.has_slot(was) {
+          @has_place(now, before.rank(was) + if before.rank(was) >= from { change } else { 0 })
+        }
+    } else {
+      followers.place_of(id) is none
+    }
+  }
 }
 
 // The shift takes every slot to where its entry now is.

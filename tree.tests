@@ -68,35 +68,49 @@ pub fn height<V: Owned>(tree: Tree<Int, V>) -> Int {
 // keys, so here they're just serial numbers. Each entry's place is kept up by the shifts alone.
 type Pair {
   tree: Tree<Int, Text> = Tree.new(2),
-  places: List<Place> = [first],
+  places: Places = Places { all: [first] },
   keys: List<Int> = [],
   serial: Int = 0,
 }
 
-fn follow(edit places: [Place], shift: Shift) {
-  for edit place in places { place = shift.apply(place) }
+// Places that follow the shifts by the plain rule.
+pub data Places { all: List<Place> }
+
+pub Places is Followers {
+  Id = Int
+  Rest = ()
+
+  fn follow(edit self, shift: Shift) {
+    for edit place in @all { place = shift.apply(place) }
+  }
+
+  spec fn place_of(self, id: Int) -> Place? { @all.get(id) }
+
+  spec fn is_valid(self) -> Bool { true }
+
+  spec fn rest(self) -> () { () }
 }
 
 fn Pair.insert(edit self, at: Int) {
   @serial += 1
-  before = @places[at]
-  place = @tree.insert(before, @serial, "v{@serial}", shift => follow(edit @places, shift))
-  @places.insert(at, place)
+  before = @places.all[at]
+  place = @tree.insert(before, @serial, "v{@serial}", edit @places)
+  @places.all.insert(at, place)
   @keys.insert(at, @serial)
 }
 
 fn Pair.remove(edit self, at: Int) {
-  place = @places[at]
-  expect @tree.remove(place, shift => follow(edit @places, shift)) == "v{@keys.remove(at)}"
-  expect @places[at] == @places[at + 1]
-  @places.remove(at)
+  place = @places.all[at]
+  expect @tree.remove(place, edit @places) == "v{@keys.remove(at)}"
+  expect @places.all[at] == @places.all[at + 1]
+  @places.all.remove(at)
 }
 
 fn Pair.check(self) {
-  expect checked_places(@tree) == @places
+  expect checked_places(@tree) == @places.all
   for at, key in @keys {
-    expect @tree.key_at(@places[at]) == key
-    expect @tree.value_at(@places[at]) == "v{key}"
+    expect @tree.key_at(@places.all[at]) == key
+    expect @tree.value_at(@places.all[at]) == "v{key}"
   }
 }
 
@@ -121,7 +135,7 @@ test "entries keep their order, and can be followed, through splits on every lev
   side = each(Side.all)
   var pair = Pair {}
   for _ in 0..250 {
-    pair.insert(side.pick(pair.places.size))
+    pair.insert(side.pick(pair.places.all.size))
     pair.check()
   }
 
@@ -131,7 +145,7 @@ test "entries keep their order, and can be followed, through splits on every lev
 test "steps along a level cross its links, and run off its ends" {
   var pair = Pair {}
   for at in 0..30 { pair.insert(at) }
-  places = pair.places
+  places = pair.places.all
   for at, place in places {
     for steps in 0..35 {
       ahead = min(at + steps, 30)
@@ -148,7 +162,7 @@ test "entries keep their order, and can be followed, through merges, until the t
   grown_at = each(Side.all)
   cut_at = each(Side.all)
   var pair = Pair {}
-  for _ in 0..250 { pair.insert(grown_at.pick(pair.places.size)) }
+  for _ in 0..250 { pair.insert(grown_at.pick(pair.places.all.size)) }
   while not pair.keys.is_empty() {
     pair.remove(cut_at.pick(pair.keys.size))
     pair.check()
@@ -171,7 +185,7 @@ test "a tree stays sound as it grows and shrinks at random" {
   for percent_inserts in [90, 50, 15, 80, 10] {
     for _ in 0..250 {
       if pair.keys.is_empty() or rng.below(100) < percent_inserts {
-        pair.insert(rng.below(pair.places.size))
+        pair.insert(rng.below(pair.places.all.size))
       } else {
         pair.remove(rng.below(pair.keys.size))
       }

@@ -2,22 +2,29 @@
 
 // All that a search can do with the key. It can't read it or copy it, so it can't make a comparison
 // that isn't counted.
-pub trait Wanted<K> {
-  is_after(edit self, other: K) -> Bool
+pub trait Wanted {
+  type Key: Copy + Owned
+
+  is_after(edit self, other: Self.Key) -> Bool
+    claim result == (old self).is_past(other)
+    claim @is_like(old self), @cost() == (old self).cost() + 1
 
   // What `is_after` would return.
-  spec is_past(self, other: K) -> Bool
+  spec is_past(self, other: Self.Key) -> Bool
 
   // How many of the map's keys are before this one, which is the answer that a search has to find.
   spec rank(self) -> Int
 
+  // How many comparisons have been made.
   spec cost(self) -> Int
-
-  // They differ at most in their cost.
-  spec is_like(self, other: Self) -> Bool
 }
 
-pub type Counted<K: Ordered + Owned> {
+// They differ at most in their cost.
+pub inline spec fn Wanted.is_like(self, other: Self) -> Bool {
+  @rank() == other.rank() and every key: Self.Key { @is_past(key) == other.is_past(key) }
+}
+
+pub type Counted<K: Ordered + Copy + Owned> {
   key: read K,
   pub readonly comparisons: Size,
   keys_before: ProofOnly<Int>,
@@ -32,7 +39,9 @@ pub inline fn Counted.matches(edit self, other: K) -> Bool {
   is_same(other, @key)
 }
 
-pub Counted<K> is Wanted<K> {
+pub Counted<K> is Wanted {
+  Key = K
+
   inline fn is_after(edit self, other: K) -> Bool {
     @comparisons += 1
     is_less(other, @key)
@@ -43,10 +52,6 @@ pub Counted<K> is Wanted<K> {
   spec fn rank(self) -> Int { @keys_before }
 
   spec fn cost(self) -> Int { @comparisons }
-
-  spec fn is_like(self, other: Self) -> Bool {
-    identical(@key, other.key) and @keys_before == other.keys_before
-  }
 }
 
 // The comparisons themselves are functions, so that a claim can count their calls.

@@ -3,7 +3,7 @@
 part of search
 
 // The keys that are before the wanted one all come first.
-pub spec fn is_aimed<K: Copy + Owned, V: Owned>(tree: Tree<K, V>, wanted: any Wanted<K>) -> Bool {
+pub spec fn is_aimed<K: Copy + Owned, V: Owned>(tree: Tree<K, V>, wanted: any Wanted of K) -> Bool {
   tree.is_valid()
     and 0 <= wanted.rank() <= tree.size
     and every rank in 0..tree.size { wanted.is_past(tree.keys()[rank]) == (rank < wanted.rank()) }
@@ -14,7 +14,7 @@ spec fn passes<K: Copy + Owned, T: Owned>(
   nodes: Nodes<K, T>,
   id: NodeId,
   index: Int,
-  wanted: any Wanted<K>,
+  wanted: any Wanted of K,
 ) -> Bool {
   spot = nodes.settle(id, index)
   if nodes.is_in_use(spot.node) and nodes.at(spot.node).keys.get(spot.index) is some(key) {
@@ -30,7 +30,7 @@ spec fn can_bisect<K: Copy + Owned, T: Owned>(
   id: NodeId,
   from: Int,
   to: Int,
-  wanted: any Wanted<K>,
+  wanted: any Wanted of K,
 ) -> Bool {
   nodes.can_walk_from(id)
     and from < to
@@ -43,7 +43,7 @@ spec fn is_divided<K: Copy + Owned, T: Owned>(
   id: NodeId,
   from: Int,
   to: Int,
-  wanted: any Wanted<K>,
+  wanted: any Wanted of K,
 ) -> Bool {
   every j in from..to {
     every i in from..j {
@@ -58,7 +58,7 @@ inline spec fn passes_at<K: Copy + Owned, V: Owned>(
   id: NodeId,
   height: Int,
   index: Int,
-  wanted: any Wanted<K>,
+  wanted: any Wanted of K,
 ) -> Bool {
   if height == 0 {
     passes(tree.leaves, id, index, wanted)
@@ -73,7 +73,7 @@ proof fn probe_tells<K: Copy + Owned, V: Owned>(
   id: NodeId,
   height: Int,
   index: Int,
-  wanted: any Wanted<K>,
+  wanted: any Wanted of K,
 ) {
   require is_aimed(tree, wanted), height >= 0, tree.has_node(id, height)
   claim passes_at(tree, id, height, index, wanted)
@@ -88,7 +88,7 @@ proof fn probes_tell<K: Copy + Owned, V: Owned>(
   height: Int,
   from: Int,
   to: Int,
-  wanted: any Wanted<K>,
+  wanted: any Wanted of K,
 ) {
   require is_aimed(tree, wanted), height >= 0, tree.has_node(id, height)
   claim every index in from..to {
@@ -163,7 +163,7 @@ spec fn Scout.strode_to<K: Copy + Owned, T: Owned>(
   after: Scout,
   found: Place?,
   nodes: Nodes<K, T>,
-  wanted: any Wanted<K>,
+  wanted: any Wanted of K,
 ) -> Bool {
   is_forward = @direction is :forward
   first = if is_forward { @place.index } else { @place.index + 1 - @stride }
@@ -187,7 +187,7 @@ proof fn Scout.stride_ends_well<K: Copy + Owned, V: Owned>(
   after: Scout,
   found: Place?,
   tree: Tree<K, V>,
-  wanted: any Wanted<K>,
+  wanted: any Wanted of K,
 ) {
   require is_aimed(tree, wanted), @is_on_track(tree, wanted.rank())
   require if @height == 0 {

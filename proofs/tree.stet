@@ -42,6 +42,8 @@ pub inline spec fn Tree.start(self, id: NodeId) -> Int {
 
 // Each leaf holds its own stretch of the row, and is linked to the leaf that holds the next.
 pub spec fn Tree.has_valid_row(self) -> Bool {
+  opaque
+
   @leaves.is_valid()
     and 2 <= @min_width <= max_min_width
     and @row.keys.size == @size
@@ -98,14 +100,22 @@ pub proof fn Tree.reads_by_rank(self, place: Place) {
   prove @leaf_at(@rank(place)) == place.node
 }
 
+// Every slot has the rank, the key and the value that it had.
+spec fn Tree.kept_slots(self, before: Tree<K, V>) -> Bool {
+  @has_valid_row()
+    and @kept_entries(before)
+    and @min_width == before.min_width
+    and identical(@row, before.row)
+    and (every place: Place { @has_slot(place) == before.has_slot(place) })
+    and (@has_fair_leaves_but(none) or not before.has_fair_leaves_but(none))
+}
+
 // Changes above the leaves leave the row and its entries alone.
 proof fn Tree.row_is_kept(self, before: Tree<K, V>) {
-  about Tree.kept_row(self, before)
-
   require @kept_row(before), before.has_valid_row()
+  claim @kept_slots(before)
 
-  claim @has_valid_row(), @kept_entries(before)
-
+  unfold @kept_row(before)
   prove @has_valid_row()
   prove every rank in 0..@size { identical(@value_of(rank), before.value_of(rank)) } by {
     prove @leaf_at(rank) == before.leaf_at(rank)
@@ -116,6 +126,8 @@ proof fn Tree.row_is_kept(self, before: Tree<K, V>) {
 
 // Nothing about the leaves has changed, except for what they hang from.
 spec fn Tree.kept_row(self, before: Tree<K, V>) -> Bool {
+  opaque
+
   @min_width == before.min_width
     and @size == before.size
     and @last_leaf == before.last_leaf
@@ -196,6 +208,8 @@ pub spec fn Tree.is_sound(self) -> Bool { @is_sound_but(none, none, 0) }
 // has the child's neighbor. While the tree changes, that may be false of one `odd` slot, and one
 // `orphan` may be in no slot.
 spec fn Tree.is_sound_but(self, odd: Place?, orphan: NodeId?, orphan_height: Int) -> Bool {
+  opaque
+
   @leaves.is_valid()
     and @branches.is_valid()
     and 2 <= @min_width <= max_min_width
@@ -250,6 +264,8 @@ spec fn Tree.holds_two(self, place: Place, height: Int, right: NodeId) -> Bool {
 
 // All is sound, except that the slot above this node may not have its last key.
 spec fn Tree.has_stale_key_above(self, id: NodeId, height: Int) -> Bool {
+  opaque
+
   @has_node(id, height)
     and @next_of(id, height) is not none
     and @above(id, height) is some(above)
@@ -329,6 +345,8 @@ inline spec fn Tree.is_narrow_branch(self, id: NodeId) -> Bool {
 }
 
 pub spec fn Tree.has_fair_leaves_but(self, unfair: NodeId?) -> Bool {
+  opaque
+
   every id: NodeId {
     if @leaves.is_in_use(id) and id != unfair {
       @leaves.at(id).slots() <= 4 * @min_width and not @is_narrow_leaf(id)
@@ -342,6 +360,8 @@ pub spec fn Tree.has_fair_branches(self) -> Bool {
 
 // One split would mend the wide one.
 spec fn Tree.has_no_wide_branch_but(self, wide: NodeId?) -> Bool {
+  opaque
+
   every id: NodeId {
     if @branches.is_in_use(id) {
       @branches.at(id).slots() <= if id == wide { 8 * @min_width } else { 4 * @min_width }
@@ -350,11 +370,15 @@ spec fn Tree.has_no_wide_branch_but(self, wide: NodeId?) -> Bool {
 }
 
 spec fn Tree.has_no_narrow_branch_but(self, narrow: NodeId?) -> Bool {
+  opaque
+
   every id: NodeId { id == narrow or not @is_narrow_branch(id) }
 }
 
 // No branch has gone, or become narrow.
 spec fn Tree.kept_branches(self, before: Tree<K, V>) -> Bool {
+  opaque
+
   every id: NodeId {
     (if before.branches.is_in_use(id) {
       @branches.is_in_use(id) and @height(id) == before.height(id)
