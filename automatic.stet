@@ -2,7 +2,7 @@
 // bisecting. Keeping that order takes no comparisons, since a search ends between those two.
 
 import ./level { Place }
-import ./search
+import ./search { distance, log2 }
 import ./tree { Shift, Tree, first }
 import ./wanted { Wanted }
 
@@ -49,6 +49,10 @@ internal inline fn Fingers.search<K: Copy + Owned, V: Owned>(
   claim wanted.is_like(old wanted)
   claim tree.has_place(result.0, wanted.rank())
   claim @has_room_for(result.1, tree, wanted.rank())
+  claim every seat in 1..=finger_count {
+    wanted.cost() - (old wanted).cost()
+      <= 8 + 3 * log2(distance(wanted.rank(), tree.rank(@row[seat])) + 1)
+  }
 
   prove every seat in 1..seat_count {
     identical(tree.key_in(@row[seat]), tree.keys().get(tree.rank(@row[seat])))
@@ -57,6 +61,13 @@ internal inline fn Fingers.search<K: Copy + Owned, V: Owned>(
   }
 
   gap = gap_among_seven(seat => tree.key_at(@row[seat]) is some(key) and wanted.is_after(key))
+  spec nearer = min(wanted.rank() - tree.rank(@row[gap]), tree.rank(@row[gap + 1]) - wanted.rank())
+  prove every seat in 1..=finger_count {
+    log2(nearer + 1) <= log2(distance(wanted.rank(), tree.rank(@row[seat])) + 1)
+  } by {
+    search.log2_ascends(nearer + 1, distance(wanted.rank(), tree.rank(@row[seat])) + 1)
+  }
+
   (place, direction) = search.between(tree, @row[gap], @row[gap + 1], edit wanted)
   (place, Choice { gap, near: direction.map(way => gap + Int(way is :backward)) })
 }

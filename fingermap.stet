@@ -14,7 +14,7 @@ part proofs/fingermap
 import ./automatic
 import ./level { Place }
 import ./named
-import ./search
+import ./search { distance, log2 }
 import ./tree { Followers, Shift, Tree }
 import ./wanted as counting { Counted }
 
@@ -84,6 +84,7 @@ pub fn FingerMap.seek(edit self, key: read K, finger: Finger? = none) -> Search 
   claim result.is_found == @keys().has(key)
   claim @key_on(finger) == @first_from(key)
   claim @kept_other_fingers(old self, finger, none)
+  claim (old self).is_cheap(result.comparisons, key, finger)
   tested claim result.comparisons == comparisons_made()
   claim identical(@tree, old @tree)
 
@@ -101,6 +102,7 @@ pub inline fn FingerMap.get<K, V: Owned + Copy>(
   claim identical(result.value, @lookup(key))
   claim @key_on(finger) == @first_from(key)
   claim @kept_other_fingers(old self, finger, none)
+  claim (old self).is_cheap(result.comparisons, key, finger)
   tested claim result.comparisons == comparisons_made()
   claim identical(@tree, old @tree)
 
@@ -114,6 +116,7 @@ pub inline fn FingerMap.get<K, V: Owned + Copy>(
 pub fn FingerMap.peek(self, key: read K, finger: Finger? = none) -> Outcome<read V> {
   from self
   claim identical(result.value, @lookup(key))
+  claim @is_cheap(result.comparisons, key, finger)
   tested claim result.comparisons == comparisons_made()
 
   Landing { place, is_found, comparisons, .. } = @locate(key, finger)
@@ -133,6 +136,7 @@ pub fn FingerMap.put(
   claim @keys().size == (old self).keys().size + Int(result.value is none)
   claim @key_on(finger) == key, identical(@value_on(finger), some(value))
   claim @kept_other_fingers(old self, finger, none)
+  claim (old self).is_cheap(result.comparisons, key, finger)
   tested claim result.comparisons == comparisons_made()
 
   Landing { place, is_found, comparisons, follower } = @locate(key, finger)
@@ -153,6 +157,7 @@ pub fn FingerMap.remove(edit self, key: read K, finger: Finger? = none) -> ignor
   claim @keys().size == (old self).keys().size - Int(result.value is not none)
   claim @key_on(finger) == (old self).first_after(key)
   claim @kept_other_fingers(old self, finger, key)
+  claim (old self).is_cheap(result.comparisons, key, finger)
   tested claim result.comparisons == comparisons_made()
 
   Landing { place, is_found, comparisons, follower } = @locate(key, finger)
@@ -311,6 +316,7 @@ inline fn FingerMap.locate(self, key: read K, finger: Finger?) -> Landing {
   claim @tree.has_place(result.place, @rank_of(key))
   claim result.is_found == (@keys().get(@rank_of(key)) == key)
   claim @can_move(result.follower, @rank_of(key)), result.follower.is_for(finger)
+  claim @is_cheap(result.comparisons, key, finger)
 
   var wanted = Counted.new(key, proof_only(@rank_of(key)))
   (place, follower) = @search(finger, edit wanted)
@@ -533,6 +539,17 @@ spec fn FingerMap.only_moved(self, before: FingerMap<K, V>, finger: Finger?) -> 
   identical(@tree, before.tree)
     and identical(@fingers.automatic, before.fingers.automatic)
     and @kept_named(before, finger, none)
+}
+
+// The limits on a search. Without a named finger, it's within the limit for each automatic one.
+spec fn FingerMap.is_cheap(self, comparisons: Int, key: K, finger: Finger?) -> Bool {
+  if finger is not none {
+    return comparisons <= 3 + 3 * log2(distance(@rank_of(key), @rank_on(finger)) + 1)
+  }
+
+  every seat in 1..=automatic.finger_count {
+    comparisons <= 9 + 3 * log2(distance(@rank_of(key), @rank_in(seat)) + 1)
+  }
 }
 
 spec fn comparisons_made() -> Int { counting.is_less.calls.size + counting.is_same.calls.size }

@@ -9,10 +9,10 @@
 // them. A processor can't guess how one will turn out, so where it can be, the result is used as a
 // number and not to choose a branch.
 
-part proofs/search
+part proofs/pace, proofs/search
 
 import ./level { NodeId, Nodes, Place }
-import ./tree { Tree }
+import ./tree { Tree, least_span }
 import ./wanted { Wanted }
 
 // Each stride is this many times the last. It takes fewer comparisons than doubling at nearly every
@@ -40,12 +40,14 @@ inline fn bisect<K: Copy + Owned, T: Owned>(
   claim first <= result < first + count
   claim result == first or passes(nodes, start.node, start.index + result - 1, old wanted)
   claim not passes(nodes, start.node, start.index + result, old wanted)
+  claim wanted.cost() - (old wanted).cost() <= halvings(count)
 
   var low = first, left = count
   while left > 1 {
     invariant wanted.is_like(old wanted), first <= low < low + left <= first + count
     invariant low == first or passes(nodes, start.node, start.index + low - 1, old wanted)
     invariant not passes(nodes, start.node, start.index + low + left - 1, old wanted)
+    invariant wanted.cost() - (old wanted).cost() <= halvings(count) - halvings(left)
 
     half = left >> 1
     low += half * Int(probe(nodes, start, low + half - 1, edit wanted))
@@ -72,6 +74,7 @@ inline fn probe<K: Copy + Owned, T: Owned>(
   proved require nodes.can_walk_from(start.node)
   claim wanted.is_like(old wanted)
   claim result == passes(nodes, start.node, start.index + steps, old wanted)
+  claim wanted.cost() - (old wanted).cost() <= 1
 
   proof nodes.settles(start.node, start.index + steps)
   if nodes.at(start.node).keys.get(start.index + steps) is some(key) { return wanted.is_after(key) }
@@ -83,7 +86,13 @@ pub type Direction = forward | backward
 
 // A gallop in progress. Going forward, the answer isn't before `place`, and going backward it isn't
 // after it. Both stay true of the slot above, so climbing costs no comparison.
-type Scout { direction: Direction, place: Place, stride: Int, height: Int = 0 }
+type Scout {
+  direction: Direction,
+  place: Place,
+  stride: Int,
+  height: Int = 0,
+  origin: ProofOnly<Int>,
+}
 
 // Makes one stride. Returns the answer, if that's been passed.
 inline fn Scout.step<K: Copy + Owned, V: Owned>(
@@ -92,9 +101,13 @@ inline fn Scout.step<K: Copy + Owned, V: Owned>(
   edit wanted: any Wanted of K,
 ) -> Place? {
   spec answer = (old wanted).rank()
+  spec level = (old self).level()
 
-  proved require is_aimed(tree, wanted), @is_on_track(tree, answer)
-  claim wanted.is_like(old wanted), @direction == old @direction
+  proved require is_aimed(tree, wanted), @is_on_track(tree, answer), @is_on_pace(tree, answer)
+  claim wanted.is_like(old wanted), @direction == old @direction, @origin == old @origin
+  claim if result is none { @is_on_pace(tree, answer) and @level() == level + 2 }
+  claim wanted.cost() - (old wanted).cost()
+    <= if result is none { 1 } else { 2 * level - 2 - Int(level < 6) }
   claim if result is some(place) {
     tree.has_place(place, answer)
   } else {
@@ -103,6 +116,8 @@ inline fn Scout.step<K: Copy + Owned, V: Owned>(
 
   @climb_if_outgrown(tree)
   spec from = self
+  proof log2_ascends(4, @stride)
+  proof small_logs()
   proof probes_tell(
     tree,
     @place.node,
@@ -114,21 +129,32 @@ inline fn Scout.step<K: Copy + Owned, V: Owned>(
   if @height == 0 {
     found = @stride_along(tree.leaves, edit wanted)
     proof from.stride_ends_well(self, found, tree, old wanted)
+    proof if found is none { from.stride_keeps_pace(self, tree, old wanted) }
     return found
   }
 
   slot = @stride_along(tree.branches, edit wanted)
   proof from.stride_ends_well(self, slot, tree, old wanted)
+  proof if slot is none { from.stride_keeps_pace(self, tree, old wanted) }
   descend(tree, try slot, @height, edit wanted)
 }
 
 inline fn Scout.climb_if_outgrown<K: Copy + Owned, V: Owned>(edit self, tree: Tree<K, V>) {
-  proved require tree.is_valid(), @height >= 0, tree.has_node(@place.node, @height)
-  claim @direction == old @direction
+  proved require tree.is_valid(),
+    tree.min_width == 32,
+    @height >= 0,
+    tree.has_node(@place.node, @height)
+  claim @direction == old @direction, @origin == old @origin
   claim every answer: Int {
-    if (old self).is_on_track(tree, answer) { @is_on_track(tree, answer) }
+    if (old self).is_on_track(tree, answer) and (old self).is_on_pace(tree, answer) {
+      @is_on_track(tree, answer)
+        and @is_on_pace(tree, answer)
+        and @level() == (old self).level()
+        and (@stride <= 16 or tree.is_root(@place.node, @height))
+    }
   }
 
+  proof small_logs()
   if @stride > tree.min_width and tree.place_above(@place.node, @height) is some(above) {
     proof tree.slot_above_covers(@place.node, @height, @place.index, above)
     @place = above
@@ -154,6 +180,8 @@ inline fn Scout.stride_along<K: Copy + Owned, T: Owned>(
   proved require @direction is :forward or not passes(nodes, @place.node, @place.index, wanted)
   claim wanted.is_like(old wanted)
   claim (old self).strode_to(self, result, nodes, old wanted)
+  claim wanted.cost() - (old wanted).cost()
+    <= 1 + if result is none { 0 } else { halvings(@stride) }
 
   is_forward = @direction is :forward
   if probe(nodes, @place, if is_forward { @stride - 1 } else { -@stride }, edit wanted)
@@ -179,19 +207,23 @@ inline fn descend<K: Copy + Owned, V: Owned>(
   proved require is_aimed(tree, wanted), height > 0, leads_to(tree, start, height, answer)
   claim wanted.is_like(old wanted)
   claim tree.has_place(result, answer)
+  claim wanted.cost() - (old wanted).cost() <= 7 * height
 
   proof tree.child_fills_slot(start.node, height, start.index)
   var child = tree.branches.at(start.node).items[start.index]
   for _depth in 1..height {
     invariant wanted.is_like(old wanted), holds_answer(tree, child, height - _depth, answer)
+    invariant wanted.cost() - (old wanted).cost() <= 7 * (_depth - 1)
 
     proof probes_tell(tree, child, height - _depth, -1, tree.branches.at(child).slots(), wanted)
+    proof node_takes_seven(tree.branches.at(child).slots())
     index = index_in(tree.branches, child, edit wanted)
     proof tree.child_fills_slot(child, height - _depth, index)
     child = tree.branches.at(child).items[index]
   }
 
   proof probes_tell(tree, child, 0, -1, tree.leaves.at(child).slots(), wanted)
+  proof node_takes_seven(tree.leaves.at(child).slots())
   Place { node: child, index: index_in(tree.leaves, child, edit wanted) }
 }
 
@@ -218,8 +250,15 @@ internal inline fn from_place<K: Copy + Owned, V: Owned>(
   proved require is_aimed(tree, wanted), tree.has_slot(start)
   claim wanted.is_like(old wanted)
   claim tree.has_place(result, wanted.rank())
+  claim wanted.cost() - (old wanted).cost()
+    <= 2 + 3 * log2(distance(wanted.rank(), tree.rank(start)) + 1)
 
   leaves = tree.leaves
+  proof if wanted.rank() != tree.rank(start) {
+    log2_ascends(2, distance(wanted.rank(), tree.rank(start)) + 1)
+  }
+
+  proof small_logs()
   proof probes_tell(tree, start.node, 0, start.index - 5, start.index + 6, wanted)
 
   // Going forward, the strides land 1 and then 5 slots on, and leave the answer among 2 to 5. Going
@@ -276,9 +315,15 @@ inline fn scout_from<K: Copy + Owned, V: Owned>(
   proved require tree.has_valid_row(), tree.leaves.is_in_use(finger.node), 0 <= rank <= tree.size
   claim tree.has_place(result.place, rank)
   claim result.direction == direction, result.stride == 16, result.height == 0
+  claim result.origin == tree.rank(finger)
 
   place = tree.step(finger, if direction is :forward { 6 } else { -5 })
-  Scout { direction, place, stride: stride_growth * stride_growth }
+  Scout {
+    direction,
+    place,
+    stride: stride_growth * stride_growth,
+    origin: proof_only(tree.rank(finger)),
+  }
 }
 
 fn gallop_from<K: Copy + Owned, V: Owned>(
@@ -296,10 +341,18 @@ fn gallop_from<K: Copy + Owned, V: Owned>(
 
   claim wanted.is_like(old wanted)
   claim tree.has_place(result, wanted.rank())
+  claim wanted.cost() - (old wanted).cost()
+    <= 3 * log2(distance(wanted.rank(), tree.rank(start)) + 1) - 1
 
+  proof small_logs()
+  proof log2_ascends(6, distance(wanted.rank(), tree.rank(start)) + 1)
   var scout = scout_from(tree, start, direction)
   loop {
     invariant wanted.is_like(old wanted), scout.is_on_track(tree, wanted.rank())
+    invariant scout.is_on_pace(tree, wanted.rank()),
+      scout.direction == direction,
+      scout.origin == tree.rank(start)
+    invariant 2 * (wanted.cost() - (old wanted).cost()) <= scout.level() - 4
 
     if scout.step(tree, edit wanted) is some(answer) { return scout.finish(tree, start, answer) }
   }
@@ -314,12 +367,17 @@ internal inline fn between<K: Copy + Owned, V: Owned>(
   high: Place,
   edit wanted: any Wanted of K,
 ) -> (Place, Direction?) {
+  spec nearer = min((old wanted).rank() - tree.rank(low), tree.rank(high) - (old wanted).rank())
+
   proved require is_aimed(tree, wanted), tree.leaves.is_in_use(low.node), tree.has_slot(high)
   proved require -1 <= tree.rank(low) < wanted.rank() <= tree.rank(high)
   claim wanted.is_like(old wanted)
   claim tree.has_place(result.0, wanted.rank())
+  claim wanted.cost() - (old wanted).cost() <= 5 + 3 * log2(nearer + 1)
 
   leaves = tree.leaves
+  proof small_logs()
+  proof if nearer > 0 { log2_ascends(2, nearer + 1) }
   proof probes_tell(tree, low.node, 0, low.index, low.index + 6, wanted)
   proof probes_tell(tree, high.node, 0, high.index - 5, high.index, wanted)
   if not probe(leaves, low, 1, edit wanted) { return (arrive(tree, low, 1), :forward) }
@@ -345,15 +403,26 @@ fn gallop_between<K: Copy + Owned, V: Owned>(
   high: Place,
   edit wanted: any Wanted of K,
 ) -> (Place, Direction?) {
+  spec nearer = min((old wanted).rank() - tree.rank(low), tree.rank(high) - (old wanted).rank())
+
   proved require is_aimed(tree, wanted), tree.leaves.is_in_use(low.node), tree.has_slot(high)
   proved require 4 <= tree.rank(low) + 5 < wanted.rank() <= tree.rank(high) - 5
   claim wanted.is_like(old wanted)
   claim tree.has_place(result.0, wanted.rank())
+  claim wanted.cost() - (old wanted).cost() <= 1 + 3 * log2(nearer + 1)
 
+  proof small_logs()
+  proof log2_ascends(6, wanted.rank() - tree.rank(low) + 1)
+  proof log2_ascends(6, tree.rank(high) - wanted.rank() + 1)
   var rising = scout_from(tree, low, :forward), falling = scout_from(tree, high, :backward)
   loop {
     invariant wanted.is_like(old wanted)
     invariant rising.is_on_track(tree, wanted.rank()), falling.is_on_track(tree, wanted.rank())
+    invariant rising.is_on_pace(tree, wanted.rank()), falling.is_on_pace(tree, wanted.rank())
+    invariant rising.direction is :forward, rising.origin == tree.rank(low)
+    invariant falling.direction is :backward, falling.origin == tree.rank(high)
+    invariant rising.level() == falling.level(),
+      wanted.cost() - (old wanted).cost() <= rising.level() - 4
 
     if rising.step(tree, edit wanted) is some(answer) {
       return (rising.finish(tree, low, answer), if rising.height > 0 { none } else { :forward })
@@ -364,3 +433,14 @@ fn gallop_between<K: Copy + Owned, V: Owned>(
     }
   }
 }
+
+// The limits are written in these terms, which are never compiled.
+
+// It's rounded down, so a limit in these terms is no looser than with the real logarithm.
+pub spec fn log2(n: Int) -> Int {
+  claim result >= 0
+
+  if n <= 1 { 0 } else { 1 + log2(n / 2) }
+}
+
+pub inline spec fn distance(a: Int, b: Int) -> Int { max(a - b, b - a) }

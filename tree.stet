@@ -5,7 +5,7 @@
 // before some slot, so it never changes the key above it. A node's height is 0 for a leaf, 1 for a
 // leaf's parent, and so on.
 
-part proofs/ranks, proofs/tree
+part proofs/ranks, proofs/spans, proofs/tree
 
 import ./level { Node, NodeId, Nodes, Place, Spot }
 

@@ -258,6 +258,17 @@ proof fn Tree.branch_keeps_height(self, id: NodeId, index: Int) {
   }
 }
 
+pub proof fn Tree.slot_is_not_empty(self, id: NodeId, height: Int, index: Int) {
+  require @is_valid(), height >= 0, @has_node(id, height), 0 <= index < @slots_of(id, height)
+  claim 0 <= @reach(id, height, index - 1) < @reach(id, height, index)
+
+  if height > 0 {
+    @slot_covers(id, height, index)
+    @node_covers(@branches.at(id).items[index], height - 1)
+    @node_is_not_empty(@branches.at(id).items[index], height - 1)
+  }
+}
+
 // A later slot reaches at least as far.
 pub proof fn Tree.reach_ascends(self, id: NodeId, height: Int, from: Int, to: Int) {
   require @is_valid(), height >= 0, @has_node(id, height), from <= to

@@ -2,9 +2,10 @@
 
 part of search
 
-// The keys that are before the wanted one all come first.
+// The keys that are before the wanted one all come first. The limits hold for this width.
 pub spec fn is_aimed<K: Copy + Owned, V: Owned>(tree: Tree<K, V>, wanted: any Wanted of K) -> Bool {
   tree.is_valid()
+    and tree.min_width == 32
     and 0 <= wanted.rank() <= tree.size
     and every rank in 0..tree.size { wanted.is_past(tree.keys()[rank]) == (rank < wanted.rank()) }
 }
@@ -177,6 +178,7 @@ spec fn Scout.strode_to<K: Copy + Owned, T: Owned>(
     } else {
       after.direction == @direction
         and after.height == @height
+        and after.origin == @origin
         and after.stride == @stride * stride_growth
         and nodes.settle(@place.node, @probed() + Int(is_forward)).is_at(after.place)
     }
