@@ -9,7 +9,7 @@
 
 pub module
 
-part proofs/fingermap
+part proofs/fingermap, proofs/laws
 
 import ./automatic
 import ./level { Place }
@@ -269,6 +269,7 @@ pub fn FingerMap.remove_at(edit self, finger: Finger) -> ignorable Outcome<V> {
   }
 
   claim (result.value is none) == ((old self).key_on(finger) is none)
+  claim @keys().size == (old self).keys().size - Int(result.value is not none)
   claim result.comparisons == 0, comparisons_made() == 0
 
   place = @place_of(finger)
