@@ -23,6 +23,8 @@ type Model {
   values: List<Int> = [],
   // How many entries are before each hand's finger, and then before the latest automatic one.
   ranks: [Int; 4] = [0; 4],
+  // The same for all seven automatic fingers, in order.
+  automatic: List<Int> = List.filled(7, 0),
 }
 
 fn seat(hand: Hand?) -> Int {
@@ -43,6 +45,7 @@ fn Model.put(edit self, key: Int, value: Int) {
   @keys.insert(at, key)
   @values.insert(at, value)
   for edit rank in @ranks { rank += Int(rank >= at) }
+  for edit rank in @automatic { rank += Int(rank >= at) }
 }
 
 fn Model.remove(edit self, key: Int) {
@@ -50,6 +53,7 @@ fn Model.remove(edit self, key: Int) {
   @keys.remove(at)
   @values.remove(at)
   for edit rank in @ranks { rank -= Int(rank > at) }
+  for edit rank in @automatic { rank -= Int(rank > at) }
 }
 
 type Trial { map: FingerMap<Int, Int>, fingers: List<Finger>, model: Model, serial: Int = 0 }
@@ -124,15 +128,37 @@ fn Trial.take_step(edit self, step: Step) {
     expect @map.value_at(@finger(hand)) == @model.values.get(@model.ranks[seat(hand)])
   }
 
-  expect @automatic_ranks().is_sorted()
+  @check_automatic(step is :get(_, none) | :put(_, none) | :remove(_, none))
+}
+
+// The map may pick any one of the seven for a search. The others have to be where the model is.
+fn Trial.check_automatic(edit self, has_picked: Bool) {
+  ranks = @automatic_ranks()
+  expect ranks.is_sorted()
+  if not has_picked {
+    expect ranks == @model.automatic
+    return
+  }
+
+  expect [0, 1, 2, 3, 4, 5, 6].any(picked => {
+    var moved = copy @model.automatic
+    moved[picked] = @model.ranks[seat(none)]
+    moved.sorted() == ranks
+  })
+
+  @model.automatic = ranks
 }
 
 // The model hasn't taken the step yet.
 fn Trial.check_outcome(self, outcome: Outcome<Int>, key: Int, hand: Hand?) {
   expect outcome.value == @model.value_of(key)
   if @map.tree.min_width < 16 { return }
-  distance = (@model.rank_of(key) - @model.ranks[seat(hand)]).abs()
-  expect outcome.comparisons <= comparison_limit(distance) + if hand is none { 6 } else { 0 }
+  goal = @model.rank_of(key)
+  starts: List<Int> = if hand is none { copy @model.automatic } else { [@model.ranks[seat(hand)]] }
+  for start in starts {
+    expect outcome.comparisons
+      <= comparison_limit((goal - start).abs()) + if hand is none { 6 } else { 0 }
+  }
 }
 
 fn comparison_limit(distance: Int) -> Int {
