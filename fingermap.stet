@@ -16,7 +16,7 @@ import ./level { Place }
 import ./named
 import ./search { distance, log2 }
 import ./tree { Followers, Shift, Tree }
-import ./wanted as counting { Counted }
+import ./wanted { Counted, comparisons_made }
 
 // Nodes have 32 to 128 slots. The limits on comparisons depend on this number.
 const min_node_width = 32
@@ -552,7 +552,5 @@ spec fn FingerMap.is_cheap(self, comparisons: Int, key: K, finger: Finger?) -> B
     comparisons <= 9 + 3 * log2(distance(@rank_of(key), @rank_in(seat)) + 1)
   }
 }
-
-spec fn comparisons_made() -> Int { counting.is_less.calls.size + counting.is_same.calls.size }
 
 inline spec fn Entries.rank(self) -> Int { @tree.rank(@place) }

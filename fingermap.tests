@@ -308,3 +308,54 @@ test "hundreds of bookmarks are always on the keys that a plain list gives" {
     }
   }
 }
+
+// Has the even keys below twice its size. It goes around `put`, so that the claims on the calls
+// that follow are checked every time, where a test's later calls are only sampled.
+fn evens(size: Size) -> FingerMap<Int, Int> {
+  var map = FingerMap<Int, Int>.new()
+  for n in 0..size {
+    _ = map.tree.insert(map.tree.last(), 2 * n, n, edit map.fingers)
+  }
+
+  map
+}
+
+// Runs the same search with a key that keeps its own count, and adds the one that asks if it's
+// there.
+fn recount(map: FingerMap<Int, Int>, key: Int, finger: Finger?) -> Int {
+  var goal = search.Goal { key }
+  place = if finger is none {
+    map.fingers.automatic.search(map.tree, edit goal).0
+  } else {
+    search.from_place(map.tree, map.place_of(finger), edit goal)
+  }
+
+  goal.comparisons + Int(map.tree.key_at(place) is not none)
+}
+
+type Call = seek | get | peek | put | remove
+
+test "the count of a long search is all the comparisons that it made" {
+  set_time_limit(120s)
+  call = each(Call.all)
+  var map = evens(20_000), longest = 0
+  finger: Finger? = if each(true, false) { map.add_finger("a") } else { none }
+  expect tree.height(map.tree) == 3
+  for distance in [0, 3, 11, 50, 301, 1000, 3001, 9000, 19_001, 30_000] {
+    for key in [20_000 + distance, 20_000 - distance] {
+      _ = map.seek(20_000, finger)
+      expected = recount(map, key, finger)
+      longest = max(longest, expected)
+      expect expected == match call {
+        :seek => map.seek(key, finger).comparisons
+        :get => map.get(key, finger).comparisons
+        :peek => map.peek(key, finger).comparisons
+        :put => map.put(key, 0, finger).comparisons
+        :remove => map.remove(key, finger).comparisons
+      }
+    }
+  }
+
+  // Only a search that climbs to the root makes this many.
+  expect longest > 20
+}

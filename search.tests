@@ -1,9 +1,9 @@
 import random
 
 // Stands for a key, and keeps its own count.
-type Goal { key: Int, comparisons: Int = 0 }
+pub data Goal { key: Int, comparisons: Int = 0 }
 
-Goal is Wanted {
+pub Goal is Wanted {
   Key = Int
 
   fn is_after(edit self, other: Int) -> Bool {

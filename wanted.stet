@@ -35,6 +35,9 @@ pub inline fn Counted.new(key: read K, keys_before: ProofOnly<Int>) -> Counted<K
 }
 
 pub inline fn Counted.matches(edit self, other: K) -> Bool {
+  claim result == (other == @key), identical(@key, old @key)
+  claim @comparisons == old @comparisons + comparisons_made()
+
   @comparisons += 1
   is_same(other, @key)
 }
@@ -43,6 +46,8 @@ pub Counted<K> is Wanted {
   Key = K
 
   inline fn is_after(edit self, other: K) -> Bool {
+    claim @comparisons == old @comparisons + comparisons_made()
+
     @comparisons += 1
     is_less(other, @key)
   }
@@ -53,6 +58,9 @@ pub Counted<K> is Wanted {
 
   spec fn cost(self) -> Int { @comparisons }
 }
+
+// How many comparisons the call that's being claimed has really made.
+pub spec fn comparisons_made() -> Int { is_less.calls.size + is_same.calls.size }
 
 // The comparisons themselves are functions, so that a claim can count their calls.
 
