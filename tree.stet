@@ -422,13 +422,46 @@ fn Tree.merge_branch_if_too_narrow(edit self, id: NodeId, height: Int) {
   if @branches.at(id).width() >= @min_width { return }
   above = @branches.at(id).place_above() else return @drop_root_if_needless(id, height)
   (left, right) = @remove_boundary_beside(above, height + 1)
-  @adopt_children(@branches.join(left, right), height)
-  prove @is_sound()
-  prove @has_no_narrow_branch_but(above.node)
+  @join_branches(left, right, height)
   @split_branch_if_too_wide(left, height)
 
   // allow(may-not-terminate): each call is one level nearer the root.
   @merge_branch_if_too_narrow(above.node, height + 1)
+}
+
+fn Tree.join_branches(edit self, left: NodeId, right: NodeId, height: Int) {
+  proved require height >= 1, @has_node(left, height)
+  proved require @above(left, height) is some(slot)
+    and @holds_two(slot, height + 1, right)
+    and @child(slot) == left
+  claim @is_sound(), @kept_row(old self), identical(@heights, old @heights)
+  claim every id: NodeId {
+    @branches.is_in_use(id) == ((old @branches).is_in_use(id) and id != right)
+  }
+
+  claim @branches.at(left).slots()
+    == (old @branches).at(left).slots() + (old @branches).at(right).slots()
+  claim every id: NodeId {
+    if @branches.is_in_use(id) and id != left {
+      @branches.at(id).slots() == (old @branches).at(id).slots()
+        and @branches.at(id).is_alone() == (old @branches).at(id).is_alone()
+    }
+  }
+
+  seam = @branches.join(left, right)
+
+  // Each slot still agrees with its child, wherever it is now.
+  prove every id: NodeId {
+    every index in 0..@slot_count(id) { @ends_with(id, index, @branches.at(id).items[index]) }
+  } by {
+    if id == left and index >= seam.index {
+      prove (old self).ends_with(right, index - seam.index, @branches.at(id).items[index])
+    } else {
+      prove (old self).child_after(id, index) == @child_after(id, index)
+    }
+  }
+
+  @adopt_children(seam, height)
 }
 
 // Makes one slot of a branch's slot and its neighbor, and returns the two children, to be joined.

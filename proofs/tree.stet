@@ -151,6 +151,10 @@ inline spec fn Tree.has_branch_slot(self, place: Place) -> Bool {
   @branches.is_in_use(place.node) and 0 <= place.index < @branches.at(place.node).items.size
 }
 
+inline spec fn Tree.slot_count(self, id: NodeId) -> Int {
+  if @branches.is_in_use(id) { @branches.at(id).items.size } else { 0 }
+}
+
 inline spec fn Tree.child(self, place: Place) -> NodeId {
   if @has_branch_slot(place) { @branches.at(place.node).items[place.index] } else { first_leaf }
 }
