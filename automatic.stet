@@ -56,8 +56,6 @@ internal inline fn Fingers.search<K: Copy + Owned, V: Owned>(
 
   prove every seat in 1..seat_count {
     identical(tree.key_in(@row[seat]), tree.keys().get(tree.rank(@row[seat])))
-  } by {
-    tree.reads_by_rank(@row[seat])
   }
 
   gap = gap_among_seven(seat => tree.key_at(@row[seat]) is some(key) and wanted.is_after(key))

@@ -304,7 +304,6 @@ pub Entries<K, V> is Iterator {
       identical(@tree.keys().get(rank), some(key)) and identical(@tree.value_of(rank), some(value))
     }
 
-    proof @tree.reads_by_rank(@place)
     key = try @tree.key_at(@place)
     value = @tree.value_at(@place) else panic("an entry that has a key has a value")
     @place = @tree.step(@place, 1)

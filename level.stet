@@ -86,8 +86,6 @@ pub fn Nodes.cross(self, start: Place, steps: Int) -> Place {
   spec goal = @settle(start.node, start.index + steps)
   var id = start.node, index = start.index + steps
   while index < 0 and @at(id).previous is some(previous) {
-    invariant if @can_walk_from(start.node) { @is_in_use(id) and @settle(id, index) == goal }
-
     id = previous
     index += @at(id).keys.size
   }
@@ -327,11 +325,9 @@ pub proof fn Nodes.settles_on(self, id: NodeId, index: Int, more: Int) {
   node = @at(id)
   if index < 0 and node.previous is some(previous) {
     @settles_on(previous, index + @at(previous).keys.size, more)
-    prove @settle(previous, index + @at(previous).keys.size + more) == @settle(id, index + more)
   }
 
   if index >= node.keys.size and node.next is some(next) {
     @settles_on(next, index - node.keys.size, more)
-    prove @settle(next, index - node.keys.size + more) == @settle(id, index + more)
   }
 }

@@ -120,7 +120,6 @@ internal inline fn Fingers.follow(edit self, shift: Shift) {
   var rest = @chain_of(shift.from.node), count = 0, indexes: u64 = 0
   while rest is some(id) {
     invariant (old self).is_rest_of_chain(rest, shift.from.node)
-    invariant identical(self, Fingers { ..old self, marks: @marks }), @marks.size == old @marks.size
     invariant every other: MarkId {
       if @has_mark(other) {
         was = (old self).mark(other)
@@ -141,9 +140,6 @@ internal inline fn Fingers.follow(edit self, shift: Shift) {
     indexes |= u64(1) << (mark.place.index & 63)
   }
 
-  prove @lists_are_sound()
-  prove @is_sound()
-  prove @is_valid()
   prove @followed(old self, shift)
 
   // Only two of a leaf's indexes can share a bit, so this many marks can't all be apart. A few are
@@ -160,7 +156,6 @@ fn Fingers.follow_to_other_leaf(edit self, shift: Shift) {
   while rest is some(id) {
     invariant @is_valid(), @marks.size == old @marks.size
     invariant @is_rest_of_chain(rest, shift.from.node)
-    invariant (old self).is_rest_of_chain(rest, shift.from.node)
     invariant every other: MarkId {
       if @has_mark(other) {
         was = (old self).mark(other)
@@ -234,14 +229,11 @@ fn Fingers.unite(edit self, a: MarkId, b: MarkId) -> MarkId {
     @enlist(large, crowd)
   }
 
-  prove @kept_others(old self, none)
   prove @kept_chain(old self, place.node, large, large)
   if @mark(small).serial > 0 { @enlist(small, crowd) }
   while @mark(small).first_member is some(member) {
     invariant @is_valid(), @kept_others(old self, none), @kept_chain(old self, place.node, a, b)
     invariant @is_chained(crowd, place.node), @mark(crowd).place == place, @mark(crowd).serial == 0
-    invariant @has_mark(small), @mark(small).place == place
-    invariant @stamp(crowd) >= (old self).stamp(large)
 
     @enlist(member, crowd)
   }
@@ -264,7 +256,6 @@ fn Fingers.enlist(edit self, id: MarkId, crowd: MarkId) {
   @mark(crowd).member_count += 1
   prove @lists_are_sound()
   @link(id)
-  prove @is_sound()
 }
 
 fn Fingers.add_mark(edit self, place: Place, serial: Size) -> MarkId {
@@ -292,7 +283,6 @@ fn Fingers.add_mark(edit self, place: Place, serial: Size) -> MarkId {
   mark = Mark { place, serial }
   if u32(id) < @marks.size { @marks[u32(id)] = mark } else { @marks.push(mark) }
   @names.grow_to(@marks.size, "")
-  prove @lists_are_sound()
   @join(id, place)
   id
 }
@@ -319,7 +309,6 @@ fn Fingers.join(edit self, id: MarkId, place: Place) {
 
   @chains.grow_to(Int(u32(place.node)) + 1, none)
   @mark(id).place = place
-  prove @lists_are_sound()
   @link(id)
 }
 
@@ -337,15 +326,10 @@ fn Fingers.leave(edit self, id: MarkId) {
   crowd = @mark(id).crowd.take() else return
   @mark(crowd).member_count -= 1
   prove @lists_are_sound()
-  prove @is_sound()
   if @mark(crowd).first_member is not none { return }
-  prove every other: MarkId {
-    if @has_mark(other) { @mark(other).crowd != crowd }
-  }
 
   @unlink(crowd)
   @spare_marks.push(crowd)
-  prove @lists_are_sound()
 }
 
 // Sets the start of the list that a mark belongs in, and returns the old one.

@@ -45,6 +45,8 @@ inline fn bisect<K: Copy + Owned, T: Owned>(
   var low = first, left = count
   while left > 1 {
     invariant wanted.is_like(old wanted), first <= low < low + left <= first + count
+
+    // The answer is among the slots that are left.
     invariant low == first or passes(nodes, start.node, start.index + low - 1, old wanted)
     invariant not passes(nodes, start.node, start.index + low + left - 1, old wanted)
     invariant wanted.cost() - (old wanted).cost() <= halvings(count) - halvings(left)
@@ -116,8 +118,6 @@ inline fn Scout.step<K: Copy + Owned, V: Owned>(
 
   @climb_if_outgrown(tree)
   spec from = self
-  proof log2_ascends(4, @stride)
-  proof small_logs()
   proof probes_tell(
     tree,
     @place.node,
@@ -135,6 +135,8 @@ inline fn Scout.step<K: Copy + Owned, V: Owned>(
 
   slot = @stride_along(tree.branches, edit wanted)
   proof from.stride_ends_well(self, slot, tree, old wanted)
+
+  // As on the leaves, a stride that hasn't passed the answer shows how far away it is.
   proof if slot is none { from.stride_keeps_pace(self, tree, old wanted) }
   descend(tree, try slot, @height, edit wanted)
 }
@@ -154,7 +156,6 @@ inline fn Scout.climb_if_outgrown<K: Copy + Owned, V: Owned>(edit self, tree: Tr
     }
   }
 
-  proof small_logs()
   if @stride > tree.min_width and tree.place_above(@place.node, @height) is some(above) {
     proof tree.slot_above_covers(@place.node, @height, @place.index, above)
     @place = above
@@ -254,11 +255,7 @@ internal inline fn from_place<K: Copy + Owned, V: Owned>(
     <= 2 + 3 * log2(distance(wanted.rank(), tree.rank(start)) + 1)
 
   leaves = tree.leaves
-  proof if wanted.rank() != tree.rank(start) {
-    log2_ascends(2, distance(wanted.rank(), tree.rank(start)) + 1)
-  }
 
-  proof small_logs()
   proof probes_tell(tree, start.node, 0, start.index - 5, start.index + 6, wanted)
 
   // Going forward, the strides land 1 and then 5 slots on, and leave the answer among 2 to 5. Going
@@ -344,14 +341,10 @@ fn gallop_from<K: Copy + Owned, V: Owned>(
   claim wanted.cost() - (old wanted).cost()
     <= 3 * log2(distance(wanted.rank(), tree.rank(start)) + 1) - 1
 
-  proof small_logs()
-  proof log2_ascends(6, distance(wanted.rank(), tree.rank(start)) + 1)
   var scout = scout_from(tree, start, direction)
   loop {
-    invariant wanted.is_like(old wanted), scout.is_on_track(tree, wanted.rank())
-    invariant scout.is_on_pace(tree, wanted.rank()),
-      scout.direction == direction,
-      scout.origin == tree.rank(start)
+    // The scout hasn't passed the answer, and each of its strides has cost one comparison.
+    invariant scout.is_on_track(tree, wanted.rank()), scout.is_on_pace(tree, wanted.rank())
     invariant 2 * (wanted.cost() - (old wanted).cost()) <= scout.level() - 4
 
     if scout.step(tree, edit wanted) is some(answer) { return scout.finish(tree, start, answer) }
@@ -376,8 +369,6 @@ internal inline fn between<K: Copy + Owned, V: Owned>(
   claim wanted.cost() - (old wanted).cost() <= 5 + 3 * log2(nearer + 1)
 
   leaves = tree.leaves
-  proof small_logs()
-  proof if nearer > 0 { log2_ascends(2, nearer + 1) }
   proof probes_tell(tree, low.node, 0, low.index, low.index + 6, wanted)
   proof probes_tell(tree, high.node, 0, high.index - 5, high.index, wanted)
   if not probe(leaves, low, 1, edit wanted) { return (arrive(tree, low, 1), :forward) }
@@ -411,16 +402,11 @@ fn gallop_between<K: Copy + Owned, V: Owned>(
   claim tree.has_place(result.0, wanted.rank())
   claim wanted.cost() - (old wanted).cost() <= 1 + 3 * log2(nearer + 1)
 
-  proof small_logs()
-  proof log2_ascends(6, wanted.rank() - tree.rank(low) + 1)
-  proof log2_ascends(6, tree.rank(high) - wanted.rank() + 1)
   var rising = scout_from(tree, low, :forward), falling = scout_from(tree, high, :backward)
   loop {
-    invariant wanted.is_like(old wanted)
+    // Neither has passed the answer, and they've made as many strides as each other.
     invariant rising.is_on_track(tree, wanted.rank()), falling.is_on_track(tree, wanted.rank())
     invariant rising.is_on_pace(tree, wanted.rank()), falling.is_on_pace(tree, wanted.rank())
-    invariant rising.direction is :forward, rising.origin == tree.rank(low)
-    invariant falling.direction is :backward, falling.origin == tree.rank(high)
     invariant rising.level() == falling.level(),
       wanted.cost() - (old wanted).cost() <= rising.level() - 4
 

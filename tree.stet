@@ -165,7 +165,6 @@ internal inline fn Tree.insert(
   claim @slid(followers, old self, old followers, at, 1)
 
   followers.follow(@add_slot(place, key, value))
-  prove @slid(followers, old self, old followers, at, 1)
   if @leaves.at(place.node).width() <= @max_width() { return place }
 
   followers.follow(@split_leaf(place.node))
@@ -235,8 +234,24 @@ fn Tree.split_branch_if_too_wide(edit self, left: NodeId, height: Int) {
   if @branches.at(left).width() <= @max_width() { return }
   above = @branches.at(left).place_above() else { @add_root(left, height + 1) }
   cut = Place { node: left, index: @branches.at(left).width() / 2 }
+  spec whole = self
   right = @branches.split(cut)
   @heights = proof_only(@heights.with_entry(right, height))
+
+  // Each slot but the one above still agrees with its child, wherever it is now.
+  prove every id: NodeId {
+    every index in 0..@slot_count(id) {
+      (id == above.node and index == above.index)
+        or @ends_with(id, index, @branches.at(id).items[index])
+    }
+  } by {
+    if id == right {
+      prove whole.child_after(left, cut.index + index) == @child_after(id, index)
+    } else {
+      prove whole.child_after(id, index) == @child_after(id, index)
+    }
+  }
+
   @adopt_children(Place { node: right, index: 0 }, height)
   @add_child_after(above, height + 1, copy @branches.at(left).keys[cut.index - 1], right)
 }
@@ -356,7 +371,6 @@ fn Tree.copy_last_key_up(edit self, id: NodeId) {
   spec var below = id
   spec var height = 0
   loop {
-    invariant @only_changed_branch_keys(old self)
     invariant height >= 0, @has_stale_key_above(below, height), above == @above(below, height)
     invariant identical(@last_key_of(below, height), @last_key_of(id, 0))
 
@@ -386,7 +400,6 @@ fn Tree.merge_leaf(edit self, id: NodeId, edit followers: any Followers) {
     followers.follow(@split_leaf(joined.to.node))
   }
 
-  prove @slid(followers, old self, old followers, 0, 0)
   spec merged = self
   @merge_branch_if_too_narrow(above.node, 1)
   proof @row_is_kept(merged)
@@ -410,7 +423,16 @@ fn Tree.join_to_sibling(edit self, above: Place) -> Shift {
 
   (left, right) = @remove_boundary_beside(above, 1)
   if right == @last_leaf { @last_leaf = left }
-  Shift { from: Place { node: right, index: 0 }, to: @leaves.join(left, right) }
+  spec apart = self
+  seam = @leaves.join(left, right)
+
+  // The joined leaf ends as the right one did, so every slot agrees with its child again.
+  prove identical(@last_key_of(left, 0), apart.last_key_of(right, 0))
+  prove every id: NodeId {
+    every index in 0..@slot_count(id) { @ends_with(id, index, @branches.at(id).items[index]) }
+  }
+
+  Shift { from: Place { node: right, index: 0 }, to: seam }
 }
 
 fn Tree.merge_branch_if_too_narrow(edit self, id: NodeId, height: Int) {
@@ -454,9 +476,7 @@ fn Tree.join_branches(edit self, left: NodeId, right: NodeId, height: Int) {
   prove every id: NodeId {
     every index in 0..@slot_count(id) { @ends_with(id, index, @branches.at(id).items[index]) }
   } by {
-    if id == left and index >= seam.index {
-      prove (old self).ends_with(right, index - seam.index, @branches.at(id).items[index])
-    } else {
+    if id != left or index < seam.index {
       prove (old self).child_after(id, index) == @child_after(id, index)
     }
   }

@@ -72,9 +72,6 @@ fn _list_entries(map: FingerMap<Int, Int>) -> List<(Int, Int)> {
     invariant identical(_rest.tree, map.tree),
       _rest.rank() == listed.size,
       listed.size <= map.keys().size
-    invariant every at in 0..listed.size {
-      listed[at].0 == map.keys()[at] and map.tree.value_of(at) == listed[at].1
-    }
 
     listed.push((key, value))
   }

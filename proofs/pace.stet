@@ -17,19 +17,9 @@ pub proof fn log2_ascends(a: Int, b: Int) {
   if a > 1 { log2_ascends(a / 2, b / 2) }
 }
 
-proof fn halvings_ascend(a: Int, b: Int) {
-  require a <= b
-  claim halvings(a) <= halvings(b)
-
-  if a > 1 { halvings_ascend(a - a / 2, b - b / 2) }
-}
-
 proof fn node_takes_seven(width: Int) {
   require width <= 128
   claim halvings(width) <= 7
-
-  halvings_ascend(width, 128)
-  unfold halvings(128) 8
 }
 
 // Each level adds five bits to a distance.
@@ -37,13 +27,7 @@ proof fn log2_of_spans(count: Int, height: Int) {
   require count >= 1, height >= 0
   claim log2(count * least_span(height)) == log2(count) + 5 * height
 
-  if height > 0 {
-    log2_of_spans(count, height - 1)
-    below = count * least_span(height - 1)
-    prove below >= 1
-    prove count * least_span(height) == 32 * below
-    prove log2(32 * below) == log2(below) + 5 by { unfold log2(32 * below) 6 }
-  }
+  if height > 0 { log2_of_spans(count, height - 1) }
 }
 
 // This starts at 4, grows by 2 with each stride, and isn't changed by climbing.
@@ -69,11 +53,6 @@ spec fn Scout.is_on_pace<K: Copy + Owned, V: Owned>(self, tree: Tree<K, V>, answ
     }
 }
 
-proof fn small_logs() {
-  claim log2(2) == 1, log2(4) == 2, log2(6) == 2, log2(16) == 4, log2(64) == 6
-  claim halvings(4) == 2, halvings(16) == 4
-}
-
 proof fn Scout.stride_keeps_pace<K: Copy + Owned, V: Owned>(
   self,
   after: Scout,
@@ -97,20 +76,17 @@ proof fn Scout.stride_keeps_pace<K: Copy + Owned, V: Owned>(
   landing = @probed() + Int(@direction is :forward)
   probe_tells(tree, id, @height, @probed(), wanted)
   tree.index_settles(id, @height, landing)
-  if tree.is_root(id, @height) { tree.root_keeps_walks(id, @height, landing) }
   if @direction is :forward {
     tree.slot_is_not_empty(id, @height, index)
     tree.slots_are_far(id, @height, index, @stride - 1)
-    tree.reach_ascends(id, @height, index, landing)
   } else {
     tree.slots_are_far(id, @height, landing, @stride - 1)
     tree.reach_ascends(id, @height, landing - 1, index - 1)
   }
 
+  // All but one of the slots that it passed are wholly between the origin and the answer.
   prove @distance(answer) > (@stride - 1) * least_span(@height)
   stride_earns(@stride, @height, @distance(answer))
-  prove log2(4 * @stride) == log2(@stride) + 2 by { unfold log2(4 * @stride) 3 }
-  prove halvings(4 * @stride) == halvings(@stride) + 2 by { unfold halvings(4 * @stride) 3 }
 }
 
 proof fn stride_earns(stride: Int, height: Int, distance: Int) {

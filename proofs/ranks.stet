@@ -80,7 +80,6 @@ proof fn Tree.children_ascend(self, id: NodeId, height: Int, index: Int) {
   if index > 0 {
     @children_ascend(id, height, index - 1)
     @node_covers(@branches.at(id).items[index - 1], height - 1)
-    prove @ends_with(id, index - 1, @branches.at(id).items[index - 1])
   }
 }
 
@@ -95,20 +94,13 @@ proof fn Tree.slot_covers(self, id: NodeId, height: Int, index: Int) {
 
   prove @branches.can_walk_from(id)
   prove @branches.settle(id, index) == Spot { node: id, index }
-  unfold @branch_reach(id, height, index)
-  unfold @branch_reach(id, height, index - 1)
   if index > 0 {
-    prove @branches.settle(id, index - 1) == Spot { node: id, index: index - 1 }
-    prove @ends_with(id, index - 1, @branches.at(id).items[index - 1])
     @node_covers(@branches.at(id).items[index - 1], height - 1)
   } else {
     if @branches.at(id).previous is some(previous) {
       last = @branches.at(previous).items.size - 1
-      prove @branches.settle(id, -1) == Spot { node: previous, index: last }
-      prove @ends_with(previous, last, @branches.at(previous).items[last])
       @node_covers(@branches.at(previous).items[last], height - 1)
     } else {
-      prove @branches.settle(id, -1) == Spot { node: id, index: -1 }
       @node_covers(id, height)
     }
   }
@@ -120,10 +112,7 @@ proof fn Tree.slots_cover(self, id: NodeId, height: Int) {
   claim @reach(id, height, -1) == @low(id, height)
   claim @reach(id, height, @slots_of(id, height) - 1) == @high(id, height)
 
-  if height > 0 {
-    @slot_covers(id, height, 0)
-    @slot_covers(id, height, @branches.at(id).items.size - 1)
-  }
+  if height > 0 { @slot_covers(id, height, 0) }
 }
 
 pub inline spec fn Tree.slots_of(self, id: NodeId, height: Int) -> Int {
@@ -154,8 +143,6 @@ pub proof fn Tree.slot_above_covers(self, id: NodeId, height: Int, index: Int, a
       and @reach(id, height, index) <= @reach(above.node, height + 1, above.index)
   }
 
-  prove @hangs(id, height)
-
   @child_fills_slot(above.node, height + 1, above.index)
   if 0 <= index < @slots_of(id, height) {
     @reach_ascends(id, height, -1, index - 1)
@@ -174,28 +161,6 @@ pub proof fn Tree.leaf_settles(self, id: NodeId, index: Int) {
   claim (spot.index < 0) == (rank < 0), rank >= 0 or spot.node == first_leaf
   claim (spot.index < @leaves.at(spot.node).slots()) == (rank <= @size)
   claim identical(@leaves.at(spot.node).keys.get(spot.index), @keys().get(rank))
-
-  prove @leaves.can_walk_from(id)
-  @leaves.settles(id, index)
-  prove @start(spot.node) + spot.index == rank by { @leaf_keeps_rank(id, index) }
-}
-
-proof fn Tree.leaf_keeps_rank(self, id: NodeId, index: Int) {
-  require @has_valid_row(), @leaves.is_in_use(id)
-  claim @start(@leaves.settle(id, index).node) + @leaves.settle(id, index).index
-    == @start(id) + index
-  decreases @leaves.way_to_go(id, index)
-
-  prove @leaves.can_walk_from(id)
-
-  leaf = @leaves.at(id)
-  if index < 0 and leaf.previous is some(previous) {
-    @leaf_keeps_rank(previous, index + @leaves.at(previous).keys.size)
-  }
-
-  if index >= leaf.keys.size and leaf.next is some(next) {
-    @leaf_keeps_rank(next, index - leaf.keys.size)
-  }
 }
 
 // A branch's key is that of the last entry under it.
@@ -220,33 +185,19 @@ pub proof fn Tree.branch_settles(self, id: NodeId, height: Int, index: Int) {
 
   claim if spot.index < 0 { @reach(id, height, index - 1) == 0 }
 
-  prove @branches.can_walk_from(id)
   @branches.settles(id, index)
   @branch_keeps_height(id, index)
-  @branches.settles_on(id, index, 0)
   @branches.settles_on(id, index, -1)
-  unfold @branch_reach(id, height, index)
-  unfold @branch_reach(id, height, index - 1)
-  unfold @branch_reach(spot.node, height, spot.index)
-  unfold @branch_reach(spot.node, height, spot.index - 1)
   items = @branches.at(spot.node).items
-  if 0 <= spot.index < items.size {
-    prove @ends_with(spot.node, spot.index, items[spot.index])
-    @node_covers(items[spot.index], height - 1)
-  }
+  if 0 <= spot.index < items.size { @node_covers(items[spot.index], height - 1) }
 
-  if spot.index == items.size {
-    prove @ends_with(spot.node, items.size - 1, items[items.size - 1])
-    @node_covers(items[items.size - 1], height - 1)
-  }
+  if spot.index == items.size { @node_covers(items[items.size - 1], height - 1) }
 }
 
 proof fn Tree.branch_keeps_height(self, id: NodeId, index: Int) {
   require @is_sound(), @branches.is_in_use(id)
   claim @height(@branches.settle(id, index).node) == @height(id)
   decreases @branches.way_to_go(id, index)
-
-  prove @branches.can_walk_from(id)
 
   branch = @branches.at(id)
   if index < 0 and branch.previous is some(previous) {
@@ -304,7 +255,6 @@ pub proof fn Tree.index_settles(self, id: NodeId, height: Int, index: Int) {
 
   if height == 0 {
     @leaf_settles(id, index)
-    @leaves.settles(id, index)
   } else {
     @branch_settles(id, height, index)
     @branches.settles(id, index)

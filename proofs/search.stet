@@ -94,8 +94,6 @@ proof fn probes_tell<K: Copy + Owned, V: Owned>(
   require is_aimed(tree, wanted), height >= 0, tree.has_node(id, height)
   claim every index in from..to {
     passes_at(tree, id, height, index, wanted) == (tree.reach(id, height, index) <= wanted.rank())
-  } by {
-    probe_tells(tree, id, height, index, wanted)
   }
 
   claim if height == 0 {

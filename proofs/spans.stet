@@ -19,8 +19,6 @@ proof fn Tree.node_is_large(self, id: NodeId, height: Int) {
   claim @high(id, height) - @low(id, height) >= 32 * least_span(height)
   decreases (height, 1, 0)
 
-  prove @slots_of(id, height) >= 32
-
   if height > 0 {
     @children_are_large(id, height, @branches.at(id).items.size - 1)
   }
@@ -37,13 +35,10 @@ proof fn Tree.children_are_large(self, id: NodeId, height: Int, index: Int) {
     >= (index + 1) * least_span(height)
   decreases (height, 0, index)
 
-  prove @ends_with(id, index, @branches.at(id).items[index])
-
   @node_is_large(@branches.at(id).items[index], height - 1)
   if index > 0 {
     @children_are_large(id, height, index - 1)
     @node_covers(@branches.at(id).items[index - 1], height - 1)
-    prove @ends_with(id, index - 1, @branches.at(id).items[index - 1])
   }
 }
 
@@ -55,26 +50,15 @@ pub proof fn Tree.slots_are_far(self, id: NodeId, height: Int, from: Int, count:
   decreases count
 
   if height > 0 and count > 0 {
-    @reach_ascends(id, height, from, from + count)
     @reach_ascends(id, height, from + count - 1, from + count)
     @slots_are_far(id, height, from, count - 1)
     @branch_settles(id, height, from + count)
     spot = @branches.settle(id, from + count)
-    prove 0 <= spot.index < @branches.at(spot.node).keys.size
     child = @branches.at(spot.node).items[spot.index]
     @slot_covers(spot.node, height, spot.index)
     @node_covers(child, height - 1)
     @node_is_large(child, height - 1)
   }
-}
-
-// No walk leaves the root.
-pub proof fn Tree.root_keeps_walks(self, id: NodeId, height: Int, index: Int) {
-  require @is_valid(), height >= 0, @has_node(id, height), @is_root(id, height)
-  claim id
-    == if height == 0 { @leaves.settle(id, index).node } else { @branches.settle(id, index).node }
-
-  prove @hangs(id, height)
 }
 
 pub inline spec fn Tree.is_root(self, id: NodeId, height: Int) -> Bool {

@@ -96,8 +96,6 @@ pub proof fn Tree.reads_by_rank(self, place: Place) {
   claim 0 <= @rank(place) <= @size
   claim identical(@leaves.at(place.node).keys.get(place.index), @keys().get(@rank(place)))
   claim identical(@leaves.at(place.node).items.get(place.index), @value_of(@rank(place)))
-
-  prove @leaf_at(@rank(place)) == place.node
 }
 
 // Every slot has the rank, the key and the value that it had.
@@ -117,11 +115,7 @@ proof fn Tree.row_is_kept(self, before: Tree<K, V>) {
 
   unfold @kept_row(before)
   prove @has_valid_row()
-  prove every rank in 0..@size { identical(@value_of(rank), before.value_of(rank)) } by {
-    prove @leaf_at(rank) == before.leaf_at(rank)
-    unfold @value_of(rank)
-    unfold before.value_of(rank)
-  }
+  prove every rank in 0..@size { identical(@value_of(rank), before.value_of(rank)) }
 }
 
 // Nothing about the leaves has changed, except for what they hang from.
@@ -278,19 +272,6 @@ spec fn Tree.has_stale_key_above(self, id: NodeId, height: Int) -> Bool {
     and @next_of(id, height) == @child_after(above.node, above.index)
 }
 
-spec fn Tree.only_changed_branch_keys(self, before: Tree<K, V>) -> Bool {
-  identical(self, Tree { ..before, branches: @branches })
-    and identical(@branches.spare, before.branches.spare)
-    and @branches.all.size == before.branches.all.size
-    and every id: NodeId {
-      if u32(id) < @branches.all.size {
-        was = before.branches.at(id)
-        now = @branches.at(id)
-        now.keys.size == was.keys.size and now.next == was.next and now.previous == was.previous
-      }
-    }
-}
-
 // The children from `start` up to `end` point at their slots, and nothing else has changed.
 spec fn Tree.adopted(self, before: Tree<K, V>, start: Place, end: Int, height: Int) -> Bool {
   @kept_row(before)
@@ -324,16 +305,6 @@ inline spec fn Tree.is_adopted(self, id: NodeId, start: Place, end: Int, height:
 proof fn Tree.first_child_starts_level(self, id: NodeId) {
   require @is_sound(), @branches.is_in_use(id), @branches.at(id).previous is none
   claim not @has_previous(@branches.at(id).items[0], @height(id) - 1)
-
-  child = @branches.at(id).items[0]
-  height = @height(id) - 1
-  previous = if height == 0 { @leaves.at(child).previous } else { @branches.at(child).previous }
-  if previous is some(other) {
-    prove @has_node(other, height) and @next_of(other, height) == child
-    if @above(other, height) is some(above) {
-      prove @has_branch_slot(above) and @child_after(above.node, above.index) == child
-    }
-  }
 }
 
 // The widths.
