@@ -233,8 +233,21 @@ fn Tree.split_branch_if_too_wide(edit self, left: NodeId, height: Int) {
 
   if @branches.at(left).width() <= @max_width() { return }
   above = @branches.at(left).place_above() else { @add_root(left, height + 1) }
+  right = @halve_branch(left, height)
+  key = copy @branches.at(left).keys[@branches.at(left).keys.size - 1]
+  @add_child_after(above, height + 1, key, right)
+}
+
+// Moves the second half of a branch to a new neighbor, which the slot above doesn't yet know of.
+fn Tree.halve_branch(edit self, left: NodeId, height: Int) -> NodeId {
+  spec above = (old self).above(left, height) else first
+
+  proved require @is_sound(), height >= 1, @has_node(left, height), @above(left, height) is not none
+  proved require @has_no_wide_branch_but(left), @branches.at(left).slots() > 4 * @min_width
+  claim @holds_two(above, height + 1, result), @child(above) == left, @has_no_wide_branch_but(none)
+  claim @kept_row(old self), @kept_branches(old self)
+
   cut = Place { node: left, index: @branches.at(left).width() / 2 }
-  spec whole = self
   right = @branches.split(cut)
   @heights = proof_only(@heights.with_entry(right, height))
 
@@ -246,14 +259,14 @@ fn Tree.split_branch_if_too_wide(edit self, left: NodeId, height: Int) {
     }
   } by {
     if id == right {
-      prove whole.child_after(left, cut.index + index) == @child_after(id, index)
+      prove (old self).child_after(left, cut.index + index) == @child_after(id, index)
     } else {
-      prove whole.child_after(id, index) == @child_after(id, index)
+      prove (old self).child_after(id, index) == @child_after(id, index)
     }
   }
 
   @adopt_children(Place { node: right, index: 0 }, height)
-  @add_child_after(above, height + 1, copy @branches.at(left).keys[cut.index - 1], right)
+  right
 }
 
 // The child at `place` was split. Its old key is now the right half's last, and `key` is its own.
@@ -422,12 +435,29 @@ fn Tree.join_to_sibling(edit self, above: Place) -> Shift {
   claim @kept_entries(old self), @kept_ranks(old self, result)
 
   (left, right) = @remove_boundary_beside(above, 1)
+  proof @row_is_kept(old self)
+  @join_leaves(left, right)
+}
+
+fn Tree.join_leaves(edit self, left: NodeId, right: NodeId) -> Shift {
+  proved require @has_valid_row(), @leaves.is_in_use(left)
+  proved require @above(left, 0) is some(slot)
+    and @holds_two(slot, 1, right)
+    and @child(slot) == left
+  claim @has_valid_row(), @is_sound(), @kept_entries(old self), @kept_ranks(old self, result)
+  claim identical(self, Tree { ..old self, leaves: @leaves, last_leaf: @last_leaf })
+  claim result.to.node == left, @leaves.kept_others(old @leaves, left, right)
+  claim every id: NodeId {
+    @leaves.is_in_use(id) == ((old @leaves).is_in_use(id) and id != right)
+  }
+
+  claim @leaves.at(left).slots() == (old @leaves).at(left).slots() + (old @leaves).at(right).slots()
+
   if right == @last_leaf { @last_leaf = left }
-  spec apart = self
   seam = @leaves.join(left, right)
 
   // The joined leaf ends as the right one did, so every slot agrees with its child again.
-  prove identical(@last_key_of(left, 0), apart.last_key_of(right, 0))
+  prove identical(@last_key_of(left, 0), (old self).last_key_of(right, 0))
   prove every id: NodeId {
     every index in 0..@slot_count(id) { @ends_with(id, index, @branches.at(id).items[index]) }
   }
