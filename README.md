@@ -55,7 +55,7 @@ The automatic fingers can follow seven places at once. A short move takes its fi
 
 Within those limits, the exact count of a long search depends on the tree's shape, and may change from one version to the next.
 
-These times are from one machine, and vary by a fifth or so from run to run. bench/timeline.stet runs the load in TICKET.md, on 2 million Int keys or half a million Text keys:
+These times are from one machine, and vary by a fifth or so from run to run. bench/timeline.stet loads a timeline, plays it back, merges into it and sweeps it, on 2 million Int keys or half a million Text keys:
 
 | Nanoseconds for each | Int, named | Int, automatic | Text, named | Text, automatic |
 |-|-|-|-|-|
@@ -71,23 +71,43 @@ An insertion or a removal slides the entries beside it, up to 128 of them, and a
 An entry with an Int key and an Int value takes about 18 bytes. The space of removed entries is reused, and is given back only as leaves merge.
 
 ## How it works
-tree.stet is a B+ tree, and level.stet links its nodes to their neighbors on every level. A finger holds a slot in a leaf, and the tree reports every slot that a change moves, so that the fingers can follow. search.stet gallops along a level, climbs when its strides outgrow a node, and comes down once it has overshot. When a finger enters another leaf, the next few are prefetched. named.stet and automatic.stet keep the fingers. None of those five can compare keys, so every comparison is made, and counted, in one function of fingermap.stet.
+tree.stet is a B+ tree, and level.stet links its nodes to their neighbors on every level. A finger holds a slot in a leaf, and the tree reports every slot that a change moves, so that the fingers can follow. search.stet gallops along a level, climbs when its strides outgrow a node, and comes down once it has overshot. When a finger enters another leaf, the next few are prefetched. named.stet and automatic.stet keep the fingers. None of those five can compare keys, so every comparison is made, and counted, in wanted.stet.
+
+proofs/ has the lemmas. They speak of a slot's *rank*, which is how many entries come before it, and which only proofs keep.
 
 ## What's proved
-These are proved for maps from Int to Int, and for calls that return.
-- `seek` and `get` change no entry, and leave your finger where the tree's search ended.
-- After `put`, the size has grown by one if no value was replaced, and is otherwise the same.
-- If `remove_at` returns no value, it has changed nothing.
-- The table of named fingers refuses a name only if it's in use. A finger that it adds or moves is where it was asked to be, and one that it drops is gone.
-- The automatic fingers follow each move of slots that the tree reports. That it reports the right ones is only tested.
+These hold for maps from Int to Int, of any size and after any calls. The calls that bench/ and demo/ make are also proved for their Text keys and values. Other types run the same code, but aren't proved here.
+
+**Entries**
+- A new map is empty. The keys always ascend, and none is there twice.
+- `get`, `peek`, `put` and `remove` return the key's own value, or none if it wasn't there. `seek` says whether it's there. So the answer is the same from any finger.
+- `put` sets that key's value, and `remove` and `remove_at` take out that key. They leave every other entry as it was, and the size changes to match.
+- `seek`, `get` and the calls that add, drop or move a finger change no entry.
+- `entries()` gives each entry once, in key order, and `entries_from` starts at the finger.
+- `key_at` and `value_at` read the finger's own entry. Writing through `value_at` changes only that value.
+
+**Fingers**
+- `seek` and `get` leave your finger on the first entry at or after the key, `put` on the value that it put, and `remove` on the next greater key. If there's no such entry, it's at the end.
+- Every other finger stays on its key, or at the end, through every split and merge. If its entry is removed, it's on the next greater key, or at the end.
+- That includes all seven automatic fingers. If `seek`, `get`, `put` or `remove` is given no finger, it moves one of them, and the other six stay. They're always in key order.
+- `advance` and `retreat` move by one entry, and return false only if there's nowhere to go. The `move_to` calls land where they say. None of those moves another finger.
+- `add_finger` fails only if the name is in use. Its finger is on the first entry, and isn't one that you already hold. A dropped finger is gone, and no other is.
+
+**Comparisons**
+- The count that a search, insertion or removal reports is within the limits under Costs, for every shape of tree, start and distance. That holds even with the logarithm rounded down.
+- Each comparison in wanted.stet adds exactly one to the count, and `remove_at` makes none there.
+
+**Where the proofs stop.** They're about calls that return. It isn't proved that a call can't panic or run forever, and nothing is proved about time or memory.
 
 ## What's only tested
-Nothing is proved about the tree's shape or the search itself, or about what a call does to the other named fingers. The tests compare the map with a sorted list, and check every link of the tree as it splits and merges. They cover:
-- That the map holds the right entries in order, and that each keeps its key and value through splits and merges.
-- That every finger stays on its entry, or goes to the next when that's removed, and that `put` leaves yours on the value that you put. These are also stated as `tested claim`s.
-- That a search gives the same answer from any finger. Every pair of start and answer is tried on small, deep trees.
-- The limits on comparisons, and the exact counts of some short searches that were worked by hand.
-- Picking and moving the automatic fingers, walking and iterating.
+The tests compare the map, and all of its fingers, with a sorted list, and check every link of the tree as it splits and merges. They cover:
+- That calls return, on small, deep trees and among a million entries.
+- That the count which a call reports is all the comparisons that it made. This is a `tested claim` on each call, which counts those made in wanted.stet, and long searches are also counted a second time. The search can't get at the key in any other way, but nothing would notice a bare `<` or `==` that was added to fingermap.stet.
+- The counts for the next entry, and the exact counts of some short searches that were worked by hand.
+- Which of the automatic fingers a search picks.
+- That `finger_named` goes on finding a finger, that a dropped finger's name is free again, and that its handle never stands for a later finger.
+- That removed nodes and fingers are reused, and that a crowd of fingers on one entry stays cheap.
 - That the whole of the benchmark's load gives the answers that it did before the map was tuned.
+- That a program with its own key type can import the map, and pass `stet prove`.
 
-Indexes and dropped fingers are checked at run time.
+Indexes, overflow and dropped fingers are checked at run time.

@@ -1,4 +1,4 @@
-// Times the load in TICKET.md. Its optional arguments are how many rounds, and how many Int keys.
+// Times a timeline's whole life. Its optional arguments are how many rounds, and how many Int keys.
 //
 // Keys are made a batch at a time while the clock is stopped, so the times are the map's alone. The
 // answers go to standard output, to compare two builds by, and the times go to the log.
