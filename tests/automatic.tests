@@ -60,6 +60,29 @@ test "a busy sweep doesn't take the fingers of six slow ones, whichever way it g
   }
 }
 
+type Chore = expire | prepend | poll_first | append_with_late
+
+fn Chore.do(self, edit map: FingerMap<Int, Int>, turn: Int) {
+  match self {
+    :expire => map.remove(turn)
+    :prepend => map.put(-1 - turn, 0)
+    :poll_first => _ = map.get(0)
+    :append_with_late => map.put(8000 + 2 * turn - if turn % 10 == 9 { 7 } else { 0 }, 0)
+  }
+}
+
+test "busy work at either end of the map doesn't take the fingers of six slow sweeps" {
+  chore = each(Chore.all)
+  var map = counting(8000)
+  for round in 0..10 {
+    for slow in 2..8 {
+      expect map.get(1000 * slow + round).comparisons <= 5 or round == 0
+    }
+
+    for busy in 0..100 { chore.do(edit map, 100 * round + busy) }
+  }
+}
+
 test "an eighth place takes the finger that has waited longest" {
   var map = counting(10_000)
   for n in [3, 1, 4, 7, 5, 2, 6, 3, 8] { _ = map.seek(1000 * n) }
