@@ -83,7 +83,7 @@ pub fn FingerMap.is_empty(self) -> Bool {
 pub fn FingerMap.seek(edit self, key: read K, finger: Finger? = none) -> Search {
   claim result.is_found == @keys().has(key)
   claim @key_on(finger) == @first_from(key)
-  claim @kept_other_fingers(old self, finger, none)
+  claim @kept_other_fingers(old self, finger, none), @kept_far_automatic(old self, key, none)
   claim (old self).is_cheap(result.comparisons, key, finger)
   tested claim result.comparisons == comparisons_made()
   claim identical(@tree, old @tree)
@@ -101,7 +101,7 @@ pub inline fn FingerMap.get<K, V: Owned + Copy>(
 ) -> Outcome<V> {
   claim identical(result.value, @lookup(key))
   claim @key_on(finger) == @first_from(key)
-  claim @kept_other_fingers(old self, finger, none)
+  claim @kept_other_fingers(old self, finger, none), @kept_far_automatic(old self, key, none)
   claim (old self).is_cheap(result.comparisons, key, finger)
   tested claim result.comparisons == comparisons_made()
   claim identical(@tree, old @tree)
@@ -135,7 +135,7 @@ pub fn FingerMap.put(
   claim @kept_other_entries(old self, key)
   claim @keys().size == (old self).keys().size + Int(result.value is none)
   claim @key_on(finger) == key, identical(@value_on(finger), some(value))
-  claim @kept_other_fingers(old self, finger, none)
+  claim @kept_other_fingers(old self, finger, none), @kept_far_automatic(old self, key, none)
   claim (old self).is_cheap(result.comparisons, key, finger)
   tested claim result.comparisons == comparisons_made()
 
@@ -156,7 +156,7 @@ pub fn FingerMap.remove(edit self, key: read K, finger: Finger? = none) -> ignor
   claim @kept_other_entries(old self, key)
   claim @keys().size == (old self).keys().size - Int(result.value is not none)
   claim @key_on(finger) == (old self).first_after(key)
-  claim @kept_other_fingers(old self, finger, key)
+  claim @kept_other_fingers(old self, finger, key), @kept_far_automatic(old self, key, key)
   claim (old self).is_cheap(result.comparisons, key, finger)
   tested claim result.comparisons == comparisons_made()
 
@@ -516,6 +516,20 @@ spec fn FingerMap.kept_six_automatic(self, before: FingerMap<K, V>, removed: K?)
         )
     }
   }
+}
+
+// Going on with one sweep never costs another its finger. If any of the seven was within 20 entries
+// of the key, then all those that were further away have stayed.
+spec fn FingerMap.kept_far_automatic(self, before: FingerMap<K, V>, key: K, removed: K?) -> Bool {
+  if (any seat in 1..=automatic.finger_count { before.is_near(seat, key) }) {
+    every seat in 1..=automatic.finger_count {
+      before.is_near(seat, key) or @stayed(@rank_in(seat), before, before.rank_in(seat), removed)
+    }
+  }
+}
+
+inline spec fn FingerMap.is_near(self, seat: Int, key: K) -> Bool {
+  distance(@rank_of(key), @rank_in(seat)) <= 20
 }
 
 // Every finger has stayed, except the one that a search was given, or else the one that it picked.
