@@ -17,6 +17,7 @@
 5. If my finger's entry is removed, the finger is on the next entry, or at the end.
 6. The count that I'm given is all the comparisons that were made, including those that picked an
    automatic finger.
+7. A short move never takes an automatic finger that I left somewhere else.
 
 ## Other rules
 - A finger at the end stays at the end when a greater key is added. So does one that was made while
@@ -25,5 +26,4 @@
 - Any text can be a finger's name, and a dropped finger's name is free again. The old handle doesn't
   stand for the new finger.
 - A call that's given a named finger doesn't move the automatic ones, unless it removes their entry.
-- The automatic fingers start at the end. A short move, which takes its finger along, is one of up
-  to about 20 entries, or any move in a map of under 128 entries that has never been larger.
+- The automatic fingers start at the end.

@@ -51,7 +51,7 @@ A comparison is one `<` or `==` between two keys. A search, insertion or removal
 | A named finger | 3 + 3 log2(d + 1) | 3 |
 | The nearest of the seven automatic fingers | 9 + 3 log2(d + 1), including those that pick it | 5 |
 
-The automatic fingers can follow seven places at once. A short move takes its finger along, and a long jump takes the one that has gone unused longest. You can hold any number of named ones.
+The automatic fingers can follow seven places at once. A move of up to 20 entries takes its finger along, and a longer jump takes the one that has gone unused longest. So give a named finger to a busy sweep with longer strides, or it will take all seven. You can hold any number of named ones.
 
 Within those limits, the exact count of a long search depends on the tree's shape, and may change from one version to the next.
 
@@ -90,6 +90,7 @@ These hold for maps from Int to Int, of any size and after any calls. The calls 
 - `seek` and `get` leave your finger on the first entry at or after the key, `put` on the value that it put, and `remove` on the next greater key. If there's no such entry, it's at the end.
 - Every other finger stays on its key, or at the end, through every split and merge. If its entry is removed, it's on the next greater key, or at the end.
 - That includes all seven automatic fingers. If `seek`, `get`, `put` or `remove` is given no finger, it moves one of them, and the other six stay. They're always in key order.
+- If an automatic finger is within 20 entries of the key, then none that's further away is moved.
 - `advance` and `retreat` move by one entry, and return false only if there's nowhere to go. The `move_to` calls land where they say. None of those moves another finger.
 - `add_finger` fails only if the name is in use. Its finger is on the first entry, and isn't one that you already hold. A dropped finger is gone, and no other is.
 
@@ -104,7 +105,7 @@ The tests compare the map, and all of its fingers, with a sorted list, and check
 - That calls return, on small, deep trees and among a million entries.
 - That the count which a call reports is all the comparisons that it made. This is a `tested claim` on each call, which counts those made in wanted.stet, and long searches are also counted a second time. The search can't get at the key in any other way, but nothing would notice a bare `<` or `==` that was added to fingermap.stet.
 - The counts for the next entry, and the exact counts of some short searches that were worked by hand.
-- Which of the automatic fingers a search picks.
+- That a long jump takes the automatic finger that has gone unused longest.
 - That `finger_named` goes on finding a finger, that a dropped finger's name is free again, and that its handle never stands for a later finger.
 - That removed nodes and fingers are reused, and that a crowd of fingers on one entry stays cheap.
 - That the whole of the benchmark's load gives the answers that it did before the map was tuned.

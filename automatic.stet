@@ -13,6 +13,9 @@ pub const finger_count = 7
 // seat on each side of it.
 const seat_count = finger_count + 2
 
+// A search that ends within this many entries of a finger takes that finger along.
+const short_move = 20
+
 const before_first = Place { ..first, index: -1 }
 
 type Seat = Int where 1 <= it <= finger_count
@@ -24,8 +27,8 @@ pub type Fingers {
   latest: Seat,
 }
 
-// A search ended just after the seat `gap`. If it was a short move, it came from the seat `near`.
-pub type Choice { gap: Int, near: Int? }
+// A search ended just after the seat `gap`. If it was a short move, it takes the seat `near` along.
+pub type Choice { gap: Int, near: Seat? }
 
 // They start at the end of an empty tree.
 pub fn Fingers.new() -> Fingers {
@@ -48,7 +51,7 @@ internal inline fn Fingers.search<K: Copy + Owned, V: Owned>(
   proved require search.is_aimed(tree, wanted), @is_valid(tree)
   claim wanted.is_like(old wanted)
   claim tree.has_place(result.0, wanted.rank())
-  claim @has_room_for(result.1, tree, wanted.rank())
+  claim @has_room_for(result.1, tree, wanted.rank()), @prefers_near(result.1, tree, wanted.rank())
   claim every seat in 1..=finger_count {
     wanted.cost() - (old wanted).cost()
       <= 8 + 3 * log2(distance(wanted.rank(), tree.rank(@row[seat])) + 1)
@@ -66,8 +69,35 @@ internal inline fn Fingers.search<K: Copy + Owned, V: Owned>(
     search.log2_ascends(nearer + 1, distance(wanted.rank(), tree.rank(@row[seat])) + 1)
   }
 
-  (place, direction) = search.between(tree, @row[gap], @row[gap + 1], edit wanted)
-  (place, Choice { gap, near: direction.map(way => gap + Int(way is :backward)) })
+  place = search.between(tree, @row[gap], @row[gap + 1], edit wanted)
+  (place, @choose(tree, gap, place))
+}
+
+// Picks a finger that's only a short move from `place`, if there is one. The outer seats don't
+// count, since they can't be taken along.
+inline fn Fingers.choose<K: Copy + Owned, V: Owned>(
+  self,
+  tree: Tree<K, V>,
+  gap: Int,
+  place: Place,
+) -> Choice {
+  proved require tree.is_valid(), tree.min_width == 32, @is_valid(tree), tree.has_slot(place)
+  proved require @has_room_for(Choice { gap, near: none }, tree, tree.rank(place))
+  claim result.is_valid(), result.gap == gap, @prefers_near(result, tree, tree.rank(place))
+
+  too_far = short_move + 1
+  behind = if gap > 0 { tree.steps_between(@row[gap], place, too_far) } else { too_far }
+
+  // Most sweeps go forward by a few entries, and measuring both ways slowed those by a tenth.
+  if behind <= 5 { return Choice { gap, near: gap } }
+  ahead = if gap < finger_count {
+    tree.steps_between(place, @row[gap + 1], too_far)
+  } else {
+    too_far
+  }
+
+  if min(behind, ahead) == too_far { return Choice { gap, near: none } }
+  Choice { gap, near: if behind <= ahead { gap } else { gap + 1 } }
 }
 
 // Bisects by branching, since sweeps tend to take turns in a pattern that the processor can learn.
@@ -100,7 +130,11 @@ internal inline fn Fingers.move(edit self, choice: Choice, place: Place) {
     @latest == choice.gap + Int(moved > choice.gap) and @kept_all_but(old self, moved)
   }
 
-  seat = Seat.of(choice.near else 0) else { @free_seat_in(choice.gap) }
+  claim every seat in 1..=finger_count {
+    if choice.leaves_alone(seat) { @row[seat] == (old @row)[seat] }
+  }
+
+  seat = choice.near else { @free_seat_in(choice.gap) }
   @clock += 1
   @row[seat] = place
   @last_used[seat] = @clock
@@ -163,6 +197,22 @@ pub spec fn Fingers.has_room_for<K: Copy + Owned, V: Owned>(
   rank: Int,
 ) -> Bool {
   choice.is_valid() and tree.rank(@row[choice.gap]) < rank <= tree.rank(@row[choice.gap + 1])
+}
+
+// The choice is of a finger that's a short move from this rank, unless there's none.
+pub spec fn Fingers.prefers_near<K: Copy + Owned, V: Owned>(
+  self,
+  choice: Choice,
+  tree: Tree<K, V>,
+  rank: Int,
+) -> Bool {
+  if choice.near is some(seat) { return distance(rank, tree.rank(@row[seat])) <= short_move }
+  every seat in 1..=finger_count { distance(rank, tree.rank(@row[seat])) > short_move }
+}
+
+// A long jump may slide any of the fingers to another seat.
+pub inline spec fn Choice.leaves_alone(self, seat: Int) -> Bool {
+  @near is some(near) and near != seat
 }
 
 // The seat that a finger slides to when the one in the seat `moved` becomes the latest.

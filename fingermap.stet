@@ -316,6 +316,7 @@ inline fn FingerMap.locate(self, key: read K, finger: Finger?) -> Landing {
   claim @tree.has_place(result.place, @rank_of(key))
   claim result.is_found == (@keys().get(@rank_of(key)) == key)
   claim @can_move(result.follower, @rank_of(key)), result.follower.is_for(finger)
+  claim @spares_far_seats(result.follower, key)
   claim @is_cheap(result.comparisons, key, finger)
 
   var wanted = Counted.new(key, proof_only(@rank_of(key)))
@@ -343,6 +344,10 @@ inline fn FingerMap.move(edit self, follower: Follower, place: Place) {
         and @rank_on(finger) == @tree.rank(place)
         and @kept_other_fingers(old self, finger, none)
     }
+  }
+
+  claim every seat in 1..=automatic.finger_count {
+    if follower.leaves_alone(seat) { @rank_in(seat) == (old self).rank_in(seat) }
   }
 
   match follower {

@@ -84,7 +84,7 @@ inline fn probe<K: Copy + Owned, T: Owned>(
   if nodes.key_at(place) is some(key) { wanted.is_after(key) } else { place.index < 0 }
 }
 
-pub type Direction = forward | backward
+type Direction = forward | backward
 
 // A gallop in progress. Going forward, the answer isn't before `place`, and going backward it isn't
 // after it. Both stay true of the slot above, so climbing costs no comparison.
@@ -352,37 +352,33 @@ fn gallop_from<K: Copy + Owned, V: Owned>(
 }
 
 // Searches from both sides at once, so that the cost depends on the nearer. The answer has to be
-// after `low`, which may be just before the first entry, and not after `high`. If it was found
-// without climbing, this also says which way the gallop that found it was going.
+// after `low`, which may be just before the first entry, and not after `high`.
 internal inline fn between<K: Copy + Owned, V: Owned>(
   tree: Tree<K, V>,
   low: Place,
   high: Place,
   edit wanted: any Wanted of K,
-) -> (Place, Direction?) {
+) -> Place {
   spec nearer = min((old wanted).rank() - tree.rank(low), tree.rank(high) - (old wanted).rank())
 
   proved require is_aimed(tree, wanted), tree.leaves.is_in_use(low.node), tree.has_slot(high)
   proved require -1 <= tree.rank(low) < wanted.rank() <= tree.rank(high)
   claim wanted.is_like(old wanted)
-  claim tree.has_place(result.0, wanted.rank())
+  claim tree.has_place(result, wanted.rank())
   claim wanted.cost() - (old wanted).cost() <= 5 + 3 * log2(nearer + 1)
 
   leaves = tree.leaves
   proof probes_tell(tree, low.node, 0, low.index, low.index + 6, wanted)
   proof probes_tell(tree, high.node, 0, high.index - 5, high.index, wanted)
-  if not probe(leaves, low, 1, edit wanted) { return (arrive(tree, low, 1), :forward) }
-  if probe(leaves, high, -1, edit wanted) { return (high, :backward) }
+  if not probe(leaves, low, 1, edit wanted) { return arrive(tree, low, 1) }
+  if probe(leaves, high, -1, edit wanted) { return high }
   if not probe(leaves, low, 5, edit wanted) {
-    return (
-      arrive(tree, low, 2 + bisect_four(n => probe(leaves, low, 2 + n, edit wanted))),
-      :forward,
-    )
+    return arrive(tree, low, 2 + bisect_four(n => probe(leaves, low, 2 + n, edit wanted)))
   }
 
   if probe(leaves, high, -5, edit wanted) {
     steps = bisect_four(n => probe(leaves, high, n - 4, edit wanted)) - 4
-    return (arrive(tree, high, steps), :backward)
+    return arrive(tree, high, steps)
   }
 
   gallop_between(tree, low, high, edit wanted)
@@ -393,13 +389,13 @@ fn gallop_between<K: Copy + Owned, V: Owned>(
   low: Place,
   high: Place,
   edit wanted: any Wanted of K,
-) -> (Place, Direction?) {
+) -> Place {
   spec nearer = min((old wanted).rank() - tree.rank(low), tree.rank(high) - (old wanted).rank())
 
   proved require is_aimed(tree, wanted), tree.leaves.is_in_use(low.node), tree.has_slot(high)
   proved require 4 <= tree.rank(low) + 5 < wanted.rank() <= tree.rank(high) - 5
   claim wanted.is_like(old wanted)
-  claim tree.has_place(result.0, wanted.rank())
+  claim tree.has_place(result, wanted.rank())
   claim wanted.cost() - (old wanted).cost() <= 1 + 3 * log2(nearer + 1)
 
   var rising = scout_from(tree, low, :forward), falling = scout_from(tree, high, :backward)
@@ -410,13 +406,8 @@ fn gallop_between<K: Copy + Owned, V: Owned>(
     invariant rising.level() == falling.level(),
       wanted.cost() - (old wanted).cost() <= rising.level() - 4
 
-    if rising.step(tree, edit wanted) is some(answer) {
-      return (rising.finish(tree, low, answer), if rising.height > 0 { none } else { :forward })
-    }
-
-    if falling.step(tree, edit wanted) is some(answer) {
-      return (falling.finish(tree, high, answer), if falling.height > 0 { none } else { :backward })
-    }
+    if rising.step(tree, edit wanted) is some(answer) { return rising.finish(tree, low, answer) }
+    if falling.step(tree, edit wanted) is some(answer) { return falling.finish(tree, high, answer) }
   }
 }
 

@@ -109,7 +109,7 @@ test "every pair of starts finds every answer between them" {
     for high in low..places.size {
       for wanted in low..=high {
         var goal = Goal { key: wanted }
-        (found, _) = between(tree, tree.leaves.step(places[low], -1), places[high], edit goal)
+        found = between(tree, tree.leaves.step(places[low], -1), places[high], edit goal)
         expect found == places[wanted]
       }
     }
@@ -126,10 +126,9 @@ test "from two sides, it takes at most 5 + 3 log2(d + 1) comparisons, where d is
       distance = min(wanted - low + 1, high - wanted)
       if distance > 2000 and wanted % 37 != 0 { continue }
       var goal = Goal { key: wanted }
-      (found, near) = between(tree, tree.leaves.step(places[low], -1), places[high], edit goal)
+      found = between(tree, tree.leaves.step(places[low], -1), places[high], edit goal)
       expect found == places[wanted]
         and F64(goal.comparisons) <= 5.0 + 3.0 * F64(distance + 1).log2()
-      expect (near is not none) == (wanted - low < 21 or high - wanted < 21)
     }
   }
 }

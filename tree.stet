@@ -105,6 +105,19 @@ internal inline fn Tree.step(self, place: Place, steps: Int) -> Place {
   @leaves.step(place, steps)
 }
 
+// Counts the steps from one place to a later one, but only up to a limit that no leaf is narrower
+// than.
+internal inline fn Tree.steps_between(self, low: Place, high: Place, limit: Int) -> Int {
+  proved require @is_valid(), @has_slot(low), @has_slot(high), @rank(low) <= @rank(high)
+  proved require limit <= @min_width
+  claim result == min(@rank(high) - @rank(low), limit)
+
+  if low.node == high.node { return min(high.index - low.index, limit) }
+  leaf = @leaves.at(low.node)
+  if leaf.next != high.node { return limit }
+  min(leaf.keys.size - low.index + high.index, limit)
+}
+
 // Returns none for the end.
 pub fn Tree.key_at(self, place: Place) -> read K? { @leaves.key_at(place) }
 

@@ -13,6 +13,16 @@ spec fn FingerMap.can_move(self, follower: Follower, rank: Int) -> Bool {
   if follower is :automatic(choice) { @fingers.automatic.has_room_for(choice, @tree, rank) }
 }
 
+inline spec fn Follower.leaves_alone(self, seat: Int) -> Bool {
+  if self is :automatic(choice) { choice.leaves_alone(seat) }
+}
+
+spec fn FingerMap.spares_far_seats(self, follower: Follower, key: K) -> Bool {
+  if (any seat in 1..=automatic.finger_count { @is_near(seat, key) }) {
+    every seat in 1..=automatic.finger_count { @is_near(seat, key) or follower.leaves_alone(seat) }
+  }
+}
+
 // A named finger, or a seat among the automatic ones.
 type AnyFinger = named(named.FingerId) | seat(Int)
 

@@ -83,6 +83,20 @@ test "busy work at either end of the map doesn't take the fingers of six slow sw
   }
 }
 
+// Leaves that were filled in order have 64 entries, so some of these moves cross into another.
+test "a move of up to 20 entries takes its finger along, and a longer one takes the oldest" {
+  var parked = counting(8000)
+  for n in 1..=6 { _ = parked.seek(1000 * n) }
+  for start in 7000..7064 {
+    for step in [-21, -20, 20, 21] {
+      var map = copy parked
+      _ = map.seek(start)
+      _ = map.seek(start + step)
+      expect (map.peek(1001).comparisons <= 5) == (step.abs() == 20)
+    }
+  }
+}
+
 test "an eighth place takes the finger that has waited longest" {
   var map = counting(10_000)
   for n in [3, 1, 4, 7, 5, 2, 6, 3, 8] { _ = map.seek(1000 * n) }
