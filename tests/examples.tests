@@ -107,6 +107,23 @@ test "keys can be texts, and a value can be edited in place" {
   expect map.remove("fig", finger).value == [7]
 }
 
+test "a search takes a borrowed text or slice, such as a key that the map returned" {
+  var words = FingerMap<Text, Int>.new()
+  for word in "pear apple fig".words() { words.put(word, word.size) }
+  for word in "pear apple".words() {
+    expect words.peek(word).value == word.size and words.get(word).value == word.size
+    expect words.seek(word).is_found
+  }
+
+  expect words.remove(try words.key_at()).value == 5 and words.key_at() == "fig"
+
+  var paths = FingerMap<List<Int>, Int>.new()
+  route: List<Int> = [4, 2, 7]
+  paths.put(route[..2], 1)
+  expect paths.peek(route[..2]).value == 1 and paths.get(route[..2]).value == 1
+  expect paths.seek(route[..2]).is_found and paths.remove(try paths.key_at()).value == 1
+}
+
 test "a copy of a map has its own entries and fingers" {
   var map = tens(3)
   finger = map.add_finger("a")
