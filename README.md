@@ -23,7 +23,7 @@ fn main() {
 demo/main.stet is a longer program to start from.
 
 ## Calls
-A key can be an integer, a text, a tuple or any other ordered type that could be a Map's key. Where `finger?` is left out, a search picks an automatic finger, and the other calls use the one that moved last.
+A key can be an integer, a text, a tuple or any other ordered type that could be a Map's key. A search for a Text or a List also takes a Str or a slice, which it copies. Where `finger?` is left out, a search picks an automatic finger, and the other calls use the one that moved last.
 
 | Call | What it does |
 |-|-|

@@ -80,7 +80,7 @@ pub fn FingerMap.is_empty(self) -> Bool {
 }
 
 // Moves the finger to the first entry whose key is at least `key`, or to the end if there's none.
-pub fn FingerMap.seek(edit self, key: read K, finger: Finger? = none) -> Search {
+pub fn FingerMap.seek(edit self, key: K, finger: Finger? = none) -> Search {
   claim result.is_found == @keys().has(key)
   claim @key_on(finger) == @first_from(key)
   claim @kept_other_fingers(old self, finger, none), @kept_far_automatic(old self, key, none)
@@ -96,7 +96,7 @@ pub fn FingerMap.seek(edit self, key: read K, finger: Finger? = none) -> Search 
 // Seeks a key, and returns a copy of its value. To avoid the copy, use `seek` and `value_at`.
 pub inline fn FingerMap.get<K, V: Owned + Copy>(
   edit self,
-  key: read K,
+  key: K,
   finger: Finger? = none,
 ) -> Outcome<V> {
   claim identical(result.value, @lookup(key))
@@ -113,7 +113,7 @@ pub inline fn FingerMap.get<K, V: Owned + Copy>(
 }
 
 // Looks a key up without moving the finger, so it works on a map that can only be read.
-pub fn FingerMap.peek(self, key: read K, finger: Finger? = none) -> Outcome<read V> {
+pub fn FingerMap.peek(self, key: K, finger: Finger? = none) -> Outcome<read V> {
   from self
   claim identical(result.value, @lookup(key))
   claim @is_cheap(result.comparisons, key, finger)
@@ -151,7 +151,7 @@ pub fn FingerMap.put(
 
 // Removes a key, and returns its value. Whether or not the key was there, the finger ends on the
 // next greater entry, or at the end. So does every finger that was on the removed entry.
-pub fn FingerMap.remove(edit self, key: read K, finger: Finger? = none) -> ignorable Outcome<V> {
+pub fn FingerMap.remove(edit self, key: K, finger: Finger? = none) -> ignorable Outcome<V> {
   claim identical(result.value, (old self).lookup(key)), @lookup(key) is none
   claim @kept_other_entries(old self, key)
   claim @keys().size == (old self).keys().size - Int(result.value is not none)
