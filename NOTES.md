@@ -1,6 +1,14 @@
 # Notes
 
 ## Open questions about the spec
+- **Should a finger from another map be refused?** Taken as no. Two maps' first fingers are equal,
+  so a merge that mixes them up, as in `b.remove_at(finger_of_a)`, removes the wrong entry with no
+  warning. So can a finger that was made after the copy that an undo restores. To refuse them, each
+  map or finger would need a unique id, from the caller or from `Random`, which importers would have
+  to grant.
+- **Should a busy sweep with long strides keep to one automatic finger?** Taken as no. Each stride
+  of over 20 entries may be a new place, so seven in a row take all seven fingers. A higher limit
+  would make places that are closer than it share one.
 - **What is one comparison?** Taken as one `<` or one `==` between two keys. A search has to find
   its place and then ask whether the key there is the one it wants, so the shortest usually costs 3.
 - **Where does a search for a missing key leave its finger?** On the next greater entry, or at the

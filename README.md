@@ -41,7 +41,7 @@ A key can be an integer, a text, a tuple or any other ordered type that could be
 | `entries()`, `entries_from(finger?)` | Go through `(key, value)` pairs in ascending order. |
 | `size()`, `is_empty()` | Count the entries. |
 
-A finger stays on its entry whatever happens around it. If the entry is removed, the finger moves to the next one, or to the end. Using a dropped finger panics. Nothing ties a finger to one map, so use it only with the map that made it, or a later copy of that.
+A finger stays on its entry whatever happens around it. If the entry is removed, the finger moves to the next one, or to the end. Using a dropped finger panics. Nothing ties a finger to one map, so use it only with the map that made it, or a later copy of that. Any other map may take it for one of its own, with no warning.
 
 ## Costs
 A comparison is one `<` or `==` between two keys. A search, insertion or removal that passes d entries makes at most:
