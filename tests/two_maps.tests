@@ -141,3 +141,77 @@ test "one map merges into another, with a finger in each" {
     == List.filled_by(6, n => (n + 1, 10 * (n + 1)))
   expect merge.b.key_at(merge.right) == 5
 }
+
+// Which of three maps, or of three names. With so few, steps often meet.
+type Choice = first | second | third
+
+type Step = add(Choice, Choice) | drop(Choice, Choice) | overwrite(Choice, Choice)
+
+// Each finger is put on a key of its own, which is its position among all that have been made.
+type Made { finger: Finger, name: Text }
+
+// A map, and the keys of the fingers that it holds and has dropped. A copy inherits both.
+type Version { map: FingerMap<Int, Int>, held: Map<Text, Int> = Map(), dropped: Set<Int> = Set() }
+
+fn Version.check(self, made: [Made]) {
+  for key, Made { finger, name } in made {
+    own = @held.get(name)
+    if own == key {
+      expect @map.finger_named(name) == finger and @map.has_finger(finger)
+    } else if own is none or @dropped.has(key) {
+      expect not @map.has_finger(finger)
+    }
+
+    // That leaves a finger that another map made under a name which this one uses. It may be taken,
+    // but only for the finger of that name.
+    if @map.has_finger(finger) { expect @map.key_at(finger) == own }
+  }
+}
+
+fn check_steps(names: [Text], steps: [Step]) {
+  var versions = List.filled(3, Version { map: map_of([]) }), made = List<Made>()
+  for step in steps {
+    match step {
+      :add(which, named) => {
+        edit version = versions[Int(which)]
+        name = names[Int(named)]
+        if version.held.has(name) { continue }
+        finger = version.map.add_finger(name)
+        expect made.all(other => other.name == name or other.finger != finger)
+        version.map.put(made.size, 0, finger)
+        version.held[name] = made.size
+        made.push(Made { finger, name })
+      }
+      :drop(which, named) => {
+        edit version = versions[Int(which)]
+        key = version.held.swap_remove(names[Int(named)]) else continue
+        version.map.drop_finger(made[key].finger)
+        version.dropped.add(key)
+      }
+      :overwrite(which, source) => versions[Int(which)] = copy versions[Int(source)]
+    }
+
+    for version in versions { version.check(made) }
+  }
+}
+
+test "no map or copy takes a finger for one with another name" (names: [Text; 3], steps: [Step]) {
+  check_steps(names, steps)
+}
+
+// These are what a careless summary of a name would confuse. The sizes span several hash blocks.
+test "names that differ only in one byte, or in their size, make unequal fingers" {
+  var names = Set<Text>()
+  for size in 0..140 {
+    names.extend(["a".repeat(size), "\0".repeat(size), " ".repeat(size)])
+    for at in 0..size { names.add("a".repeat(at) + "A" + "a".repeat(size - at - 1)) }
+  }
+
+  var fingers = Set<Finger>()
+  for name in names {
+    var map = map_of([])
+    fingers.add(map.add_finger(name))
+  }
+
+  expect fingers.size == names.size
+}
