@@ -41,7 +41,16 @@ A key can be an integer, a text, a tuple or any other ordered type that could be
 | `entries()`, `entries_from(finger?)` | Go through `(key, value)` pairs in ascending order. |
 | `size()`, `is_empty()` | Count the entries. |
 
-A finger stays on its entry whatever happens around it. If the entry is removed, the finger moves to the next one, or to the end. Using a dropped finger panics. Nothing ties a finger to one map, so use it only with the map that made it, or a later copy of that. Any other map may take it for one of its own, with no warning.
+A finger stays on its entry whatever happens around it. If the entry is removed, the finger moves to the next one, or to the end.
+
+## Fingers and several maps
+A finger works in the map that made it, and separately in every later copy, until you drop it there. From then on that map refuses it, even if you make another finger under its name.
+
+A map also refuses a finger from another map or copy, if it has no finger of that name. Fingers with different names are never equal, and are never taken for each other. `has_finger` returns false for a finger that's refused, and every other call that's given one panics before it changes anything.
+
+There are two limits:
+- **Use different names for the fingers of maps that are used together.** If two maps, or two copies of one, have each made a finger under the same name, either may refuse the other's finger, or take it for its own of that name. That includes a name that you use again after going back to an earlier copy.
+- Names are told apart by a fingerprint, which is 128 bits of their SHA-256, so that a search doesn't have to read the name. The chance that two given names share one is 1 in 2^128, which is too small ever to meet. Refusing a finger that the map has dropped doesn't depend on chance.
 
 ## Costs
 A comparison is one `<` or `==` between two keys. A search, insertion or removal that passes d entries makes at most:
@@ -107,8 +116,9 @@ The tests compare the map, and all of its fingers, with a sorted list, and check
 - The counts for the next entry, and the exact counts of some short searches that were worked by hand.
 - That a long jump takes the automatic finger that has gone unused longest.
 - That `finger_named` goes on finding a finger, that a dropped finger's name is free again, and that its handle never stands for a later finger.
+- That a map refuses other maps' fingers, in every call, and through any mix of making, dropping and copying. That includes names that are nearly alike.
 - That removed nodes and fingers are reused, and that a crowd of fingers on one entry stays cheap.
 - That the whole of the benchmark's load gives the answers that it did before the map was tuned.
 - That a program with its own key type can import the map, and pass `stet prove`.
 
-Indexes, overflow and dropped fingers are checked at run time.
+Indexes, overflow and the finger that you pass are checked at run time.

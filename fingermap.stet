@@ -36,7 +36,8 @@ pub type FingerMap<K: Key + Ordered + Copy + Owned, V: Owned> { tree: Tree<K, V>
 
 type Fingers { named: named.Fingers, automatic: automatic.Fingers }
 
-// A handle for a named finger. Use it only with the map that it came from, or a later copy of that.
+// A handle for a named finger. It works in the map that made it, and in later copies. Any other map
+// refuses it, unless that has a finger of the same name, which it may take this one for.
 pub type Finger { id: named.FingerId }
 
 Finger is Equal
@@ -185,7 +186,8 @@ pub fn FingerMap.finger_named(self, name: Str) -> Finger? {
   Finger { id: try @fingers.named.find(name) }
 }
 
-// Returns false once the finger has been dropped. Every other use of a dropped finger panics.
+// Returns false if the finger has been dropped, or the map refuses it as another's. Every other
+// call that's given such a finger panics, before it changes anything.
 pub fn FingerMap.has_finger(self, finger: Finger) -> Bool {
   claim result == @holds(finger)
 
@@ -458,7 +460,7 @@ spec fn FingerMap.kept_other_entries(self, before: FingerMap<K, V>, key: K) -> B
   }
 }
 
-// The finger hasn't been dropped.
+// The finger is one of this map's, and hasn't been dropped.
 inline spec fn FingerMap.holds(self, finger: Finger?) -> Bool {
   if finger is some(held) { @fingers.named.position(held.id) is not none }
 }

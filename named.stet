@@ -7,13 +7,19 @@
 
 part proofs/named
 
+import arrays
+import sha256
 import ./level { NodeId, Place }
 import ./tree { Shift }
 
 type MarkId = distinct u32
 
-// A mark may be used again, but a serial number never is.
-pub type FingerId { mark: MarkId, serial: Size } where serial > 0
+// It stands in for a name, so that an id is a plain value that's quick to check.
+type Fingerprint = [u8; 16]
+
+// A mark may be used again, but a serial number never is. Other maps and copies give out the same
+// marks and serial numbers, so it takes the name's fingerprint to tell their fingers from these.
+pub type FingerId { mark: MarkId, serial: Size, fingerprint: Fingerprint } where serial > 0
 
 FingerId is Equal
 
@@ -22,6 +28,7 @@ type Mark {
   place: Place,
   // This is 0 unless the mark is a finger's.
   serial: Size = 0,
+  fingerprint: Fingerprint = [0; 16],
   crowd: MarkId? = none,
   // Its neighbors among its crowd's members, or else in its leaf's chain.
   previous: MarkId? = none,
@@ -51,7 +58,9 @@ pub fn Fingers.new() -> Fingers {
 }
 
 pub fn Fingers.has(self, finger: FingerId) -> Bool {
-  @marks.get(u32(finger.mark)) is some(mark) and mark.serial == finger.serial
+  @marks.get(u32(finger.mark)) is some(mark)
+    and mark.serial == finger.serial
+    and mark.fingerprint == finger.fingerprint
 }
 
 pub fn Fingers.find(self, name: Str) -> FingerId? { @by_name.get(name) }
@@ -75,8 +84,10 @@ internal fn Fingers.add(edit self, name: Str, place: Place) -> FingerId? {
 
   if @by_name.has(name) { return none }
   @last_serial += 1
-  finger = FingerId { mark: @add_mark(place, @last_serial), serial: @last_serial }
-  @names[u32(finger.mark)] = name
+  id = @add_mark(place, @last_serial)
+  finger = FingerId { mark: id, serial: @last_serial, fingerprint: fingerprint_of(name) }
+  @mark(id).fingerprint = finger.fingerprint
+  @names[u32(id)] = name
   @by_name[name] = finger
   finger
 }
@@ -161,6 +172,7 @@ fn Fingers.follow_to_other_leaf(edit self, shift: Shift) {
         was = (old self).mark(other)
         now = @mark(other)
         now.serial == was.serial
+          and now.fingerprint == was.fingerprint
           and now.crowd == was.crowd
           and if (old self).is_passed(other, rest, shift.from.node) {
             shift.sends(was.place, now.place)
@@ -180,6 +192,12 @@ fn Fingers.follow_to_other_leaf(edit self, shift: Shift) {
     rest = next
     if place.index >= shift.from.index { @move_mark(id, shift.apply(place)) }
   }
+}
+
+// Half of the name's SHA-256. With a shorter or weaker hash, names could be picked to collide.
+fn fingerprint_of(name: Str) -> Fingerprint {
+  digest = sha256.sha256(name)
+  arrays.filled_by(at => digest[at])
 }
 
 fn Fingers.mark(self, id: MarkId) -> edit Mark { @marks[u32(id)] }
@@ -374,7 +392,7 @@ pub spec fn Fingers.position(self, finger: FingerId) -> Place? {
   opaque
 
   mark = try @marks.get(u32(finger.mark))
-  if mark.serial == finger.serial {
+  if mark.serial == finger.serial and mark.fingerprint == finger.fingerprint {
     @marks.get(u32(mark.crowd else finger.mark))?.place
   } else {
     none
@@ -416,6 +434,7 @@ pub spec fn Fingers.is_valid(self) -> Bool {
     and every name, finger in @by_name {
       @has_mark(finger.mark)
         and @mark(finger.mark).serial == finger.serial
+        and @mark(finger.mark).fingerprint == finger.fingerprint
         and @names[u32(finger.mark)] == name
     }
 }

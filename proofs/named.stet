@@ -48,7 +48,10 @@ inline spec fn Mark.shares_list(self, other: Mark) -> Bool {
 }
 
 inline spec fn Mark.is_like(self, other: Mark) -> Bool {
-  @place == other.place and @serial == other.serial and @crowd == other.crowd
+  @place == other.place
+    and @serial == other.serial
+    and @fingerprint == other.fingerprint
+    and @crowd == other.crowd
 }
 
 // Neighbors point at each other, and a list skips none of the marks that belong in it.
@@ -147,6 +150,7 @@ spec fn Fingers.kept_marks(self, before: Fingers, id: MarkId) -> Bool {
     and every other: MarkId {
       if @has_mark(other) {
         @mark(other).serial == before.mark(other).serial
+          and @mark(other).fingerprint == before.mark(other).fingerprint
           and (other == id or @mark(other).is_like(before.mark(other)))
       }
     }

@@ -215,3 +215,12 @@ test "names that differ only in one byte, or in their size, make unequal fingers
 
   expect fingers.size == names.size
 }
+
+const made_at_build_time = Merge.new() catch _ { panic("the names are new") }
+
+fn twice<T: Plain>(value: T) -> [T; 2] { [value; 2] }
+
+test "a finger is a plain value, and one that's a constant works in its own map alone" {
+  Merge { a, left, b, .. } = made_at_build_time
+  expect twice(left).all(finger => a.key_at(finger) == 5 and not b.has_finger(finger))
+}
