@@ -102,6 +102,7 @@ These hold for maps from Int to Int, of any size and after any calls. The calls 
 - If an automatic finger is within 20 entries of the key, then none that's further away is moved.
 - `advance` and `retreat` move by one entry, and return false only if there's nowhere to go. The `move_to` calls land where they say. None of those moves another finger.
 - `add_finger` fails only if the name is in use. Its finger is on the first entry, and isn't one that you already hold. A dropped finger is gone, and no other is.
+- A finger carries the fingerprint of the name that it was made under. A map only has it if it's what that map holds under a name with the same fingerprint, and two fingers are only equal if their fingerprints are. That different names get different fingerprints is left to SHA-256, and is only tested.
 
 **Comparisons**
 - The count that a search, insertion or removal reports is within the limits under Costs, for every shape of tree, start and distance. That holds even with the logarithm rounded down.

@@ -177,12 +177,15 @@ pub fn FingerMap.add_finger(edit self, name: Str) -> Finger fails NameTaken {
     @key_on(result) == @keys().first() and @only_moved(old self, result)
   }
 
+  claim if succeeds { result.id.fits(name) }
   claim if fails { @only_moved(old self, none) }
 
   Finger { id: @fingers.named.add(name, tree.first) else fail NameTaken { name } }
 }
 
 pub fn FingerMap.finger_named(self, name: Str) -> Finger? {
+  claim if result is some(finger) { @holds(finger) and finger.id.fits(name) }
+
   Finger { id: try @fingers.named.find(name) }
 }
 
@@ -190,6 +193,13 @@ pub fn FingerMap.finger_named(self, name: Str) -> Finger? {
 // call that's given such a finger panics, before it changes anything.
 pub fn FingerMap.has_finger(self, finger: Finger) -> Bool {
   claim result == @holds(finger)
+
+  // The map only takes a finger for one that it has under a name with the same fingerprint.
+  claim if result {
+    any name: Text {
+      @fingers.named.find(name) == finger.id and finger.id.fits(name)
+    }
+  }
 
   @fingers.named.has(finger.id)
 }

@@ -15,7 +15,7 @@ import ./tree { Shift }
 type MarkId = distinct u32
 
 // It stands in for a name, so that an id is a plain value that's quick to check.
-type Fingerprint = [u8; 16]
+pub type Fingerprint = [u8; 16]
 
 // A mark may be used again, but a serial number never is. Other maps and copies give out the same
 // marks and serial numbers, so it takes the name's fingerprint to tell their fingers from these.
@@ -79,7 +79,7 @@ internal fn Fingers.add(edit self, name: Str, place: Place) -> FingerId? {
   claim @is_valid()
   claim (result is none) == ((old self).find(name) is not none)
   claim if result is some(added) { @find(name) == added and @position(added) == place }
-  claim if result is some(added) { (old self).position(added) is none }
+  claim if result is some(added) { (old self).position(added) is none and added.fits(name) }
   claim @kept_others(old self, result)
 
   if @by_name.has(name) { return none }
@@ -195,7 +195,7 @@ fn Fingers.follow_to_other_leaf(edit self, shift: Shift) {
 }
 
 // Half of the name's SHA-256. With a shorter or weaker hash, names could be picked to collide.
-fn fingerprint_of(name: Str) -> Fingerprint {
+pub fn fingerprint_of(name: Str) -> Fingerprint {
   digest = sha256.sha256(name)
   arrays.filled_by(at => digest[at])
 }
@@ -417,6 +417,9 @@ pub spec fn Fingers.followed(self, before: Fingers, shift: Shift) -> Bool {
   }
 }
 
+// The id is that of a finger with this name, or with one that has the same fingerprint.
+pub spec fn FingerId.fits(self, name: Str) -> Bool { @fingerprint == fingerprint_of(name) }
+
 // Each finger can be reached from its leaf, and names and fingers point at each other.
 pub spec fn Fingers.is_valid(self) -> Bool {
   opaque
@@ -436,5 +439,6 @@ pub spec fn Fingers.is_valid(self) -> Bool {
         and @mark(finger.mark).serial == finger.serial
         and @mark(finger.mark).fingerprint == finger.fingerprint
         and @names[u32(finger.mark)] == name
+        and finger.fits(name)
     }
 }

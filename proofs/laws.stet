@@ -40,6 +40,13 @@ fn _remove_under(
   map.key_at(holder)
 }
 
+// Whichever maps made two fingers, they're only equal if their names have the same fingerprint.
+fn _make_in_both(edit a: FingerMap<Int, Int>, edit b: FingerMap<Int, Int>, x: Str, y: Str) -> Bool {
+  claim if succeeds and result { named.fingerprint_of(x) == named.fingerprint_of(y) }
+
+  a.add_finger(x) == b.add_finger(y)
+}
+
 // A finger reads the value of its own key.
 fn _read_at(map: FingerMap<Int, Int>, finger: Finger?) -> Int? {
   claim result == if map.key_on(finger) is some(key) { map.lookup(key) } else { none }
