@@ -103,6 +103,7 @@ These hold for maps from Int to Int, of any size and after any calls. The calls 
 - `advance` and `retreat` move by one entry, and return false only if there's nowhere to go. The `move_to` calls land where they say. None of those moves another finger.
 - `add_finger` fails only if the name is in use. Its finger is on the first entry, and isn't one that you already hold. A dropped finger is gone, and no other is.
 - A finger carries the fingerprint of the name that it was made under. A map only has it if it's what that map holds under a name with the same fingerprint, and two fingers are only equal if their fingerprints are. That different names get different fingerprints is left to SHA-256, and is only tested.
+- If `has_finger` is false for a finger, no other call that's given it returns. That goes for either finger of `move_to`.
 
 **Comparisons**
 - The count that a search, insertion or removal reports is within the limits under Costs, for every shape of tree, start and distance. That holds even with the logarithm rounded down.
@@ -122,4 +123,4 @@ The tests compare the map, and all of its fingers, with a sorted list, and check
 - That the whole of the benchmark's load gives the answers that it did before the map was tuned.
 - That a program with its own key type can import the map, and pass `stet prove`.
 
-Indexes, overflow and the finger that you pass are checked at run time.
+Indexes, overflow and the finger that you pass are checked at run time. Each call checks its fingers before it changes anything, but that order is neither proved nor tested, since a test can't see a map after its call has panicked.

@@ -82,6 +82,7 @@ pub fn FingerMap.is_empty(self) -> Bool {
 
 // Moves the finger to the first entry whose key is at least `key`, or to the end if there's none.
 pub fn FingerMap.seek(edit self, key: K, finger: Finger? = none) -> Search {
+  claim (old self).holds(finger)
   claim result.is_found == @keys().has(key)
   claim @key_on(finger) == @first_from(key)
   claim @kept_other_fingers(old self, finger, none), @kept_far_automatic(old self, key, none)
@@ -100,6 +101,7 @@ pub inline fn FingerMap.get<K, V: Owned + Copy>(
   key: K,
   finger: Finger? = none,
 ) -> Outcome<V> {
+  claim (old self).holds(finger)
   claim identical(result.value, @lookup(key))
   claim @key_on(finger) == @first_from(key)
   claim @kept_other_fingers(old self, finger, none), @kept_far_automatic(old self, key, none)
@@ -116,6 +118,7 @@ pub inline fn FingerMap.get<K, V: Owned + Copy>(
 // Looks a key up without moving the finger, so it works on a map that can only be read.
 pub fn FingerMap.peek(self, key: K, finger: Finger? = none) -> Outcome<read V> {
   from self
+  claim @holds(finger)
   claim identical(result.value, @lookup(key))
   claim @is_cheap(result.comparisons, key, finger)
   tested claim result.comparisons == comparisons_made()
@@ -132,6 +135,7 @@ pub fn FingerMap.put(
   take value: V,
   finger: Finger? = none,
 ) -> ignorable Outcome<V> {
+  claim (old self).holds(finger)
   claim identical(result.value, (old self).lookup(key)), identical(@lookup(key), some(value))
   claim @kept_other_entries(old self, key)
   claim @keys().size == (old self).keys().size + Int(result.value is none)
@@ -153,6 +157,7 @@ pub fn FingerMap.put(
 // Removes a key, and returns its value. Whether or not the key was there, the finger ends on the
 // next greater entry, or at the end. So does every finger that was on the removed entry.
 pub fn FingerMap.remove(edit self, key: K, finger: Finger? = none) -> ignorable Outcome<V> {
+  claim (old self).holds(finger)
   claim identical(result.value, (old self).lookup(key)), @lookup(key) is none
   claim @kept_other_entries(old self, key)
   claim @keys().size == (old self).keys().size - Int(result.value is not none)
@@ -206,6 +211,7 @@ pub fn FingerMap.has_finger(self, finger: Finger) -> Bool {
 
 // Forgets a finger, and frees its name.
 pub fn FingerMap.drop_finger(edit self, finger: Finger) {
+  claim (old self).holds(finger)
   claim not @holds(finger), @only_moved(old self, finger)
 
   @fingers.named.remove(finger.id)
@@ -214,6 +220,7 @@ pub fn FingerMap.drop_finger(edit self, finger: Finger) {
 // Returns the key of the finger's entry, or none at the end. Here and below, leaving the finger out
 // means the automatic one that moved last.
 pub fn FingerMap.key_at(self, finger: Finger? = none) -> read K? {
+  claim @holds(finger)
   claim result == @key_on(finger)
 
   @tree.key_at(@place_of(finger))
@@ -227,6 +234,7 @@ pub fn FingerMap.value_at(self, finger: Finger? = none) -> edit V? {
 // Moves a finger to the next entry, or from the last one to the end. Returns false if it was
 // already at the end.
 pub fn FingerMap.advance(edit self, finger: Finger) -> ignorable Bool {
+  claim (old self).holds(finger)
   claim result == ((old self).key_on(finger) is not none)
   claim @rank_on(finger) == (old self).rank_on(finger) + Int(result)
   claim @holds(finger), @only_moved(old self, finger)
@@ -239,6 +247,7 @@ pub fn FingerMap.advance(edit self, finger: Finger) -> ignorable Bool {
 
 // Moves a finger to the previous entry. Returns false, and leaves it alone, if there isn't one.
 pub fn FingerMap.retreat(edit self, finger: Finger) -> ignorable Bool {
+  claim (old self).holds(finger)
   claim result == ((old self).rank_on(finger) > 0)
   claim @rank_on(finger) == (old self).rank_on(finger) - Int(result)
   claim @holds(finger), @only_moved(old self, finger)
@@ -250,12 +259,14 @@ pub fn FingerMap.retreat(edit self, finger: Finger) -> ignorable Bool {
 }
 
 pub fn FingerMap.move_to_first(edit self, finger: Finger) {
+  claim (old self).holds(finger)
   claim @holds(finger), @key_on(finger) == @keys().first(), @only_moved(old self, finger)
 
   @fingers.named.move(finger.id, tree.first)
 }
 
 pub fn FingerMap.move_to_end(edit self, finger: Finger) {
+  claim (old self).holds(finger)
   claim @holds(finger), @key_on(finger) is none, @only_moved(old self, finger)
 
   @fingers.named.move(finger.id, @tree.last())
@@ -263,6 +274,7 @@ pub fn FingerMap.move_to_end(edit self, finger: Finger) {
 
 // Puts a finger where another one is.
 pub fn FingerMap.move_to(edit self, finger: Finger, other: Finger? = none) {
+  claim (old self).holds(finger), (old self).holds(other)
   claim @holds(finger), @key_on(finger) == (old self).key_on(other), @only_moved(old self, finger)
 
   @fingers.named.move(finger.id, @place_of(other))
@@ -270,6 +282,7 @@ pub fn FingerMap.move_to(edit self, finger: Finger, other: Finger? = none) {
 
 // Removes the finger's entry, as `remove` does, with no comparisons. At the end, it does nothing.
 pub fn FingerMap.remove_at(edit self, finger: Finger) -> ignorable Outcome<V> {
+  claim (old self).holds(finger)
   claim if (old self).key_on(finger) is some(key) {
     identical(result.value, (old self).lookup(key))
       and @lookup(key) is none
@@ -298,6 +311,7 @@ pub fn FingerMap.entries(self) -> Entries<K, V> {
 
 // Goes through the finger's entry and those after it, without moving the finger.
 pub fn FingerMap.entries_from(self, finger: Finger? = none) -> Entries<K, V> {
+  claim @holds(finger)
   claim identical(result.tree, @tree), result.rank() == @rank_on(finger)
 
   Entries { tree: @tree, place: @place_of(finger) }
@@ -470,7 +484,8 @@ spec fn FingerMap.kept_other_entries(self, before: FingerMap<K, V>, key: K) -> B
   }
 }
 
-// The finger is one of this map's, and hasn't been dropped.
+// The finger is one of this map's, and hasn't been dropped. A call that claims this of the map that
+// it was given can't return otherwise.
 inline spec fn FingerMap.holds(self, finger: Finger?) -> Bool {
   if finger is some(held) { @fingers.named.position(held.id) is not none }
 }

@@ -49,6 +49,7 @@ fn _make_in_both(edit a: FingerMap<Int, Int>, edit b: FingerMap<Int, Int>, x: St
 
 // A finger reads the value of its own key.
 fn _read_at(map: FingerMap<Int, Int>, finger: Finger?) -> Int? {
+  claim map.holds(finger)
   claim result == if map.key_on(finger) is some(key) { map.lookup(key) } else { none }
 
   map.value_at(finger)
