@@ -113,7 +113,6 @@ proof fn Tree.row_is_kept(self, before: Tree<K, V>) {
   require @kept_row(before), before.has_valid_row()
   claim @kept_slots(before)
 
-  unfold @kept_row(before)
   prove @has_valid_row()
   prove every rank in 0..@size { identical(@value_of(rank), before.value_of(rank)) }
 }
