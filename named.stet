@@ -7,7 +7,6 @@
 
 part proofs/named
 
-import arrays
 import sha256
 import ./level { NodeId, Place }
 import ./tree { Shift }
@@ -197,7 +196,9 @@ fn Fingers.follow_to_other_leaf(edit self, shift: Shift) {
 // Half of the name's SHA-256. With a shorter or weaker hash, names could be picked to collide.
 pub fn fingerprint_of(name: Str) -> Fingerprint {
   digest = sha256.sha256(name)
-  arrays.filled_by(at => digest[at])
+  var fingerprint: Fingerprint = [0; 16]
+  for at in 0..fingerprint.size { fingerprint[at] = digest[at] }
+  fingerprint
 }
 
 fn Fingers.mark(self, id: MarkId) -> edit Mark { @marks[u32(id)] }
