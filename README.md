@@ -103,7 +103,7 @@ These hold for maps from Int to Int, of any size and after any calls. The calls 
 - `advance` and `retreat` move by one entry, and return false only if there's nowhere to go. The `move_to` calls land where they say. None of those moves another finger.
 - `add_finger` fails only if the name is in use. Its finger is on the first entry, and isn't one that you already hold. A dropped finger is gone, and no other is.
 - A finger carries the fingerprint of the name that it was made under. A map only has it if it's what that map holds under a name with the same fingerprint, and two fingers are only equal if their fingerprints are. That different names get different fingerprints is left to SHA-256, and is only tested.
-- If `has_finger` is false for a finger, no other call that's given it returns. That goes for either finger of `move_to`.
+- A call never returns if it's given a finger for which `has_finger` is false. That goes for either finger of `move_to`.
 
 **Comparisons**
 - The count that a search, insertion or removal reports is within the limits under Costs, for every shape of tree, start and distance. That holds even with the logarithm rounded down.
@@ -118,7 +118,7 @@ The tests compare the map, and all of its fingers, with a sorted list, and check
 - The counts for the next entry, and the exact counts of some short searches that were worked by hand.
 - That a long jump takes the automatic finger that has gone unused longest.
 - That `finger_named` goes on finding a finger, that a dropped finger's name is free again, and that its handle never stands for a later finger.
-- That a map refuses other maps' fingers, in every call, and through any mix of making, dropping and copying. That includes names that are nearly alike.
+- That a map refuses a finger that another made under a different name, in every call, and through any mix of making, dropping and copying. That includes names that are nearly alike.
 - That removed nodes and fingers are reused, and that a crowd of fingers on one entry stays cheap.
 - That the whole of the benchmark's load gives the answers that it did before the map was tuned.
 - That a program with its own key type can import the map, and pass `stet prove`.
