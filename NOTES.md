@@ -15,6 +15,9 @@ None.
 8. A map never mistakes the finger that I pass for one with another name. README.md gives the chance
    that it could, which has to stay too small ever to meet.
 9. My finger works in the map that made it, and in every later copy, until I drop it there.
+10. A cut or a merge never loses or doubles an entry. Between them, the two maps hold the same keys
+    and values as before.
+11. The count that a read, a cut or a merge gives me is complete, and within the limits in README.md.
 
 ## Other rules
 - A finger at the end stays at the end when a greater key is added. So does one that was made while
@@ -25,3 +28,8 @@ None.
   the caller, and no permission.
 - A call that's given a named finger doesn't move the automatic ones, unless it removes their entry.
 - The automatic fingers start at the end.
+- A cut with only a high key searches for that one, so that's the search that picks its automatic
+  finger. A cut with neither key, and a merge of an empty map, pick none.
+- A read makes all its comparisons when it's called, and refuses a finger then too, even if I never
+  go through the entries.
+- A merge treats the other map's automatic fingers as it does the named ones. It picks none of them.
