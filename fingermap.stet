@@ -9,7 +9,7 @@
 
 pub module
 
-part proofs/fingermap, proofs/laws
+part stretches, proofs/fingermap, proofs/laws
 
 import ./automatic
 import ./level { Place }

@@ -4,6 +4,8 @@ import random
 
 type Hand = first | second | third
 
+const hands_or_none: [Hand?; 4] = [none, some(Hand.first), some(Hand.second), some(Hand.third)]
+
 // A step with no hand uses the automatic fingers.
 type Step =
   | get(Int, Hand?)
@@ -17,6 +19,7 @@ type Step =
   | move_to_end(Hand)
   | move_to(Hand, Hand?)
   | make_again(Hand)
+  | read(Int?, Int?, Order, Hand?)
 
 type Model {
   keys: List<Int> = [],
@@ -34,6 +37,14 @@ fn seat(hand: Hand?) -> Int {
 fn Model.rank_of(self, key: Int) -> Int { @keys.find_where(other => other >= key) else @keys.size }
 
 fn Model.value_of(self, key: Int) -> Int? { @values[try @keys.find(key)] }
+
+fn Model.entries(self) -> List<(Int, Int)> {
+  List.filled_by(@keys.size, rank => (@keys[rank], @values[rank]))
+}
+
+fn is_inside(key: Int, low: Int?, high: Int?) -> Bool {
+  (low else key) <= key and (high is none or key < (high else key))
+}
 
 fn Model.put(edit self, key: Int, value: Int) {
   at = @rank_of(key)
@@ -120,10 +131,17 @@ fn Trial.take_step(edit self, step: Step) {
       @fingers[Int(hand)] = @map.add_finger(hand.name)
       @model.ranks[seat(hand)] = 0
     }
+    :read(low, high, order, hand) => {
+      stretch = @map.entries_between(low, high, order, @finger(hand))
+      @check_stretch_cost(stretch.comparisons, low, high, hand)
+      expected = @model.entries().filter(((key, _)) => is_inside(key, low, high))
+      expect stretch.map(((key, value)) => (copy key, copy value))
+        == if order is :ascending { expected } else { expected.reversed() }
+    }
   }
 
   expect @map.size() == @model.keys.size
-  for hand in [none, some(Hand.first), some(Hand.second), some(Hand.third)] {
+  for hand in hands_or_none {
     expect @map.key_at(@finger(hand)) == @model.keys.get(@model.ranks[seat(hand)])
     expect @map.value_at(@finger(hand)) == @model.values.get(@model.ranks[seat(hand)])
   }
@@ -152,12 +170,26 @@ fn Trial.check_automatic(edit self, has_picked: Bool) {
 // The model hasn't taken the step yet.
 fn Trial.check_outcome(self, outcome: Outcome<Int>, key: Int, hand: Hand?) {
   expect outcome.value == @model.value_of(key)
+  @check_cost(outcome.comparisons, key, hand, 0)
+}
+
+// The count is at most a search for the key, and `more`.
+fn Trial.check_cost(self, comparisons: Int, key: Int, hand: Hand?, more: Int) {
   if @map.tree.min_width < 16 { return }
   goal = @model.rank_of(key)
   starts: List<Int> = if hand is none { copy @model.automatic } else { [@model.ranks[seat(hand)]] }
   for start in starts {
-    expect outcome.comparisons
-      <= comparison_limit((goal - start).abs()) + if hand is none { 6 } else { 0 }
+    expect comparisons
+      <= comparison_limit((goal - start).abs()) + more + if hand is none { 6 } else { 0 }
+  }
+}
+
+fn Trial.check_stretch_cost(self, comparisons: Int, low: Int?, high: Int?, hand: Hand?) {
+  size = @model.keys.count(key => is_inside(key, low, high))
+  match (low, high) {
+    (some(key), some(_)) => @check_cost(comparisons, key, hand, comparison_limit(size))
+    (some(key), none) | (none, some(key)) => @check_cost(comparisons, key, hand, 0)
+    (none, none) => expect comparisons == 0
   }
 }
 
@@ -225,6 +257,30 @@ test "long runs that fill and empty the map give what the model does" {
 
     trial.check_everything()
     if goal == peak { expect tree.height(trial.map.tree) >= height }
+  }
+}
+
+// Its ends are inside the map or just beyond it. It's of any scale, and is sometimes back to front.
+fn Trial.random_stretch(self, edit rng: random.Rng) -> (Int?, Int?) {
+  low = rng.below((@model.keys.last() else 0).abs() + 20) - 10
+  high = low + rng.below(2 << rng.below(14)) * if rng.below(10) == 0 { -1 } else { 1 }
+  (if rng.below(12) == 0 { none } else { low }, if rng.below(12) == 0 { none } else { high })
+}
+
+test "stretches of any length give what the model does" {
+  set_time_limit(120s)
+  (min_width, size) = each((2, 500), (min_node_width, 6000))
+  var trial = Trial(min_width), rng = random.new(each(1, 2))
+  for n in 0..size { trial.take_step(:put(3 * n, :third)) }
+  for _ in 0..150 {
+    hand = hands_or_none[rng.below(4)]
+    (low, high) = trial.random_stretch(edit rng)
+    trial.take_step(:read(low, high, Order.all[rng.below(2)], hand))
+    for _ in 0..3 {
+      trial.take_step(:get(rng.below(3 * size), hands_or_none[rng.below(4)]))
+    }
+
+    trial.check_everything()
   }
 }
 

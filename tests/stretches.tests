@@ -1,0 +1,109 @@
+// Reading, cutting and merging, as a user sees them. fingermap.tests compares them with a model.
+
+import fingermap { Finger, FingerMap, Order }
+import sim
+import tasks
+
+type Ints = FingerMap<Int, Int>
+
+// Each value is ten times its key. They're put by name, so the automatic fingers are at the end.
+fn map_of(keys: [Int]) -> Ints {
+  var map = Ints.new()
+  loader = map.add_finger("loader")
+  for key in keys { map.put(key, 10 * key, loader) }
+  map.drop_finger(loader)
+  map
+}
+
+fn finger_on(edit map: Ints, name: Str, key: Int) -> Finger {
+  finger = map.add_finger(name)
+  _ = map.seek(key, finger)
+  finger
+}
+
+// The keys of the fingers with these names, with 0 for the end.
+fn keys_on(map: Ints, names: [Str]) -> List<Int> {
+  names.map(name => map.key_at(map.finger_named(name) else panic("no {name}")) else 0)
+}
+
+type Timeline { map: Ints, editor: Finger }
+
+fn Timeline.new() -> Timeline {
+  var map = map_of([10, 20, 30, 40, 50, 60])
+  editor = finger_on(edit map, "editor", 10)
+  for (name, key) in [("playhead", 30), ("mark", 50), ("tail", 99)] {
+    _ = finger_on(edit map, name, key)
+  }
+
+  Timeline { map, editor }
+}
+
+const all_four: [Str; 4] = ["editor", "playhead", "mark", "tail"]
+
+fn Timeline.read(self, low: Int?, high: Int?, order: Order = :ascending) -> List<Int> {
+  @map.entries_between(low, high, order, @editor).map(((key, value)) => {
+    expect value == 10 * key
+    copy key
+  })
+}
+
+test "a read goes through a stretch either way, and moves no finger" {
+  timeline = Timeline()
+  expect timeline.read(20, 50) == [20, 30, 40]
+  expect timeline.read(20, 50, :descending) == [40, 30, 20]
+  expect timeline.read(25, none) == [30, 40, 50, 60]
+  expect timeline.read(none, 30, :descending) == [20, 10]
+  for (low, high) in [(30, 30), (31, 39), (50, 20)] {
+    expect timeline.read(low, high, each(Order.all)) == []
+  }
+
+  expect keys_on(timeline.map, all_four) == [10, 30, 50, 0]
+}
+
+test "the counts of short reads are exact" {
+  Timeline { map, editor } = Timeline()
+  expect map.entries_between(finger: editor).comparisons == 0
+
+  // 10 < 20, 20 < 20 and 20 == 20.
+  expect map.entries_between(low: 20, finger: editor).comparisons == 3
+  expect map.entries_between(high: 20, finger: editor).comparisons == 3
+
+  // The same, and then 20 < 10.
+  expect map.entries_between(20, 10, finger: editor).comparisons == 4
+
+  // The same, and then 20 < 30 for the two keys, 20 < 30 for the entry, and 30 < 30.
+  expect map.entries_between(20, 30, finger: editor).comparisons == 6
+}
+
+test "a stretch of Text keys can be given by borrowed ones" {
+  var map = FingerMap<Text, Int>.new()
+  for at, word in ["pear", "apple", "fig"] { map.put(word, at) }
+  (low, high) = "b-g".cut('-')
+  expect map.entries_between(low, high).map(((key, _)) => copy key) == ["fig"]
+}
+
+type Call = read
+
+// Gives a finger to a call that has nothing to do, and returns true if that panics.
+fn refuses(map: Ints, call: Call, key: Int?, finger: Finger) -> Bool {
+  tasks.isolated(() => {
+    match call {
+      :read => _ = map.entries_between(key, key, finger: finger)
+    }
+
+    false
+  }) catch _ {
+    true
+  }
+}
+
+test "a dropped finger panics, even if there's nothing to do" {
+  sim.allow_panics(1)
+  call = each(Call.all)
+  key = each(some(30), none)
+  var map = Timeline().map
+  editor = try map.finger_named("editor")
+  expect not refuses(map, call, key, editor)
+  map.drop_finger(editor)
+  expect refuses(map, call, key, editor)
+}
