@@ -15,7 +15,7 @@ import ./automatic
 import ./level { Place }
 import ./named
 import ./search { distance, log2 }
-import ./tree { Followers, Shift, Tree }
+import ./tree { Followers, Removed, Shift, Tree }
 import ./wanted { Counted, comparisons_made }
 
 // Nodes have 32 to 128 slots. The limits on comparisons depend on this number.
@@ -416,7 +416,7 @@ inline fn FingerMap.remove_entry(edit self, place: Place) -> V {
   claim @tree.removed(old @tree, at), identical((old @tree).value_of(at), some(result))
   claim (old self).slid_to(@tree, @fingers, at + 1, -1)
 
-  value = @tree.remove(place, edit @fingers)
+  Removed { value, .. } = take @tree.remove(place, edit @fingers)
   proof fingers_slide(@tree, @fingers, old self, at + 1, -1)
   value
 }

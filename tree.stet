@@ -118,6 +118,17 @@ internal inline fn Tree.steps_between(self, low: Place, high: Place, limit: Int)
   min(leaf.keys.size - low.index + high.index, limit)
 }
 
+// Counts all the steps from one place to a later one, a leaf at a time.
+internal fn Tree.count_between(self, low: Place, high: Place) -> Int {
+  var id = low.node, count = high.index - low.index
+  while id != high.node {
+    count += @leaves.at(id).keys.size
+    id = @leaves.at(id).next else panic("the later place is in a later leaf")
+  }
+
+  count
+}
+
 // Returns none for the end.
 pub fn Tree.key_at(self, place: Place) -> read K? { @leaves.key_at(place) }
 
@@ -319,31 +330,64 @@ fn Tree.add_root(edit self, old_root: NodeId, height: Int) -> Place {
   place
 }
 
-// Removes the entry at `place`, and returns its value. The shifts leave that place on the next
-// entry.
-internal inline fn Tree.remove(edit self, place: Place, edit followers: any Followers) -> V {
+// Moves `count` entries, starting at `from`, to just before `to` in another tree. Returns the place
+// that's just after them, or after where they were, in this tree and then in the other.
+internal inline fn Tree.move_entries(
+  edit self,
+  from: Place,
+  count: Int,
+  edit followers: any Followers,
+  edit other: Tree<K, V>,
+  to: Place,
+  edit other_followers: any Followers,
+) -> (Place, Place) {
+  var source = from, target = to
+  for _ in 0..count {
+    Removed { key, value, next } = take @remove(source, edit followers)
+    source = next
+    target = other.step(other.insert(target, key, value, edit other_followers), 1)
+  }
+
+  (source, target)
+}
+
+// What was in a slot, and the place of the slot that came after it.
+pub data Removed<K, V> { key: K, value: V, next: Place }
+
+// Removes the entry at `place`. The shifts leave that place on the next entry.
+internal inline fn Tree.remove(
+  edit self,
+  place: Place,
+  edit followers: any Followers,
+) -> Removed<K, V> {
   spec at = (old self).rank(place)
 
   proved require @is_valid(), @has_slot(place), followers.is_valid()
   claim @is_valid(), @min_width == old @min_width
-  claim @removed(old self, at), identical((old self).value_of(at), some(result))
+  claim @removed(old self, at), identical((old self).value_of(at), some(result.value))
+  claim identical((old self).keys()[at], result.key), @has_place(result.next, at)
   claim @slid(followers, old self, old followers, at + 1, -1)
 
-  value = @remove_slot(place)
+  (key, value) = take @remove_slot(place)
   followers.follow(Shift { from: Place { ..place, index: place.index + 1 }, to: place })
 
+  var next = place
   leaf = @leaves.at(place.node)
-  if place.index == leaf.keys.size and leaf.next is some(next) {
-    followers.follow(Shift { from: place, to: Place { node: next, index: 0 } })
+  if place.index == leaf.keys.size and leaf.next is some(node) {
+    next = Place { node, index: 0 }
+    followers.follow(Shift { from: place, to: next })
     @copy_last_key_up(place.node)
   }
 
   prove @slid(followers, old self, old followers, at + 1, -1)
-  if @leaves.at(place.node).width() < @min_width { @merge_leaf(place.node, edit followers) }
-  value
+  if @leaves.at(place.node).width() < @min_width {
+    next = @merge_leaf(place.node, next, edit followers)
+  }
+
+  Removed { key, value, next }
 }
 
-inline fn Tree.remove_slot(edit self, place: Place) -> V {
+inline fn Tree.remove_slot(edit self, place: Place) -> (K, V) {
   spec at = (old self).rank(place)
 
   proved require @is_valid(), @has_slot(place)
@@ -359,7 +403,8 @@ inline fn Tree.remove_slot(edit self, place: Place) -> V {
     @is_sound()
   }
 
-  claim @removed(old self, at), identical((old self).value_of(at), some(result))
+  claim @removed(old self, at), identical((old self).value_of(at), some(result.1))
+  claim identical((old self).keys()[at], result.0)
   claim if @leaves.at(place.node).next is some(next)
       and place.index == @leaves.at(place.node).keys.size {
     @has_slot(Place { node: next, index: 0 }) and @start(next) == at
@@ -378,11 +423,10 @@ inline fn Tree.remove_slot(edit self, place: Place) -> V {
   }
 
   edit leaf = @leaves.at(place.node)
-  leaf.keys.remove(place.index)
-  value = leaf.items.remove(place.index)
+  entry = (leaf.keys.remove(place.index), leaf.items.remove(place.index))
   @size -= 1
   @row = proof_only(@row.without_key((old self).start(place.node), at))
-  value
+  entry
 }
 
 // Gives a leaf's new last key to each slot above it that had the old one.
@@ -412,23 +456,29 @@ fn Tree.copy_last_key_up(edit self, id: NodeId) {
   proof @row_is_kept(old self)
 }
 
-// Joins a leaf to a sibling. If that makes one that's too wide, it's split evenly again.
-fn Tree.merge_leaf(edit self, id: NodeId, edit followers: any Followers) {
+// Joins a leaf to a sibling. If that makes one that's too wide, it's split evenly again. Returns
+// where the slot at `place` ends up.
+fn Tree.merge_leaf(edit self, id: NodeId, place: Place, edit followers: any Followers) -> Place {
   proved require @has_valid_row(), @is_sound(), @has_fair_branches(), @has_fair_leaves_but(id)
   proved require @leaves.is_in_use(id), @leaves.at(id).slots() < @min_width, followers.is_valid()
   claim @is_valid(), @min_width == old @min_width
   claim @kept_entries(old self), @slid(followers, old self, old followers, 0, 0)
+  claim if (old self).has_slot(place) { @has_place(result, (old self).rank(place)) }
 
-  above = @leaves.at(id).place_above() else return
+  above = @leaves.at(id).place_above() else return place
   joined = @join_to_sibling(above)
   followers.follow(joined)
+  var moved = joined.apply(place)
   if @leaves.at(joined.to.node).width() > @max_width() {
-    followers.follow(@split_leaf(joined.to.node))
+    halved = @split_leaf(joined.to.node)
+    followers.follow(halved)
+    moved = halved.apply(moved)
   }
 
   spec merged = self
   @merge_branch_if_too_narrow(above.node, 1)
   proof @row_is_kept(merged)
+  moved
 }
 
 fn Tree.join_to_sibling(edit self, above: Place) -> Shift {

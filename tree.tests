@@ -101,7 +101,8 @@ fn Pair.insert(edit self, at: Int) {
 
 fn Pair.remove(edit self, at: Int) {
   place = @places.all[at]
-  expect @tree.remove(place, edit @places) == "v{@keys.remove(at)}"
+  Removed { key, value, next } = @tree.remove(place, edit @places)
+  expect key == @keys.remove(at) and value == "v{key}" and next == @places.all[at]
   expect @places.all[at] == @places.all[at + 1]
   @places.all.remove(at)
 }
@@ -205,4 +206,38 @@ test "a steady turnover of entries needs no more memory" {
 
   pair.check()
   expect pair.tree.size == 50 and pair.tree.leaves.all.size + pair.tree.branches.all.size <= 20
+}
+
+// Moves entries from one pair to another, and checks both.
+fn Pair.move_entries(edit self, from: Int, count: Int, edit other: Pair, to: Int) {
+  expect @tree.count_between(@places.all[from], @places.all[from + count]) == count
+  (source, target) = @tree.move_entries(
+    @places.all[from],
+    count,
+    edit @places,
+    edit other.tree,
+    other.places.all[to],
+    edit other.places,
+  )
+
+  expect @places.all[from..=from + count].all(place => place == source)
+  expect other.places.all[to] == target
+  other.keys.replace_range(to, to, copy @keys[from..from + count])
+  other.places.all.replace_range(to, to, copy checked_places(other.tree)[to..to + count])
+  @keys.remove_range(from, from + count)
+  @places.all.remove_range(from, from + count)
+  @check()
+  other.check()
+}
+
+test "runs of any length move between two trees, and every place follows" {
+  min_width = each(2, 8)
+  var rng = random.new(each(0..4))
+  var a = Pair { tree: Tree.new(min_width) }, b = Pair { tree: Tree.new(min_width) }
+  for _ in 0..300 { a.insert(rng.below(a.places.all.size)) }
+  for _ in 0..100 {
+    if rng.below(2) == 0 { swap(edit a, edit b) }
+    count = min(rng.below(2 << rng.below(9)), a.keys.size)
+    a.move_entries(rng.below(a.keys.size - count + 1), count, edit b, rng.below(b.keys.size + 1))
+  }
 }
