@@ -20,6 +20,7 @@ type Step =
   | move_to(Hand, Hand?)
   | make_again(Hand)
   | read(Int?, Int?, Order, Hand?)
+  | cut(Int?, Int?, Hand?)
 
 type Model {
   keys: List<Int> = [],
@@ -65,6 +66,18 @@ fn Model.remove(edit self, key: Int) {
   @values.remove(at)
   for edit rank in @ranks { rank -= Int(rank > at) }
   for edit rank in @automatic { rank -= Int(rank > at) }
+}
+
+// Takes on other entries. Each finger goes to its own key, or else the next, or else the end.
+fn Model.become(edit self, entries: [(Int, Int)]) {
+  was = replace(edit @keys, entries.map(entry => entry.0))
+  @values = entries.map(entry => entry.1)
+  for edit rank in @ranks { rank = rank_among(@keys, was.get(rank)) }
+  for edit rank in @automatic { rank = rank_among(@keys, was.get(rank)) }
+}
+
+fn rank_among(keys: [Int], key: Int?) -> Int {
+  if key is some(known) { keys.count(other => other < known) } else { keys.size }
 }
 
 type Trial { map: FingerMap<Int, Int>, fingers: List<Finger>, model: Model, serial: Int = 0 }
@@ -138,6 +151,17 @@ fn Trial.take_step(edit self, step: Step) {
       expect stretch.map(((key, value)) => (copy key, copy value))
         == if order is :ascending { expected } else { expected.reversed() }
     }
+    :cut(low, high, hand) => {
+      Cut { map, comparisons } = @map.cut(low, high, @finger(hand))
+      @check_stretch_cost(comparisons, low, high, hand)
+      var piece = Trial { map, fingers: [], model: Model {} }
+      piece.model.become(@model.entries().filter(((key, _)) => is_inside(key, low, high)))
+      piece.check_everything()
+      piece.check_automatic(false)
+      expect not @fingers.any(finger => piece.map.has_finger(finger))
+      @model.become(@model.entries().filter(((key, _)) => not is_inside(key, low, high)))
+      @model.ranks[seat(hand)] = if low is some(key) { @model.rank_of(key) } else { 0 }
+    }
   }
 
   expect @map.size() == @model.keys.size
@@ -146,7 +170,7 @@ fn Trial.take_step(edit self, step: Step) {
     expect @map.value_at(@finger(hand)) == @model.values.get(@model.ranks[seat(hand)])
   }
 
-  @check_automatic(step is :get(_, none) | :put(_, none) | :remove(_, none))
+  @check_automatic(step is :get(_, none) | :put(_, none) | :remove(_, none) | :cut(_, _, none))
 }
 
 // The map may pick any one of the seven for a search. The others have to be where the model is.
@@ -280,7 +304,9 @@ test "stretches of any length give what the model does" {
       trial.take_step(:get(rng.below(3 * size), hands_or_none[rng.below(4)]))
     }
 
-    trial.check_everything()
+    var shortened = copy trial
+    shortened.take_step(:cut(low, high, hand))
+    shortened.check_everything()
   }
 }
 

@@ -49,24 +49,59 @@ pub Stretch<K, V> is Iterator {
   }
 }
 
+// The entries that were cut, and what it cost to find them.
+pub data Cut<K: Key + Ordered + Copy + Owned, V: Owned> { map: FingerMap<K, V>, comparisons: Size }
+
+// Removes a stretch, and returns it as a new map. The finger ends on the first entry that's left at
+// or after the low key, or at the end. So does every finger that was in the stretch.
+pub fn FingerMap.cut(
+  edit self,
+  low: K? = none,
+  high: K? = none,
+  finger: Finger? = none,
+) -> ignorable Cut<K, V> {
+  tested claim result.comparisons == comparisons_made()
+
+  Ends { start, end, comparisons, first_search } = @find_ends(low, high, finger)
+  if first_search is some(landing) { @move(landing.follower, landing.place) }
+  var map = FingerMap<K, V>.new()
+  _ = @move_entries(start, end, edit map, tree.first)
+  Cut { map, comparisons }
+}
+
 // A stretch's first slot, and the one after its last.
-type Ends { start: Place, end: Place, comparisons: Size }
+type Ends { start: Place, end: Place, comparisons: Size, first_search: Landing? }
 
 fn FingerMap.find_ends(self, low: K?, high: K?, finger: Finger?) -> Ends {
   @check_finger(finger)
-  low_key = low else {
-    high_key = high else return Ends { start: tree.first, end: @tree.last(), comparisons: 0 }
-    Landing { place, comparisons, .. } = @locate(high_key, finger)
-    return Ends { start: tree.first, end: place, comparisons }
-  }
-
-  Landing { place, comparisons, .. } = @locate(low_key, finger)
-  high_key = high else return Ends { start: place, end: @tree.last(), comparisons }
+  var ends = Ends { start: tree.first, end: @tree.last(), comparisons: 0, first_search: none }
+  first_key = low else high else return ends
+  landing = @locate(first_key, finger)
+  ends.first_search = landing
+  ends.comparisons = landing.comparisons
+  if low is none { return Ends { ..ends, end: landing.place } }
+  ends.start = landing.place
+  high_key = high else return ends
 
   // Without the first comparison, the search could go a long way back for an empty stretch.
   var wanted = Counted.new(high_key, proof_only(@rank_of(high_key)))
-  end = if wanted.is_after(low_key) { search.from_place(@tree, place, edit wanted) } else { place }
-  Ends { start: place, end, comparisons: comparisons + wanted.comparisons }
+  is_empty = not wanted.is_after(first_key)
+  ends.end = if is_empty { ends.start } else { search.from_place(@tree, ends.start, edit wanted) }
+  ends.comparisons += wanted.comparisons
+  ends
+}
+
+// Moves the entries from `start` up to `end` to just before `to` in another map, where they have to
+// belong. Returns the new places of `end` and `to`.
+inline fn FingerMap.move_entries(
+  edit self,
+  start: Place,
+  end: Place,
+  edit other: FingerMap<K, V>,
+  to: Place,
+) -> (Place, Place) {
+  count = @tree.count_between(start, end)
+  @tree.move_entries(start, count, edit @fingers, edit other.tree, to, edit other.fingers)
 }
 
 // A search checks its own finger, but these calls may have nothing to search for.

@@ -82,13 +82,48 @@ test "a stretch of Text keys can be given by borrowed ones" {
   expect map.entries_between(low, high).map(((key, _)) => copy key) == ["fig"]
 }
 
-type Call = read
+fn keys_of(map: Ints) -> List<Int> { map.entries().map(((key, _)) => copy key) }
+
+test "a cut returns a stretch as a new map, and the fingers stay behind" {
+  var timeline = Timeline()
+  piece = timeline.map.cut(20, 50, timeline.editor).map
+  expect keys_of(piece) == [20, 30, 40] and keys_of(timeline.map) == [10, 50, 60]
+  expect piece.key_at() is none
+  for name in all_four {
+    expect piece.finger_named(name) is none
+    expect not piece.has_finger(try timeline.map.finger_named(name))
+  }
+
+  expect keys_on(timeline.map, all_four) == [50, 50, 50, 0]
+}
+
+test "a cut of nothing moves its finger, and a cut of everything compares nothing" {
+  var timeline = Timeline()
+  expect timeline.map.cut(45, 20, timeline.editor).map.is_empty()
+  expect keys_on(timeline.map, all_four) == [50, 30, 50, 0]
+
+  whole = timeline.map.cut(finger: timeline.editor)
+  expect keys_of(whole.map) == [10, 20, 30, 40, 50, 60] and whole.comparisons == 0
+  expect timeline.map.is_empty() and keys_on(timeline.map, all_four) == [0, 0, 0, 0]
+}
+
+test "a cut with no low key leaves its finger on the first entry" {
+  var map = Timeline().map
+  finger: Finger? = if each(true, false) { map.finger_named("tail") } else { none }
+  (high, first) = each((5, 10), (25, 30))
+  map.cut(none, high, finger)
+  expect map.key_at(finger) == first
+}
+
+type Call = read | cut
 
 // Gives a finger to a call that has nothing to do, and returns true if that panics.
 fn refuses(map: Ints, call: Call, key: Int?, finger: Finger) -> Bool {
   tasks.isolated(() => {
+    var edited = copy map
     match call {
       :read => _ = map.entries_between(key, key, finger: finger)
+      :cut => _ = edited.cut(key, key, finger)
     }
 
     false
