@@ -21,6 +21,7 @@ type Step =
   | make_again(Hand)
   | read(Int?, Int?, Order, Hand?)
   | cut(Int?, Int?, Hand?)
+  | merge(List<Int>, Winner, Hand?)
 
 type Model {
   keys: List<Int> = [],
@@ -162,15 +163,84 @@ fn Trial.take_step(edit self, step: Step) {
       @model.become(@model.entries().filter(((key, _)) => not is_inside(key, low, high)))
       @model.ranks[seat(hand)] = if low is some(key) { @model.rank_of(key) } else { 0 }
     }
+    :merge(keys, winner, hand) => {
+      // The other map's fingers are spread over its entries.
+      var other = Trial { ..Trial(@map.tree.min_width), serial: -1_000_000 }
+      other.fill(keys)
+      for at, held in hands_or_none {
+        other.take_step(:get(keys.get(keys.size * at / 4) else 0, held))
+      }
+
+      @merge(edit other, winner, hand)
+    }
   }
 
+  has_searched = match step {
+    :get(_, none) | :put(_, none) | :remove(_, none) | :cut(_, _, none) => true
+    :merge(keys, _, none) => not keys.is_empty()
+    else => false
+  }
+
+  @check_fingers(has_searched)
+}
+
+// Loads an empty map, which leaves the first hand's finger on the last entry.
+fn Trial.fill(edit self, keys: [Int]) {
+  var ascending = keys.sorted()
+  ascending.dedup()
+  for at, key in ascending { @map.put(key, @serial + at + 1, @finger(:first)) }
+  @model.become(List.filled_by(ascending.size, at => (ascending[at], @serial + at + 1)))
+  @model.ranks[seat(:first)] = max(ascending.size - 1, 0)
+  @serial += ascending.size
+}
+
+fn Trial.merge(edit self, edit other: Trial, winner: Winner, hand: Hand?) {
+  merged = @map.merge(edit other.map, winner, @finger(hand))
+  lowest = other.model.keys.first() else {
+    expect merged == Merged { new_keys: 0, comparisons: 0 }
+    return
+  }
+
+  @check_cost(merged.comparisons, lowest, hand, limit_for_runs(@model.keys, other.model.keys))
+
+  // The sort is stable, so a key's winner comes first.
+  (own, incoming) = (@model.entries(), other.model.entries())
+  all = (if winner is :existing { own + incoming } else { incoming + own }).sorted_by(it => it.0)
+  var winners = List<(Int, Int)>(), losers = List<(Int, Int)>()
+  for entry in all {
+    if winners.last()?.0 == entry.0 { losers.push(entry) } else { winners.push(entry) }
+  }
+
+  expect merged.new_keys == winners.size - own.size
+  @model.become(winners)
+  @model.ranks[seat(hand)] = @model.rank_of(lowest)
+  other.model.become(losers)
+  other.check_fingers(false)
+  other.check_everything()
+}
+
+// What a merge may spend on its runs, from the lowest incoming key to the highest.
+fn limit_for_runs(own: [Int], incoming: [Int]) -> Int {
+  (in_own, in_incoming) = (Set.of(own), Set.of(incoming))
+  var keys = (own + incoming).sorted(), limit = 0
+  keys.dedup()
+  keys.retain(key => incoming[0] <= key <= incoming[incoming.size - 1])
+  for run in keys.chunks_by(key => (in_own.has(key), in_incoming.has(key))) {
+    is_shared = in_own.has(run[0]) and in_incoming.has(run[0])
+    limit += if is_shared { run.size * comparison_limit(1) } else { comparison_limit(run.size) }
+  }
+
+  limit
+}
+
+fn Trial.check_fingers(edit self, has_picked: Bool) {
   expect @map.size() == @model.keys.size
   for hand in hands_or_none {
     expect @map.key_at(@finger(hand)) == @model.keys.get(@model.ranks[seat(hand)])
     expect @map.value_at(@finger(hand)) == @model.values.get(@model.ranks[seat(hand)])
   }
 
-  @check_automatic(step is :get(_, none) | :put(_, none) | :remove(_, none) | :cut(_, _, none))
+  @check_automatic(has_picked)
 }
 
 // The map may pick any one of the seven for a search. The others have to be where the model is.
@@ -307,6 +377,35 @@ test "stretches of any length give what the model does" {
     var shortened = copy trial
     shortened.take_step(:cut(low, high, hand))
     shortened.check_everything()
+  }
+}
+
+// Runs of any scale are dealt to one map, to the other, or to both.
+test "merges of any shape give what the model does" {
+  set_time_limit(120s)
+  (min_width, size) = each((2, 600), (min_node_width, 6000))
+  scales = each(1, 3, 6, 9, 12)
+  var rng = random.new(scales)
+  for hand in hands_or_none {
+    var own = List<Int>(), incoming = List<Int>(), next = 0
+    while next < size {
+      (owner, length) = (rng.below(5), 1 + rng.below(1 << rng.below(scales)))
+      for key in next..min(next + length, size) {
+        if owner <= 2 { own.push(key) }
+        if owner >= 2 { incoming.push(key) }
+      }
+
+      next += length
+    }
+
+    var trial = Trial(min_width)
+    trial.fill(own)
+    for _ in 0..12 {
+      trial.take_step(:get(rng.below(size), hands_or_none[rng.below(4)]))
+    }
+
+    trial.take_step(:merge(incoming, Winner.all[rng.below(2)], hand))
+    trial.check_everything()
   }
 }
 

@@ -69,6 +69,86 @@ pub fn FingerMap.cut(
   Cut { map, comparisons }
 }
 
+// Whose value a merge keeps, where both maps have a key.
+pub type Winner = existing | incoming
+
+pub data Merged { new_keys: Size, comparisons: Size }
+
+// Moves another map's entries into this one. Where both have a key, the losing value is left in the
+// other map, and nothing else is. The finger ends on the lowest incoming key, if there is one.
+pub fn FingerMap.merge(
+  edit self,
+  edit other: FingerMap<K, V>,
+  winner: Winner,
+  finger: Finger? = none,
+) -> ignorable Merged {
+  tested claim result.comparisons == comparisons_made()
+
+  @check_finger(finger)
+  lowest = other.tree.key_at(tree.first) else return Merged { new_keys: 0, comparisons: 0 }
+  old_size = @size()
+  Landing { place, is_found, comparisons, follower } = @locate(lowest, finger)
+  var front = Front { here: place, there: tree.first, comparisons }
+  count = @take_run(edit other, edit front, is_found, winner)
+  @move(follower, @tree.step(front.here, -count))
+
+  // Each map in turn is searched for the other's next key, so a run costs one search.
+  while other.tree.key_at(front.there) is some(key) {
+    is_shared = @skip_run(key, edit front)
+    _ = @take_run(edit other, edit front, is_shared, winner)
+  }
+
+  Merged { new_keys: @size() - old_size, comparisons: front.comparisons }
+}
+
+// How far a merge has got: the first slot that it hasn't dealt with, in this map and in the other.
+type Front { here: Place, there: Place, comparisons: Size }
+
+// Passes the entries that are before the next incoming key. Returns whether this map has that key.
+inline fn FingerMap.skip_run(self, key: read K, edit front: Front) -> Bool {
+  var wanted = Counted.new(key, proof_only(@rank_of(key)))
+  front.here = search.from_place(@tree, front.here, edit wanted)
+  is_shared = @tree.key_at(front.here) is some(own) and wanted.matches(own)
+  front.comparisons += wanted.comparisons
+  is_shared
+}
+
+// Takes in a key that both maps have, or else all the incoming entries that are before this map's
+// next one. Returns how many entries that is.
+fn FingerMap.take_run(
+  edit self,
+  edit other: FingerMap<K, V>,
+  edit front: Front,
+  is_shared: Bool,
+  winner: Winner,
+) -> Int {
+  if is_shared {
+    if winner is :incoming { @swap_values(front.here, edit other, front.there) }
+    front.here = @tree.step(front.here, 1)
+    front.there = other.tree.step(front.there, 1)
+    return 1
+  }
+
+  var end = other.tree.last()
+  if @tree.key_at(front.here) is some(key) {
+    var wanted = Counted.new(key, proof_only(other.rank_of(key)))
+    end = search.from_place(other.tree, front.there, edit wanted)
+    front.comparisons += wanted.comparisons
+  }
+
+  old_size = @size()
+  (there, here) = other.move_entries(front.there, end, edit self, front.here)
+  front.here = here
+  front.there = there
+  @size() - old_size
+}
+
+inline fn FingerMap.swap_values(edit self, here: Place, edit other: FingerMap<K, V>, there: Place) {
+  edit own = @tree.value_at(here) else panic("an entry that has a key has a value")
+  edit incoming = other.tree.value_at(there) else panic("an entry that has a key has a value")
+  swap(edit own, edit incoming)
+}
+
 // A stretch's first slot, and the one after its last.
 type Ends { start: Place, end: Place, comparisons: Size, first_search: Landing? }
 

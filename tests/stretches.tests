@@ -1,6 +1,6 @@
 // Reading, cutting and merging, as a user sees them. fingermap.tests compares them with a model.
 
-import fingermap { Finger, FingerMap, Order }
+import fingermap { Finger, FingerMap, Merged, Order, Winner }
 import sim
 import tasks
 
@@ -84,9 +84,13 @@ test "a stretch of Text keys can be given by borrowed ones" {
 
 fn keys_of(map: Ints) -> List<Int> { map.entries().map(((key, _)) => copy key) }
 
-test "a cut returns a stretch as a new map, and the fingers stay behind" {
+fn pairs_of(map: Ints) -> List<(Int, Int)> {
+  map.entries().map(((key, value)) => (copy key, copy value))
+}
+
+test "a cut returns a stretch as a new map, which can be merged back" {
   var timeline = Timeline()
-  piece = timeline.map.cut(20, 50, timeline.editor).map
+  var piece = timeline.map.cut(20, 50, timeline.editor).map
   expect keys_of(piece) == [20, 30, 40] and keys_of(timeline.map) == [10, 50, 60]
   expect piece.key_at() is none
   for name in all_four {
@@ -95,6 +99,10 @@ test "a cut returns a stretch as a new map, and the fingers stay behind" {
   }
 
   expect keys_on(timeline.map, all_four) == [50, 50, 50, 0]
+
+  expect timeline.map.merge(edit piece, each(Winner.all), timeline.editor).new_keys == 3
+  expect piece.is_empty() and pairs_of(timeline.map) == pairs_of(Timeline().map)
+  expect keys_on(timeline.map, all_four) == [20, 50, 50, 0]
 }
 
 test "a cut of nothing moves its finger, and a cut of everything compares nothing" {
@@ -102,9 +110,12 @@ test "a cut of nothing moves its finger, and a cut of everything compares nothin
   expect timeline.map.cut(45, 20, timeline.editor).map.is_empty()
   expect keys_on(timeline.map, all_four) == [50, 30, 50, 0]
 
-  whole = timeline.map.cut(finger: timeline.editor)
+  var whole = timeline.map.cut(finger: timeline.editor)
   expect keys_of(whole.map) == [10, 20, 30, 40, 50, 60] and whole.comparisons == 0
   expect timeline.map.is_empty() and keys_on(timeline.map, all_four) == [0, 0, 0, 0]
+
+  timeline.map.merge(edit whole.map, each(Winner.all), timeline.editor)
+  expect keys_on(timeline.map, all_four) == [10, 0, 0, 0]
 }
 
 test "a cut with no low key leaves its finger on the first entry" {
@@ -115,15 +126,74 @@ test "a cut with no low key leaves its finger on the first entry" {
   expect map.key_at(finger) == first
 }
 
-type Call = read | cut
+test "a merge leaves the losing values in the other map, whose fingers stay there" {
+  (winner, won, lost) = each((Winner.incoming, (2, 4), (300, 600)), (:existing, (300, 600), (2, 4)))
+  var timeline = Timeline(), other = Ints.new()
+  for at, key in [5, 30, 35, 60, 70] { other.put(key, at + 1) }
+  for (name, key) in [("x", 5), ("y", 35), ("z", 70)] { _ = finger_on(edit other, name, key) }
+
+  expect timeline.map.merge(edit other, winner, timeline.editor).new_keys == 3
+  expect keys_of(timeline.map) == [5, 10, 20, 30, 35, 40, 50, 60, 70]
+  expect pairs_of(timeline.map).map(pair => pair.1) == [1, 100, 200, won.0, 3, 400, 500, won.1, 5]
+  expect keys_on(timeline.map, all_four) == [5, 30, 50, 0]
+  expect pairs_of(other) == [(30, lost.0), (60, lost.1)]
+  expect keys_on(other, ["x", "y", "z"]) == [30, 60, 0]
+}
+
+test "merging an empty map changes nothing" {
+  var timeline = Timeline(), empty = Ints.new()
+  _ = timeline.map.seek(40, timeline.editor)
+  merged = timeline.map.merge(edit empty, each(Winner.all), timeline.editor)
+  expect merged == Merged { new_keys: 0, comparisons: 0 }
+  expect keys_on(timeline.map, all_four) == [40, 30, 50, 0]
+}
+
+test "a million entries are cut, and merged back, in at most 65 comparisons each" {
+  set_time_limit(120s)
+  var map = map_of(List.filled_by(2_000_000, key => key))
+  finger = finger_on(edit map, "editor", 500_000)
+  var cut = map.cut(500_000, 1_500_000, finger)
+  expect cut.map.size() == 1_000_000 and map.size() == 1_000_000 and cut.comparisons <= 65
+  merged = map.merge(edit cut.map, :incoming, finger)
+  expect merged.new_keys == 1_000_000 and merged.comparisons <= 65 and cut.map.is_empty()
+  expect pairs_of(map) == List.filled_by(2_000_000, key => (key, 10 * key))
+}
+
+test "a merge takes one automatic finger, however many places it visits" {
+  var map = map_of(List.filled_by(100_000, n => 10 * n))
+  var other = map_of(List.filled_by(1000, n => 5 + 500 * n))
+  for key in [700_000, 800_000, 900_000] { _ = map.get(key) }
+  map.merge(edit other, :incoming)
+  expect map.key_at() == 5
+  for key in [700_010, 800_010, 900_010] { expect map.get(key).comparisons <= 5 }
+}
+
+unique type Take { number: Int }
+
+fn takes(keys: [Int], number: Int) -> FingerMap<Int, Take> {
+  var map = FingerMap<Int, Take>.new()
+  for key in keys { _ = map.put(key, Take { number }) }
+  map
+}
+
+test "values that can't be copied are read, cut and merged" {
+  var map = takes([1, 2, 3], 1), other = takes([2, 4], 2)
+  map.merge(edit other, :incoming)
+  cut = map.cut(2, 5)
+  expect cut.map.entries_between().map(((_, value)) => value.number) == [2, 1, 2]
+  expect map.size() == 1 and other.peek(2).value?.number == 1
+}
+
+type Call = read | cut | merge
 
 // Gives a finger to a call that has nothing to do, and returns true if that panics.
 fn refuses(map: Ints, call: Call, key: Int?, finger: Finger) -> Bool {
   tasks.isolated(() => {
-    var edited = copy map
+    var edited = copy map, empty = Ints.new()
     match call {
       :read => _ = map.entries_between(key, key, finger: finger)
       :cut => _ = edited.cut(key, key, finger)
+      :merge => _ = edited.merge(edit empty, :incoming, finger)
     }
 
     false
