@@ -115,7 +115,7 @@ inline fn FingerMap.skip_run(self, key: read K, edit front: Front) -> Bool {
 
 // Takes in a key that both maps have, or else all the incoming entries that are before this map's
 // next one. Returns how many entries that is.
-fn FingerMap.take_run(
+inline fn FingerMap.take_run(
   edit self,
   edit other: FingerMap<K, V>,
   edit front: Front,
@@ -129,11 +129,10 @@ fn FingerMap.take_run(
     return 1
   }
 
-  var end = other.tree.last()
-  if @tree.key_at(front.here) is some(key) {
-    var wanted = Counted.new(key, proof_only(other.rank_of(key)))
-    end = search.from_place(other.tree, front.there, edit wanted)
-    front.comparisons += wanted.comparisons
+  end = if @tree.key_at(front.here) is some(key) {
+    other.end_of_run(front.there, key, edit front.comparisons)
+  } else {
+    other.tree.last()
   }
 
   old_size = @size()
@@ -141,6 +140,19 @@ fn FingerMap.take_run(
   front.here = here
   front.there = there
   @size() - old_size
+}
+
+// Finds the first slot that isn't before a key, given that the one at `start` is.
+inline fn FingerMap.end_of_run(self, start: Place, key: read K, edit comparisons: Size) -> Place {
+  var wanted = Counted.new(key, proof_only(@rank_of(key))), end = @tree.step(start, 1)
+
+  // With a whole search for each run of one entry, a merge would be slower than a loop of `put`s.
+  if @tree.key_at(end) is some(second) and wanted.is_after(second) {
+    end = search.from_place(@tree, end, edit wanted)
+  }
+
+  comparisons += wanted.comparisons
+  end
 }
 
 inline fn FingerMap.swap_values(edit self, here: Place, edit other: FingerMap<K, V>, there: Place) {
