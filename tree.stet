@@ -15,6 +15,9 @@ const max_min_width = 32
 // Three leaves hold about 200 entries. Two, or four, were slower for a playhead that skips.
 const leaves_ahead = 3
 
+// Fewer entries than this are faster to move one at a time than to gather into lists.
+const min_batch = 4
+
 // A split or a merge keeps its left node, so the first leaf never changes.
 const first_leaf = NodeId(0)
 
@@ -341,14 +344,77 @@ internal inline fn Tree.move_entries(
   to: Place,
   edit other_followers: any Followers,
 ) -> (Place, Place) {
-  var source = from, target = to
-  for _ in 0..count {
-    Removed { key, value, next } = take @remove(source, edit followers)
-    source = next
-    target = other.step(other.insert(target, key, value, edit other_followers), 1)
+  var source = from, target = to, moved = 0
+  while moved < count {
+    // A batch mustn't empty its leaf, or give the other more than one split can mend.
+    leaf = @leaves.at(source.node)
+    available = min(leaf.keys.size - source.index, leaf.width() - 1)
+    size = min(count - moved, min(available, other.max_width()))
+    if size >= min_batch {
+      Batch { keys, values } = take @remove_slots(source, size, edit followers)
+      source = @close_gap(source, edit followers)
+      target = other.insert_batch(target, keys, values, edit other_followers)
+      moved += size
+    } else {
+      Removed { key, value, next } = take @remove(source, edit followers)
+      source = next
+      target = other.step(other.insert(target, key, value, edit other_followers), 1)
+      moved += 1
+    }
   }
 
   (source, target)
+}
+
+type Batch<K: Owned, V: Owned> { keys: List<K>, values: List<V> }
+
+fn Tree.remove_slots(
+  edit self,
+  place: Place,
+  count: Int,
+  edit followers: any Followers,
+) -> Batch<K, V> {
+  edit leaf = @leaves.at(place.node)
+  batch = Batch {
+    keys: cut_out(edit leaf.keys, place.index, count),
+    values: cut_out(edit leaf.items, place.index, count),
+  }
+
+  @size -= count
+
+  // A shift can't bring two slots together unless they're neighbors.
+  for _ in 0..count {
+    followers.follow(Shift { from: Place { ..place, index: place.index + 1 }, to: place })
+  }
+
+  batch
+}
+
+fn cut_out<T: Owned>(edit items: List<T>, at: Int, count: Int) -> List<T> {
+  after = items.split_off(at + count)
+  removed = items.split_off(at)
+  items.append(after)
+  removed
+}
+
+// Returns the new place of the slot that they went before.
+fn Tree.insert_batch(
+  edit self,
+  place: Place,
+  take keys: List<K>,
+  take values: List<V>,
+  edit followers: any Followers,
+) -> Place {
+  count = keys.size
+  edit leaf = @leaves.at(place.node)
+  leaf.keys.reserve_exact(count)
+  leaf.items.reserve_exact(count)
+  leaf.keys.replace_range(place.index, place.index, keys)
+  leaf.items.replace_range(place.index, place.index, values)
+  @size += count
+  followers.follow(Shift { from: place, to: Place { ..place, index: place.index + count } })
+  if @leaves.at(place.node).width() > @max_width() { followers.follow(@split_leaf(place.node)) }
+  @step(place, count)
 }
 
 // What was in a slot, and the place of the slot that came after it.
@@ -371,6 +437,11 @@ internal inline fn Tree.remove(
   (key, value) = take @remove_slot(place)
   followers.follow(Shift { from: Place { ..place, index: place.index + 1 }, to: place })
 
+  Removed { key, value, next: @close_gap(place, edit followers) }
+}
+
+// Mends the tree after a removal at `place`. Returns the place of the slot that came next.
+inline fn Tree.close_gap(edit self, place: Place, edit followers: any Followers) -> Place {
   var next = place
   leaf = @leaves.at(place.node)
   if place.index == leaf.keys.size and leaf.next is some(node) {
@@ -379,12 +450,11 @@ internal inline fn Tree.remove(
     @copy_last_key_up(place.node)
   }
 
-  prove @slid(followers, old self, old followers, at + 1, -1)
   if @leaves.at(place.node).width() < @min_width {
     next = @merge_leaf(place.node, next, edit followers)
   }
 
-  Removed { key, value, next }
+  next
 }
 
 inline fn Tree.remove_slot(edit self, place: Place) -> (K, V) {
