@@ -9,7 +9,7 @@
 
 pub module
 
-part stretches, proofs/fingermap, proofs/laws
+part stretches, proofs/fingermap, proofs/laws, proofs/stretches
 
 import ./automatic
 import ./level { Place }

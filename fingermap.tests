@@ -44,7 +44,7 @@ fn Model.entries(self) -> List<(Int, Int)> {
   List.filled_by(@keys.size, rank => (@keys[rank], @values[rank]))
 }
 
-fn is_inside(key: Int, low: Int?, high: Int?) -> Bool {
+fn is_between(key: Int, low: Int?, high: Int?) -> Bool {
   (low else key) <= key and (high is none or key < (high else key))
 }
 
@@ -148,7 +148,7 @@ fn Trial.take_step(edit self, step: Step) {
     :read(low, high, order, hand) => {
       stretch = @map.entries_between(low, high, order, @finger(hand))
       @check_stretch_cost(stretch.comparisons, low, high, hand)
-      expected = @model.entries().filter(((key, _)) => is_inside(key, low, high))
+      expected = @model.entries().filter(((key, _)) => is_between(key, low, high))
       expect stretch.map(((key, value)) => (copy key, copy value))
         == if order is :ascending { expected } else { expected.reversed() }
     }
@@ -156,11 +156,11 @@ fn Trial.take_step(edit self, step: Step) {
       Cut { map, comparisons } = @map.cut(low, high, @finger(hand))
       @check_stretch_cost(comparisons, low, high, hand)
       var piece = Trial { map, fingers: [], model: Model {} }
-      piece.model.become(@model.entries().filter(((key, _)) => is_inside(key, low, high)))
+      piece.model.become(@model.entries().filter(((key, _)) => is_between(key, low, high)))
       piece.check_everything()
       piece.check_automatic(false)
       expect not @fingers.any(finger => piece.map.has_finger(finger))
-      @model.become(@model.entries().filter(((key, _)) => not is_inside(key, low, high)))
+      @model.become(@model.entries().filter(((key, _)) => not is_between(key, low, high)))
       @model.ranks[seat(hand)] = if low is some(key) { @model.rank_of(key) } else { 0 }
     }
     :merge(keys, winner, hand) => {
@@ -201,7 +201,7 @@ fn Trial.merge(edit self, edit other: Trial, winner: Winner, hand: Hand?) {
     return
   }
 
-  @check_cost(merged.comparisons, lowest, hand, limit_for_runs(@model.keys, other.model.keys))
+  @check_cost(merged.comparisons, lowest, hand, limit_by_runs(@model.keys, other.model.keys))
 
   // The sort is stable, so a key's winner comes first.
   (own, incoming) = (@model.entries(), other.model.entries())
@@ -220,7 +220,7 @@ fn Trial.merge(edit self, edit other: Trial, winner: Winner, hand: Hand?) {
 }
 
 // What a merge may spend on its runs, from the lowest incoming key to the highest.
-fn limit_for_runs(own: [Int], incoming: [Int]) -> Int {
+fn limit_by_runs(own: [Int], incoming: [Int]) -> Int {
   (in_own, in_incoming) = (Set.of(own), Set.of(incoming))
   var keys = (own + incoming).sorted(), limit = 0
   keys.dedup()
@@ -279,7 +279,7 @@ fn Trial.check_cost(self, comparisons: Int, key: Int, hand: Hand?, more: Int) {
 }
 
 fn Trial.check_stretch_cost(self, comparisons: Int, low: Int?, high: Int?, hand: Hand?) {
-  size = @model.keys.count(key => is_inside(key, low, high))
+  size = @model.keys.count(key => is_between(key, low, high))
   match (low, high) {
     (some(key), some(_)) => @check_cost(comparisons, key, hand, comparison_limit(size))
     (some(key), none) | (none, some(key)) => @check_cost(comparisons, key, hand, 0)

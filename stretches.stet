@@ -16,6 +16,10 @@ pub fn FingerMap.entries_between(
   order: Order = :ascending,
   finger: Finger? = none,
 ) -> Stretch<K, V> {
+  claim @holds(finger)
+  claim identical(result.tree, @tree), result.order == order
+  claim every rank, key in @keys() { result.has_rank(rank) == is_inside(key, low, high) }
+  claim @is_cheap_stretch(result.comparisons, low, high, finger)
   tested claim result.comparisons == comparisons_made()
 
   Ends { start, end, comparisons, .. } = @find_ends(low, high, finger)
@@ -30,9 +34,24 @@ pub type Stretch<K: Copy + Owned, V: Owned> {
   order: Order,
   pub readonly comparisons: Size,
 }
+  claim @tree.has_valid_row(), @tree.has_slot(@start), @tree.has_slot(@end)
+  claim @low_rank() <= @high_rank()
 
 pub Stretch<K, V> is Iterator {
   fn next(edit self) -> (read K, read V)? {
+    spec was = old self
+    spec rank = if was.order is :ascending { was.low_rank() } else { was.high_rank() - 1 }
+
+    claim identical(@tree, was.tree), @order == was.order, @comparisons == was.comparisons
+    claim (result is none) == (was.low_rank() == was.high_rank())
+    claim @low_rank() == was.low_rank() + Int(result is not none and @order is :ascending)
+    claim @high_rank() == was.high_rank() - Int(result is not none and @order is :descending)
+    claim if result is some((key, value)) {
+      identical(@tree.keys().get(rank), some(key)) and identical(@tree.value_of(rank), some(value))
+    }
+
+    claim comparisons_made() == 0
+
     if @start == @end { return none }
     var place = @start
     match @order {
@@ -60,12 +79,32 @@ pub fn FingerMap.cut(
   high: K? = none,
   finger: Finger? = none,
 ) -> ignorable Cut<K, V> {
+  claim (old self).holds(finger)
+  claim every key: K {
+    @is_cut_from(old self, result.map, key, is_inside(key, low, high))
+  }
+
+  claim @keys().size + result.map.keys().size == (old self).keys().size
+  claim result.map.has_fresh_fingers()
+  claim @holds(finger),
+    @key_on(finger) == if low is some(key) { @first_from(key) } else { @keys().first() }
+  claim @carried_named(old self, finger)
+  claim if finger is none and (low else high) is some(key) {
+    @carried_six_automatic(old self) and @carried_far_automatic(old self, key)
+  } else {
+    @carried_automatic(old self)
+  }
+
+  claim (old self).is_cheap_stretch(result.comparisons, low, high, finger)
   tested claim result.comparisons == comparisons_made()
 
   Ends { start, end, comparisons, first_search } = @find_ends(low, high, finger)
   if first_search is some(landing) { @move(landing.follower, landing.place) }
   var map = FingerMap<K, V>.new()
+  spec (whole, blank) = (self, map)
   _ = @move_entries(start, end, edit map, tree.first)
+  proof whole.fingers_are_on_their_keys()
+  proof @cut_between(map, whole, blank, low, high)
   Cut { map, comparisons }
 }
 
@@ -82,6 +121,31 @@ pub fn FingerMap.merge(
   winner: Winner,
   finger: Finger? = none,
 ) -> ignorable Merged {
+  claim (old self).holds(finger)
+  claim every key: K {
+    identical(@both_values(other, key), (old self).merged_values(old other, key, winner))
+  }
+
+  claim @keys().size == (old self).keys().size + result.new_keys
+
+  // No entry is lost or doubled.
+  claim @keys().size + other.keys().size == (old self).keys().size + (old other).keys().size
+  claim every key: K {
+    (own, incoming) = (old self).both_values(old other, key)
+    identical(@both_values(other, key), (own, incoming))
+      or identical(@both_values(other, key), (incoming, own))
+  }
+
+  claim other.carried_named(old other, none), other.carried_automatic(old other)
+  claim if (old other).keys().first() is some(lowest) {
+    @key_on(finger) == lowest
+      and @kept_other_fingers(old self, finger, none)
+      and @kept_far_automatic(old self, lowest, none)
+  } else {
+    identical(self, old self) and identical(other, old other)
+  }
+
+  claim (old self).is_cheap_merge(result.comparisons, old other, finger)
   tested claim result.comparisons == comparisons_made()
 
   @check_finger(finger)
@@ -89,23 +153,78 @@ pub fn FingerMap.merge(
   old_size = @size()
   Landing { place, is_found, comparisons, follower } = @locate(lowest, finger)
   var front = Front { here: place, there: tree.first, comparisons }
-  count = @take_run(edit other, edit front, is_found, winner)
-  @move(follower, @tree.step(front.here, -count))
-
-  // Each map in turn is searched for the other's next key, so a run costs one search.
-  while other.tree.key_at(front.there) is some(key) {
-    is_shared = @skip_run(key, edit front)
-    _ = @take_run(edit other, edit front, is_shared, winner)
+  spec budget = comparisons + limit_for_runs(@keys()[@tree.rank(place)..], other.keys())
+  prove every key: K {
+    identical(@final_values(other, front, key, winner), @merged_values(other, key, winner))
+  } by {
+    other.rank_tells(key)
   }
 
+  prove identical(other.keys_from(front.there), other.keys())
+  prove @is_cheap_merge(budget, other, finger)
+  proof other.fingers_are_on_their_keys()
+  count = @take_run(edit other, edit front, is_found, winner)
+  proof other.carries_on(old other, old other, 0, if is_found { 0 } else { count })
+  spec begun = self
+  @move(follower, @tree.step(front.here, -count))
+  spec moved = self
+  @take_the_rest(edit other, edit front, winner, proof_only(old other))
+  proof @only_one_moves(moved, begun, old self, finger)
+  prove front.comparisons <= budget
   Merged { new_keys: @size() - old_size, comparisons: front.comparisons }
+}
+
+// Each map in turn is searched for the other's next key, so a run costs one search.
+inline fn FingerMap.take_the_rest(
+  edit self,
+  edit other: FingerMap<K, V>,
+  edit front: Front,
+  winner: Winner,
+  origin: ProofOnly<FingerMap<K, V>>,
+) {
+  proved require @is_behind(other, front)
+  proved require other.carried_named(origin, none), other.carried_automatic(origin)
+  claim @keys().size + other.keys().size == (old self).keys().size + (old other).keys().size
+  claim every key: K {
+    identical(@both_values(other, key), (old self).final_values(old other, old front, key, winner))
+  }
+
+  claim @kept_named(old self, none, none), @kept_automatic(old self, none)
+  claim other.carried_named(origin, none), other.carried_automatic(origin)
+  claim front.comparisons <= (old self).cost_from_behind(old other, old front)
+
+  while other.tree.key_at(front.there) is some(key) {
+    invariant @is_behind(other, front)
+    invariant @keys().size + other.keys().size == (old self).keys().size + (old other).keys().size
+    invariant every sought: K {
+      identical(
+        @final_values(other, front, sought, winner),
+        (old self).final_values(old other, old front, sought, winner),
+      )
+    }
+
+    invariant @kept_named(old self, none, none), @kept_automatic(old self, none)
+    invariant other.carried_named(origin, none), other.carried_automatic(origin)
+    invariant @cost_from_behind(other, front) <= (old self).cost_from_behind(old other, old front)
+
+    is_shared = @skip_run(other, key, edit front)
+    spec (before, from) = (other, other.tree.rank(front.there))
+    _ = @take_run(edit other, edit front, is_shared, winner)
+    proof other.carries_on(before, origin, from, before.keys().size - other.keys().size)
+  }
+
+  prove other.key_from(front.there) is none
 }
 
 // How far a merge has got: the first slot that it hasn't dealt with, in this map and in the other.
 type Front { here: Place, there: Place, comparisons: Size }
 
 // Passes the entries that are before the next incoming key. Returns whether this map has that key.
-inline fn FingerMap.skip_run(self, key: read K, edit front: Front) -> Bool {
+inline fn FingerMap.skip_run(self, other: FingerMap<K, V>, key: read K, edit front: Front) -> Bool {
+  proved require @is_behind(other, front), other.keys().get(other.tree.rank(front.there)) == key
+  claim @is_level(other, front, result), front.there == old front.there
+  claim @cost_from_level(other, front, result) <= @cost_from_behind(other, old front)
+
   var wanted = Counted.new(key, proof_only(@rank_of(key)))
   front.here = search.from_place(@tree, front.here, edit wanted)
   is_shared = @tree.key_at(front.here) is some(own) and wanted.matches(own)
@@ -122,10 +241,44 @@ inline fn FingerMap.take_run(
   is_shared: Bool,
   winner: Winner,
 ) -> Int {
+  spec at = (old self).tree.rank((old front).here)
+  spec from = (old other).tree.rank((old front).there)
+  spec added = if is_shared { 0 } else { result }
+
+  proved require @is_level(other, front, is_shared)
+  claim @is_behind(other, front), result >= 1, @tree.rank(front.here) == at + result
+  claim @keys().get(at) == (old other).keys().get(from)
+  claim @keys().size == (old self).keys().size + added,
+    other.keys().size == (old other).keys().size - added
+  claim every key: K {
+    identical(
+      @final_values(other, front, key, winner),
+      (old self).final_values(old other, old front, key, winner),
+    )
+  }
+
+  claim (old self).slid_to(@tree, @fingers, at, added),
+    @kept_named(old self, none, none),
+    @kept_automatic(old self, none)
+  claim other.closed_up(old other, from, added)
+  claim @cost_from_behind(other, front)
+    <= (old self).cost_from_level(old other, old front, is_shared)
+
+  proof @first_run(at, other, from)
   if is_shared {
     if winner is :incoming { @swap_values(front.here, edit other, front.there) }
     front.here = @tree.step(front.here, 1)
     front.there = other.tree.step(front.there, 1)
+    prove every key: K {
+      identical(
+        @final_values(other, front, key, winner),
+        (old self).final_values(old other, old front, key, winner),
+      )
+    } by {
+      (old self).rank_tells(key)
+      (old other).rank_tells(key)
+    }
+
     return 1
   }
 
@@ -139,11 +292,28 @@ inline fn FingerMap.take_run(
   (there, here) = other.move_entries(front.there, end, edit self, front.here)
   front.here = here
   front.there = there
+  spec end_rank = (old other).tree.rank(end)
+  prove every key: K {
+    identical(
+      @final_values(other, front, key, winner),
+      (old self).final_values(old other, old front, key, winner),
+    )
+  } by {
+    (old other).rank_tells(key)
+    prove other.key_from(there) == (old other).keys().get(end_rank)
+  }
+
+  prove identical(@keys_from(here), (old self).keys()[at..])
+  prove identical(other.keys_from(there), (old other).keys()[end_rank..])
   @size() - old_size
 }
 
 // Finds the first slot that isn't before a key, given that the one at `start` is.
 inline fn FingerMap.end_of_run(self, start: Place, key: read K, edit comparisons: Size) -> Place {
+  proved require @tree.has_slot(start), @tree.rank(start) < @rank_of(key)
+  claim @tree.has_place(result, @rank_of(key))
+  claim comparisons - old comparisons <= run_limit(@rank_of(key) - @tree.rank(start))
+
   var wanted = Counted.new(key, proof_only(@rank_of(key))), end = @tree.step(start, 1)
 
   // With a whole search for each run of one entry, a merge would be slower than a loop of `put`s.
@@ -151,11 +321,30 @@ inline fn FingerMap.end_of_run(self, start: Place, key: read K, edit comparisons
     end = search.from_place(@tree, end, edit wanted)
   }
 
+  proof search.log2_ascends(
+    @rank_of(key) - @tree.rank(start),
+    @rank_of(key) - @tree.rank(start) + 1,
+  )
   comparisons += wanted.comparisons
   end
 }
 
 inline fn FingerMap.swap_values(edit self, here: Place, edit other: FingerMap<K, V>, there: Place) {
+  spec key = (old self).keys().get((old self).tree.rank(here))
+
+  proved require @tree.has_slot(here),
+    other.tree.has_slot(there),
+    other.keys().get(other.tree.rank(there)) == key
+  claim every sought: K {
+    (own, incoming) = (old self).both_values(old other, sought)
+    identical(
+      @both_values(other, sought),
+      if sought == key { (incoming, own) } else { (own, incoming) },
+    )
+  }
+
+  claim @only_changed_values(old self), other.only_changed_values(old other)
+
   edit own = @tree.value_at(here) else panic("an entry that has a key has a value")
   edit incoming = other.tree.value_at(there) else panic("an entry that has a key has a value")
   swap(edit own, edit incoming)
@@ -165,6 +354,23 @@ inline fn FingerMap.swap_values(edit self, here: Place, edit other: FingerMap<K,
 type Ends { start: Place, end: Place, comparisons: Size, first_search: Landing? }
 
 fn FingerMap.find_ends(self, low: K?, high: K?, finger: Finger?) -> Ends {
+  spec low_rank = if low is some(key) { @rank_of(key) } else { 0 }
+  spec high_rank = if high is some(key) { @rank_of(key) } else { @keys().size }
+
+  claim @holds(finger)
+  claim @tree.has_place(result.start, low_rank),
+    @tree.has_place(result.end, max(low_rank, high_rank))
+  claim @is_cheap_stretch(result.comparisons, low, high, finger)
+  claim if (low else high) is some(key) {
+    result.first_search is some(landing)
+      and @tree.has_place(landing.place, @rank_of(key))
+      and @can_move(landing.follower, @rank_of(key))
+      and landing.follower.is_for(finger)
+      and @spares_far_seats(landing.follower, key)
+  } else {
+    result.first_search is none
+  }
+
   @check_finger(finger)
   var ends = Ends { start: tree.first, end: @tree.last(), comparisons: 0, first_search: none }
   first_key = low else high else return ends
@@ -192,11 +398,196 @@ inline fn FingerMap.move_entries(
   edit other: FingerMap<K, V>,
   to: Place,
 ) -> (Place, Place) {
+  spec from = (old self).tree.rank(start)
+  spec moved = (old self).tree.rank(end) - from
+  spec at = (old other).tree.rank(to)
+
+  proved require @tree.has_slot(start), @tree.has_slot(end), other.tree.has_slot(to), moved >= 0
+  proved require other.has_room_for(self, from, moved, at)
+  claim @tree.lost_run(old @tree, from, moved), @tree.has_place(result.0, from)
+  claim other.tree.gained_run(old other.tree, at, old @tree, from, moved),
+    other.tree.has_place(result.1, at + moved)
+  claim @closed_up(old self, from, moved), @gave_run(other, old self, old other, from, moved)
+  claim (old other).slid_to(other.tree, other.fingers, at, moved)
+
   count = @tree.count_between(start, end)
-  @tree.move_entries(start, count, edit @fingers, edit other.tree, to, edit other.fingers)
+  places = @tree.move_entries(start, count, edit @fingers, edit other.tree, to, edit other.fingers)
+  proof fingers_slide(@tree, @fingers, old self, from + moved, -moved)
+  proof fingers_slide(other.tree, other.fingers, old other, at, moved)
+  prove every key: K {
+    @rank_of(key) == tree.slide((old self).rank_of(key), from + moved, -moved)
+  } by {
+    @key_after_loss(old self, from, moved, key)
+  }
+
+  prove every key: K {
+    identical(
+      @lookup(key),
+      if (old self).has_in_run(key, from, moved) { none } else { (old self).lookup(key) },
+    )
+  } by {
+    @key_after_loss(old self, from, moved, key)
+  }
+
+  prove every key: K {
+    if (old self).has_in_run(key, from, moved) {
+      identical(other.lookup(key), (old self).lookup(key)) and (old other).lookup(key) is none
+    } else {
+      identical(other.lookup(key), (old other).lookup(key))
+    }
+  } by {
+    other.key_after_gain(old other, at, old self, from, moved, key)
+  }
+
+  places
 }
 
 // A search checks its own finger, but these calls may have nothing to search for.
 fn FingerMap.check_finger(self, finger: Finger?) {
   if finger is some(held) and not @has_finger(held) { panic("the map doesn't have this finger") }
+}
+
+// The claims are written in these terms, which are never compiled.
+
+spec fn is_inside<K: Exact + Ordered>(key: K, low: K?, high: K?) -> Bool {
+  (if low is some(limit) { limit <= key }) and if high is some(limit) { key < limit }
+}
+
+inline spec fn Stretch.low_rank(self) -> Int { @tree.rank(@start) }
+
+inline spec fn Stretch.high_rank(self) -> Int { @tree.rank(@end) }
+
+inline spec fn Stretch.has_rank(self, rank: Int) -> Bool { @low_rank() <= rank < @high_rank() }
+
+// If the key was to be cut, its value has gone to the piece, and otherwise it has stayed.
+spec fn FingerMap.is_cut_from(
+  self,
+  before: FingerMap<K, V>,
+  piece: FingerMap<K, V>,
+  key: K,
+  is_cut: Bool,
+) -> Bool {
+  identical(
+    @both_values(piece, key),
+    if is_cut { (none, before.lookup(key)) } else { (before.lookup(key), none) },
+  )
+}
+
+// A key's value in this map, and in the other.
+inline spec fn FingerMap.both_values(self, other: FingerMap<K, V>, key: K) -> (V?, V?) {
+  (@lookup(key), other.lookup(key))
+}
+
+// What those should be after a merge.
+spec fn FingerMap.merged_values(self, other: FingerMap<K, V>, key: K, winner: Winner) -> (V?, V?) {
+  (own, incoming) = @both_values(other, key)
+  if own is none or (incoming is not none and winner is :incoming) {
+    (incoming, own)
+  } else {
+    (own, incoming)
+  }
+}
+
+// It has no named fingers, and the automatic ones are at the end.
+spec fn FingerMap.has_fresh_fingers(self) -> Bool {
+  (every id: named.FingerId { not @holds(Finger { id }) })
+    and every seat in 1..=automatic.finger_count { @rank_in(seat) == @keys().size }
+}
+
+// A finger that had the rank `was` is on the first entry that's left at or after its key, or at the
+// end. So if its key is still there, it has stayed.
+inline spec fn FingerMap.carried(self, now: Int, before: FingerMap<K, V>, was: Int) -> Bool {
+  now == if before.keys().get(was) is some(key) { @rank_of(key) } else { @keys().size }
+}
+
+// That's true of every named finger but `used`, and none has come or gone.
+spec fn FingerMap.carried_named(self, before: FingerMap<K, V>, used: Finger?) -> Bool {
+  every id: named.FingerId {
+    finger = Finger { id }
+    finger == used
+      or (@holds(finger) == before.holds(finger)
+        and if @holds(finger) { @carried(@rank_on(finger), before, before.rank_on(finger)) })
+  }
+}
+
+spec fn FingerMap.carried_automatic(self, before: FingerMap<K, V>) -> Bool {
+  @fingers.automatic.latest_seat() == before.fingers.automatic.latest_seat()
+    and every seat in 1..=automatic.finger_count {
+      @carried(@rank_in(seat), before, before.rank_in(seat))
+    }
+}
+
+// These two are like `kept_six_automatic` and `kept_far_automatic`.
+
+spec fn FingerMap.carried_six_automatic(self, before: FingerMap<K, V>) -> Bool {
+  any moved in 1..=automatic.finger_count {
+    every seat in 1..=automatic.finger_count {
+      seat == moved
+        or @carried(
+          @rank_in(@fingers.automatic.seat_after(seat, moved)),
+          before,
+          before.rank_in(seat),
+        )
+    }
+  }
+}
+
+spec fn FingerMap.carried_far_automatic(self, before: FingerMap<K, V>, key: K) -> Bool {
+  if (any seat in 1..=automatic.finger_count { before.is_near(seat, key) }) {
+    every seat in 1..=automatic.finger_count {
+      before.is_near(seat, key) or @carried(@rank_in(seat), before, before.rank_in(seat))
+    }
+  }
+}
+
+// What a stretch or a run of this many entries may cost.
+inline spec fn run_limit(size: Int) -> Int { 3 + 3 * log2(size + 1) }
+
+// The limits on a read or a cut.
+spec fn FingerMap.is_cheap_stretch(
+  self,
+  comparisons: Int,
+  low: K?,
+  high: K?,
+  finger: Finger?,
+) -> Bool {
+  match (low, high) {
+    (some(from), some(to)) =>
+      @is_cheap(comparisons - run_limit(max(@rank_of(to) - @rank_of(from), 0)), from, finger)
+    (some(key), none) | (none, some(key)) => @is_cheap(comparisons, key, finger)
+    (none, none) => comparisons == 0
+  }
+}
+
+// The limit on a merge.
+spec fn FingerMap.is_cheap_merge(
+  self,
+  comparisons: Int,
+  other: FingerMap<K, V>,
+  finger: Finger?,
+) -> Bool {
+  lowest = other.keys().first() else return comparisons == 0
+  @is_cheap(comparisons - limit_for_runs(@keys()[@rank_of(lowest)..], other.keys()), lowest, finger)
+}
+
+// Adds up the limit for each run in the merge of two lists, until the incoming one is used up.
+spec fn limit_for_runs<K: Exact + Ordered>(own: [K], incoming: [K]) -> Int {
+  opaque
+
+  claim result >= 0
+  decreases own.size + incoming.size
+
+  next = incoming.first() else return 0
+  own_next = own.first() else return run_limit(incoming.size)
+  if own_next == next {
+    return run_limit(1) + limit_for_runs(own[1..], incoming[1..])
+  }
+
+  if own_next < next {
+    size = own.find_where(key => key >= next) else own.size
+    run_limit(size) + limit_for_runs(own[size..], incoming)
+  } else {
+    size = incoming.find_where(key => key >= own_next) else incoming.size
+    run_limit(size) + limit_for_runs(own, incoming[size..])
+  }
 }

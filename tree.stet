@@ -5,7 +5,7 @@
 // before some slot, so it never changes the key above it. A node's height is 0 for a leaf, 1 for a
 // leaf's parent, and so on.
 
-part proofs/ranks, proofs/spans, proofs/tree
+part runs, proofs/ranks, proofs/spans, proofs/tree
 
 import ./level { Node, NodeId, Nodes, Place, Spot }
 
@@ -14,9 +14,6 @@ const max_min_width = 32
 
 // Three leaves hold about 200 entries. Two, or four, were slower for a playhead that skips.
 const leaves_ahead = 3
-
-// Fewer entries than this are faster to move one at a time than to gather into lists.
-const min_batch = 4
 
 // A split or a merge keeps its left node, so the first leaf never changes.
 const first_leaf = NodeId(0)
@@ -123,8 +120,13 @@ internal inline fn Tree.steps_between(self, low: Place, high: Place, limit: Int)
 
 // Counts all the steps from one place to a later one, a leaf at a time.
 internal fn Tree.count_between(self, low: Place, high: Place) -> Int {
+  proved require @has_valid_row(), @has_slot(low), @has_slot(high)
+  claim result == @rank(high) - @rank(low)
+
   var id = low.node, count = high.index - low.index
   while id != high.node {
+    invariant @leaves.is_in_use(id), count == @start(id) + high.index - @rank(low)
+
     count += @leaves.at(id).keys.size
     id = @leaves.at(id).next else panic("the later place is in a later leaf")
   }
@@ -221,7 +223,7 @@ inline fn Tree.add_slot(edit self, place: Place, take key: K, take value: V) -> 
   leaf.items.insert(place.index, value)
   @size += 1
   @row = proof_only(
-    @row.with_key((old self).start(place.node), at, @leaves.at(place.node).keys[place.index])
+    @row.with_keys((old self).start(place.node), at, [@leaves.at(place.node).keys[place.index]])
   )
   Shift { from: place, to: Place { ..place, index: place.index + 1 } }
 }
@@ -333,90 +335,6 @@ fn Tree.add_root(edit self, old_root: NodeId, height: Int) -> Place {
   place
 }
 
-// Moves `count` entries, starting at `from`, to just before `to` in another tree. Returns the place
-// that's just after them, or after where they were, in this tree and then in the other.
-internal inline fn Tree.move_entries(
-  edit self,
-  from: Place,
-  count: Int,
-  edit followers: any Followers,
-  edit other: Tree<K, V>,
-  to: Place,
-  edit other_followers: any Followers,
-) -> (Place, Place) {
-  var source = from, target = to, moved = 0
-  while moved < count {
-    // A batch mustn't empty its leaf, or give the other more than one split can mend.
-    leaf = @leaves.at(source.node)
-    available = min(leaf.keys.size - source.index, leaf.width() - 1)
-    size = min(count - moved, min(available, other.max_width()))
-    if size >= min_batch {
-      Batch { keys, values } = take @remove_slots(source, size, edit followers)
-      source = @close_gap(source, edit followers)
-      target = other.insert_batch(target, keys, values, edit other_followers)
-      moved += size
-    } else {
-      Removed { key, value, next } = take @remove(source, edit followers)
-      source = next
-      target = other.step(other.insert(target, key, value, edit other_followers), 1)
-      moved += 1
-    }
-  }
-
-  (source, target)
-}
-
-type Batch<K: Owned, V: Owned> { keys: List<K>, values: List<V> }
-
-fn Tree.remove_slots(
-  edit self,
-  place: Place,
-  count: Int,
-  edit followers: any Followers,
-) -> Batch<K, V> {
-  edit leaf = @leaves.at(place.node)
-  batch = Batch {
-    keys: cut_out(edit leaf.keys, place.index, count),
-    values: cut_out(edit leaf.items, place.index, count),
-  }
-
-  @size -= count
-
-  // A shift can't bring two slots together unless they're neighbors.
-  for _ in 0..count {
-    followers.follow(Shift { from: Place { ..place, index: place.index + 1 }, to: place })
-  }
-
-  batch
-}
-
-fn cut_out<T: Owned>(edit items: List<T>, at: Int, count: Int) -> List<T> {
-  after = items.split_off(at + count)
-  removed = items.split_off(at)
-  items.append(after)
-  removed
-}
-
-// Returns the new place of the slot that they went before.
-fn Tree.insert_batch(
-  edit self,
-  place: Place,
-  take keys: List<K>,
-  take values: List<V>,
-  edit followers: any Followers,
-) -> Place {
-  count = keys.size
-  edit leaf = @leaves.at(place.node)
-  leaf.keys.reserve_exact(count)
-  leaf.items.reserve_exact(count)
-  leaf.keys.replace_range(place.index, place.index, keys)
-  leaf.items.replace_range(place.index, place.index, values)
-  @size += count
-  followers.follow(Shift { from: place, to: Place { ..place, index: place.index + count } })
-  if @leaves.at(place.node).width() > @max_width() { followers.follow(@split_leaf(place.node)) }
-  @step(place, count)
-}
-
 // What was in a slot, and the place of the slot that came after it.
 pub data Removed<K, V> { key: K, value: V, next: Place }
 
@@ -436,12 +354,17 @@ internal inline fn Tree.remove(
 
   (key, value) = take @remove_slot(place)
   followers.follow(Shift { from: Place { ..place, index: place.index + 1 }, to: place })
-
   Removed { key, value, next: @close_gap(place, edit followers) }
 }
 
 // Mends the tree after a removal at `place`. Returns the place of the slot that came next.
 inline fn Tree.close_gap(edit self, place: Place, edit followers: any Followers) -> Place {
+  proved require @has_gap_at(place), followers.is_valid()
+  claim @is_valid(), @min_width == old @min_width
+  claim @kept_entries(old self), @has_place(result, (old self).rank(place))
+  claim followers.is_valid(), identical(followers.rest(), (old followers).rest())
+  claim @kept_followers(followers, old self, old followers, place)
+
   var next = place
   leaf = @leaves.at(place.node)
   if place.index == leaf.keys.size and leaf.next is some(node) {
@@ -450,6 +373,7 @@ inline fn Tree.close_gap(edit self, place: Place, edit followers: any Followers)
     @copy_last_key_up(place.node)
   }
 
+  prove @kept_followers(followers, old self, old followers, place)
   if @leaves.at(place.node).width() < @min_width {
     next = @merge_leaf(place.node, next, edit followers)
   }
@@ -461,27 +385,10 @@ inline fn Tree.remove_slot(edit self, place: Place) -> (K, V) {
   spec at = (old self).rank(place)
 
   proved require @is_valid(), @has_slot(place)
-  claim @has_valid_row(), @has_fair_branches(), @has_fair_leaves_but(place.node)
+  claim @has_gap_at(place), @rank(place) == at
   claim @min_width == old @min_width, @size == old @size - 1
-  claim @leaves.is_in_use(place.node),
-    @rank(place) == at,
-    @leaves.at(place.node).slots() <= 4 * @min_width
-  claim if place.index == @leaves.at(place.node).keys.size
-      and @leaves.at(place.node).next is not none {
-    @has_stale_key_above(place.node, 0)
-  } else {
-    @is_sound()
-  }
-
   claim @removed(old self, at), identical((old self).value_of(at), some(result.1))
   claim identical((old self).keys()[at], result.0)
-  claim if @leaves.at(place.node).next is some(next)
-      and place.index == @leaves.at(place.node).keys.size {
-    @has_slot(Place { node: next, index: 0 }) and @start(next) == at
-  } else {
-    @has_slot(place)
-  }
-
   claim every was: Place {
     every now: Place {
       if (old self).has_slot(was)
@@ -495,7 +402,7 @@ inline fn Tree.remove_slot(edit self, place: Place) -> (K, V) {
   edit leaf = @leaves.at(place.node)
   entry = (leaf.keys.remove(place.index), leaf.items.remove(place.index))
   @size -= 1
-  @row = proof_only(@row.without_key((old self).start(place.node), at))
+  @row = proof_only(@row.without_keys((old self).start(place.node), at, 1))
   entry
 }
 
@@ -766,8 +673,13 @@ pub spec fn Tree.kept_entries(self, before: Tree<K, V>) -> Bool {
     and every rank in 0..@size { identical(@value_of(rank), before.value_of(rank)) }
 }
 
-// Each follower is still on a slot. Those from a rank on have slid by `change`, and the others have
-// the rank that they had.
+// Where a rank goes when those from `from` on slide by `change`. Sliding back sweeps up the others
+// that are in the way.
+pub inline spec fn slide(rank: Int, from: Int, change: Int) -> Int {
+  if rank >= from { rank + change } else { min(rank, from + change) }
+}
+
+// Each follower is still on a slot, and its rank has slid.
 pub spec fn Tree.slid<K: Copy + Owned, V: Owned, F: Followers>(
   self,
   followers: F,
@@ -779,9 +691,7 @@ pub spec fn Tree.slid<K: Copy + Owned, V: Owned, F: Followers>(
   followers.is_valid() and identical(followers.rest(), followers_before.rest()) and every id: F.Id {
     if followers_before.place_of(id) is some(was) {
       followers.place_of(id) is some(now)
-        and if before.has_slot(was) {
-          @has_place(now, before.rank(was) + if before.rank(was) >= from { change } else { 0 })
-        }
+        and if before.has_slot(was) { @has_place(now, slide(before.rank(was), from, change)) }
     } else {
       followers.place_of(id) is none
     }

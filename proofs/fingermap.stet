@@ -26,7 +26,7 @@ spec fn FingerMap.spares_far_seats(self, follower: Follower, key: K) -> Bool {
 // A named finger, or a seat among the automatic ones.
 type AnyFinger = named(named.FingerId) | seat(Int)
 
-// The fingers from a rank on have slid by `change`, and the others haven't.
+// The fingers from a rank on have slid by `change`, and swept up any that were in the way.
 spec fn FingerMap.slid_to(
   self,
   after: Tree<K, V>,
@@ -36,18 +36,12 @@ spec fn FingerMap.slid_to(
 ) -> Bool {
   fingers.rest() == @fingers.rest()
     and (every seat in 1..=automatic.finger_count + 1 {
-      after.has_place(
-        fingers.automatic.place_in(seat),
-        @rank_in(seat) + if @rank_in(seat) >= from { change } else { 0 },
-      )
+      after.has_place(fingers.automatic.place_in(seat), tree.slide(@rank_in(seat), from, change))
     })
     and every id: named.FingerId {
       if @fingers.named.position(id) is some(was) {
         fingers.named.position(id) is some(now)
-          and after.has_place(
-            now,
-            @tree.rank(was) + if @tree.rank(was) >= from { change } else { 0 },
-          )
+          and after.has_place(now, tree.slide(@tree.rank(was), from, change))
       } else {
         fingers.named.position(id) is none
       }

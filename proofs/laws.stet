@@ -86,3 +86,66 @@ fn _list_entries(map: FingerMap<Int, Int>) -> List<(Int, Int)> {
 
   listed
 }
+
+// Reading a stretch gives each of its entries once, in the order that was asked for, and no other.
+fn _list_stretch(
+  map: FingerMap<Int, Int>,
+  low: Int?,
+  high: Int?,
+  order: Order,
+  finger: Finger?,
+) -> List<(Int, Int)> {
+  claim every (key, value) in result { is_inside(key, low, high) and map.lookup(key) == value }
+  claim every key in map.keys() {
+    if is_inside(key, low, high) {
+      any entry in result { entry.0 == key }
+    }
+  }
+
+  claim every at in 1..result.size {
+    if order is :ascending {
+      result[at - 1].0 < result[at].0
+    } else {
+      result[at - 1].0 > result[at].0
+    }
+  }
+
+  var listed = List<(Int, Int)>()
+  stretch = map.entries_between(low, high, order, finger)
+  spec (from, to) = (stretch.low_rank(), stretch.high_rank())
+  for (key, value) in stretch {
+    invariant identical(_rest.tree, map.tree), _rest.order == order
+    invariant _rest.low_rank() == from + if order is :ascending { listed.size } else { 0 }
+    invariant _rest.high_rank() == to - if order is :descending { listed.size } else { 0 }
+    invariant every at in 0..listed.size {
+      rank = if order is :ascending { from + at } else { to - 1 - at }
+      map.keys().get(rank) == listed[at].0 and map.tree.value_of(rank) == listed[at].1
+    }
+
+    listed.push((key, value))
+  }
+
+  prove every rank in from..to {
+    listed.get(if order is :ascending { rank - from } else { to - 1 - rank })?.0
+      == map.keys().get(rank)
+  }
+
+  listed
+}
+
+// Merging a piece back undoes the cut, whichever value would win.
+fn _cut_and_merge_back(
+  edit map: FingerMap<Int, Int>,
+  low: Int?,
+  high: Int?,
+  winner: Winner,
+  finger: Finger?,
+) -> FingerMap<Int, Int> {
+  claim every key: Int {
+    map.lookup(key) == (old map).lookup(key) and result.lookup(key) is none
+  }
+
+  var piece = map.cut(low, high, finger).map
+  map.merge(edit piece, winner, finger)
+  piece
+}

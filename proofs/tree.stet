@@ -17,22 +17,22 @@ spec fn Row.with_start(self, id: NodeId, start: Int) -> Row<K> {
   Row { keys: @keys, starts }
 }
 
-// Adds a key to the leaf that begins at `start`.
-spec fn Row.with_key(self, start: Int, at: Int, key: K) -> Row<K> {
+// Adds keys to the leaf that begins at `start`.
+spec fn Row.with_keys(self, start: Int, at: Int, keys: [K]) -> Row<K> {
   require 0 <= at <= @keys.size
 
   Row {
-    keys: @keys[..at] + [key] + @keys[at..],
-    starts: @starts.map(other => other + Int(other > start)),
+    keys: @keys[..at] + keys + @keys[at..],
+    starts: @starts.map(other => other + if other > start { keys.size } else { 0 }),
   }
 }
 
-spec fn Row.without_key(self, start: Int, at: Int) -> Row<K> {
-  require 0 <= at < @keys.size
+spec fn Row.without_keys(self, start: Int, at: Int, count: Int) -> Row<K> {
+  require 0 <= at <= at + count <= @keys.size
 
   Row {
-    keys: @keys[..at] + @keys[at + 1..],
-    starts: @starts.map(other => other - Int(other > start)),
+    keys: @keys[..at] + @keys[at + count..],
+    starts: @starts.map(other => other - if other > start { count } else { 0 }),
   }
 }
 
@@ -269,6 +269,40 @@ spec fn Tree.has_stale_key_above(self, id: NodeId, height: Int) -> Bool {
     and @is_sound_but(above, none, 0)
     and @has_branch_slot(above)
     and @next_of(id, height) == @child_after(above.node, above.index)
+}
+
+// Slots were just removed at this place. Its leaf may be narrow, and may now end before it.
+spec fn Tree.has_gap_at(self, place: Place) -> Bool {
+  @has_valid_row()
+    and @has_fair_branches()
+    and @has_fair_leaves_but(place.node)
+    and @leaves.is_in_use(place.node)
+    and @leaves.at(place.node).slots() <= 4 * @min_width
+    and if @leaves.at(place.node).next is some(next)
+        and place.index == @leaves.at(place.node).keys.size {
+          @has_stale_key_above(place.node, 0)
+            and @has_place(Place { node: next, index: 0 }, @rank(place))
+        } else {
+          @is_sound() and @has_slot(place)
+        }
+}
+
+// Each follower that was on a slot, or at the gap, is on the slot with the same rank.
+spec fn Tree.kept_followers<K: Copy + Owned, V: Owned, F: Followers>(
+  self,
+  followers: F,
+  before: Tree<K, V>,
+  followers_before: F,
+  gap: Place,
+) -> Bool {
+  every id: F.Id {
+    if followers_before.place_of(id) is some(was) {
+      followers.place_of(id) is some(now)
+        and if before.has_slot(was) or was == gap { @has_place(now, before.rank(was)) }
+    } else {
+      followers.place_of(id) is none
+    }
+  }
 }
 
 // The children from `start` up to `end` point at their slots, and nothing else has changed.

@@ -1,0 +1,294 @@
+// What the helpers of a cut and a merge tell each other.
+
+part of fingermap
+
+// A run of another map's entries can go in at this rank, and the keys will still ascend.
+spec fn FingerMap.has_room_for(
+  self,
+  source: FingerMap<K, V>,
+  from: Int,
+  count: Int,
+  at: Int,
+) -> Bool {
+  every rank in from..from + count {
+    source.keys().get(rank) is some(key) and @rank_of(key) == at and @keys().get(at) != key
+  }
+}
+
+// The keys and the fingers are where they were.
+spec fn FingerMap.only_changed_values(self, before: FingerMap<K, V>) -> Bool {
+  identical(@keys(), before.keys()) and identical(@fingers, before.fingers) and every place: Place {
+    @tree.has_slot(place) == before.tree.has_slot(place)
+      and @tree.rank(place) == before.tree.rank(place)
+  }
+}
+
+// Some entries have gone from this rank, and the keys and fingers have slid back over them.
+spec fn FingerMap.closed_up(self, before: FingerMap<K, V>, at: Int, count: Int) -> Bool {
+  before.slid_to(@tree, @fingers, at + count, -count)
+    and @keys().size == tree.slide(before.keys().size, at + count, -count)
+    and every key: K {
+      @rank_of(key) == tree.slide(before.rank_of(key), at + count, -count)
+    }
+}
+
+inline spec fn FingerMap.key_from(self, place: Place) -> K? { @keys().get(@tree.rank(place)) }
+
+inline spec fn FingerMap.keys_from(self, place: Place) -> [K] { @keys()[@tree.rank(place)..] }
+
+// The merge hasn't passed the slot where the next incoming key belongs.
+spec fn FingerMap.is_behind(self, other: FingerMap<K, V>, front: Front) -> Bool {
+  @tree.has_slot(front.here)
+    and other.tree.has_slot(front.there)
+    and if other.key_from(front.there) is some(key) { @tree.rank(front.here) <= @rank_of(key) }
+}
+
+// It's on that slot.
+spec fn FingerMap.is_level(self, other: FingerMap<K, V>, front: Front, is_shared: Bool) -> Bool {
+  other.tree.has_slot(front.there)
+    and other.key_from(front.there) is some(key)
+    and @tree.has_place(front.here, @rank_of(key))
+    and is_shared == (@key_from(front.here) == key)
+}
+
+// The values that a key will have in the two maps, once the rest of the merge is done.
+spec fn FingerMap.final_values(
+  self,
+  other: FingerMap<K, V>,
+  front: Front,
+  key: K,
+  winner: Winner,
+) -> (V?, V?) {
+  if other.key_from(front.there) is some(next) and next <= key {
+    @merged_values(other, key, winner)
+  } else {
+    @both_values(other, key)
+  }
+}
+
+// These two bound what the whole merge will have cost. A search that passes none of this map's
+// entries takes 3 comparisons. A shared key's limit of 6 pays for one that ends on it, and for one
+// after it, and no other can happen.
+
+spec fn FingerMap.cost_from_behind(self, other: FingerMap<K, V>, front: Front) -> Int {
+  require @is_behind(other, front)
+
+  is_incoming_next = other.key_from(front.there) is some(next)
+    and if @key_from(front.here) is some(own) { next < own }
+  front.comparisons
+    + limit_for_runs(@keys_from(front.here), other.keys_from(front.there))
+    + 3 * Int(is_incoming_next)
+}
+
+spec fn FingerMap.cost_from_level(
+  self,
+  other: FingerMap<K, V>,
+  front: Front,
+  is_shared: Bool,
+) -> Int {
+  require @is_level(other, front, is_shared)
+
+  front.comparisons
+    + limit_for_runs(@keys_from(front.here), other.keys_from(front.there))
+    - 3 * Int(is_shared)
+}
+
+// A key's rank divides the keys, and says where its value is.
+proof fn FingerMap.rank_tells(self, key: K) {
+  rank = @rank_of(key)
+
+  claim 0 <= rank <= @keys().size, @keys().size == @tree.size
+  claim every at, other in @keys() { (other < key) == (at < rank) }
+  claim identical(@lookup(key), if @keys().get(rank) == key { @tree.value_of(rank) } else { none })
+  claim (@lookup(key) is not none) == (@keys().get(rank) == key)
+}
+
+// The key has this rank if its neighbors say so.
+proof fn FingerMap.rank_is(self, key: K, rank: Int) {
+  require 0 <= rank <= @keys().size
+  require rank == 0 or @keys()[rank - 1] < key
+  require rank == @keys().size or key <= @keys()[rank]
+  claim @rank_of(key) == rank
+
+  @rank_tells(key)
+}
+
+proof fn FingerMap.fingers_are_on_their_keys(self) {
+  claim every rank, key in @keys() { @rank_of(key) == rank }
+  claim @carried_named(self, none), @carried_automatic(self)
+
+  prove every rank, key in @keys() { @rank_of(key) == rank } by { @rank_is(key, rank) }
+}
+
+inline spec fn FingerMap.has_in_run(self, key: K, from: Int, count: Int) -> Bool {
+  from <= @rank_of(key) < from + count and @lookup(key) is not none
+}
+
+// The two maps have the same value for a key, or the run's value has gone from one to the other.
+spec fn FingerMap.gave_run(
+  self,
+  other: FingerMap<K, V>,
+  before: FingerMap<K, V>,
+  other_before: FingerMap<K, V>,
+  from: Int,
+  count: Int,
+) -> Bool {
+  every key: K {
+    if before.has_in_run(key, from, count) {
+      @lookup(key) is none
+        and other_before.lookup(key) is none
+        and identical(other.lookup(key), before.lookup(key))
+    } else {
+      identical(@lookup(key), before.lookup(key))
+        and identical(other.lookup(key), other_before.lookup(key))
+    }
+  }
+}
+
+proof fn FingerMap.key_after_loss(self, before: FingerMap<K, V>, from: Int, count: Int, key: K) {
+  require @tree.lost_run(before.tree, from, count)
+  claim @rank_of(key) == tree.slide(before.rank_of(key), from + count, -count)
+  claim identical(
+    @lookup(key),
+    if before.has_in_run(key, from, count) { none } else { before.lookup(key) },
+  )
+
+  before.rank_tells(key)
+  @rank_tells(key)
+  rank = tree.slide(before.rank_of(key), from + count, -count)
+  prove rank == 0 or @tree.has_entry_of(rank - 1, before.tree, tree.slide(rank - 1, from, count))
+  prove rank == @tree.size or @tree.has_entry_of(rank, before.tree, tree.slide(rank, from, count))
+  @rank_is(key, rank)
+}
+
+proof fn FingerMap.key_after_gain(
+  self,
+  before: FingerMap<K, V>,
+  at: Int,
+  source: FingerMap<K, V>,
+  from: Int,
+  count: Int,
+  key: K,
+) {
+  require @tree.gained_run(before.tree, at, source.tree, from, count)
+  require 0 <= from <= from + count <= source.keys().size
+  claim if source.has_in_run(key, from, count) {
+    identical(@lookup(key), source.lookup(key)) and before.lookup(key) is none
+  } else {
+    identical(@lookup(key), before.lookup(key))
+  }
+
+  before.rank_tells(key)
+  source.rank_tells(key)
+  @rank_tells(key)
+
+  // Wherever the key is in one map, it's in the other too, and it can't be there twice.
+  if before.lookup(key) is not none {
+    rank = tree.slide(before.rank_of(key), at, count)
+    prove @tree.has_entry_of(rank, before.tree, before.rank_of(key))
+    @rank_is(key, rank)
+  }
+
+  if source.has_in_run(key, from, count) {
+    rank = source.rank_of(key) - from + at
+    prove @tree.has_entry_of(rank, source.tree, source.rank_of(key))
+    @rank_is(key, rank)
+  }
+
+  if @lookup(key) is not none {
+    rank = @rank_of(key)
+    if at <= rank < at + count {
+      prove @tree.has_entry_of(rank, source.tree, rank - at + from)
+      source.rank_is(key, rank - at + from)
+    } else {
+      prove @tree.has_entry_of(rank, before.tree, tree.slide(rank, at + count, -count))
+      before.rank_is(key, tree.slide(rank, at + count, -count))
+    }
+  }
+}
+
+// The run between the ranks of a stretch's ends is that stretch.
+proof fn FingerMap.cut_between(
+  self,
+  piece: FingerMap<K, V>,
+  whole: FingerMap<K, V>,
+  blank: FingerMap<K, V>,
+  low: K?,
+  high: K?,
+) {
+  from = if low is some(key) { whole.rank_of(key) } else { 0 }
+  count = max((if high is some(key) { whole.rank_of(key) } else { whole.keys().size }) - from, 0)
+
+  require blank.keys().is_empty(), @gave_run(piece, whole, blank, from, count)
+
+  claim every key: K { @is_cut_from(whole, piece, key, is_inside(key, low, high)) }
+
+  prove every key: K { @is_cut_from(whole, piece, key, is_inside(key, low, high)) } by {
+    whole.rank_tells(key)
+    if low is some(limit) { whole.rank_tells(limit) }
+    if high is some(limit) { whole.rank_tells(limit) }
+    prove blank.lookup(key) is none
+    prove whole.has_in_run(key, from, count)
+      == (is_inside(key, low, high) and whole.lookup(key) is not none)
+  }
+}
+
+proof fn FingerMap.carries_on(
+  self,
+  middle: FingerMap<K, V>,
+  before: FingerMap<K, V>,
+  at: Int,
+  count: Int,
+) {
+  require middle.carried_named(before, none),
+    middle.carried_automatic(before),
+    @closed_up(middle, at, count)
+  claim @carried_named(before, none), @carried_automatic(before)
+}
+
+// A finger is moved between two changes that leave them all alone.
+proof fn FingerMap.only_one_moves(
+  self,
+  moved: FingerMap<K, V>,
+  begun: FingerMap<K, V>,
+  before: FingerMap<K, V>,
+  finger: Finger?,
+) {
+  require begun.kept_named(before, none, none), begun.kept_automatic(before, none)
+  require moved.kept_other_fingers(begun, finger, none)
+  require @kept_named(moved, none, none), @kept_automatic(moved, none)
+  claim @kept_other_fingers(before, finger, none), @key_on(finger) == moved.key_on(finger)
+
+  if finger is some(held) { prove Finger { id: held.id } == held }
+}
+
+// The limit on a merge's runs is that of the first, and then of the rest.
+proof fn FingerMap.first_run(self, here: Int, other: FingerMap<K, V>, there: Int) {
+  require 0 <= here <= @keys().size, 0 <= there < other.keys().size
+
+  own = @keys()[here..]
+  incoming = other.keys()[there..]
+  next = other.keys()[there]
+  end = if @keys().get(here) is some(key) { other.rank_of(key) } else { other.keys().size }
+
+  claim limit_for_runs(own, incoming)
+    == if @keys().get(here) == next {
+      run_limit(1) + limit_for_runs(@keys()[here + 1..], other.keys()[there + 1..])
+    } else if here < @rank_of(next) {
+      run_limit(@rank_of(next) - here) + limit_for_runs(@keys()[@rank_of(next)..], incoming)
+    } else {
+      run_limit(end - there) + limit_for_runs(own, other.keys()[end..])
+    }
+
+  @rank_tells(next)
+  if @keys().get(here) is some(key) {
+    other.rank_tells(key)
+    if key < next {
+      prove (own.find_where(each => each >= next) else own.size) == @rank_of(next) - here
+    }
+
+    if next < key {
+      prove (incoming.find_where(each => each >= key) else incoming.size) == end - there
+    }
+  }
+}
