@@ -388,6 +388,7 @@ inline fn FingerMap.insert_entry(edit self, place: Place, take key: K, take valu
   proved require @tree.has_place(place, at), @keys().get(at) != key
   claim @tree.added(old @tree, at, key, value), @tree.has_place(result, at)
   claim (old self).slid_to(@tree, @fingers, at, 1)
+  claim @kept_named(old self, none, none), @kept_automatic(old self, none)
 
   inserted = @tree.insert(place, key, value, edit @fingers)
   proof fingers_slide(@tree, @fingers, old self, at, 1)

@@ -36,6 +36,8 @@ internal inline fn Tree.move_entries(
     invariant @lost_run(old self, low, moved), @has_place(source, low)
     invariant other.gained_run(old other, at, old self, low, moved),
       other.has_place(target, at + moved)
+
+    // Each tree's followers have slid by as many as have moved so far.
     invariant @slid(followers, old self, old followers, low + moved, -moved)
     invariant other.slid(other_followers, old other, old other_followers, at, moved)
 
@@ -86,7 +88,6 @@ fn Tree.remove_batch(
 
   // A shift only brings two slots together if they're neighbors.
   for _done in 0..count {
-    invariant followers.is_valid(), identical(followers.rest(), (old followers).rest())
     invariant were_swept(followers, old followers, place, _done)
 
     followers.follow(Shift { from: Place { ..place, index: place.index + 1 }, to: place })
@@ -267,15 +268,6 @@ proof fn Tree.gained_one(
   require identical(source.keys().get(from), some(key)),
     identical(source.value_of(from), some(value))
   claim @gained_run(before, at, source, from, 1)
-
-  prove every rank in 0..@size {
-    rank == at or identical(@value_of(rank), before.value_of(rank - Int(rank > at)))
-  } by {
-    if rank != at {
-      was = rank - Int(rank > at)
-      prove identical(@value_of(was + Int(was >= at)), before.value_of(was))
-    }
-  }
 }
 
 proof fn Tree.gained_more(

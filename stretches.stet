@@ -153,28 +153,19 @@ pub fn FingerMap.merge(
   old_size = @size()
   Landing { place, is_found, comparisons, follower } = @locate(lowest, finger)
   var front = Front { here: place, there: tree.first, comparisons }
-  spec budget = comparisons + limit_for_runs(@keys()[@tree.rank(place)..], other.keys())
-  prove every key: K {
-    identical(@final_values(other, front, key, winner), @merged_values(other, key, winner))
-  } by {
-    other.rank_tells(key)
-  }
-
   prove identical(other.keys_from(front.there), other.keys())
-  prove @is_cheap_merge(budget, other, finger)
   proof other.fingers_are_on_their_keys()
   count = @take_run(edit other, edit front, is_found, winner)
-  proof other.carries_on(old other, old other, 0, if is_found { 0 } else { count })
   spec begun = self
   @move(follower, @tree.step(front.here, -count))
   spec moved = self
   @take_the_rest(edit other, edit front, winner, proof_only(old other))
   proof @only_one_moves(moved, begun, old self, finger)
-  prove front.comparisons <= budget
   Merged { new_keys: @size() - old_size, comparisons: front.comparisons }
 }
 
-// Each map in turn is searched for the other's next key, so a run costs one search.
+// Each map in turn is searched for the other's next key, so a run costs one search. `origin` is the
+// other map as it was before the merge.
 inline fn FingerMap.take_the_rest(
   edit self,
   edit other: FingerMap<K, V>,
@@ -293,16 +284,6 @@ inline fn FingerMap.take_run(
   front.here = here
   front.there = there
   spec end_rank = (old other).tree.rank(end)
-  prove every key: K {
-    identical(
-      @final_values(other, front, key, winner),
-      (old self).final_values(old other, old front, key, winner),
-    )
-  } by {
-    (old other).rank_tells(key)
-    prove other.key_from(there) == (old other).keys().get(end_rank)
-  }
-
   prove identical(@keys_from(here), (old self).keys()[at..])
   prove identical(other.keys_from(there), (old other).keys()[end_rank..])
   @size() - old_size

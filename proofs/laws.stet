@@ -114,7 +114,6 @@ fn _list_stretch(
   stretch = map.entries_between(low, high, order, finger)
   spec (from, to) = (stretch.low_rank(), stretch.high_rank())
   for (key, value) in stretch {
-    invariant identical(_rest.tree, map.tree), _rest.order == order
     invariant _rest.low_rank() == from + if order is :ascending { listed.size } else { 0 }
     invariant _rest.high_rank() == to - if order is :descending { listed.size } else { 0 }
     invariant every at in 0..listed.size {

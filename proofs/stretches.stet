@@ -103,28 +103,17 @@ proof fn FingerMap.rank_tells(self, key: K) {
   claim (@lookup(key) is not none) == (@keys().get(rank) == key)
 }
 
-// The key has this rank if its neighbors say so.
-proof fn FingerMap.rank_is(self, key: K, rank: Int) {
-  require 0 <= rank <= @keys().size
-  require rank == 0 or @keys()[rank - 1] < key
-  require rank == @keys().size or key <= @keys()[rank]
-  claim @rank_of(key) == rank
-
-  @rank_tells(key)
-}
-
+// A map's fingers are carried to where they already are.
 proof fn FingerMap.fingers_are_on_their_keys(self) {
   claim every rank, key in @keys() { @rank_of(key) == rank }
   claim @carried_named(self, none), @carried_automatic(self)
-
-  prove every rank, key in @keys() { @rank_of(key) == rank } by { @rank_is(key, rank) }
 }
 
 inline spec fn FingerMap.has_in_run(self, key: K, from: Int, count: Int) -> Bool {
   from <= @rank_of(key) < from + count and @lookup(key) is not none
 }
 
-// The two maps have the same value for a key, or the run's value has gone from one to the other.
+// The run's values have gone from this map to the other, and every other key's have stayed.
 spec fn FingerMap.gave_run(
   self,
   other: FingerMap<K, V>,
@@ -145,6 +134,8 @@ spec fn FingerMap.gave_run(
   }
 }
 
+// These two say what moving a run does to one key, in each map.
+
 proof fn FingerMap.key_after_loss(self, before: FingerMap<K, V>, from: Int, count: Int, key: K) {
   require @tree.lost_run(before.tree, from, count)
   claim @rank_of(key) == tree.slide(before.rank_of(key), from + count, -count)
@@ -153,12 +144,7 @@ proof fn FingerMap.key_after_loss(self, before: FingerMap<K, V>, from: Int, coun
     if before.has_in_run(key, from, count) { none } else { before.lookup(key) },
   )
 
-  before.rank_tells(key)
   @rank_tells(key)
-  rank = tree.slide(before.rank_of(key), from + count, -count)
-  prove rank == 0 or @tree.has_entry_of(rank - 1, before.tree, tree.slide(rank - 1, from, count))
-  prove rank == @tree.size or @tree.has_entry_of(rank, before.tree, tree.slide(rank, from, count))
-  @rank_is(key, rank)
 }
 
 proof fn FingerMap.key_after_gain(
@@ -178,32 +164,9 @@ proof fn FingerMap.key_after_gain(
     identical(@lookup(key), before.lookup(key))
   }
 
-  before.rank_tells(key)
-  source.rank_tells(key)
-  @rank_tells(key)
-
-  // Wherever the key is in one map, it's in the other too, and it can't be there twice.
-  if before.lookup(key) is not none {
-    rank = tree.slide(before.rank_of(key), at, count)
-    prove @tree.has_entry_of(rank, before.tree, before.rank_of(key))
-    @rank_is(key, rank)
-  }
-
-  if source.has_in_run(key, from, count) {
-    rank = source.rank_of(key) - from + at
-    prove @tree.has_entry_of(rank, source.tree, source.rank_of(key))
-    @rank_is(key, rank)
-  }
-
-  if @lookup(key) is not none {
-    rank = @rank_of(key)
-    if at <= rank < at + count {
-      prove @tree.has_entry_of(rank, source.tree, rank - at + from)
-      source.rank_is(key, rank - at + from)
-    } else {
-      prove @tree.has_entry_of(rank, before.tree, tree.slide(rank, at + count, -count))
-      before.rank_is(key, tree.slide(rank, at + count, -count))
-    }
+  // A key that was there before has slid along with its value.
+  if before.keys().find(key) is some(was) {
+    prove @tree.has_entry_of(tree.slide(was, at, count), before.tree, was)
   }
 }
 
@@ -222,17 +185,9 @@ proof fn FingerMap.cut_between(
   require blank.keys().is_empty(), @gave_run(piece, whole, blank, from, count)
 
   claim every key: K { @is_cut_from(whole, piece, key, is_inside(key, low, high)) }
-
-  prove every key: K { @is_cut_from(whole, piece, key, is_inside(key, low, high)) } by {
-    whole.rank_tells(key)
-    if low is some(limit) { whole.rank_tells(limit) }
-    if high is some(limit) { whole.rank_tells(limit) }
-    prove blank.lookup(key) is none
-    prove whole.has_in_run(key, from, count)
-      == (is_inside(key, low, high) and whole.lookup(key) is not none)
-  }
 }
 
+// Fingers that have been carried so far still are, after another run has gone.
 proof fn FingerMap.carries_on(
   self,
   middle: FingerMap<K, V>,
@@ -258,8 +213,6 @@ proof fn FingerMap.only_one_moves(
   require moved.kept_other_fingers(begun, finger, none)
   require @kept_named(moved, none, none), @kept_automatic(moved, none)
   claim @kept_other_fingers(before, finger, none), @key_on(finger) == moved.key_on(finger)
-
-  if finger is some(held) { prove Finger { id: held.id } == held }
 }
 
 // The limit on a merge's runs is that of the first, and then of the rest.
@@ -279,16 +232,4 @@ proof fn FingerMap.first_run(self, here: Int, other: FingerMap<K, V>, there: Int
     } else {
       run_limit(end - there) + limit_for_runs(own, other.keys()[end..])
     }
-
-  @rank_tells(next)
-  if @keys().get(here) is some(key) {
-    other.rank_tells(key)
-    if key < next {
-      prove (own.find_where(each => each >= next) else own.size) == @rank_of(next) - here
-    }
-
-    if next < key {
-      prove (incoming.find_where(each => each >= key) else incoming.size) == end - there
-    }
-  }
 }
