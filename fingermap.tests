@@ -540,3 +540,47 @@ test "the count of a long search is all the comparisons that it made" {
   // Only a search that climbs to the root makes this many.
   expect longest > 20
 }
+
+type StretchCall = read | cut | merge
+
+// Each case is a run of its own, so that the claim which counts the comparisons is checked on it.
+test "the count of a long read, cut or merge is all the comparisons that it made" {
+  set_time_limit(120s)
+  call = each(StretchCall.all)
+  length = each(1, 2, 7, 300, 5000)
+  var map = evens(6000)
+  finger: Finger? = if each(true, false) { map.add_finger("a") } else { none }
+  (low, high) = (1000, 1000 + 2 * length)
+  comparisons = match call {
+    :read => map.entries_between(low, high, finger: finger).comparisons
+    :cut => map.cut(low, high, finger).comparisons
+    :merge => {
+      // Its first key is in both maps, and so is its last, after a run from each.
+      var other = map.cut(low, high).map
+      for key in [low - 2, 11_998] { _ = other.put(key, 0) }
+      map.merge(edit other, :incoming, finger).comparisons
+    }
+  }
+
+  expect comparisons > 3
+}
+
+test "a cut or a merge takes the automatic finger that its first search would" {
+  var trial = Trial(min_node_width)
+  trial.fill(List.filled_by(1000, n => 2 * n))
+  for key in [600, 200, 1400, 1000, 400, 1200, 800] { trial.take_step(:get(key, none)) }
+
+  // Some of these are near a finger, and the others take the one that has gone unused longest.
+  key = each(0, 210, 500, 990, 1700)
+  var searched = copy trial
+  searched.take_step(:get(key, none))
+  (step, then) = each(
+    (Step.cut(key, key + 300, none), Step.cut(key, key + 300, :first)),
+    (:cut(none, key, none), :cut(none, key, :first)),
+    (:merge([key, 1901], :incoming, none), :merge([key, 1901], :incoming, :first)),
+  )
+
+  trial.take_step(step)
+  searched.take_step(then)
+  expect trial.model.automatic == searched.model.automatic
+}

@@ -17,8 +17,11 @@ fn main() {
   for n in 0..1000 { map.put(("{n.zero_pad(3)}", n), [1.0]) }
   _ = map.seek(("005", 5), reader)
   map.remove(("005", 5))
-  Console.print("{map.size()} {map.key_at(reader)?.1 else -1}")
+  var piece = map.cut(("100", 0), ("200", 0)).map
+  listed = piece.entries_between(low: ("150", 0), order: :descending).count()
+  added = map.merge(edit piece, :incoming).new_keys
+  Console.print("{map.size()} {map.key_at(reader)?.1 else -1} {listed} {added}")
 }
 END
 stet prove
-test "$(stet run src/main.stet)" = "999 6"
+test "$(stet run src/main.stet)" = "999 6 50 100"

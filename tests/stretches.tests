@@ -168,6 +168,38 @@ test "a merge takes one automatic finger, however many places it visits" {
   for key in [700_010, 800_010, 900_010] { expect map.get(key).comparisons <= 5 }
 }
 
+// If any of these went through the rest of the map, the test would run out of time.
+test "short reads, cuts and merges stay quick in a large map" {
+  set_time_limit(120s)
+  size = 1_000_000
+  var map = map_of(List.filled_by(size, key => key))
+  for key in 0..size / 2 by 10 {
+    expect map.entries_between(low: key).first()?.0 == key
+    expect map.entries_between(order: :descending).first()?.0 == size - 1
+
+    // The two ends of this merge are half the map apart.
+    var piece = map.cut(key, key + 5).map
+    piece.put(key + size / 2, 0)
+    expect map.merge(edit piece, :existing).new_keys == 5 and piece.size() == 1
+  }
+}
+
+test "a finger on every entry follows a cut, and a merge that leaves some of them behind" {
+  keys = List.filled_by(2000, n => n + 1)
+  names = keys.map(key => "on {key}")
+  var map = map_of(keys), other = map_of(keys.filter(key => key % 150 == 0))
+  for at, key in keys { _ = finger_on(edit map, names[at], key) }
+  map.cut(301, 900)
+  expect keys_on(map, names.map(name => name[..]))
+    == keys.map(key => if 301 <= key < 900 { 900 } else { key })
+
+  other.merge(edit map, :incoming)
+  left = [150, 300, 900, 1050, 1200, 1350, 1500, 1650, 1800, 1950]
+  expect keys_of(map) == left
+  expect keys_on(map, names.map(name => name[..]))
+    == keys.map(key => left.first_where(kept => kept >= key) else 0)
+}
+
 unique type Take { number: Int }
 
 fn takes(keys: [Int], number: Int) -> FingerMap<Int, Take> {
