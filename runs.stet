@@ -16,26 +16,81 @@ internal inline fn Tree.move_entries(
   to: Place,
   edit other_followers: any Followers,
 ) -> (Place, Place) {
+  // A merge of short runs is a sixth slower if they go through the loop for batches.
+  if count < min_batch {
+    @move_singly(from, count, edit followers, edit other, to, edit other_followers)
+  } else {
+    @move_in_batches(from, count, edit followers, edit other, to, edit other_followers)
+  }
+}
+
+inline fn Tree.move_singly(
+  edit self,
+  from: Place,
+  count: Int,
+  edit followers: any Followers,
+  edit other: Tree<K, V>,
+  to: Place,
+  edit other_followers: any Followers,
+) -> (Place, Place) {
   spec low = (old self).rank(from)
   spec at = (old other).rank(to)
 
   proved require @is_valid(), @has_slot(from), followers.is_valid(), 0 <= count <= @size - low
   proved require other.is_valid(), other.has_slot(to), other_followers.is_valid()
-  claim @is_valid(), @min_width == old @min_width
-  claim other.is_valid(), other.min_width == old other.min_width
-  claim @lost_run(old self, low, count), @has_place(result.0, low)
-  claim other.gained_run(old other, at, old self, low, count), other.has_place(result.1, at + count)
+  claim @stayed_valid(old self), @lost_run(old self, low, count), @has_place(result.0, low)
+  claim other.stayed_valid(old other), other.gained_run(old other, at, old self, low, count)
+  claim other.has_place(result.1, at + count)
+  claim @slid(followers, old self, old followers, low + count, -count)
+  claim other.slid(other_followers, old other, old other_followers, at, count)
+
+  var source = from, target = to
+  for _moved in 0..count {
+    invariant @stayed_valid(old self), @lost_run(old self, low, _moved), @has_place(source, low)
+    invariant other.stayed_valid(old other), other.gained_run(old other, at, old self, low, _moved)
+    invariant other.has_place(target, at + _moved)
+
+    // Each tree's followers have slid by as many as have moved so far.
+    invariant @slid(followers, old self, old followers, low + _moved, -_moved)
+    invariant other.slid(other_followers, old other, old other_followers, at, _moved)
+
+    Removed { key, value, next } = take @remove(source, edit followers)
+    spec (before, entry) = (other, (key, value))
+    source = next
+    target = other.step(other.insert(target, key, value, edit other_followers), 1)
+    proof other.gained_one(before, at + _moved, entry.0, entry.1, old self, low + _moved)
+    proof other.gained_more(before, old other, at, old self, low, _moved, 1)
+  }
+
+  (source, target)
+}
+
+fn Tree.move_in_batches(
+  edit self,
+  from: Place,
+  count: Int,
+  edit followers: any Followers,
+  edit other: Tree<K, V>,
+  to: Place,
+  edit other_followers: any Followers,
+) -> (Place, Place) {
+  spec low = (old self).rank(from)
+  spec at = (old other).rank(to)
+
+  proved require @is_valid(), @has_slot(from), followers.is_valid(), 0 <= count <= @size - low
+  proved require other.is_valid(), other.has_slot(to), other_followers.is_valid()
+  claim @stayed_valid(old self), @lost_run(old self, low, count), @has_place(result.0, low)
+  claim other.stayed_valid(old other), other.gained_run(old other, at, old self, low, count)
+  claim other.has_place(result.1, at + count)
   claim @slid(followers, old self, old followers, low + count, -count)
   claim other.slid(other_followers, old other, old other_followers, at, count)
 
   var source = from, target = to, moved = 0
   while moved < count {
     invariant 0 <= moved <= count
-    invariant @is_valid(), @min_width == old @min_width
-    invariant other.is_valid(), other.min_width == old other.min_width
-    invariant @lost_run(old self, low, moved), @has_place(source, low)
-    invariant other.gained_run(old other, at, old self, low, moved),
-      other.has_place(target, at + moved)
+    invariant @stayed_valid(old self), @lost_run(old self, low, moved), @has_place(source, low)
+    invariant other.stayed_valid(old other), other.gained_run(old other, at, old self, low, moved)
+    invariant other.has_place(target, at + moved)
 
     // Each tree's followers have slid by as many as have moved so far.
     invariant @slid(followers, old self, old followers, low + moved, -moved)
@@ -44,19 +99,16 @@ internal inline fn Tree.move_entries(
     // A batch mustn't empty its leaf, or give the other more than one split can mend.
     leaf = @leaves.at(source.node)
     available = min(leaf.keys.size - source.index, leaf.width() - 1)
-    most = min(count - moved, min(available, other.max_width()))
-    size = if most >= min_batch { most } else { 1 }
+    size = min(count - moved, min(available, other.max_width()))
     spec before = other
-    if size > 1 {
+    if size >= min_batch {
       (batch, next) = take @remove_batch(source, size, edit followers)
       source = next
       target = other.insert_batch(target, batch, edit other_followers)
     } else {
-      Removed { key, value, next } = take @remove(source, edit followers)
-      source = next
-      spec entry = (key, value)
-      target = other.step(other.insert(target, key, value, edit other_followers), 1)
-      proof other.gained_one(before, at + moved, entry.0, entry.1, old self, low + moved)
+      places = @move_singly(source, size, edit followers, edit other, target, edit other_followers)
+      source = places.0
+      target = places.1
     }
 
     prove other.gained_run(before, at + moved, old self, low + moved, size)
@@ -181,6 +233,10 @@ fn Tree.add_slots(edit self, place: Place, take batch: Batch<K, V>) -> Shift {
 }
 
 // The claims are written in these terms, which are never compiled.
+
+pub inline spec fn Tree.stayed_valid(self, before: Tree<K, V>) -> Bool {
+  @is_valid() and @min_width == before.min_width
+}
 
 // The entry with this rank is the one that has the rank `was` in another tree.
 pub inline spec fn Tree.has_entry_of(self, rank: Int, other: Tree<K, V>, was: Int) -> Bool {

@@ -393,6 +393,7 @@ inline fn FingerMap.move_entries(
 
   count = @tree.count_between(start, end)
   places = @tree.move_entries(start, count, edit @fingers, edit other.tree, to, edit other.fingers)
+  prove other.tree.gained_run(old other.tree, at, old @tree, from, moved)
   proof fingers_slide(@tree, @fingers, old self, from + moved, -moved)
   proof fingers_slide(other.tree, other.fingers, old other, at, moved)
   prove every key: K {

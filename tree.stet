@@ -119,7 +119,7 @@ internal inline fn Tree.steps_between(self, low: Place, high: Place, limit: Int)
 }
 
 // Counts all the steps from one place to a later one, a leaf at a time.
-internal fn Tree.count_between(self, low: Place, high: Place) -> Int {
+internal inline fn Tree.count_between(self, low: Place, high: Place) -> Int {
   proved require @has_valid_row(), @has_slot(low), @has_slot(high)
   claim result == @rank(high) - @rank(low)
 
