@@ -23,7 +23,7 @@ fn main() {
 demo/main.stet is a longer program to start from.
 
 ## Calls
-A key can be an integer, a text, a tuple or any other ordered type that could be a Map's key. A search for a Text or a List also takes a Str or a slice, which it copies. Where `finger?` is left out, a search picks an automatic finger, and the other calls use the one that moved last.
+A key can be an integer, a text, a tuple or any other ordered type that could be a Map's key. A search for a Text or a List also takes a Str or a slice, which it copies. Where `finger?` is left out, a search, a read, a cut or a merge picks an automatic finger, and the other calls use the one that moved last.
 
 | Call | What it does |
 |-|-|
@@ -39,9 +39,28 @@ A key can be an integer, a text, a tuple or any other ordered type that could be
 | `add_finger(name)` | Makes a finger on the first entry. Fails with `NameTaken` if the name is in use. |
 | `finger_named(name)`, `has_finger(finger)`, `drop_finger(finger)` | Find, test and forget a finger. |
 | `entries()`, `entries_from(finger?)` | Go through `(key, value)` pairs in ascending order. |
+| `entries_between(low?, high?, order?, finger?)` | Goes through a stretch's pairs, `:ascending` or `:descending`. The iterator has `comparisons`. It moves no finger, so the map can be read-only. |
+| `cut(low?, high?, finger?)` | Removes a stretch. Returns it as a new `map`, and `comparisons`. |
+| `merge(edit other, winner, finger?)` | Moves another map's entries into this one. Returns `new_keys` and `comparisons`. |
 | `size()`, `is_empty()` | Count the entries. |
 
 A finger stays on its entry whatever happens around it. If the entry is removed, the finger moves to the next one, or to the end.
+
+## Stretches
+A *stretch* runs from a low key, included, to a high key, excluded. Neither has to be in the map, and either may be none or left out, for no limit on that side. If the low key isn't below the high one, the stretch is empty. The three calls work for values that can't be copied.
+
+```stet
+for (time, cue) in cues.entries_between(1000, 2000, :descending) { Console.print("{time} {cue}") }
+
+var passage = cues.cut(1000, 2000, editor).map
+merged = cues.merge(edit passage, :incoming, editor)
+```
+
+- **A read** makes all its comparisons when it's called. If you stop early, the rest of the entries take no time.
+- **A cut** returns a map with no named fingers, whose automatic ones are at the end. Fingers on the cut entries stay with the old map, on the first entry after the stretch, or at the end. The finger that you used ends on the first remaining entry at or after the low key, or at the end, even if nothing was cut. With no low key, it ends on the first remaining entry.
+- **A merge** keeps the `:existing` value or the `:incoming` one, as you choose, where both maps have a key. The losing value is left in the other map under that key, and nothing else is. Fingers on that key stay, in both maps, and the other map's other fingers go to its next remaining entry, or to its end. The finger that you used ends on the lowest incoming key. Merging an empty map changes nothing.
+
+Given no finger, a cut or a merge takes the one automatic finger that its first search would.
 
 ## Fingers and several maps
 A finger works in the map that made it, and separately in every later copy, until you drop it there. From then on that map refuses it, even if you make another finger under its name.
@@ -60,6 +79,17 @@ A comparison is one `<` or `==` between two keys. A search, insertion or removal
 | A named finger | 3 + 3 log2(d + 1) | 3 |
 | The nearest of the seven automatic fingers | 9 + 3 log2(d + 1), including those that pick it | 5 |
 
+In the next table, a search means that limit, from the finger to the key.
+
+| Call | Comparisons |
+|-|-|
+| A read or a cut of n entries | A search for the low key, plus 3 + 3 log2(n + 1) |
+| The same, with one key | A search for that key |
+| The same with no key, or a merge of an empty map | None |
+| A merge | A search for the lowest incoming key, plus 3 + 3 log2(r + 1) for each run of r entries from there to the highest incoming key |
+
+A *run* is as many neighbors in the merged map as came from the same map. A key that both had is a run by itself.
+
 The automatic fingers can follow seven places at once. A move of up to 20 entries takes its finger along, and a longer jump takes the one that has gone unused longest. So give a named finger to a busy sweep with longer strides, or it will take all seven. You can hold any number of named ones.
 
 Within those limits, the exact count of a long search depends on the tree's shape, and may change from one version to the next.
@@ -75,12 +105,16 @@ These times are from one machine, and vary by a fifth or so from run to run. ben
 
 bench/main.stet compares it with `SortedMap` on a million Int keys. A `get` in a plain sweep takes under 15 ns, where `SortedMap` takes about 50 ns. For keys in no order they're about even, though at ten thousand keys `SortedMap` is up to three times as fast. It also appends about twice as fast.
 
+A cut or a merge takes time for each entry that it moves, but not for those that it passes. bench/stretches.stet compares them with a loop that moves the same Int keys one at a time. In a long run an entry takes about 15 ns, where the loop takes 70 ns, and runs of ten are about twice as fast as the loop. Runs of one to three are only about a tenth faster, and single entries that are a thousand apart are even with it.
+
 An insertion or a removal slides the entries beside it, up to 128 of them, and adjusts the named fingers on those. So it's slower with large values (about 3 µs at 512 bytes, so put those in a `Box`), or with a finger on nearly every entry (about 200 ns). Any number of fingers on one entry cost about as much as a few.
 
 An entry with an Int key and an Int value takes about 18 bytes. The space of removed entries is reused, and is given back only as leaves merge.
 
 ## How it works
 tree.stet is a B+ tree, and level.stet links its nodes to their neighbors on every level. A finger holds a slot in a leaf, and the tree reports every slot that a change moves, so that the fingers can follow. search.stet gallops along a level, climbs when its strides outgrow a node, and comes down once it has overshot. When a finger enters another leaf, the next few are prefetched. named.stet and automatic.stet keep the fingers. None of those five can compare keys, so every comparison is made, and counted, in wanted.stet.
+
+stretches.stet finds a stretch's ends with two searches, and merges by searching each map in turn for the other's next key. runs.stet, which is part of the tree, then moves the entries, up to a leaf at a time.
 
 proofs/ has the lemmas. They speak of a slot's *rank*, which is how many entries come before it, and which only proofs keep.
 
@@ -105,18 +139,28 @@ These hold for maps from Int to Int, of any size and after any calls. The calls 
 - A finger carries the fingerprint of the name that it was made under. A map only has it if it's what that map holds under a name with the same fingerprint, and two fingers are only equal if their fingerprints are. That different names get different fingerprints is left to SHA-256, and is only tested.
 - A call never returns if it's given a finger for which `has_finger` is false. That goes for either finger of `move_to`.
 
+**Stretches**
+- A read gives each entry of the stretch once, in the order that you asked for, and no other.
+- A cut moves just the stretch's entries to the new map, with their values, and leaves the rest as they were. The new map has no named fingers, and its automatic ones are at the end.
+- After a merge, this map has every key of either map, with the winning value where both had it. The other map has just the losing values. `new_keys` is how much this map grew.
+- Neither a cut nor a merge loses or doubles an entry, and merging a piece back restores the entries that the map had.
+- The finger that you used ends where Stretches says. Every other finger, in both maps, stays on its key if that's still in its map, and is otherwise on the next entry there, or at the end.
+- Given no finger, a cut or a merge moves at most one automatic finger in any other way. If one is within 20 entries of its first key, it isn't one that's further away.
+- Merging an empty map changes neither map.
+
 **Comparisons**
-- The count that a search, insertion or removal reports is within the limits under Costs, for every shape of tree, start and distance. That holds even with the logarithm rounded down.
-- Each comparison in wanted.stet adds exactly one to the count, and `remove_at` makes none there.
+- The count that a search, insertion, removal, read, cut or merge reports is within the limits under Costs, for every shape of tree, start and distance. That holds even with the logarithm rounded down.
+- Each comparison in wanted.stet adds exactly one to the count, and neither `remove_at` nor going through a stretch makes any there.
 
 **Where the proofs stop.** They're about calls that return. It isn't proved that a call can't panic or run forever, and nothing is proved about time or memory.
 
 ## What's only tested
 The tests compare the map, and all of its fingers, with a sorted list, and check every link of the tree as it splits and merges. They cover:
 - That calls return, on small, deep trees and among a million entries.
-- That the count which a call reports is all the comparisons that it made. This is a `tested claim` on each call, which counts those made in wanted.stet, and long searches are also counted a second time. The search can't get at the key in any other way, but nothing would notice a bare `<` or `==` that was added to fingermap.stet.
+- That the count which a call reports is all the comparisons that it made. This is a `tested claim` on each call, which counts those made in wanted.stet, and long searches for one key are also counted a second time. The search can't get at the key in any other way, but nothing would notice a bare `<` or `==` that was added to fingermap.stet or stretches.stet.
 - The counts for the next entry, and the exact counts of some short searches that were worked by hand.
-- That a long jump takes the automatic finger that has gone unused longest.
+- That a long jump takes the automatic finger that has gone unused longest, and that a cut or a merge takes the one that its first search would.
+- That short reads, cuts and merges stay quick among a million entries. Their speed beside a loop is only measured, by bench/stretches.stet.
 - That `finger_named` goes on finding a finger, that a dropped finger's name is free again, and that its handle never stands for a later finger.
 - That a map refuses a finger that another made under a different name, in every call, and through any mix of making, dropping and copying. That includes names that are nearly alike.
 - That removed nodes and fingers are reused, and that a crowd of fingers on one entry stays cheap.
