@@ -145,7 +145,7 @@ These hold for maps from Int to Int, of any size and after any calls. The calls 
 - After a merge, this map has every key of either map, with the winning value where both had it. The other map has just the losing values. `new_keys` is how much this map grew.
 - Neither a cut nor a merge loses or doubles an entry, and merging a piece back restores the entries that the map had.
 - The finger that you used ends where Stretches says. Every other finger, in both maps, stays on its key if that's still in its map, and is otherwise on the next entry there, or at the end.
-- Given no finger, a cut or a merge moves at most one automatic finger in any other way. If one is within 20 entries of its first key, it isn't one that's further away.
+- Given no finger, a cut or a merge takes at most one automatic finger, and that rule holds for the other six. If any is within 20 entries of the first key that it searches for, it doesn't take one that's further away.
 - Merging an empty map changes neither map.
 
 **Comparisons**

@@ -211,9 +211,10 @@ fn takes(keys: [Int], number: Int) -> FingerMap<Int, Take> {
 test "values that can't be copied are read, cut and merged" {
   var map = takes([1, 2, 3], 1), other = takes([2, 4], 2)
   map.merge(edit other, :incoming)
-  cut = map.cut(2, 5)
-  expect cut.map.entries_between().map(((_, value)) => value.number) == [2, 1, 2]
+  var piece = map.cut(2, 5).map
+  expect piece.entries_between().map(((_, value)) => value.number) == [2, 1, 2]
   expect map.size() == 1 and other.peek(2).value?.number == 1
+  expect map.merge(edit piece, :existing).new_keys == 3
 }
 
 type Call = read | cut | merge
