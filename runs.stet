@@ -47,11 +47,15 @@ inline fn Tree.move_singly(
   var source = from, target = to
   for _moved in 0..count {
     invariant @stayed_valid(old self), @lost_run(old self, low, _moved), @has_place(source, low)
+
+    // What this tree has lost, the other has gained.
     invariant other.stayed_valid(old other), other.gained_run(old other, at, old self, low, _moved)
     invariant other.has_place(target, at + _moved)
 
-    // Each tree's followers have slid by as many as have moved so far.
+    // This tree's followers have slid by as many as have moved so far.
     invariant @slid(followers, old self, old followers, low + _moved, -_moved)
+
+    // So have the other's.
     invariant other.slid(other_followers, old other, old other_followers, at, _moved)
 
     Removed { key, value, next } = take @remove(source, edit followers)
@@ -59,7 +63,6 @@ inline fn Tree.move_singly(
     source = next
     target = other.step(other.insert(target, key, value, edit other_followers), 1)
     proof other.gained_one(before, at + _moved, entry.0, entry.1, old self, low + _moved)
-    proof other.gained_more(before, old other, at, old self, low, _moved, 1)
   }
 
   (source, target)
@@ -92,8 +95,10 @@ fn Tree.move_in_batches(
     invariant other.stayed_valid(old other), other.gained_run(old other, at, old self, low, moved)
     invariant other.has_place(target, at + moved)
 
-    // Each tree's followers have slid by as many as have moved so far.
+    // This tree's followers have slid by as many as have moved so far.
     invariant @slid(followers, old self, old followers, low + moved, -moved)
+
+    // So have the other's.
     invariant other.slid(other_followers, old other, old other_followers, at, moved)
 
     // A batch mustn't empty its leaf, or give the other more than one split can mend.
@@ -112,7 +117,6 @@ fn Tree.move_in_batches(
     }
 
     prove other.gained_run(before, at + moved, old self, low + moved, size)
-    proof other.gained_more(before, old other, at, old self, low, moved, size)
     moved += size
   }
 
@@ -324,19 +328,4 @@ proof fn Tree.gained_one(
   require identical(source.keys().get(from), some(key)),
     identical(source.value_of(from), some(value))
   claim @gained_run(before, at, source, from, 1)
-}
-
-proof fn Tree.gained_more(
-  self,
-  middle: Tree<K, V>,
-  before: Tree<K, V>,
-  at: Int,
-  source: Tree<K, V>,
-  from: Int,
-  count: Int,
-  more: Int,
-) {
-  require count >= 0, more >= 0, middle.gained_run(before, at, source, from, count)
-  require @gained_run(middle, at + count, source, from + count, more)
-  claim @gained_run(before, at, source, from, count + more)
 }
