@@ -4,10 +4,12 @@
 None.
 
 ## Rules that must always hold
-1. The map holds exactly what I put in and haven't removed, in key order.
+1. The map holds exactly what I put in and haven't removed, in key order, each entry under the key
+   that I last gave it.
 2. A search gives me the same answer from any finger.
 3. A search that passes d entries costs comparisons logarithmic in d, however large the map is.
-4. My finger stays on its entry until I move it, whatever is inserted or removed around it.
+4. My finger stays on its entry until I move it, whatever is inserted or removed around it, and
+   whatever key the entry is given.
 5. If my finger's entry is removed, the finger is on the next entry, or at the end.
 6. The count that I'm given is all the comparisons that were made, including those that picked an
    automatic finger.
@@ -17,7 +19,9 @@ None.
 9. My finger works in the map that made it, and in every later copy, until I drop it there.
 10. A cut or a merge never loses or doubles an entry. Between them, the two maps hold the same keys
     and values as before.
-11. The count that a read, a cut or a merge gives me is complete, and within the limits in README.md.
+11. The count that a read, a cut, a merge or a `rekey` gives me is complete, and within the limits
+    in README.md.
+12. Giving an entry a new key never changes its value.
 
 ## Other rules
 - A finger at the end stays at the end when a greater key is added. So does one that was made while
@@ -27,6 +31,9 @@ None.
 - A `Finger` is a plain value, which can be a constant, or a Map's key. Making one takes no id from
   the caller, and no permission.
 - A call that's given a named finger doesn't move the automatic ones, unless it removes their entry.
+  If it gives their entry a new key, they go along, and that doesn't count as using them.
+- `rekey` to a key that another entry has reports false and changes nothing, since replacing that
+  entry would break rule 1. It still reports the comparisons that found that out.
 - The automatic fingers start at the end.
 - A cut with only a high key searches for that one, so that's the search that picks its automatic
   finger. A cut with neither key, and a merge of an empty map, pick none.
