@@ -134,6 +134,21 @@ internal inline fn Tree.count_between(self, low: Place, high: Place) -> Int {
   count
 }
 
+// Says whether one place is before another, by climbing from both until they meet in a node.
+internal inline fn Tree.is_before(self, a: Place, b: Place) -> Bool {
+  proved require @is_valid(), @has_slot(a), @has_slot(b)
+  claim result == (@rank(a) < @rank(b))
+
+  var over_a = a, over_b = b, height = 0
+  while over_a.node != over_b.node {
+    over_a = @place_above(over_a.node, height) else panic("a root has no neighbors")
+    over_b = @place_above(over_b.node, height) else panic("a root has no neighbors")
+    height += 1
+  }
+
+  over_a.index < over_b.index
+}
+
 // Returns none for the end.
 pub fn Tree.key_at(self, place: Place) -> read K? { @leaves.key_at(place) }
 

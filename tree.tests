@@ -159,6 +159,15 @@ test "steps along a level cross its links, and run off its ends" {
   }
 }
 
+test "any two places are told apart by their order, however far up they meet" {
+  var pair = Pair {}
+  for _ in 0..250 { pair.insert(pair.keys.size / 2) }
+  expect height(pair.tree) == 4
+  for i, a in pair.places.all {
+    for j, b in pair.places.all { expect pair.tree.is_before(a, b) == (i < j) }
+  }
+}
+
 test "entries keep their order, and can be followed, through merges, until the tree is empty" {
   grown_at = each(Side.all)
   cut_at = each(Side.all)
