@@ -119,6 +119,24 @@ internal inline fn Fingers.move(edit self, finger: FingerId, to: Place) {
   }
 }
 
+// Moves all the fingers that are at one place to another. A crowd goes as one mark.
+internal fn Fingers.carry(edit self, from: Place, to: Place) {
+  proved require @is_valid()
+  claim @is_valid()
+  claim every finger: FingerId {
+    was = (old self).position(finger)
+    @position(finger) == if was == from { some(to) } else { was }
+  }
+
+  var rest = @chain_of(from.node)
+  while rest is some(id) {
+    Mark { place, next, .. } = @mark(id)
+    rest = next
+    if place != from { continue }
+    if to.node == from.node { @mark(id).place.index = to.index } else { @move_mark(id, to) }
+  }
+}
+
 // Keeps each finger on its slot.
 internal inline fn Fingers.follow(edit self, shift: Shift) {
   proved require @is_valid()
@@ -205,7 +223,7 @@ fn Fingers.mark(self, id: MarkId) -> edit Mark { @marks[u32(id)] }
 
 fn Fingers.chain_of(self, leaf: NodeId) -> MarkId? { try @chains.get(u32(leaf)) }
 
-// Leaves at most one mark on each entry of a leaf.
+// Leaves at most one mark on each entry of a leaf, and one in its siding, whose index is -1.
 fn Fingers.gather(edit self, leaf: NodeId) {
   proved require @is_valid()
   claim @is_valid()
@@ -216,12 +234,12 @@ fn Fingers.gather(edit self, leaf: NodeId) {
     invariant @is_valid(), @kept_others(old self, none), @is_rest_of_chain(rest, leaf)
     invariant every at in 0..by_index.size {
       if by_index[at] is some(kept) {
-        @is_passed(kept, rest, leaf) and @mark(kept).place.index == at
+        @is_passed(kept, rest, leaf) and @mark(kept).place.index == at - 1
       }
     }
 
     rest = @mark(id).next
-    index = @mark(id).place.index
+    index = @mark(id).place.index + 1
     by_index.grow_to(index + 1, none)
     by_index[index] = if by_index[index] is some(other) { @unite(id, other) } else { id }
   }

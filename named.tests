@@ -1,4 +1,5 @@
 import random
+import ./tree { siding }
 
 fn slot(leaf: Int, index: Int) -> Place { Place { node: NodeId(u32(leaf)), index } }
 
@@ -92,4 +93,24 @@ test "gathering 100,000 fingers an entry at a time is quick" {
   }
 
   expect all.all(finger => fingers.place_of(finger) == slot(10_000, 0))
+}
+
+test "the fingers on an entry wait out a shift in the siding, and are carried on as one crowd" {
+  count = each(1, 3, 50)
+  to = each(slot(0, 0), slot(1, 7))
+  var fingers = Fingers.new()
+  all = List.filled_by(3 * count, n => {
+    fingers.add("{n}", slot(0, n % 3)) else panic("a new name")
+  })
+
+  fingers.carry(slot(0, 1), siding(NodeId(0)))
+  fingers.follow(Shift { from: slot(0, 2), to: slot(0, 1) })
+  fingers.follow(Shift { from: slot(0, 0), to: slot(2, 5) })
+  fingers.carry(siding(NodeId(0)), to)
+  for n, finger in all {
+    expect fingers.place_of(finger) == [slot(2, 5), to, slot(2, 6)][n % 3]
+  }
+
+  expect fingers.chain_length(to.node) == 1
+  fingers.check_bookkeeping()
 }

@@ -37,6 +37,10 @@ pub spec fn Shift.sends(self, before: Place, after: Place) -> Bool {
   }
 }
 
+// A place where a follower can wait out a change. It's just before a leaf's first slot, so no shift
+// reaches it, even if the leaf is merged away.
+pub fn siding(leaf: NodeId) -> Place { Place { node: leaf, index: -1 } }
+
 // The places that have to keep up with a change. The tree tells them of each shift.
 internal trait Followers {
   type Id
