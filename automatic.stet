@@ -170,6 +170,50 @@ pub inline fn Fingers.follow(edit self, shift: Shift) {
   }
 }
 
+// Moves all the fingers that are at one place to another, and says whether there were any. That may
+// leave them out of order, until they're sorted.
+pub fn Fingers.carry(edit self, from: Place, to: Place) -> ignorable Bool {
+  claim result == any seat in 1..=finger_count { (old @row)[seat] == from }
+  claim every seat in 0..seat_count {
+    was = (old @row)[seat]
+    @row[seat] == if 1 <= seat <= finger_count and was == from { to } else { was }
+  }
+
+  claim @latest == old @latest
+
+  var has_moved = false
+  for seat in 1..=finger_count {
+    if @row[seat] == from {
+      @row[seat] = to
+      has_moved = true
+    }
+  }
+
+  has_moved
+}
+
+// Puts the fingers back in key order. It goes by their places, so it makes no comparisons.
+internal inline fn Fingers.sort<K: Copy + Owned, V: Owned>(edit self, tree: Tree<K, V>) {
+  proved require tree.is_valid(), @is_on_slots(tree)
+  claim @is_valid(tree), @is_shuffle_of(old self, tree)
+
+  var seat = 1
+  while seat < finger_count {
+    if tree.is_before(@row[seat + 1], @row[seat]) {
+      @swap_with_next(seat)
+      seat = max(seat - 1, 1)
+    } else {
+      seat += 1
+    }
+  }
+}
+
+fn Fingers.swap_with_next(edit self, seat: Seat) {
+  @row.swap(seat, seat + 1)
+  @last_used.swap(seat, seat + 1)
+  if @latest == seat { @latest = seat + 1 } else if @latest == seat + 1 { @latest = seat }
+}
+
 // The claims are written in these terms, which are never compiled.
 
 // The fingers are on slots, in key order, and the outer seats are at the two ends.
@@ -179,6 +223,28 @@ pub spec fn Fingers.is_valid<K: Copy + Owned, V: Owned>(self, tree: Tree<K, V>) 
     and every seat in 1..seat_count {
       tree.has_slot(@row[seat]) and tree.rank(@row[seat - 1]) <= tree.rank(@row[seat])
     }
+}
+
+// The same, in any order.
+pub spec fn Fingers.is_on_slots<K: Copy + Owned, V: Owned>(self, tree: Tree<K, V>) -> Bool {
+  @row[0] == before_first
+    and tree.rank(@row[seat_count - 1]) == tree.size
+    and every seat in 1..seat_count { tree.has_slot(@row[seat]) }
+}
+
+// How many of the seven have this many entries before them.
+pub spec fn Fingers.count_at<K: Copy + Owned, V: Owned>(self, tree: Tree<K, V>, rank: Int) -> Int {
+  @row[1..=finger_count].count(place => tree.rank(place) == rank)
+}
+
+// The fingers may have changed seats, but each is where it was.
+pub spec fn Fingers.is_shuffle_of<K: Copy + Owned, V: Owned>(
+  self,
+  before: Fingers,
+  tree: Tree<K, V>,
+) -> Bool {
+  @row[@latest] == before.row[before.latest]
+    and every rank: Int { @count_at(tree, rank) == before.count_at(tree, rank) }
 }
 
 pub inline spec fn Fingers.place_in(self, seat: Int) -> Place { @row.get(seat) else first }
