@@ -47,6 +47,9 @@ pub data Outcome<V> { value: V?, comparisons: Size }
 
 pub data Search { is_found: Bool, comparisons: Size }
 
+// Whether an entry now has the key that it was offered.
+pub data Rekeyed { has_key: Bool, comparisons: Size }
+
 pub data NameTaken { name: Text }
 
 NameTaken is Shown {
@@ -302,6 +305,37 @@ pub fn FingerMap.remove_at(edit self, finger: Finger) -> ignorable Outcome<V> {
   Outcome { value: @remove_entry(place), comparisons: 0 }
 }
 
+// Gives the finger's entry a new key. It's still the same entry, so it keeps its value and every
+// finger that's on it. If another entry has the key, or the finger is at the end, nothing changes.
+pub fn FingerMap.rekey(edit self, finger: Finger, take key: K) -> Rekeyed {
+  claim (old self).holds(finger)
+  claim result.has_key == (@key_on(finger) == key)
+  claim if (old self).key_on(finger) is some(was) and (old self).lookup(key) is none {
+    @renamed_entry(old self, was, key) and @fingers_went_along(old self, was, key)
+  } else {
+    identical(self, old self)
+  }
+
+  // No entry is lost, and no finger finds another value under it.
+  claim @keys().size == (old self).keys().size
+  claim every any_finger: Finger? {
+    if (old self).holds(any_finger) {
+      identical(@value_on(any_finger), (old self).value_on(any_finger))
+    }
+  }
+
+  claim (old self).is_cheap(result.comparisons, key, finger)
+  claim if (old self).key_on(finger) is none { result.comparisons == 0 }
+  tested claim result.comparisons == comparisons_made()
+
+  own = @place_of(finger)
+  if @tree.key_at(own) is none { return Rekeyed { has_key: false, comparisons: 0 } }
+  Landing { place, is_found, comparisons, .. } = @locate(key, finger)
+  if is_found { return Rekeyed { has_key: place == own, comparisons } }
+  @move_entry(finger, own, place, key)
+  Rekeyed { has_key: true, comparisons }
+}
+
 // Goes through the keys and values in ascending order, as in `for (key, value) in map.entries()`.
 pub fn FingerMap.entries(self) -> Entries<K, V> {
   claim identical(result.tree, @tree), result.rank() == 0
@@ -422,6 +456,23 @@ inline fn FingerMap.remove_entry(edit self, place: Place) -> V {
   value
 }
 
+// Takes the finger's entry out at `from`, and puts it back under a new key, just before `to`.
+inline fn FingerMap.move_entry(edit self, finger: Finger, from: Place, to: Place, take key: K) {
+  // The removal would mix the entry's fingers up with the next one's, so they wait in a siding.
+  siding = tree.siding(from.node)
+  @fingers.named.carry(from, siding)
+  @fingers.automatic.carry(from, siding)
+
+  // It may also move the slot at `to`, so the caller's finger keeps track of that.
+  @fingers.named.move(finger.id, to)
+  Removed { value, .. } = take @tree.remove(from, edit @fingers)
+  place = @tree.insert(@fingers.named.place_of(finger.id), key, value, edit @fingers)
+
+  @fingers.named.move(finger.id, place)
+  @fingers.named.carry(siding, place)
+  if @fingers.automatic.carry(siding, place) { @fingers.automatic.sort(@tree) }
+}
+
 // Keeps every finger on its entry while the tree changes.
 Fingers is Followers {
   Id = AnyFinger
@@ -482,6 +533,13 @@ spec fn FingerMap.rank_of(self, key: K) -> Int {
 spec fn FingerMap.kept_other_entries(self, before: FingerMap<K, V>, key: K) -> Bool {
   every other: K {
     other == key or identical(@lookup(other), before.lookup(other))
+  }
+}
+
+// The value that was under one key is under the other, and the other entries are as they were.
+spec fn FingerMap.renamed_entry(self, before: FingerMap<K, V>, from: K, to: K) -> Bool {
+  identical(@lookup(to), before.lookup(from)) and @lookup(from) is none and every other: K {
+    other == from or other == to or identical(@lookup(other), before.lookup(other))
   }
 }
 
@@ -578,6 +636,37 @@ spec fn FingerMap.kept_other_fingers(
       @kept_six_automatic(before, removed)
     } else {
       @kept_automatic(before, removed)
+    }
+}
+
+// The slot with the rank `now` has the entry that had the rank `was`, or both are the end.
+inline spec fn FingerMap.is_same_entry(
+  self,
+  now: Int,
+  before: FingerMap<K, V>,
+  was: Int,
+  from: K,
+  to: K,
+) -> Bool {
+  @keys().get(now) == if before.keys().get(was) == from { some(to) } else { before.keys().get(was) }
+}
+
+// An entry's key has changed, and every finger is on the entry that it was. The automatic ones may
+// have changed seats, so each entry has as many of them as before, and the latest is the same.
+spec fn FingerMap.fingers_went_along(self, before: FingerMap<K, V>, from: K, to: K) -> Bool {
+  (every finger: Finger? {
+    @holds(finger) == before.holds(finger)
+      and if @holds(finger) {
+        @is_same_entry(@rank_on(finger), before, before.rank_on(finger), from, to)
+      }
+  })
+    and every was in 0..=before.keys().size {
+      every now in 0..=@keys().size {
+        if @is_same_entry(now, before, was, from, to) {
+          @fingers.automatic.count_at(@tree, now)
+            == before.fingers.automatic.count_at(before.tree, was)
+        }
+      }
     }
 }
 

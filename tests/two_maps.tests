@@ -36,6 +36,7 @@ type Call =
   | put
   | remove
   | remove_at
+  | rekey
   | key_at
   | value_at
   | advance
@@ -58,6 +59,7 @@ fn Merge.b_refuses(self, call: Call, finger: Finger) -> Bool {
       :put => _ = b.put(3, 30, finger)
       :remove => _ = b.remove(4, finger)
       :remove_at => _ = b.remove_at(finger)
+      :rekey => _ = b.rekey(finger, 3)
       :key_at => _ = b.key_at(finger)
       :value_at => _ = b.value_at(finger)
       :advance => _ = b.advance(finger)
