@@ -13,6 +13,7 @@ type Step =
   | put(Int, Hand?)
   | remove(Int, Hand?)
   | remove_at(Hand)
+  | rekey(Hand, Int)
   | advance(Hand)
   | retreat(Hand)
   | move_to_first(Hand)
@@ -69,6 +70,16 @@ fn Model.remove(edit self, key: Int) {
   for edit rank in @automatic { rank -= Int(rank > at) }
 }
 
+// The entry keeps its value, and each finger keeps its entry.
+fn Model.rekey(edit self, from: Int, to: Int) {
+  renamed = @keys.map(key => if key == from { to } else { key })
+  entries = List.filled_by(renamed.size, at => (renamed[at], @values[at])).sorted()
+  @keys = entries.map(entry => entry.0)
+  @values = entries.map(entry => entry.1)
+  for edit rank in @ranks { rank = rank_among(@keys, renamed.get(rank)) }
+  @automatic = @automatic.map(rank => rank_among(@keys, renamed.get(rank))).sorted()
+}
+
 // Takes on other entries. Each finger goes to its own key, or else the next, or else the end.
 fn Model.become(edit self, entries: [(Int, Int)]) {
   was = replace(edit @keys, entries.map(entry => entry.0))
@@ -117,6 +128,16 @@ fn Trial.take_step(edit self, step: Step) {
       rank = @model.ranks[seat(hand)]
       expect @map.remove_at(@fingers[Int(hand)]).value == @model.values.get(rank)
       if rank < @model.keys.size { @model.remove(@model.keys[rank]) }
+    }
+    :rekey(hand, key) => {
+      Rekeyed { has_key, comparisons } = @map.rekey(@fingers[Int(hand)], key)
+      if @model.keys.get(@model.ranks[seat(hand)]) is some(own) {
+        @check_cost(comparisons, key, hand, 0)
+        expect has_key == (own == key or not @model.keys.has(key))
+        if has_key { @model.rekey(own, key) }
+      } else {
+        expect not has_key and comparisons == 0
+      }
     }
     :advance(hand) => {
       can_move = @model.ranks[seat(hand)] < @model.keys.size
@@ -409,6 +430,36 @@ test "merges of any shape give what the model does" {
   }
 }
 
+// The entries drift one way, so leaves merge behind them and split ahead.
+test "entries that are given keys at any distance give what the model does" {
+  set_time_limit(120s)
+  (min_width, size) = each((2, 200), (min_node_width, 500))
+  drift = each(-1, 1)
+  var trial = Trial(min_width), rng = random.new(min_width + drift)
+  trial.fill(List.filled_by(size, n => 4 * n))
+  for step in 0..4 * size {
+    from = trial.model.keys[rng.below(size)]
+    for _ in 0..rng.below(4) { trial.take_step(:get(from, hands_or_none[rng.below(4)])) }
+
+    // Some automatic fingers share the entry by being swept onto it.
+    if rng.below(8) == 0 {
+      trial.take_step(:get(from - 1, none))
+      trial.take_step(:remove(from, :second))
+      trial.take_step(:put(from, :second))
+      trial.take_step(:advance(:second))
+      trial.take_step(:move_to(:first, :second))
+    } else {
+      trial.take_step(:get(from, :first))
+    }
+
+    reach = 1 << rng.below(14)
+    trial.take_step(:rekey(:first, from + drift * (rng.below(reach) - reach / 8)))
+    if step % 20 == 0 { trial.check_everything() }
+  }
+
+  trial.check_everything()
+}
+
 test "an automatic search is within its limit for the nearest of the seven fingers" {
   var trial = Trial(min_node_width), rng = random.new(3)
   for key in 0..3000 { trial.take_step(:put(key, :first)) }
@@ -490,6 +541,29 @@ test "hundreds of bookmarks are always on the keys that a plain list gives" {
   }
 }
 
+test "crowds of bookmarks keep their own entries, however those are moved among each other" {
+  set_time_limit(120s)
+  (min_width, size) = each((2, 30), (min_node_width, 150))
+  var map = Trial(min_width).map, rng = random.new(each(1, 2))
+  for n in 0..size { map.put(n, n) }
+  bookmarks = List.filled_by(600, n => map.add_finger("bookmark {n}"))
+
+  // Each value is its entry's number, and `keys` has the key for each number.
+  var keys = List.filled_by(size, n => n), marked = List.filled(600, 0)
+  for _ in 0..1000 {
+    (moved, number) = (rng.below(600), rng.below(size))
+    _ = map.seek(keys[number], bookmarks[moved])
+    marked[moved] = number
+
+    (used, key) = (rng.below(600), rng.below(4 * size))
+    if not keys.has(key) { keys[marked[used]] = key }
+    expect map.rekey(bookmarks[used], key).has_key == (keys[marked[used]] == key)
+    for n, bookmark in bookmarks {
+      expect map.value_at(bookmark) == marked[n] and map.key_at(bookmark) == keys[marked[n]]
+    }
+  }
+}
+
 // Has the even keys below twice its size. It goes around `put`, so that the claims on the calls
 // that follow are checked every time, where a test's later calls are only sampled.
 fn evens(size: Size) -> FingerMap<Int, Int> {
@@ -563,6 +637,17 @@ test "the count of a long read, cut or merge is all the comparisons that it made
   }
 
   expect comparisons > 3
+}
+
+test "the count for a new key is all the comparisons that were made" {
+  set_time_limit(120s)
+  key = 12_000 + each(1, -1) * each(0, 1, 2, 11, 301, 3000, 11_001, 30_000)
+  var map = evens(12_000)
+  finger = map.add_finger("a")
+  _ = map.seek(12_000, finger)
+  _ = map.seek(12_000)
+  expected = recount(map, key, finger)
+  expect map.rekey(finger, key).comparisons == expected
 }
 
 test "a cut or a merge takes the automatic finger that its first search would" {

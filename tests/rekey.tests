@@ -161,3 +161,19 @@ test "a nudge among a million entries takes at most 12 comparisons" {
   expect map.entries_between(5_000_070, 5_000_090).map(((key, _)) => copy key)
     == [5_000_070, 5_000_075, 5_000_080]
 }
+
+// If a call took time for each entry that it passed, or each finger, this would run out of time.
+test "an entry with a crowd of fingers is nudged, and sent across a large map, quickly" {
+  set_time_limit(120s)
+  var map = map_of(List.filled_by(1_000_000, n => 10 * n))
+  crowd = List.filled_by(100_000, n => finger_on(edit map, "{n}", 500))
+  _ = map.seek(500)
+  for n, finger in crowd {
+    for key in [10 * n + 1, 10 * n + 2, 9_999_995 - 10 * n] {
+      expect map.rekey(finger, key).has_key
+    }
+  }
+
+  expect crowd.all(finger => map.key_at(finger) == 9_000_005) and map.key_at() == 9_000_005
+  expect map.value_at() == 5000 and map.size() == 1_000_000
+}
