@@ -199,8 +199,13 @@ internal inline fn Fingers.sort<K: Copy + Owned, V: Owned>(edit self, tree: Tree
 
   var seat = 1
   while seat < finger_count {
+    invariant 1 <= seat <= finger_count, @is_on_slots(tree), @is_shuffle_of(old self, tree)
+    invariant every at in 1..seat { tree.rank(@row[at]) <= tree.rank(@row[at + 1]) }
+
     if tree.is_before(@row[seat + 1], @row[seat]) {
+      spec before = self
       @swap_with_next(seat)
+      prove @is_shuffle_of(before, tree) by { cases seat }
       seat = max(seat - 1, 1)
     } else {
       seat += 1
@@ -209,6 +214,12 @@ internal inline fn Fingers.sort<K: Copy + Owned, V: Owned>(edit self, tree: Tree
 }
 
 fn Fingers.swap_with_next(edit self, seat: Seat) {
+  claim every at in 0..seat_count {
+    @row[at] == (old @row)[if at == seat { seat + 1 } else if at == seat + 1 { seat } else { at }]
+  }
+
+  claim @latest_place() == (old self).latest_place()
+
   @row.swap(seat, seat + 1)
   @last_used.swap(seat, seat + 1)
   if @latest == seat { @latest = seat + 1 } else if @latest == seat + 1 { @latest = seat }
@@ -234,7 +245,13 @@ pub spec fn Fingers.is_on_slots<K: Copy + Owned, V: Owned>(self, tree: Tree<K, V
 
 // How many of the seven have this many entries before them.
 pub spec fn Fingers.count_at<K: Copy + Owned, V: Owned>(self, tree: Tree<K, V>, rank: Int) -> Int {
-  @row[1..=finger_count].count(place => tree.rank(place) == rank)
+  Int(tree.rank(@row[1]) == rank)
+    + Int(tree.rank(@row[2]) == rank)
+    + Int(tree.rank(@row[3]) == rank)
+    + Int(tree.rank(@row[4]) == rank)
+    + Int(tree.rank(@row[5]) == rank)
+    + Int(tree.rank(@row[6]) == rank)
+    + Int(tree.rank(@row[7]) == rank)
 }
 
 // The fingers may have changed seats, but each is where it was.

@@ -332,7 +332,10 @@ pub fn FingerMap.rekey(edit self, finger: Finger, take key: K) -> Rekeyed {
   if @tree.key_at(own) is none { return Rekeyed { has_key: false, comparisons: 0 } }
   Landing { place, is_found, comparisons, .. } = @locate(key, finger)
   if is_found { return Rekeyed { has_key: place == own, comparisons } }
+  spec (before, was) = (self, @tree.rank(own))
+  proof @rank_tells(key)
   @move_entry(finger, own, place, key)
+  proof @move_renames(before, was, tree.slide(before.rank_of(old key), was + 1, -1), old key)
   Rekeyed { has_key: true, comparisons }
 }
 
@@ -458,19 +461,71 @@ inline fn FingerMap.remove_entry(edit self, place: Place) -> V {
 
 // Takes the finger's entry out at `from`, and puts it back under a new key, just before `to`.
 inline fn FingerMap.move_entry(edit self, finger: Finger, from: Place, to: Place, take key: K) {
+  spec before = old self
+  spec was = before.tree.rank(from)
+  spec now = tree.slide((old self).tree.rank(to), was + 1, -1)
+
+  proved require @holds(finger), @tree.has_place(from, @rank_on(finger)), was < @keys().size
+  proved require @tree.has_place(to, @rank_of(key)), @keys().get(@rank_of(key)) != key
+  claim (old self).moved_entry(@tree, was, now, key), @fingers_moved(old self, was, now)
+
   // The removal would mix the entry's fingers up with the next one's, so they wait in a siding.
   siding = tree.siding(from.node)
-  @fingers.named.carry(from, siding)
-  @fingers.automatic.carry(from, siding)
+  _ = @fingers.carry(from, siding)
 
   // It may also move the slot at `to`, so the caller's finger keeps track of that.
-  @fingers.named.move(finger.id, to)
+  @fingers.move_named(finger, to)
+  proof @tree.ranks_differ(from)
+  proof before.followers_are_on_slots()
+  spec aside = @fingers
   Removed { value, .. } = take @tree.remove(from, edit @fingers)
+  spec (shortened, closed_up, moved_value) = (@tree, @fingers, value)
+  proof @fingers.are_followers()
   place = @tree.insert(@fingers.named.place_of(finger.id), key, value, edit @fingers)
+  prove @tree.has_place(place, now)
+  proof before.entry_moves(shortened, @tree, was, now, old key, moved_value)
+  spec waiting = @fingers
+  prove before.waits_for_move(@tree, waiting, finger, from, now)
+  proof @fingers.are_followers()
 
-  @fingers.named.move(finger.id, place)
-  @fingers.named.carry(siding, place)
-  if @fingers.automatic.carry(siding, place) { @fingers.automatic.sort(@tree) }
+  @fingers.move_named(finger, place)
+  has_automatic = @fingers.carry(siding, place)
+  proof before.fingers_move(@tree, @fingers, was, now)
+  prove every seat in 1..=automatic.finger_count {
+    has_automatic or before.rank_in(seat) != was
+  } by {
+    before.fingers.are_followers()
+    waiting.are_followers()
+  }
+
+  if has_automatic { @fingers.automatic.sort(@tree) }
+}
+
+// Moves all the fingers that are at one place to another, and says whether any was automatic.
+inline fn Fingers.carry(edit self, from: Place, to: Place) -> Bool {
+  proved require @is_valid(), @place_of(:seat(automatic.finger_count + 1)) != from
+  claim @is_valid(), @rest() == (old self).rest()
+  claim every id: AnyFinger {
+    @place_of(id)
+      == if (old self).place_of(id) == from { some(to) } else { (old self).place_of(id) }
+  }
+
+  claim result
+    == any seat in 1..=automatic.finger_count { (old self).place_of(:seat(seat)) == from }
+
+  proof @are_followers()
+  @named.carry(from, to)
+  @automatic.carry(from, to)
+}
+
+inline fn Fingers.move_named(edit self, finger: Finger, to: Place) {
+  proved require @is_valid()
+  claim @is_valid(), @rest() == (old self).rest()
+  claim every id: AnyFinger {
+    @place_of(id) == if id == :named(finger.id) { some(to) } else { (old self).place_of(id) }
+  }
+
+  @named.move(finger.id, to)
 }
 
 // Keeps every finger on its entry while the tree changes.

@@ -130,6 +130,28 @@ internal fn Fingers.carry(edit self, from: Place, to: Place) {
 
   var rest = @chain_of(from.node)
   while rest is some(id) {
+    invariant @is_valid(), @marks.size == old @marks.size, @is_rest_of_chain(rest, from.node)
+    invariant every other: MarkId {
+      if @has_mark(other) {
+        was = (old self).mark(other)
+        now = @mark(other)
+        now.serial == was.serial
+          and now.fingerprint == was.fingerprint
+          and now.crowd == was.crowd
+          and if (old self).is_passed(other, rest, from.node) and was.place == from {
+            now.place == to
+          } else {
+            now.place == was.place and now.stamp.value == was.stamp.value
+          }
+      }
+    }
+
+    invariant every other: MarkId {
+      if @is_chained(other, from.node) {
+        (old self).is_chained(other, from.node) and @stamp(other) == (old self).stamp(other)
+      }
+    }
+
     Mark { place, next, .. } = @mark(id)
     rest = next
     if place != from { continue }

@@ -145,11 +145,18 @@ internal inline fn Tree.is_before(self, a: Place, b: Place) -> Bool {
 
   var over_a = a, over_b = b, height = 0
   while over_a.node != over_b.node {
+    invariant height >= 0, @is_over(over_a, height, @rank(a)), @is_over(over_b, height, @rank(b))
+    invariant height == 0 or over_a != over_b
+
+    proof @climbs(over_a, height, @rank(a))
+    proof @climbs(over_b, height, @rank(b))
     over_a = @place_above(over_a.node, height) else panic("a root has no neighbors")
     over_b = @place_above(over_b.node, height) else panic("a root has no neighbors")
     height += 1
   }
 
+  proof @slots_ascend(over_a, over_b, height)
+  proof @slots_ascend(over_b, over_a, height)
   over_a.index < over_b.index
 }
 
@@ -210,7 +217,7 @@ internal inline fn Tree.insert(
   proved require @is_valid(), @has_slot(place), followers.is_valid()
   claim @is_valid(), @min_width == old @min_width
   claim @added(old self, at, key, value), @has_place(result, at)
-  claim @slid(followers, old self, old followers, at, 1)
+  claim @slid(followers, old self, old followers, at, 1), kept_sidings(followers, old followers)
 
   followers.follow(@add_slot(place, key, value))
   if @leaves.at(place.node).width() <= @max_width() { return place }
@@ -227,7 +234,7 @@ inline fn Tree.add_slot(edit self, place: Place, take key: K, take value: V) -> 
   claim @min_width == old @min_width, @size == old @size + 1
   claim @has_slot(place), @rank(place) == at, not @is_narrow_leaf(place.node)
   claim @leaves.at(place.node).slots() <= 4 * @min_width + 1
-  claim @added(old self, at, key, value)
+  claim @added(old self, at, key, value), result.from.index >= 0
   claim every was: Place {
     every now: Place {
       if (old self).has_slot(was) and result.sends(was, now) {
@@ -370,6 +377,7 @@ internal inline fn Tree.remove(
   claim @removed(old self, at), identical((old self).value_of(at), some(result.value))
   claim identical((old self).keys()[at], result.key), @has_place(result.next, at)
   claim @slid(followers, old self, old followers, at + 1, -1)
+  claim kept_sidings(followers, old followers)
 
   (key, value) = take @remove_slot(place)
   followers.follow(Shift { from: Place { ..place, index: place.index + 1 }, to: place })
@@ -383,6 +391,7 @@ inline fn Tree.close_gap(edit self, place: Place, edit followers: any Followers)
   claim @kept_entries(old self), @has_place(result, (old self).rank(place))
   claim followers.is_valid(), identical(followers.rest(), (old followers).rest())
   claim @kept_followers(followers, old self, old followers, place)
+  claim kept_sidings(followers, old followers)
 
   var next = place
   leaf = @leaves.at(place.node)
@@ -459,6 +468,7 @@ fn Tree.merge_leaf(edit self, id: NodeId, place: Place, edit followers: any Foll
   proved require @leaves.is_in_use(id), @leaves.at(id).slots() < @min_width, followers.is_valid()
   claim @is_valid(), @min_width == old @min_width
   claim @kept_entries(old self), @slid(followers, old self, old followers, 0, 0)
+  claim kept_sidings(followers, old followers)
   claim if (old self).has_slot(place) { @has_place(result, (old self).rank(place)) }
 
   above = @leaves.at(id).place_above() else return place
@@ -717,9 +727,16 @@ pub spec fn Tree.slid<K: Copy + Owned, V: Owned, F: Followers>(
   }
 }
 
-// The shift takes every slot to where its entry now is.
+// Each follower that was in a siding is still there.
+pub spec fn kept_sidings<F: Followers>(followers: F, before: F) -> Bool {
+  every id: F.Id {
+    if before.place_of(id) is some(was) and was.index < 0 { followers.place_of(id) == was }
+  }
+}
+
+// The shift takes every slot to where its entry now is, and doesn't reach a siding.
 spec fn Tree.kept_ranks(self, before: Tree<K, V>, shift: Shift) -> Bool {
-  every was: Place {
+  shift.from.index >= 0 and every was: Place {
     every now: Place {
       if before.has_slot(was) and shift.sends(was, now) {
         @has_slot(now) and @rank(now) == before.rank(was)

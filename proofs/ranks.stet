@@ -260,3 +260,33 @@ pub proof fn Tree.index_settles(self, id: NodeId, height: Int, index: Int) {
     @branches.settles(id, index)
   }
 }
+
+// The slot is the one with this rank, or is above it.
+spec fn Tree.is_over(self, place: Place, height: Int, rank: Int) -> Bool {
+  @has_node(place.node, height)
+    and 0 <= place.index < @slots_of(place.node, height)
+    and @reach(place.node, height, place.index - 1)
+      <= rank
+      < @reach(place.node, height, place.index)
+}
+
+proof fn Tree.climbs(self, place: Place, height: Int, rank: Int) {
+  require @is_valid(), height >= 0, @is_over(place, height, rank)
+  claim if @above(place.node, height) is some(above) {
+    @is_over(above, height + 1, rank) and @child(above) == place.node
+  }
+
+  if @above(place.node, height) is some(above) {
+    @slot_above_covers(place.node, height, place.index, above)
+  }
+}
+
+// All that's under one of a node's slots comes before all that's under a later one.
+proof fn Tree.slots_ascend(self, a: Place, b: Place, height: Int) {
+  require @is_valid(), height >= 0, @has_node(a.node, height)
+  claim if a.index < b.index {
+    @reach(a.node, height, a.index) <= @reach(a.node, height, b.index - 1)
+  }
+
+  if a.index < b.index { @reach_ascends(a.node, height, a.index, b.index - 1) }
+}

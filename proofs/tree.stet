@@ -98,6 +98,14 @@ pub proof fn Tree.reads_by_rank(self, place: Place) {
   claim identical(@leaves.at(place.node).items.get(place.index), @value_of(@rank(place)))
 }
 
+// No other slot has this one's rank.
+pub proof fn Tree.ranks_differ(self, place: Place) {
+  require @has_valid_row(), @has_slot(place)
+  claim every other: Place {
+    if @has_place(other, @rank(place)) { other == place }
+  }
+}
+
 // Every slot has the rank, the key and the value that it had.
 spec fn Tree.kept_slots(self, before: Tree<K, V>) -> Bool {
   @has_valid_row()
