@@ -463,11 +463,11 @@ inline fn FingerMap.remove_entry(edit self, place: Place) -> V {
 inline fn FingerMap.move_entry(edit self, finger: Finger, from: Place, to: Place, take key: K) {
   spec before = old self
   spec was = before.tree.rank(from)
-  spec now = tree.slide((old self).tree.rank(to), was + 1, -1)
+  spec now = tree.slide(before.tree.rank(to), was + 1, -1)
 
   proved require @holds(finger), @tree.has_place(from, @rank_on(finger)), was < @keys().size
   proved require @tree.has_place(to, @rank_of(key)), @keys().get(@rank_of(key)) != key
-  claim (old self).moved_entry(@tree, was, now, key), @fingers_moved(old self, was, now)
+  claim before.moved_entry(@tree, was, now, key), @fingers_moved(before, was, now)
 
   // The removal would mix the entry's fingers up with the next one's, so they wait in a siding.
   siding = tree.siding(from.node)
@@ -477,27 +477,19 @@ inline fn FingerMap.move_entry(edit self, finger: Finger, from: Place, to: Place
   @fingers.move_named(finger, to)
   proof @tree.ranks_differ(from)
   proof before.followers_are_on_slots()
-  spec aside = @fingers
   Removed { value, .. } = take @tree.remove(from, edit @fingers)
-  spec (shortened, closed_up, moved_value) = (@tree, @fingers, value)
+  spec (shortened, moved_value) = (@tree, value)
   proof @fingers.are_followers()
   place = @tree.insert(@fingers.named.place_of(finger.id), key, value, edit @fingers)
   prove @tree.has_place(place, now)
   proof before.entry_moves(shortened, @tree, was, now, old key, moved_value)
-  spec waiting = @fingers
-  prove before.waits_for_move(@tree, waiting, finger, from, now)
+  prove before.waits_for_move(@tree, @fingers, finger, from, now)
   proof @fingers.are_followers()
 
   @fingers.move_named(finger, place)
   has_automatic = @fingers.carry(siding, place)
   proof before.fingers_move(@tree, @fingers, was, now)
-  prove every seat in 1..=automatic.finger_count {
-    has_automatic or before.rank_in(seat) != was
-  } by {
-    before.fingers.are_followers()
-    waiting.are_followers()
-  }
-
+  prove every seat in 1..=automatic.finger_count { has_automatic or before.rank_in(seat) != was }
   if has_automatic { @fingers.automatic.sort(@tree) }
 }
 
@@ -513,7 +505,6 @@ inline fn Fingers.carry(edit self, from: Place, to: Place) -> Bool {
   claim result
     == any seat in 1..=automatic.finger_count { (old self).place_of(:seat(seat)) == from }
 
-  proof @are_followers()
   @named.carry(from, to)
   @automatic.carry(from, to)
 }

@@ -149,7 +149,7 @@ internal inline fn Tree.is_before(self, a: Place, b: Place) -> Bool {
     invariant height == 0 or over_a != over_b
 
     proof @climbs(over_a, height, @rank(a))
-    proof @climbs(over_b, height, @rank(b))
+    proof @climbs(over_b, height, @rank(b))  // Both sides climb for the same reason.
     over_a = @place_above(over_a.node, height) else panic("a root has no neighbors")
     over_b = @place_above(over_b.node, height) else panic("a root has no neighbors")
     height += 1

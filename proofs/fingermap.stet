@@ -83,6 +83,7 @@ spec fn FingerMap.moved_entry(self, after: Tree<K, V>, from: Int, to: Int, key: 
   }
 }
 
+// A removal, and then an insertion of the same value, move an entry.
 proof fn FingerMap.entry_moves(
   self,
   shortened: Tree<K, V>,
@@ -124,16 +125,8 @@ proof fn FingerMap.key_after_move(
     },
   )
 
-  @rank_tells(key)
-  before.rank_tells(key)
-  prove @keys().get(rank_after_move(from, from, to)) == new_key
-  if before.keys().find(key) is some(was) {
-    prove was == from or @keys().get(rank_after_move(was, from, to)) == key
-  }
-
   if @keys().find(key) is some(now) {
     was = rank_after_move(now, to, from)
-    prove rank_after_move(was, from, to) == now
     prove now == to or before.keys().get(was) == key
   }
 }
@@ -148,8 +141,6 @@ proof fn FingerMap.move_renames(self, before: FingerMap<K, V>, from: Int, to: In
     identical(@tree.value_of(rank_after_move(rank, from, to)), before.tree.value_of(rank))
   }
 
-  before.rank_tells(before.keys()[from])
-  @key_after_move(before, from, to, key, key)
   @key_after_move(before, from, to, key, before.keys()[from])
   prove every other: K {
     other == key or other == before.keys()[from] or identical(@lookup(other), before.lookup(other))
@@ -183,6 +174,7 @@ spec fn FingerMap.waits_for_move(
   }
 }
 
+// The map's own claims, in the tree's terms.
 proof fn FingerMap.followers_are_on_slots(self) {
   claim every id: AnyFinger {
     if @fingers.place_of(id) is some(place) { @tree.has_slot(place) }
@@ -192,6 +184,7 @@ proof fn FingerMap.followers_are_on_slots(self) {
     and @tree.rank(end) == @keys().size
 }
 
+// What it means for each kind of finger that all the followers have gone with their entries.
 proof fn FingerMap.fingers_move(self, after: Tree<K, V>, fingers: Fingers, from: Int, to: Int) {
   require after.has_valid_row()
   require fingers.rest() == @fingers.rest(),
@@ -232,9 +225,6 @@ proof fn FingerMap.fingers_move(self, after: Tree<K, V>, fingers: Fingers, from:
 
   @fingers.are_followers()
   fingers.are_followers()
-  prove every seat in 1..=automatic.finger_count {
-    after.rank(fingers.automatic.place_in(seat)) == rank_after_move(@rank_in(seat), from, to)
-  }
 
   prove every rank: Int {
     every seat in 1..=automatic.finger_count {
