@@ -33,6 +33,7 @@ A key can be an integer, a text, a tuple or any other ordered type that could be
 | `put(key, value, finger?)` | Sets the value and moves the finger to it. Returns the old `value`, and `comparisons`. |
 | `remove(key, finger?)` | Seeks, and removes the key if it's there. Returns its `value`, and `comparisons`. |
 | `remove_at(finger)` | Removes the finger's entry, with no comparisons. |
+| `rekey(finger, key)` | Gives the finger's entry a new key, unless another entry has it. Returns `has_key` and `comparisons`. |
 | `key_at(finger?)`, `value_at(finger?)` | Read the finger's entry, or return none at the end. The value can be edited in place. |
 | `advance(finger)`, `retreat(finger)` | Move by one entry, and return false if there's nowhere to go. |
 | `move_to_first(finger)`, `move_to_end(finger)`, `move_to(finger, other?)` | Jump, with no comparisons. |
@@ -45,6 +46,22 @@ A key can be an integer, a text, a tuple or any other ordered type that could be
 | `size()`, `is_empty()` | Count the entries. |
 
 A finger stays on its entry whatever happens around it. If the entry is removed, the finger moves to the next one, or to the end.
+
+## Changing a key
+`rekey` takes a named finger, and a key that's earlier or later than its entry's by any distance. It's the same entry afterwards, with the same value, so every finger that was on it still is, whether named or automatic. It works for values that can't be copied.
+
+```stet
+_ = cues.seek(30, editor)
+if not cues.rekey(editor, 33).has_key { Console.print("There's already a cue at 33") }
+```
+
+`has_key` says whether the entry now has the key. In these cases nothing changes:
+
+| If | `has_key` |
+|-|-|
+| The entry already has the key | true |
+| Another entry has the key. To replace that one, `remove` it first | false |
+| The finger is at the end. This makes no comparisons | false |
 
 ## Stretches
 A *stretch* runs from a low key, included, to a high key, excluded. Neither has to be in the map, and either may be none or left out, for no limit on that side. If the low key isn't below the high one, the stretch is empty. The three calls work for values that can't be copied.
@@ -83,6 +100,7 @@ In the next table, a search means that limit, from the finger to the key.
 
 | Call | Comparisons |
 |-|-|
+| `rekey` | A search for the new key |
 | A read or a cut of n entries | A search for the low key, plus 3 + 3 log2(n + 1) |
 | The same, with one key | A search for that key |
 | The same with no key, or a merge of an empty map | None |
@@ -109,10 +127,14 @@ A cut or a merge takes time for each entry that it moves, but not for those that
 
 An insertion or a removal slides the entries beside it, up to 128 of them, and adjusts the named fingers on those. So it's slower with large values (about 3 µs at 512 bytes, so put those in a `Box`), or with a finger on nearly every entry (about 200 ns). Any number of fingers on one entry cost about as much as a few.
 
+`rekey` is a search, a removal and an insertion. With Int keys and values, a nudge takes about 110 ns however large the map is, where `remove_at` and `put` together take about 85 ns.
+
 An entry with an Int key and an Int value takes about 18 bytes. The space of removed entries is reused, and is given back only as leaves merge.
 
 ## How it works
 tree.stet is a B+ tree, and level.stet links its nodes to their neighbors on every level. A finger holds a slot in a leaf, and the tree reports every slot that a change moves, so that the fingers can follow. search.stet gallops along a level, climbs when its strides outgrow a node, and comes down once it has overshot. When a finger enters another leaf, the next few are prefetched. named.stet and automatic.stet keep the fingers. None of those five can compare keys, so every comparison is made, and counted, in wanted.stet.
+
+`rekey` takes the entry out and puts it back. Meanwhile its fingers wait in a *siding*, a place that no change to the tree reaches. If automatic ones went along, the seven are then sorted by their places in the tree, which takes no comparisons.
 
 stretches.stet finds a stretch's ends with two searches, and merges by searching each map in turn for the other's next key. runs.stet, which is part of the tree, then moves the entries, up to a leaf at a time.
 
@@ -139,6 +161,11 @@ These hold for maps from Int to Int, of any size and after any calls. The calls 
 - A finger carries the fingerprint of the name that it was made under. A map only has it if it's what that map holds under a name with the same fingerprint, and two fingers are only equal if their fingerprints are. That different names get different fingerprints is left to SHA-256, and is only tested.
 - A call never returns if it's given a finger for which `has_finger` is false. That goes for either finger of `move_to`.
 
+**Changing a key**
+- If the finger is on an entry and no entry has the new key, `rekey` puts that entry's value under the new key, and the old key is gone. Every other entry is as it was. In any other case nothing changes at all.
+- `has_key` says whether the finger is now on that key, and the size never changes.
+- Every named finger stays on its entry, or at the end, and reads the value that it did. So does the automatic finger that moved last. Each entry, and the end, has as many automatic fingers as before.
+
 **Stretches**
 - A read gives each entry of the stretch once, in the order that you asked for, and no other.
 - A cut moves just the stretch's entries to the new map, with their values, and leaves the rest as they were. The new map has no named fingers, and its automatic ones are at the end.
@@ -149,7 +176,7 @@ These hold for maps from Int to Int, of any size and after any calls. The calls 
 - Merging an empty map changes neither map.
 
 **Comparisons**
-- The count that a search, insertion, removal, read, cut or merge reports is within the limits under Costs, for every shape of tree, start and distance. That holds even with the logarithm rounded down.
+- The count that a search, insertion, removal, `rekey`, read, cut or merge reports is within the limits under Costs, for every shape of tree, start and distance. That holds even with the logarithm rounded down. `rekey` reports none if its finger is at the end.
 - Each comparison in wanted.stet adds exactly one to the count, and neither `remove_at` nor going through a stretch makes any there.
 
 **Where the proofs stop.** They're about calls that return. It isn't proved that a call can't panic or run forever, and nothing is proved about time or memory.
@@ -160,6 +187,8 @@ The tests compare the map, and all of its fingers, with a sorted list, and check
 - That the count which a call reports is all the comparisons that it made. This is a `tested claim` on each call, which counts those made in wanted.stet, and long searches for one key are also counted a second time. The search can't get at the key in any other way, but nothing would notice a bare `<` or `==` that was added to fingermap.stet or stretches.stet.
 - The counts for the next entry, and the exact counts of some short searches that were worked by hand.
 - That a long jump takes the automatic finger that has gone unused longest, and that a cut or a merge takes the one that its first search would.
+- That an automatic finger which goes with its entry to a new key keeps the time of its last use.
+- That `rekey` stays quick among a million entries, at any distance and with a crowd of fingers on the entry.
 - That short reads, cuts and merges stay quick among a million entries. Their speed beside a loop is only measured, by bench/stretches.stet.
 - That `finger_named` goes on finding a finger, that a dropped finger's name is free again, and that its handle never stands for a later finger.
 - That a map refuses a finger that another made under a different name, in every call, and through any mix of making, dropping and copying. That includes names that are nearly alike.

@@ -21,7 +21,10 @@ fn main() {
   listed = piece.entries_between(low: ("150", 0), order: :descending).count()
   added = map.merge(edit piece, :incoming).new_keys
   Console.print("{map.size()} {map.key_at(reader)?.1 else -1} {listed} {added}")
+  has_key = map.rekey(reader, ("500", 7)).has_key
+  Console.print("{has_key} {map.key_at(reader)?.1 else -1}")
 }
 END
 stet prove
-test "$(stet run src/main.stet)" = "999 6 50 100"
+test "$(stet run src/main.stet)" = "999 6 50 100
+true 7"
