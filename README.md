@@ -141,7 +141,7 @@ stretches.stet finds a stretch's ends with two searches, and merges by searching
 proofs/ has the lemmas. They speak of a slot's *rank*, which is how many entries come before it, and which only proofs keep.
 
 ## What's proved
-These hold for maps from Int to Int, of any size and after any calls. The calls that bench/ and demo/ make are also proved for their Text keys and values. Other types run the same code, but aren't proved here.
+These hold for maps from Int to Int, of any size and after any calls. The calls that bench/ and demo/ make with Text keys or values, such as `put` and `get`, are proved for those too. `rekey`, reads, cuts and merges aren't among them. Other types run the same code, but aren't proved here.
 
 **Entries**
 - A new map is empty. The keys always ascend, and none is there twice.
@@ -154,12 +154,16 @@ These hold for maps from Int to Int, of any size and after any calls. The calls 
 **Fingers**
 - `seek` and `get` leave your finger on the first entry at or after the key, `put` on the value that it put, and `remove` on the next greater key. If there's no such entry, it's at the end.
 - Every other finger stays on its key, or at the end, through every split and merge. If its entry is removed, it's on the next greater key, or at the end.
-- That includes all seven automatic fingers. If `seek`, `get`, `put` or `remove` is given no finger, it moves one of them, and the other six stay. They're always in key order.
-- If an automatic finger is within 20 entries of the key, then none that's further away is moved.
 - `advance` and `retreat` move by one entry, and return false only if there's nowhere to go. The `move_to` calls land where they say. None of those moves another finger.
-- `add_finger` fails only if the name is in use. Its finger is on the first entry, and isn't one that you already hold. A dropped finger is gone, and no other is.
-- A finger carries the fingerprint of the name that it was made under. A map only has it if it's what that map holds under a name with the same fingerprint, and two fingers are only equal if their fingerprints are. That different names get different fingerprints is left to SHA-256, and is only tested.
-- A call never returns if it's given a finger for which `has_finger` is false. That goes for either finger of `move_to`.
+- `add_finger` fails only if the name is in use. Its finger is on the first entry, and isn't one that the map already has. `drop_finger` removes that finger and no other. That it's refused from then on, whatever fingers you add, is only tested.
+- Fingers whose names have different fingerprints are never equal, and no map takes one for the other. That different names get different fingerprints is left to SHA-256, and is only tested.
+- If `has_finger` is false for a finger, no other call that's given it returns. That goes for either finger of `move_to`.
+
+**Automatic fingers**
+- Until a search takes one, it stays on its entry as a named finger does. The seven are always in key order.
+- A call that's given no finger takes at most one of the seven for its search.
+- A short move never takes a distant finger: if any is within 20 entries of the key, then all those that are more than 20 away stay. For a cut or a merge, that's the first key that it searches for.
+- It isn't proved which of the near ones is taken, and it isn't always the nearest. So a sweep that passes another's finger can carry it off (see REVIEWS.md). Use a named finger for a place that has to be kept.
 
 **Changing a key**
 - If the finger is on an entry and no entry has the new key, `rekey` puts that entry's value under the new key, and the old key is gone. Every other entry is as it was. In any other case nothing changes at all.
@@ -172,12 +176,12 @@ These hold for maps from Int to Int, of any size and after any calls. The calls 
 - After a merge, this map has every key of either map, with the winning value where both had it. The other map has just the losing values. `new_keys` is how much this map grew.
 - Neither a cut nor a merge loses or doubles an entry, and merging a piece back restores the entries that the map had.
 - The finger that you used ends where Stretches says. Every other finger, in both maps, stays on its key if that's still in its map, and is otherwise on the next entry there, or at the end.
-- Given no finger, a cut or a merge takes at most one automatic finger, and that rule holds for the other six. If any is within 20 entries of the first key that it searches for, it doesn't take one that's further away.
 - Merging an empty map changes neither map.
 
 **Comparisons**
-- The count that a search, insertion, removal, `rekey`, read, cut or merge reports is within the limits under Costs, for every shape of tree, start and distance. That holds even with the logarithm rounded down. `rekey` reports none if its finger is at the end.
-- Each comparison in wanted.stet adds exactly one to the count, and neither `remove_at` nor going through a stretch makes any there.
+- The count that a search, insertion, removal, `rekey`, read, cut or merge reports is within its formula under Costs, for every shape of tree, start and distance. That holds even with the logarithm rounded down. `rekey` reports none if its finger is at the end.
+- Neither `remove_at` nor going through a stretch makes any of the comparisons in wanted.stet, which is where the map compares keys.
+- Each comparison there adds one to its own search's tally. That a call reports all of its tallies, and so makes no more comparisons than it says, is only tested. So are the lower counts for the next entry.
 
 **Where the proofs stop.** They're about calls that return. It isn't proved that a call can't panic or run forever, and nothing is proved about time or memory.
 
@@ -185,12 +189,12 @@ These hold for maps from Int to Int, of any size and after any calls. The calls 
 The tests compare the map, and all of its fingers, with a sorted list, and check every link of the tree as it splits and merges. They cover:
 - That calls return, on small, deep trees and among a million entries.
 - That the count which a call reports is all the comparisons that it made. This is a `tested claim` on each call, which counts those made in wanted.stet, and long searches for one key are also counted a second time. The search can't get at the key in any other way, but nothing would notice a bare `<` or `==` that was added to fingermap.stet or stretches.stet.
-- The counts for the next entry, and the exact counts of some short searches that were worked by hand.
+- The exact counts of some short searches that were worked by hand.
 - That a long jump takes the automatic finger that has gone unused longest, and that a cut or a merge takes the one that its first search would.
 - That an automatic finger which goes with its entry to a new key keeps the time of its last use.
 - That `rekey` stays quick among a million entries, at any distance and with a crowd of fingers on the entry.
 - That short reads, cuts and merges stay quick among a million entries. Their speed beside a loop is only measured, by bench/stretches.stet.
-- That `finger_named` goes on finding a finger, that a dropped finger's name is free again, and that its handle never stands for a later finger.
+- That `finger_named` goes on finding a finger, and that a dropped finger's name is free again.
 - That a map refuses a finger that another made under a different name, in every call, and through any mix of making, dropping and copying. That includes names that are nearly alike.
 - That removed nodes and fingers are reused, and that a crowd of fingers on one entry stays cheap.
 - That the whole of the benchmark's load gives the answers that it did before the map was tuned.
