@@ -1,5 +1,54 @@
 # Reviews
 
+## 2027-01-09, at abc61aa
+One more small bug, which stops some programs from building. I found no wrong answer, lost entry,
+panic or slow case. The code hasn't changed since the review below, so its bug and its two questions
+are still open.
+
+### Bug: the map can't hold a value whose cleanup calls one of the program's own ports
+```stet
+import scope/fingermap { FingerMap }
+
+shared port Seats = Hall { release }
+type Hall { free: Int = 0 }
+fn Hall.release(edit self) { @free += 1 }
+unique type Hold { seat: Int } cleanup Seats.release()
+
+fn main() {
+  with Seats = Hall {} {
+    var holds = FingerMap<Int, Hold>.new()
+    _ = holds.put(30, Hold { seat: 1 })
+    Console.print("{holds.is_empty()}")
+  }
+}
+```
+- **The right answer** is to print `false`, as the same program does with `Map` or `SortedMap`.
+  `Seats` is provided for the map's whole life, and README.md says that `rekey`, reads, cuts and
+  merges work for values that can't be copied. A reservation like this is the language guide's own
+  example of one (`stet doc BRIEF.tasks`).
+- **The program** doesn't build: ``no-provider: `main` reaches `Seats.release` ``, with advice to add
+  the `with` that's already there. Making an empty map is enough. Neither a `Box` around the value
+  nor `default Seats = Hall {}` helps.
+- A cleanup that only uses std's ports, such as one that removes a file, works.
+- The compiler seems to share the blame, since a small generic type of my own got the same error. But
+  the package can avoid it, as a throwaway copy did.
+
+### What I tried
+- Two million random steps against a model of my own, with Text values, and with keys that are Text,
+  a record, i128, Moment, Char and Decimal. They checked every named finger, the latest automatic one,
+  and the counts of searches, `rekey`, reads, cuts and merges. Valgrind found nothing in a shorter run.
+- Values with cleanups, through `put`, `remove`, `rekey`, cuts and merges. Each of 21,000 ran once.
+- 80 million entries, which is a level deeper than ten million: a million jumps of every length, each
+  with a `rekey` to anywhere and back, and then a cut of all but ten entries that was merged back.
+- Eight tasks that cut from one shared map and merge back, `peek` from several cores, a map that's a
+  constant, values of 64 KB, and three million fingers that were made and dropped.
+- Callers that change the map while they hold a key, a `peek` or a read from it. None was slowed by a
+  hidden copy of the map.
+- The package's tests as JavaScript and as Wasm, and `stet prove deps` in an importing program. All
+  passed, and README.md's first program prints what it says.
+- The benchmarks. Most times were about half as long again as README.md's on this machine, and so
+  were `SortedMap`'s and the plain loop's.
+
 ## 2027-01-09, at ee1a7b4
 One small bug, which costs comparisons. I found no wrong value, lost entry, misplaced named finger,
 panic or count over its formula.
