@@ -44,6 +44,28 @@ fn keep_many() {
   Console.print("moved: {Seats.released()}, has key: {has_key}, size: {holds.size()}")
 }
 
+// The compiler only looks at the calls that a program makes, so this makes them all.
+fn make_every_call() {
+  var holds = FingerMap<Text, Hold>.new()
+  for seat, key in ["a", "b", "c", "d", "e"] { _ = holds.put(key, Hold { seat }) }
+  finger = holds.add_finger("finger")
+  holds.move_to_end(finger)
+  holds.retreat(finger)
+  holds.move_to(finger)
+  holds.move_to_first(finger)
+  holds.advance(finger)
+  _ = holds.rekey(finger, "f")
+  Console.print("{holds.key_at(finger) else "-"} {holds.peek("f").value?.seat else -1}")
+  listed = holds.entries().count() + holds.entries_from().count() + holds.entries_between().count()
+  Console.print("listed: {listed}, released: {Seats.released()}")
+
+  if edit holds.value_at(finger) is some(hold) { hold = Hold { seat: 5 } }
+  _ = holds.remove_at(finger)
+  _ = holds.cut("c", "e")
+  holds.drop_finger(holds.finger_named("finger") else panic("it was made above"))
+  Console.print("has finger: {holds.has_finger(finger)}, released: {Seats.released()}")
+}
+
 fn main() {
   with Seats = Hall {} {
     keep_one()
@@ -54,8 +76,20 @@ fn main() {
     keep_many()
     Console.print("gone: {Seats.released()}")
   }
+
+  with Seats = Hall {} {
+    make_every_call()
+    Console.print("gone: {Seats.released()}")
+  }
 }
 END
+
+# A call that's added to the map has to be added above. Only `get` copies a value.
+for call in $(sed -n 's/^pub.* fn FingerMap\.\([a-z_]*\).*/\1/p' "$package"/*.stet); do
+  [ "$call" = get ] || grep -q "\.$call(" src/main.stet || { echo "$call is never called"; exit 1; }
+done
+
+stet prove
 stet run src/main.stet > printed
 diff - printed <<END
 is empty: false, released: 0
@@ -64,4 +98,8 @@ loaded: 0
 replaced and removed: 2
 moved: 2, has key: true, size: 9999
 gone: 10001
+f 1
+listed: 12, released: 0
+has finger: false, released: 4
+gone: 6
 END
