@@ -22,6 +22,8 @@ None.
 11. The count that a read, a cut, a merge or a `rekey` gives me is complete, and within the limits
     in README.md.
 12. Giving an entry a new key never changes its value.
+13. Every value's cleanup runs exactly once, when the value is finally dropped, and never because the
+    map moved it.
 
 ## Other rules
 - A finger at the end stays at the end when a greater key is added. So does one that was made while

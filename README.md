@@ -47,6 +47,8 @@ A key can be an integer, a text, a tuple or any other ordered type that could be
 
 A finger stays on its entry whatever happens around it. If the entry is removed, the finger moves to the next one, or to the end.
 
+Values that can't be copied work in every call but `get`. That includes those with a cleanup, even one that calls your own ports. It runs exactly once, when the value is finally dropped, and never because the map moved it. A value that a call returns is yours, so drop it with `_ =` if you don't want it.
+
 ## Changing a key
 `rekey` takes a named finger, and a key that's earlier or later than its entry's by any distance. It's the same entry afterwards, with the same value, so every finger that was on it still is, whether named or automatic. It works for values that can't be copied.
 
@@ -198,6 +200,7 @@ The tests compare the map, and all of its fingers, with a sorted list, and check
 - That a map refuses a finger that another made under a different name, in every call, and through any mix of making, dropping and copying. That includes names that are nearly alike.
 - That removed nodes and fingers are reused, and that a crowd of fingers on one entry stays cheap.
 - That the whole of the benchmark's load gives the answers that it did before the map was tuned.
+- That each value's cleanup runs exactly once, and only when the value is dropped. A program whose values have a cleanup that calls its own port can make every call but `get`.
 - That a program with its own key type can import the map, and pass `stet prove`.
 
 Indexes, overflow and the finger that you pass are checked at run time. Each call checks its fingers before it changes anything, but that order is neither proved nor tested, since a test can't see a map after its call has panicked.

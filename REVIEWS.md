@@ -5,7 +5,7 @@ One more small bug, which stops some programs from building. I found no wrong an
 panic or slow case. The code hasn't changed since the review below, so its bug and its two questions
 are still open.
 
-### Bug: the map can't hold a value whose cleanup calls one of the program's own ports
+### Bug, since fixed: the map can't hold a value whose cleanup calls one of the program's own ports
 ```stet
 import scope/fingermap { FingerMap }
 

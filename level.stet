@@ -62,7 +62,7 @@ pub type Nodes<K: Copy + Owned, T: Owned> {
   pub readonly spare: List<NodeId>,
 }
 
-pub fn Nodes.new() -> Nodes<K, T> { Nodes { all: [], spare: [] } }
+pub fn Nodes.new(take all: List<Node<K, T>>) -> Nodes<K, T> { Nodes { all, spare: [] } }
 
 pub fn Nodes.at(self, id: NodeId) -> edit Node<K, T> { @all[u32(id)] }
 

@@ -82,9 +82,9 @@ pub fn Tree.new(min_width: Int) -> Tree<K, V> {
   require 2 <= min_width <= max_min_width
   claim result.is_valid(), result.size == 0, result.min_width == min_width
 
-  var leaves = Nodes<K, V>.new()
-  _ = leaves.add(Node {})
-  Tree { min_width, leaves, branches: Nodes.new() }
+  // Nothing here may drop a node, as `Nodes.add` can. In a generic function that isn't given any
+  // values, the compiler doesn't find the provider of a port that their cleanup calls.
+  Tree { min_width, leaves: Nodes.new([Node {}]), branches: Nodes.new([]) }
 }
 
 // The halves of a split are well above the minimum, so they aren't soon merged again.
