@@ -103,3 +103,68 @@ test "an eighth place takes the finger that has waited longest" {
   for n in 2..=8 { expect map.peek(1000 * n).comparisons <= 6 }
   expect map.peek(1000).comparisons > 20
 }
+
+// Has the keys 0 to 99,999, and an automatic finger that was just left on 50,000.
+fn left_in_the_middle() -> FingerMap<Int, Int> {
+  var map = counting(100_000)
+  _ = map.seek(50_000)
+  map
+}
+
+test "a sweep that reads each key's neighbors leaves a resting finger, whichever way it goes" {
+  (start, count, step) = each((49_000, 41_000, 1), (50_999, 41_000, -1))
+  var map = left_in_the_middle()
+  for n in 0..count {
+    for offset in [-1, 0, 1] { _ = map.get(start + step * (n + offset)) }
+  }
+
+  expect map.peek(50_001).comparisons <= 5
+}
+
+test "scrubbing back and forth over a resting finger leaves it" {
+  var map = left_in_the_middle()
+  for _ in 0..100 {
+    for key in 49_000..51_000 { _ = map.get(key) }
+    for key in reverse 49_001..=51_000 { _ = map.get(key) }
+  }
+
+  expect map.peek(50_001).comparisons <= 5
+}
+
+test "a finger rests after 100 calls that took others, and then stays even if it's the nearest" {
+  calls = each(99, 100)
+  var map = left_in_the_middle()
+  for _ in 1..calls { _ = map.get(49_970) }
+  _ = map.get(49_985)
+  _ = map.get(49_994)
+  expect (map.peek(50_001).comparisons <= 5) == (calls == 100)
+}
+
+test "a sweep that closes in on another keeps its own finger" {
+  var map = left_in_the_middle()
+  for n in 0..20_000 {
+    for key in [1000 + n, max(1200, 1010 + n)] { expect map.get(key).comparisons <= 5 or n == 0 }
+  }
+
+  expect map.peek(50_001).comparisons <= 5
+}
+
+test "nearly ascending puts leave a resting finger" {
+  var map = FingerMap<Int, Int>.new()
+  loader = map.add_finger("loader")
+  for n in 0..100_000 { map.put(10 * n, n, loader) }
+  _ = map.seek(500_000)
+  for n in 24_500..45_000 {
+    for key in [20 * n + 15, 20 * n + 5] { map.put(key, n) }
+  }
+
+  expect map.peek(500_005).comparisons <= 5
+}
+
+test "a short move takes a resting finger if no other is near" {
+  var map = left_in_the_middle()
+  for n in [1, 2, 3, 4, 6, 7] { _ = map.seek(10_000 * n) }
+  for _ in 0..200 { _ = map.get(70_000) }
+  _ = map.get(30_010)
+  expect map.peek(30_011).comparisons <= 5 and map.peek(50_001).comparisons <= 5
+}
