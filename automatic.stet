@@ -268,6 +268,23 @@ pub inline spec fn Fingers.place_in(self, seat: Int) -> Place { @row.get(seat) e
 
 pub inline spec fn Fingers.latest_seat(self) -> Int { @latest }
 
+// How many calls have taken another finger since the one in this seat was taken.
+pub inline spec fn Fingers.wait_in(self, seat: Int) -> Int {
+  @clock - (@last_used.get(seat) else 0)
+}
+
+// All that says which fingers have been taken, and when.
+pub inline spec fn Fingers.history(self) -> History { (@latest, @clock, @last_used) }
+
+pub type History = (Int, Int, [Int; seat_count])
+
+// The finger that was in the seat `moved` is the latest, and the others have waited one more call.
+pub spec fn Fingers.took(self, before: Fingers, moved: Int) -> Bool {
+  @wait_in(@latest) == 0 and every seat in 1..=finger_count {
+    seat == moved or @wait_in(@seat_after(seat, moved)) == before.wait_in(seat) + 1
+  }
+}
+
 spec fn Choice.is_valid(self) -> Bool {
   0 <= @gap <= finger_count and if @near is some(seat) { @gap <= seat <= @gap + 1 }
 }

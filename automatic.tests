@@ -3,6 +3,15 @@ import ./tree { Places }
 // For tests of the whole map, which check that these stay in key order.
 pub fn places_in_row(fingers: Fingers) -> List<Place> { copy fingers.row[1..=finger_count] }
 
+// How many calls have taken another finger since each was taken, or none if it never has been.
+pub fn waits_in_row(fingers: Fingers) -> List<Int?> {
+  fingers.last_used[1..=finger_count].map(time => if time == 0 {
+    none
+  } else {
+    fingers.clock - time
+  })
+}
+
 fn slot(index: Int) -> Place { Place { ..first, index } }
 
 test "a finger can move from any part of the row to any other" {

@@ -63,7 +63,7 @@ type Landing { place: Place, is_found: Bool, comparisons: Size, follower: Follow
 type Follower = named(named.FingerId) | automatic(automatic.Choice)
 
 pub fn FingerMap.new() -> FingerMap<K, V> {
-  claim result.keys().is_empty()
+  claim result.keys().is_empty(), result.has_fresh_fingers()
 
   FingerMap {
     tree: Tree.new(min_node_width),
@@ -89,6 +89,7 @@ pub fn FingerMap.seek(edit self, key: K, finger: Finger? = none) -> Search {
   claim result.is_found == @keys().has(key)
   claim @key_on(finger) == @first_from(key)
   claim @kept_other_fingers(old self, finger, none), @kept_far_automatic(old self, key, none)
+  claim if finger is none { @kept_resting_automatic(old self, key, none) }
   claim (old self).is_cheap(result.comparisons, key, finger)
   tested claim result.comparisons == comparisons_made()
   claim identical(@tree, old @tree)
@@ -108,6 +109,7 @@ pub inline fn FingerMap.get<K, V: Owned + Copy>(
   claim identical(result.value, @lookup(key))
   claim @key_on(finger) == @first_from(key)
   claim @kept_other_fingers(old self, finger, none), @kept_far_automatic(old self, key, none)
+  claim if finger is none { @kept_resting_automatic(old self, key, none) }
   claim (old self).is_cheap(result.comparisons, key, finger)
   tested claim result.comparisons == comparisons_made()
   claim identical(@tree, old @tree)
@@ -144,6 +146,7 @@ pub fn FingerMap.put(
   claim @keys().size == (old self).keys().size + Int(result.value is none)
   claim @key_on(finger) == key, identical(@value_on(finger), some(value))
   claim @kept_other_fingers(old self, finger, none), @kept_far_automatic(old self, key, none)
+  claim if finger is none { @kept_resting_automatic(old self, key, none) }
   claim (old self).is_cheap(result.comparisons, key, finger)
   tested claim result.comparisons == comparisons_made()
 
@@ -166,6 +169,7 @@ pub fn FingerMap.remove(edit self, key: K, finger: Finger? = none) -> ignorable 
   claim @keys().size == (old self).keys().size - Int(result.value is not none)
   claim @key_on(finger) == (old self).first_after(key)
   claim @kept_other_fingers(old self, finger, key), @kept_far_automatic(old self, key, key)
+  claim if finger is none { @kept_resting_automatic(old self, key, key) }
   claim (old self).is_cheap(result.comparisons, key, finger)
   tested claim result.comparisons == comparisons_made()
 
@@ -634,16 +638,17 @@ spec fn FingerMap.kept_named(self, before: FingerMap<K, V>, used: Finger?, remov
 }
 
 spec fn FingerMap.kept_automatic(self, before: FingerMap<K, V>, removed: K?) -> Bool {
-  @fingers.automatic.latest_seat() == before.fingers.automatic.latest_seat()
+  @fingers.automatic.history() == before.fingers.automatic.history()
     and every seat in 1..=automatic.finger_count {
       @stayed(@rank_in(seat), before, before.rank_in(seat), removed)
     }
 }
 
-// Six of the seven have stayed, though they may have slid along by a seat.
-spec fn FingerMap.kept_six_automatic(self, before: FingerMap<K, V>, removed: K?) -> Bool {
-  any moved in 1..=automatic.finger_count {
-    every seat in 1..=automatic.finger_count {
+// The one in the seat `moved` was taken. The other six have stayed, though they may have slid along
+// by a seat.
+spec fn FingerMap.took_automatic(self, before: FingerMap<K, V>, moved: Int, removed: K?) -> Bool {
+  @fingers.automatic.took(before.fingers.automatic, moved)
+    and every seat in 1..=automatic.finger_count {
       seat == moved
         or @stayed(
           @rank_in(@fingers.automatic.seat_after(seat, moved)),
@@ -652,7 +657,10 @@ spec fn FingerMap.kept_six_automatic(self, before: FingerMap<K, V>, removed: K?)
           removed,
         )
     }
-  }
+}
+
+spec fn FingerMap.kept_six_automatic(self, before: FingerMap<K, V>, removed: K?) -> Bool {
+  any moved in 1..=automatic.finger_count { @took_automatic(before, moved, removed) }
 }
 
 // Going on with one sweep never costs another its finger. If any of the seven was within 20 entries
@@ -665,8 +673,31 @@ spec fn FingerMap.kept_far_automatic(self, before: FingerMap<K, V>, key: K, remo
   }
 }
 
+// A sweep never carries off a finger that was left to rest. If any that wasn't resting was within
+// 20 entries of the key, then one of those was taken.
+spec fn FingerMap.kept_resting_automatic(
+  self,
+  before: FingerMap<K, V>,
+  key: K,
+  removed: K?,
+) -> Bool {
+  if (any seat in 1..=automatic.finger_count { before.is_busy_near(seat, key) }) {
+    any moved in 1..=automatic.finger_count {
+      before.is_busy_near(moved, key) and @took_automatic(before, moved, removed)
+    }
+  }
+}
+
 inline spec fn FingerMap.is_near(self, seat: Int, key: K) -> Bool {
   distance(@rank_of(key), @rank_in(seat)) <= 20
+}
+
+inline spec fn FingerMap.is_resting(self, seat: Int) -> Bool {
+  @fingers.automatic.wait_in(seat) >= 100
+}
+
+inline spec fn FingerMap.is_busy_near(self, seat: Int, key: K) -> Bool {
+  @is_near(seat, key) and not @is_resting(seat)
 }
 
 // Every finger has stayed, except the one that a search was given, or else the one that it picked.

@@ -29,8 +29,10 @@ type Model {
   values: List<Int> = [],
   // How many entries are before each hand's finger, and then before the latest automatic one.
   ranks: [Int; 4] = [0; 4],
-  // The same for all seven automatic fingers, in order.
+  // The same for all seven automatic fingers, which keep their positions in this list.
   automatic: List<Int> = List.filled(7, 0),
+  // Which of those was taken, by each call that took one.
+  taken: List<Int> = [],
 }
 
 fn seat(hand: Hand?) -> Int {
@@ -77,7 +79,7 @@ fn Model.rekey(edit self, from: Int, to: Int) {
   @keys = entries.map(entry => entry.0)
   @values = entries.map(entry => entry.1)
   for edit rank in @ranks { rank = rank_among(@keys, renamed.get(rank)) }
-  @automatic = @automatic.map(rank => rank_among(@keys, renamed.get(rank))).sorted()
+  @automatic = @automatic.map(rank => rank_among(@keys, renamed.get(rank)))
 }
 
 // Takes on other entries. Each finger goes to its own key, or else the next, or else the end.
@@ -92,6 +94,27 @@ fn rank_among(keys: [Int], key: Int?) -> Int {
   if key is some(known) { keys.count(other => other < known) } else { keys.size }
 }
 
+fn Model.is_resting(self, finger: Int) -> Bool { not @taken.last_items(100).has(finger) }
+
+// The automatic fingers that a search for the key may take.
+fn Model.choices(self, key: Int) -> List<Int> {
+  (all, goal) = (List.filled_by(7, finger => finger), @rank_of(key))
+  near = all.filter(finger => (@automatic[finger] - goal).abs() <= 20)
+  in_use = near.filter(finger => not @is_resting(finger))
+  if not in_use.is_empty() { return in_use }
+  if not near.is_empty() { return near }
+  turns = all.map(finger => @taken.find_last_where(it => it == finger) else -1)
+  all.filter(finger => turns[finger] == turns.min())
+}
+
+// Each automatic finger's rank, and how many calls have taken another since one took it.
+fn Model.ranks_and_waits(self) -> List<(Int, Int?)> {
+  List.filled_by(7, finger => {
+    wait = @taken.find_last_where(it => it == finger).map(turn => @taken.size - 1 - turn)
+    (@automatic[finger], wait)
+  })
+}
+
 type Trial { map: FingerMap<Int, Int>, fingers: List<Finger>, model: Model, serial: Int = 0 }
 
 // Narrow nodes make a deep tree out of a few entries.
@@ -103,7 +126,20 @@ fn Trial.new(min_width: Int) -> Trial {
 
 fn Trial.finger(self, hand: Hand?) -> Finger? { @fingers[Int(try hand)] }
 
+// The map measures a short move across two leaves at most, which takes nodes of the real width.
+fn Trial.choices(self, key: Int) -> List<Int> {
+  if @map.tree.min_width == min_node_width { @model.choices(key) } else { [0, 1, 2, 3, 4, 5, 6] }
+}
+
 fn Trial.take_step(edit self, step: Step) {
+  sought: Int? = match step {
+    :get(key, none) | :put(key, none) | :remove(key, none) => key
+    :cut(low, high, none) => low else high
+    :merge(keys, _, none) => keys.min()
+    else => none
+  }
+
+  choices = if sought is some(key) { @choices(key) } else { List<Int>() }
   match step {
     :get(key, hand) => {
       @check_outcome(@map.get(key, @finger(hand)), key, hand)
@@ -179,7 +215,7 @@ fn Trial.take_step(edit self, step: Step) {
       var piece = Trial { map, fingers: [], model: Model {} }
       piece.model.become(@model.entries().filter(((key, _)) => is_between(key, low, high)))
       piece.check_everything()
-      piece.check_automatic(false)
+      piece.check_automatic([])
       expect not @fingers.any(finger => piece.map.has_finger(finger))
       @model.become(@model.entries().filter(((key, _)) => not is_between(key, low, high)))
       @model.ranks[seat(hand)] = if low is some(key) { @model.rank_of(key) } else { 0 }
@@ -196,13 +232,7 @@ fn Trial.take_step(edit self, step: Step) {
     }
   }
 
-  has_searched = match step {
-    :get(_, none) | :put(_, none) | :remove(_, none) | :cut(_, _, none) => true
-    :merge(keys, _, none) => not keys.is_empty()
-    else => false
-  }
-
-  @check_fingers(has_searched)
+  @check_fingers(choices)
 }
 
 // Loads an empty map, which leaves the first hand's finger on the last entry.
@@ -236,7 +266,7 @@ fn Trial.merge(edit self, edit other: Trial, winner: Winner, hand: Hand?) {
   @model.become(winners)
   @model.ranks[seat(hand)] = @model.rank_of(lowest)
   other.model.become(losers)
-  other.check_fingers(false)
+  other.check_fingers([])
   other.check_everything()
 }
 
@@ -254,32 +284,40 @@ fn limit_by_runs(own: [Int], incoming: [Int]) -> Int {
   limit
 }
 
-fn Trial.check_fingers(edit self, has_picked: Bool) {
+fn Trial.check_fingers(edit self, choices: [Int]) {
   expect @map.size() == @model.keys.size
   for hand in hands_or_none {
     expect @map.key_at(@finger(hand)) == @model.keys.get(@model.ranks[seat(hand)])
     expect @map.value_at(@finger(hand)) == @model.values.get(@model.ranks[seat(hand)])
   }
 
-  @check_automatic(has_picked)
+  @check_automatic(choices)
 }
 
-// The map may pick any one of the seven for a search. The others have to be where the model is.
-fn Trial.check_automatic(edit self, has_picked: Bool) {
-  ranks = @automatic_ranks()
+// The map has to have taken one of the choices, if there are any. The others have to be where the
+// model is, and to have waited as long.
+fn Trial.check_automatic(edit self, choices: [Int]) {
+  (ranks, waits) = (@automatic_ranks(), automatic.waits_in_row(@map.fingers.automatic))
   expect ranks.is_sorted()
-  if not has_picked {
-    expect ranks == @model.automatic
-    return
+  actual = List.filled_by(7, at => (ranks[at], waits[at]))
+  if not choices.is_empty() {
+    before = @model.ranks_and_waits()
+    fitting = choices.filter(finger => {
+      var after = before.map(((rank, wait)) => (rank, wait.map(calls => calls + 1)))
+      after[finger] = (@model.ranks[seat(none)], 0)
+      in_order(after) == in_order(actual)
+    })
+
+    expect not fitting.is_empty()
+    @model.automatic[fitting[0]] = @model.ranks[seat(none)]
+    @model.taken.push(fitting[0])
   }
 
-  expect [0, 1, 2, 3, 4, 5, 6].any(picked => {
-    var moved = copy @model.automatic
-    moved[picked] = @model.ranks[seat(none)]
-    moved.sorted() == ranks
-  })
+  expect in_order(actual) == in_order(@model.ranks_and_waits())
+}
 
-  @model.automatic = ranks
+fn in_order(fingers: [(Int, Int?)]) -> List<(Int, Int?)> {
+  fingers.sorted_by(((rank, wait)) => (rank, wait else -1))
 }
 
 // The model hasn't taken the step yet.
@@ -458,6 +496,29 @@ test "entries that are given keys at any distance give what the model does" {
   }
 
   trial.check_everything()
+}
+
+// One or two sweeps wander through a small map, so they keep meeting the fingers that they left.
+test "sweeps among resting fingers give what the model does, in every call that takes one" {
+  set_time_limit(120s)
+  (sweeps, stride) = (each(1, 2), each(3, 40))
+  var trial = Trial(min_node_width), rng = random.new(sweeps + stride)
+  trial.fill(List.filled_by(200, n => 2 * n))
+  var keys = [100, 300]
+  for turn in 0..4000 {
+    edit key = keys[turn % sweeps]
+    key = if rng.below(80) == 0 { rng.below(400) } else { key + rng.below(2 * stride + 1) - stride }
+    key = key.floor_mod(400)
+    trial.take_step(match rng.below(12) {
+      0..=2 => :put(key, none)
+      3 => :remove(key, none)
+      4 => :cut(key, key + rng.below(6), none)
+      5 => :merge([key, key + 1, key + 7], :incoming, none)
+      6 => :get(key + rng.below(81) - 40, :first)
+      7 => :rekey(:first, key)
+      else => :get(key, none)
+    })
+  }
 }
 
 test "an automatic search is within its limit for the nearest of the seven fingers" {
@@ -667,5 +728,5 @@ test "a cut or a merge takes the automatic finger that its first search would" {
 
   trial.take_step(step)
   searched.take_step(then)
-  expect trial.model.automatic == searched.model.automatic
+  expect in_order(trial.model.ranks_and_waits()) == in_order(searched.model.ranks_and_waits())
 }

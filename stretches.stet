@@ -90,7 +90,9 @@ pub fn FingerMap.cut(
     @key_on(finger) == if low is some(key) { @first_from(key) } else { @keys().first() }
   claim @carried_named(old self, finger)
   claim if finger is none and (low else high) is some(key) {
-    @carried_six_automatic(old self) and @carried_far_automatic(old self, key)
+    @carried_six_automatic(old self)
+      and @carried_far_automatic(old self, key)
+      and @carried_resting_automatic(old self, key)
   } else {
     @carried_automatic(old self)
   }
@@ -141,6 +143,7 @@ pub fn FingerMap.merge(
     @key_on(finger) == lowest
       and @kept_other_fingers(old self, finger, none)
       and @kept_far_automatic(old self, lowest, none)
+      and if finger is none { @kept_resting_automatic(old self, lowest, none) }
   } else {
     identical(self, old self) and identical(other, old other)
   }
@@ -470,10 +473,12 @@ spec fn FingerMap.merged_values(self, other: FingerMap<K, V>, key: K, winner: Wi
   }
 }
 
-// It has no named fingers, and the automatic ones are at the end.
+// It has no named fingers, and the automatic ones are resting at the end.
 spec fn FingerMap.has_fresh_fingers(self) -> Bool {
   (every id: named.FingerId { not @holds(Finger { id }) })
-    and every seat in 1..=automatic.finger_count { @rank_in(seat) == @keys().size }
+    and every seat in 1..=automatic.finger_count {
+      @rank_in(seat) == @keys().size and @is_resting(seat)
+    }
 }
 
 // A finger that had the rank `was` is on the first entry that's left at or after its key, or at the
@@ -493,17 +498,17 @@ spec fn FingerMap.carried_named(self, before: FingerMap<K, V>, used: Finger?) ->
 }
 
 spec fn FingerMap.carried_automatic(self, before: FingerMap<K, V>) -> Bool {
-  @fingers.automatic.latest_seat() == before.fingers.automatic.latest_seat()
+  @fingers.automatic.history() == before.fingers.automatic.history()
     and every seat in 1..=automatic.finger_count {
       @carried(@rank_in(seat), before, before.rank_in(seat))
     }
 }
 
-// These two are like `kept_six_automatic` and `kept_far_automatic`.
+// These four are like `took_automatic`, `kept_six_automatic` and the two after that.
 
-spec fn FingerMap.carried_six_automatic(self, before: FingerMap<K, V>) -> Bool {
-  any moved in 1..=automatic.finger_count {
-    every seat in 1..=automatic.finger_count {
+spec fn FingerMap.carried_all_but(self, before: FingerMap<K, V>, moved: Int) -> Bool {
+  @fingers.automatic.took(before.fingers.automatic, moved)
+    and every seat in 1..=automatic.finger_count {
       seat == moved
         or @carried(
           @rank_in(@fingers.automatic.seat_after(seat, moved)),
@@ -511,13 +516,24 @@ spec fn FingerMap.carried_six_automatic(self, before: FingerMap<K, V>) -> Bool {
           before.rank_in(seat),
         )
     }
-  }
+}
+
+spec fn FingerMap.carried_six_automatic(self, before: FingerMap<K, V>) -> Bool {
+  any moved in 1..=automatic.finger_count { @carried_all_but(before, moved) }
 }
 
 spec fn FingerMap.carried_far_automatic(self, before: FingerMap<K, V>, key: K) -> Bool {
   if (any seat in 1..=automatic.finger_count { before.is_near(seat, key) }) {
     every seat in 1..=automatic.finger_count {
       before.is_near(seat, key) or @carried(@rank_in(seat), before, before.rank_in(seat))
+    }
+  }
+}
+
+spec fn FingerMap.carried_resting_automatic(self, before: FingerMap<K, V>, key: K) -> Bool {
+  if (any seat in 1..=automatic.finger_count { before.is_busy_near(seat, key) }) {
+    any moved in 1..=automatic.finger_count {
+      before.is_busy_near(moved, key) and @carried_all_but(before, moved)
     }
   }
 }
