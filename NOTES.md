@@ -13,7 +13,8 @@ None.
 5. If my finger's entry is removed, the finger is on the next entry, or at the end.
 6. The count that I'm given is all the comparisons that were made, including those that picked an
    automatic finger.
-7. A short move never takes an automatic finger that I left somewhere else.
+7. A short move takes an automatic finger that's within 20 entries of the key. It never takes a
+   resting one when one that isn't resting is that near.
 8. A map never mistakes the finger that I pass for one with another name. README.md gives the chance
    that it could, which has to stay too small ever to meet.
 9. My finger works in the map that made it, and in every later copy, until I drop it there.
@@ -37,6 +38,9 @@ None.
 - `rekey` to a key that another entry has reports false and changes nothing, since replacing that
   entry would break rule 1. It still reports the comparisons that found that out.
 - The automatic fingers start at the end.
+- Of the fingers that a short move may take, it takes the nearest. But one that's up to 5 entries
+  before the key comes ahead of any that's on or after it, and the earlier one wins a tie.
+- `peek` and a read take no automatic finger, so they don't count among the last 100 calls.
 - A cut with only a high key searches for that one, so that's the search that picks its automatic
   finger. A cut with neither key, and a merge of an empty map, pick none.
 - A read makes all its comparisons when it's called, and refuses a finger then too, even if I never

@@ -110,7 +110,9 @@ In the next table, a search means that limit, from the finger to the key.
 
 A *run* is as many neighbors in the merged map as came from the same map. A key that both had is a run by itself.
 
-The automatic fingers can follow seven places at once. A move of up to 20 entries takes its finger along, and a longer jump takes the one that has gone unused longest. So give a named finger to a busy sweep with longer strides, or it will take all seven. You can hold any number of named ones.
+The automatic fingers can follow seven places at once. A *short move*, which ends within 20 entries of any of them, takes one of those along, and a longer jump takes the one that has gone unused longest. So give a named finger to a busy sweep with longer strides, or it will take all seven. You can hold any number of named ones.
+
+An automatic finger is *resting* if none of the last 100 calls that took an automatic finger took it. One that has never been taken is resting, and going with its entry to a new key isn't being taken. A short move takes a resting finger only if every automatic finger within 20 entries of the key is resting. Otherwise it takes one of those that isn't, even if a resting one is nearer, is on the key, or lies between. That goes for every call that takes an automatic finger, including a cut and a merge. So a sweep passes a resting finger and leaves it there. **A finger that isn't resting yet can still be carried off, so a place that has to be kept needs a named finger.**
 
 Within those limits, the exact count of a long search depends on the tree's shape, and may change from one version to the next.
 
@@ -165,7 +167,8 @@ These hold for maps from Int to Int, of any size and after any calls. The calls 
 - Until a search takes one, it stays on its entry as a named finger does. The seven are always in key order.
 - A call that's given no finger takes at most one of the seven for its search.
 - A short move never takes a distant finger: if any is within 20 entries of the key, then all those that are more than 20 away stay. For a cut or a merge, that's the first key that it searches for.
-- It isn't proved which of the near ones is taken, and it isn't always the nearest. So a sweep that passes another's finger can carry it off (see REVIEWS.md). Use a named finger for a place that has to be kept.
+- A short move never takes a resting finger when one that isn't resting is within 20 entries of the key. It takes one of those, and the other six stay. Which of them it takes isn't proved.
+- A new map's fingers are resting. A call that takes one starts that finger's count of 100 again, and adds one to the others' counts. No other call changes the counts, though for `rekey` that's only tested.
 
 **Changing a key**
 - If the finger is on an entry and no entry has the new key, `rekey` puts that entry's value under the new key, and the old key is gone. Every other entry is as it was. In any other case nothing changes at all.
@@ -174,7 +177,7 @@ These hold for maps from Int to Int, of any size and after any calls. The calls 
 
 **Stretches**
 - A read gives each entry of the stretch once, in the order that you asked for, and no other.
-- A cut moves just the stretch's entries to the new map, with their values, and leaves the rest as they were. The new map has no named fingers, and its automatic ones are at the end.
+- A cut moves just the stretch's entries to the new map, with their values, and leaves the rest as they were. The new map has no named fingers, and its automatic ones are resting at the end.
 - After a merge, this map has every key of either map, with the winning value where both had it. The other map has just the losing values. `new_keys` is how much this map grew.
 - Neither a cut nor a merge loses or doubles an entry, and merging a piece back restores the entries that the map had.
 - The finger that you used ends where Stretches says. Every other finger, in both maps, stays on its key if that's still in its map, and is otherwise on the next entry there, or at the end.
@@ -193,6 +196,7 @@ The tests compare the map, and all of its fingers, with a sorted list, and check
 - That the count which a call reports is all the comparisons that it made. This is a `tested claim` on each call, which counts those made in wanted.stet, and long searches for one key are also counted a second time. The search can't get at the key in any other way, but nothing would notice a bare `<` or `==` that was added to fingermap.stet or stretches.stet.
 - The exact counts of some short searches that were worked by hand.
 - That a long jump takes the automatic finger that has gone unused longest, and that a cut or a merge takes the one that its first search would.
+- That two sweeps which run ten entries apart keep their own fingers, even as they pass a resting one.
 - That an automatic finger which goes with its entry to a new key keeps the time of its last use.
 - That `rekey` stays quick among a million entries, at any distance and with a crowd of fingers on the entry.
 - That short reads, cuts and merges stay quick among a million entries. Their speed beside a loop is only measured, by bench/stretches.stet.

@@ -53,7 +53,7 @@ fn main() {
 One small bug, which costs comparisons. I found no wrong value, lost entry, misplaced named finger,
 panic or count over its formula.
 
-### Bug: a sweep of one-entry moves carries off an automatic finger that was left elsewhere
+### Bug, since fixed: a sweep of one-entry moves carries off an automatic finger that was left elsewhere
 ```stet
 var map = FingerMap<Int, Int>.new()
 loader = map.add_finger("loader")

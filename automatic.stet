@@ -13,8 +13,11 @@ pub const finger_count = 7
 // seat on each side of it.
 const seat_count = finger_count + 2
 
-// A search that ends within this many entries of a finger takes that finger along.
+// A search that ends within this many entries of any fingers takes one of those along.
 const short_move = 20
+
+// A finger is resting once this many calls in a row have taken others. Until then it's busy.
+const calls_to_rest = 100
 
 const before_first = Place { ..first, index: -1 }
 
@@ -28,15 +31,15 @@ pub type Fingers {
 }
 
 // A search ended just after the seat `gap`. If it was a short move, it takes the seat `near` along.
-pub type Choice { gap: Int, near: Seat? }
+pub type Choice { gap: Int, pub readonly near: Seat? }
 
-// They start at the end of an empty tree.
+// They start at the end of an empty tree, and the clock starts late enough for them to be resting.
 pub fn Fingers.new() -> Fingers {
   claim result.row[0] == before_first, every seat in 1..seat_count { result.row[seat] == first }
 
   var row = [first; seat_count]
   row[0] = before_first
-  Fingers { row, last_used: [0; seat_count], clock: 0, latest: 1 }
+  Fingers { row, last_used: [0; seat_count], clock: calls_to_rest, latest: 1 }
 }
 
 // Returns the place of the finger that was used last.
@@ -73,8 +76,8 @@ internal inline fn Fingers.search<K: Copy + Owned, V: Owned>(
   (place, @choose(tree, gap, place))
 }
 
-// Picks a finger that's only a short move from `place`, if there is one. The outer seats don't
-// count, since they can't be taken along.
+// Picks a finger that's only a short move from `place`, if there is one. It only picks a resting
+// one if no busy one is that near.
 inline fn Fingers.choose<K: Copy + Owned, V: Owned>(
   self,
   tree: Tree<K, V>,
@@ -85,19 +88,60 @@ inline fn Fingers.choose<K: Copy + Owned, V: Owned>(
   proved require @has_room_for(Choice { gap, near: none }, tree, tree.rank(place))
   claim result.is_valid(), result.gap == gap, @prefers_near(result, tree, tree.rank(place))
 
+  near = @pick(tree, gap, gap + 1, place) else return Choice { gap, near: none }
+  if not @is_resting(near) { return Choice { gap, near } }
+  Choice { gap, near: @pick_busy(tree, gap, place) else near }
+}
+
+// Picks as if the resting fingers weren't there.
+fn Fingers.pick_busy<K: Copy + Owned, V: Owned>(
+  self,
+  tree: Tree<K, V>,
+  gap: Int,
+  place: Place,
+) -> Seat? {
+  spec rank = tree.rank(place)
+
+  proved require tree.is_valid(), tree.min_width == 32, @is_valid(tree), tree.has_slot(place)
+  proved require @has_room_for(Choice { gap, near: none }, tree, rank)
+  claim if result is some(seat) {
+    @is_busy_near(seat, tree, rank)
+  } else {
+    every seat in 1..=finger_count { not @is_busy_near(seat, tree, rank) }
+  }
+
+  var low = gap, high = gap + 1
+  while low > 0 and @is_resting(low) { low -= 1 }
+  while high <= finger_count and @is_resting(high) { high += 1 }
+  @pick(tree, low, high, place)
+}
+
+// Picks between a seat that's before `place` and one that isn't, if either is a short move from it.
+// The outer seats don't count, since they can't be taken along.
+inline fn Fingers.pick<K: Copy + Owned, V: Owned>(
+  self,
+  tree: Tree<K, V>,
+  low: Int,
+  high: Int,
+  place: Place,
+) -> Seat? {
   too_far = short_move + 1
-  behind = if gap > 0 { tree.steps_between(@row[gap], place, too_far) } else { too_far }
+  behind = if low > 0 { tree.steps_between(@row[low], place, too_far) } else { too_far }
 
   // Most sweeps go forward by a few entries, and measuring both ways slowed those by a tenth.
-  if behind <= 5 { return Choice { gap, near: gap } }
-  ahead = if gap < finger_count {
-    tree.steps_between(place, @row[gap + 1], too_far)
+  if behind <= 5 { return low }
+  ahead = if high <= finger_count {
+    tree.steps_between(place, @row[high], too_far)
   } else {
     too_far
   }
 
-  if min(behind, ahead) == too_far { return Choice { gap, near: none } }
-  Choice { gap, near: if behind <= ahead { gap } else { gap + 1 } }
+  if min(behind, ahead) == too_far { return none }
+  if behind <= ahead { low } else { high }
+}
+
+inline fn Fingers.is_resting(self, seat: Seat) -> Bool {
+  @clock - @last_used[seat] >= calls_to_rest
 }
 
 // Bisects by branching, since sweeps tend to take turns in a pattern that the processor can learn.
@@ -127,27 +171,38 @@ internal inline fn Fingers.move(edit self, choice: Choice, place: Place) {
     @row[0] == (old @row)[0],
     @row[seat_count - 1] == (old @row)[seat_count - 1]
   claim any moved in 1..=finger_count {
-    @latest == choice.gap + Int(moved > choice.gap) and @kept_all_but(old self, moved)
+    @latest == choice.gap + Int(moved > choice.gap)
+      and @kept_all_but(old self, moved)
+      and @took(old self, moved)
+      and if choice.near is some(near) { moved == near }
   }
 
   claim every seat in 1..=finger_count {
     if choice.leaves_alone(seat) { @row[seat] == (old @row)[seat] }
   }
 
-  seat = choice.near else { @free_seat_in(choice.gap) }
+  // Most moves pass no other finger, and looking for some to slide slowed a plain sweep by a sixth.
+  seat = if choice.near is some(near) and choice.gap <= near <= choice.gap + 1 {
+    near
+  } else {
+    @free_seat_in(choice.gap, choice.near else { @oldest() })
+  }
+
   @clock += 1
   @row[seat] = place
   @last_used[seat] = @clock
   @latest = seat
 }
 
-// Drops the finger that has waited longest, and slides the others along to leave a seat in the gap.
-fn Fingers.free_seat_in(edit self, gap: Int) -> Seat {
-  oldest =
-    1 + (@last_used[1..=finger_count].find_min_by(time => time) else panic("there are seven"))
-  seat = if oldest <= gap { gap } else { gap + 1 }
-  for at in oldest..seat { @reseat(at + 1, at) }
-  for at in reverse seat..oldest { @reseat(at, at + 1) }
+fn Fingers.oldest(self) -> Seat {
+  1 + (@last_used[1..=finger_count].find_min_by(time => time) else panic("there are seven"))
+}
+
+// Drops a finger, and slides the others along to leave a seat in the gap.
+fn Fingers.free_seat_in(edit self, gap: Int, taken: Seat) -> Seat {
+  seat = if taken <= gap { gap } else { gap + 1 }
+  for at in taken..seat { @reseat(at + 1, at) }
+  for at in reverse seat..taken { @reseat(at, at + 1) }
   seat
 }
 
@@ -159,7 +214,7 @@ fn Fingers.reseat(edit self, from: Int, to: Int) {
 // Keeps each finger on its slot. A shift never changes the order of slots.
 pub inline fn Fingers.follow(edit self, shift: Shift) {
   claim every seat in 1..seat_count { shift.sends((old @row)[seat], @row[seat]) }
-  claim @row[0] == (old @row)[0], @latest == old @latest
+  claim @row[0] == (old @row)[0], @history() == (old self).history()
 
   distance = shift.to.index - shift.from.index
   for seat in 1..seat_count {
@@ -179,7 +234,7 @@ pub fn Fingers.carry(edit self, from: Place, to: Place) -> ignorable Bool {
     @row[seat] == if 1 <= seat <= finger_count and was == from { to } else { was }
   }
 
-  claim @latest == old @latest
+  claim @history() == (old self).history()
 
   var has_moved = false
   for seat in 1..=finger_count {
@@ -285,9 +340,7 @@ pub spec fn Fingers.took(self, before: Fingers, moved: Int) -> Bool {
   }
 }
 
-spec fn Choice.is_valid(self) -> Bool {
-  0 <= @gap <= finger_count and if @near is some(seat) { @gap <= seat <= @gap + 1 }
-}
+spec fn Choice.is_valid(self) -> Bool { 0 <= @gap <= finger_count }
 
 // A finger that's moved to this rank, as the choice says, will be in order.
 pub spec fn Fingers.has_room_for<K: Copy + Owned, V: Owned>(
@@ -299,20 +352,35 @@ pub spec fn Fingers.has_room_for<K: Copy + Owned, V: Owned>(
   choice.is_valid() and tree.rank(@row[choice.gap]) < rank <= tree.rank(@row[choice.gap + 1])
 }
 
-// The choice is of a finger that's a short move from this rank, unless there's none.
+inline spec fn Fingers.is_busy_near<K: Copy + Owned, V: Owned>(
+  self,
+  seat: Int,
+  tree: Tree<K, V>,
+  rank: Int,
+) -> Bool {
+  distance(rank, tree.rank(@place_in(seat))) <= short_move and @wait_in(seat) < calls_to_rest
+}
+
+// The choice is of a finger that's a short move from this rank, unless there's none. It's a busy
+// one if it can be.
 pub spec fn Fingers.prefers_near<K: Copy + Owned, V: Owned>(
   self,
   choice: Choice,
   tree: Tree<K, V>,
   rank: Int,
 ) -> Bool {
-  if choice.near is some(seat) { return distance(rank, tree.rank(@row[seat])) <= short_move }
+  if choice.near is some(near) {
+    return distance(rank, tree.rank(@row[near])) <= short_move and every seat in 1..=finger_count {
+      if @is_busy_near(seat, tree, rank) { @is_busy_near(near, tree, rank) }
+    }
+  }
+
   every seat in 1..=finger_count { distance(rank, tree.rank(@row[seat])) > short_move }
 }
 
-// A long jump may slide any of the fingers to another seat.
+// A short move slides the fingers that it passes to other seats, and a long jump may slide any.
 pub inline spec fn Choice.leaves_alone(self, seat: Int) -> Bool {
-  @near is some(near) and near != seat
+  @near is some(near) and not (min(near, @gap + 1) <= seat <= max(near, @gap))
 }
 
 // The seat that a finger slides to when the one in the seat `moved` becomes the latest.

@@ -17,6 +17,7 @@ fn slot(index: Int) -> Place { Place { ..first, index } }
 test "a finger can move from any part of the row to any other" {
   oldest = each(1..=finger_count)
   gap = each(0..=finger_count)
+  near: Seat? = each(none, some(1), some(4), some(7))
   var fingers = Fingers.new()
   for turn in 0..finger_count {
     seat = (oldest - 1 + turn) % finger_count + 1
@@ -25,8 +26,8 @@ test "a finger can move from any part of the row to any other" {
 
   var expected = places_in_row(fingers)
   expected.insert(gap, slot(99))
-  expected.retain(place => place != slot(oldest))
-  fingers.move(Choice { gap, near: none }, slot(99))
+  expected.retain(place => place != slot(near else oldest))
+  fingers.move(Choice { gap, near }, slot(99))
   expect places_in_row(fingers) == expected and fingers.latest_place() == slot(99)
 }
 

@@ -383,7 +383,7 @@ inline fn FingerMap.locate(self, key: read K, finger: Finger?) -> Landing {
   claim @tree.has_place(result.place, @rank_of(key))
   claim result.is_found == (@keys().get(@rank_of(key)) == key)
   claim @can_move(result.follower, @rank_of(key)), result.follower.is_for(finger)
-  claim @spares_far_seats(result.follower, key)
+  claim @spares_far_seats(result.follower, key), @spares_resting_seats(result.follower, key)
   claim @is_cheap(result.comparisons, key, finger)
 
   var wanted = Counted.new(key, proof_only(@rank_of(key)))
@@ -416,6 +416,8 @@ inline fn FingerMap.move(edit self, follower: Follower, place: Place) {
   claim every seat in 1..=automatic.finger_count {
     if follower.leaves_alone(seat) { @rank_in(seat) == (old self).rank_in(seat) }
   }
+
+  claim if follower.near_seat() is some(seat) { @took_automatic(old self, seat, none) }
 
   match follower {
     :named(id) => @fingers.named.move(id, place)
@@ -526,7 +528,7 @@ inline fn Fingers.move_named(edit self, finger: Finger, to: Place) {
 // Keeps every finger on its entry while the tree changes.
 Fingers is Followers {
   Id = AnyFinger
-  Rest = (Int, Place)
+  Rest = (automatic.History, Place)
 
   inline fn follow(edit self, shift: Shift) {
     @named.follow(shift)
@@ -548,7 +550,9 @@ Fingers is Followers {
 
   spec fn is_valid(self) -> Bool { @named.is_valid() }
 
-  spec fn rest(self) -> (Int, Place) { (@automatic.latest_seat(), @automatic.place_in(0)) }
+  spec fn rest(self) -> (automatic.History, Place) {
+    (@automatic.history(), @automatic.place_in(0))
+  }
 }
 
 fn FingerMap.place_of(self, finger: Finger?) -> Place {

@@ -521,6 +521,20 @@ test "sweeps among resting fingers give what the model does, in every call that 
   }
 }
 
+test "two sweeps that are ten entries apart keep their own fingers as they pass a resting one" {
+  step = each(1, -1, 3, -3)
+  var trial = Trial(min_node_width)
+  trial.fill(List.filled_by(1000, n => n))
+  (trailing, leading) = (500 - 100 * step, 500 - 100 * step + 10 * step.sign())
+  for key in [500, trailing] { trial.take_step(:get(key, none)) }
+  for beyond in reverse 0..20 { trial.take_step(:get(leading + beyond * step.sign(), none)) }
+  for moved in 1..150 {
+    keys = [trailing + moved * step, leading + moved * step]
+    for key in keys { trial.take_step(:get(key, none)) }
+    expect trial.automatic_ranks()[..3] == [keys[0], keys[1], 500].sorted()
+  }
+}
+
 test "an automatic search is within its limit for the nearest of the seven fingers" {
   var trial = Trial(min_node_width), rng = random.new(3)
   for key in 0..3000 { trial.take_step(:put(key, :first)) }

@@ -106,6 +106,7 @@ pub fn FingerMap.cut(
   spec (whole, blank) = (self, map)
   _ = @move_entries(start, end, edit map, tree.first)
   proof whole.fingers_are_on_their_keys()
+  proof @six_are_carried(whole, old self)
   proof @cut_between(map, whole, blank, low, high)
   Cut { map, comparisons }
 }
@@ -351,6 +352,7 @@ fn FingerMap.find_ends(self, low: K?, high: K?, finger: Finger?) -> Ends {
       and @can_move(landing.follower, @rank_of(key))
       and landing.follower.is_for(finger)
       and @spares_far_seats(landing.follower, key)
+      and @spares_resting_seats(landing.follower, key)
   } else {
     result.first_search is none
   }

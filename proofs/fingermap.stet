@@ -23,6 +23,17 @@ spec fn FingerMap.spares_far_seats(self, follower: Follower, key: K) -> Bool {
   }
 }
 
+inline spec fn Follower.near_seat(self) -> Int? {
+  if self is :automatic(choice) and choice.near is some(seat) { seat } else { none }
+}
+
+spec fn FingerMap.spares_resting_seats(self, follower: Follower, key: K) -> Bool {
+  if follower is :automatic(_)
+      and (any seat in 1..=automatic.finger_count { @is_busy_near(seat, key) }) {
+    follower.near_seat() is some(near) and @is_busy_near(near, key)
+  }
+}
+
 // A named finger, or a seat among the automatic ones.
 type AnyFinger = named(named.FingerId) | seat(Int)
 

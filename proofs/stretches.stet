@@ -233,3 +233,11 @@ proof fn FingerMap.first_run(self, here: Int, other: FingerMap<K, V>, there: Int
       run_limit(end - there) + limit_for_runs(own, other.keys()[end..])
     }
 }
+
+// Whichever automatic finger was taken before a cut, the cut carries the others.
+proof fn FingerMap.six_are_carried(self, whole: FingerMap<K, V>, before: FingerMap<K, V>) {
+  require identical(whole.tree, before.tree), @carried_automatic(whole)
+  claim every moved in 1..=automatic.finger_count {
+    if whole.took_automatic(before, moved, none) { @carried_all_but(before, moved) }
+  }
+}
