@@ -145,6 +145,7 @@ internal inline fn Tree.is_before(self, a: Place, b: Place) -> Bool {
 
   var over_a = a, over_b = b, height = 0
   while over_a.node != over_b.node {
+    // Each slot is the one on this level that its own place is under.
     invariant height >= 0, @is_over(over_a, height, @rank(a)), @is_over(over_b, height, @rank(b))
     invariant height == 0 or over_a != over_b
 
