@@ -1,12 +1,5 @@
 import fingermap { FingerMap }
-
-// Has the keys from 0 up to `size`. They're put by name, so the automatic fingers are at the end.
-fn counting(size: Size) -> FingerMap<Int, Int> {
-  var map = FingerMap<Int, Int>.new()
-  loader = map.add_finger("loader")
-  for key in 0..size { map.put(key, -key, loader) }
-  map
-}
+import ./helpers { Ints, counting, load }
 
 test "the map works with no named finger" {
   var map = FingerMap<Text, Int>.new()
@@ -42,7 +35,7 @@ test "up to seven interleaved sweeps each keep a finger, whichever way they go" 
     for sweep in 0..sweeps {
       key = 500 + 1000 * sweep + step * round
       found = map.get(key)
-      expect found.value == -key
+      expect found.value == key
       expect round == 0 or found.comparisons <= if step == 1 { 5 } else { 10 }
     }
   }
@@ -62,7 +55,7 @@ test "a busy sweep doesn't take the fingers of six slow ones, whichever way it g
 
 type Chore = expire | prepend | poll_first | append_with_late
 
-fn Chore.do(self, edit map: FingerMap<Int, Int>, turn: Int) {
+fn Chore.do(self, edit map: Ints, turn: Int) {
   match self {
     :expire => map.remove(turn)
     :prepend => map.put(-1 - turn, 0)
@@ -105,7 +98,7 @@ test "an eighth place takes the finger that has waited longest" {
 }
 
 // Has the keys 0 to 99,999, and an automatic finger that was just left on 50,000.
-fn left_in_the_middle() -> FingerMap<Int, Int> {
+fn left_in_the_middle() -> Ints {
   var map = counting(100_000)
   _ = map.seek(50_000)
   map
@@ -150,9 +143,7 @@ test "a sweep that closes in on another keeps its own finger" {
 }
 
 test "nearly ascending puts leave a resting finger" {
-  var map = FingerMap<Int, Int>.new()
-  loader = map.add_finger("loader")
-  for n in 0..100_000 { map.put(10 * n, n, loader) }
+  var map = load(List.filled_by(100_000, n => 10 * n), key => key / 10)
   _ = map.seek(500_000)
   for n in 24_500..45_000 {
     for key in [20 * n + 15, 20 * n + 5] { map.put(key, n) }

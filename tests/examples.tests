@@ -1,14 +1,11 @@
 import fingermap { FingerMap, NameTaken, Outcome, Search }
 import sim
 import tasks
+import ./helpers { load }
 
 // Has the keys 10, 20 and so on, each with its own text as its value.
 fn tens(count: Size) -> FingerMap<Int, Text> {
-  var map = FingerMap<Int, Text>.new()
-  loader = map.add_finger("loader")
-  for n in 1..=count { map.put(10 * n, "{10 * n}", loader) }
-  map.drop_finger(loader)
-  map
+  load(List.filled_by(count, n => 10 * (n + 1)), key => "{key}")
 }
 
 test "an empty map has nothing to compare with" {

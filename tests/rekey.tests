@@ -1,76 +1,44 @@
 // Giving an entry a new key, as a user sees it. fingermap.tests compares it with a model.
 
-import fingermap { Finger, FingerMap, Rekeyed }
+import fingermap { FingerMap, Rekeyed }
 import sim
 import tasks
+import ./helpers { Cues, Take, finger_on, map_of, pairs_of }
 
-type Ints = FingerMap<Int, Int>
+fn fresh_cues() -> Cues { Cues(editor: 30, playhead: 40, mark: 20) }
 
-// Each value is ten times its key. They're put by name, so the automatic fingers are at the end.
-fn map_of(keys: [Int]) -> Ints {
-  var map = Ints.new()
-  loader = map.add_finger("loader")
-  for key in keys { map.put(key, 10 * key, loader) }
-  map.drop_finger(loader)
-  map
+fn Cues.is_unchanged(self) -> Bool {
+  pairs_of(@map) == pairs_of(fresh_cues().map) and @finger_keys() == [30, 40, 20, 0]
 }
-
-fn finger_on(edit map: Ints, name: Str, key: Int) -> Finger {
-  finger = map.add_finger(name)
-  _ = map.seek(key, finger)
-  finger
-}
-
-type Cues { map: Ints, mark: Finger, editor: Finger, playhead: Finger, tail: Finger }
-
-fn Cues.new() -> Cues {
-  var map = map_of([10, 20, 30, 40, 50, 60])
-  mark = finger_on(edit map, "mark", 20)
-  editor = finger_on(edit map, "editor", 30)
-  playhead = finger_on(edit map, "playhead", 40)
-  tail = finger_on(edit map, "tail", 99)
-  Cues { map, mark, editor, playhead, tail }
-}
-
-fn Cues.pairs(self) -> List<(Int, Int)> {
-  @map.entries().map(((key, value)) => (copy key, copy value))
-}
-
-// The keys of the mark, the editor, the playhead and the tail, with 0 for the end.
-fn Cues.fingers(self) -> List<Int> {
-  [@mark, @editor, @playhead, @tail].map(finger => @map.key_at(finger) else 0)
-}
-
-fn Cues.is_unchanged(self) -> Bool { @pairs() == Cues().pairs() and @fingers() == [20, 30, 40, 0] }
 
 test "an entry is nudged, and keeps its value and its finger" {
-  var cues = Cues()
+  var cues = fresh_cues()
   rekeyed = cues.map.rekey(cues.editor, 33)
   expect rekeyed.has_key and rekeyed.comparisons <= 6
-  expect cues.pairs() == [(10, 100), (20, 200), (33, 300), (40, 400), (50, 500), (60, 600)]
-  expect cues.fingers() == [20, 33, 40, 0] and cues.map.get(30).value is none
+  expect pairs_of(cues.map) == [(10, 100), (20, 200), (33, 300), (40, 400), (50, 500), (60, 600)]
+  expect cues.finger_keys() == [33, 40, 20, 0] and cues.map.get(30).value is none
 }
 
 test "an entry passes others, whose fingers stay" {
-  var cues = Cues()
+  var cues = fresh_cues()
   rekeyed = cues.map.rekey(cues.editor, 55)
   expect rekeyed.has_key and rekeyed.comparisons <= 9
-  expect cues.pairs() == [(10, 100), (20, 200), (40, 400), (50, 500), (55, 300), (60, 600)]
-  expect cues.fingers() == [20, 55, 40, 0]
+  expect pairs_of(cues.map) == [(10, 100), (20, 200), (40, 400), (50, 500), (55, 300), (60, 600)]
+  expect cues.finger_keys() == [55, 40, 20, 0]
   expect cues.map.advance(cues.editor) and cues.map.key_at(cues.editor) == 60
 }
 
 test "an entry becomes the first, and then the last" {
-  var cues = Cues()
+  var cues = fresh_cues()
   expect cues.map.rekey(cues.editor, 5).has_key
-  expect cues.pairs().first() == (5, 300) and cues.map.size() == 6
+  expect pairs_of(cues.map).first() == (5, 300) and cues.map.size() == 6
   expect cues.map.rekey(cues.editor, 70).has_key
-  expect cues.pairs().last() == (70, 300) and cues.map.size() == 6
-  expect cues.fingers() == [20, 70, 40, 0]
+  expect pairs_of(cues.map).last() == (70, 300) and cues.map.size() == 6
+  expect cues.finger_keys() == [70, 40, 20, 0]
 }
 
 test "an entry's own key changes nothing" {
-  var cues = Cues()
+  var cues = fresh_cues()
 
   // 30 < 30, 20 < 30 and 30 == 30.
   expect cues.map.rekey(cues.editor, 30) == Rekeyed { has_key: true, comparisons: 3 }
@@ -78,7 +46,7 @@ test "an entry's own key changes nothing" {
 }
 
 test "another entry's key is refused, and nothing changes" {
-  var cues = Cues()
+  var cues = fresh_cues()
   key = each(10, 20, 40, 50, 60)
   comparisons = cues.map.peek(key, cues.editor).comparisons
   expect cues.map.rekey(cues.editor, key) == Rekeyed { has_key: false, comparisons }
@@ -86,14 +54,14 @@ test "another entry's key is refused, and nothing changes" {
 }
 
 test "a finger at the end has no entry to give a key to" {
-  var cues = Cues()
+  var cues = fresh_cues()
   expect cues.map.rekey(cues.tail, each(35, 60, 99)) == Rekeyed { has_key: false, comparisons: 0 }
   expect cues.is_unchanged()
 }
 
 test "a dropped finger panics" {
   sim.allow_panics(1)
-  var cues = Cues()
+  var cues = fresh_cues()
   cues.map.drop_finger(cues.editor)
   has_panicked = tasks.isolated(() => {
     var map = copy cues.map
@@ -107,12 +75,12 @@ test "a dropped finger panics" {
 }
 
 test "every finger on the entry goes with it, named or automatic" {
-  var cues = Cues()
+  var cues = fresh_cues()
   key = each(5, 25, 33, 55, 70)
   cues.map.move_to(cues.mark, cues.editor)
   _ = cues.map.seek(30)
   expect cues.map.rekey(cues.editor, key).has_key
-  expect cues.fingers() == [key, key, 40, 0]
+  expect cues.finger_keys() == [key, 40, key, 0]
   expect cues.map.key_at() == key and cues.map.value_at() == 300
 }
 
@@ -138,8 +106,6 @@ test "a map's only entry takes any key" {
     expect map.size() == 1 and map.key_at(editor) == key and map.peek(key).value == 10
   }
 }
-
-unique type Take { number: Int }
 
 test "a Text key is changed, and a value that can't be copied goes with it" {
   var map = FingerMap<Text, Take>.new()

@@ -1,18 +1,12 @@
 // Fingers that are given to a map which didn't make them, or to another copy of one that did.
 
-import fingermap { Finger, FingerMap }
+import fingermap { Finger }
 import sim
 import tasks
-
-// Each value is ten times its key.
-fn map_of(keys: [Int]) -> FingerMap<Int, Int> {
-  var map = FingerMap<Int, Int>.new()
-  for key in keys { map.put(key, 10 * key) }
-  map
-}
+import ./helpers { Ints, map_of, pairs_of }
 
 // The left finger is on 5 in `a`, and the right one is on 2 in `b`.
-type Merge { a: FingerMap<Int, Int>, left: Finger, b: FingerMap<Int, Int>, right: Finger }
+type Merge { a: Ints, left: Finger, b: Ints, right: Finger }
 
 fn Merge.new() -> Merge {
   var a = map_of([1, 3, 5]), b = map_of([2, 4, 6])
@@ -123,7 +117,7 @@ test "new maps with different names have none of each other's fingers" {
     (["{long}a"], ["{long}b"]),
   )
 
-  var a = map_of([]), b = map_of([])
+  var a = Ints.new(), b = Ints.new()
   a_fingers = a_names.map(name => a.add_finger(name))
   b_fingers = b_names.map(name => b.add_finger(name))
   expect a_fingers.all(finger => a.has_finger(finger) and not b.has_finger(finger))
@@ -139,8 +133,7 @@ test "one map merges into another, with a finger in each" {
   }
 
   expect merge.a.is_empty()
-  expect merge.b.entries().map(((key, value)) => (Int(key), Int(value)))
-    == List.filled_by(6, n => (n + 1, 10 * (n + 1)))
+  expect pairs_of(merge.b) == List.filled_by(6, n => (n + 1, 10 * (n + 1)))
   expect merge.b.key_at(merge.right) == 5
 }
 
@@ -153,7 +146,7 @@ type Step = add(Choice, Choice) | drop(Choice, Choice) | overwrite(Choice, Choic
 type Made { finger: Finger, name: Text }
 
 // A map, and the keys of the fingers that it holds and has dropped. A copy inherits both.
-type Version { map: FingerMap<Int, Int>, held: Map<Text, Int> = Map(), dropped: Set<Int> = Set() }
+type Version { map: Ints, held: Map<Text, Int> = Map(), dropped: Set<Int> = Set() }
 
 fn Version.check(self, made: [Made]) {
   for key, Made { finger, name } in made {
@@ -171,7 +164,7 @@ fn Version.check(self, made: [Made]) {
 }
 
 fn check_steps(names: [Text], steps: [Step]) {
-  var versions = List.filled(3, Version { map: map_of([]) }), made = List<Made>()
+  var versions = List.filled(3, Version { map: Ints.new() }), made = List<Made>()
   for step in steps {
     match step {
       :add(which, named) => {
@@ -211,7 +204,7 @@ test "names that differ only in one byte, or in their size, make unequal fingers
 
   var fingers = Set<Finger>()
   for name in names {
-    var map = map_of([])
+    var map = Ints.new()
     fingers.add(map.add_finger(name))
   }
 
