@@ -1,6 +1,4 @@
 import fingermap { FingerMap, NameTaken, Outcome, Search }
-import sim
-import tasks
 import ./helpers { load }
 
 // Has the keys 10, 20 and so on, each with its own text as its value.
@@ -84,15 +82,6 @@ test "a name belongs to one finger until that's dropped" {
   expect map.finger_named("audio") is none
   second = map.add_finger("audio")
   expect map.has_finger(second) and not map.has_finger(first)
-}
-
-test "a dropped finger is refused, and doesn't stand for the one that took its name" {
-  sim.allow_panics(1)
-  var map = tens(3)
-  dropped = map.add_finger("audio")
-  map.drop_finger(dropped)
-  _ = map.add_finger("audio")
-  expect tasks.isolated(() => map.peek(10, dropped).comparisons) fails tasks.StopReport { .. }
 }
 
 test "keys can be texts, and a value can be edited in place" {

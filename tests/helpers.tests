@@ -52,3 +52,14 @@ pub fn Cues.new(editor: Int, playhead: Int, mark: Int) -> Cues {
 
 // The keys of the editor, the playhead, the mark and the tail.
 pub fn Cues.finger_keys(self) -> List<Int> { keys_on(@map, [@editor, @playhead, @mark, @tail]) }
+
+// The left finger is on 5 in `a`, and the right one is on 2 in `b`.
+pub data TwoMaps { a: Ints, left: Finger, b: Ints, right: Finger }
+
+pub fn TwoMaps.new() -> TwoMaps {
+  var a = map_of([1, 3, 5]), b = map_of([2, 4, 6])
+  left = a.add_finger("left")
+  right = b.add_finger("right")
+  _ = a.seek(5, left)
+  TwoMaps { a, left, b, right }
+}

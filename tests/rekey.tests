@@ -1,8 +1,6 @@
 // Giving an entry a new key, as a user sees it. fingermap.tests compares it with a model.
 
 import fingermap { FingerMap, Rekeyed }
-import sim
-import tasks
 import ./helpers { Cues, Take, finger_on, map_of, pairs_of }
 
 fn fresh_cues() -> Cues { Cues(editor: 30, playhead: 40, mark: 20) }
@@ -57,21 +55,6 @@ test "a finger at the end has no entry to give a key to" {
   var cues = fresh_cues()
   expect cues.map.rekey(cues.tail, each(35, 60, 99)) == Rekeyed { has_key: false, comparisons: 0 }
   expect cues.is_unchanged()
-}
-
-test "a dropped finger panics" {
-  sim.allow_panics(1)
-  var cues = fresh_cues()
-  cues.map.drop_finger(cues.editor)
-  has_panicked = tasks.isolated(() => {
-    var map = copy cues.map
-    _ = map.rekey(cues.editor, 33)
-    false
-  }) catch _ {
-    true
-  }
-
-  expect has_panicked
 }
 
 test "every finger on the entry goes with it, named or automatic" {

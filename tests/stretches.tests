@@ -1,8 +1,6 @@
 // Reading, cutting and merging, as a user sees them. fingermap.tests compares them with a model.
 
 import fingermap { Finger, FingerMap, Merged, Order, Winner }
-import sim
-import tasks
 import ./helpers { Cues, Ints, Take, finger_on, keys_of, keys_on, load, map_of, pairs_of }
 
 fn fresh_cues() -> Cues { Cues(editor: 10, playhead: 30, mark: 50) }
@@ -165,33 +163,4 @@ test "values that can't be copied are read, cut and merged" {
   expect piece.entries_between().map(((_, value)) => value.number) == [2, 1, 2]
   expect map.size() == 1 and other.peek(2).value?.number == 1
   expect map.merge(edit piece, :existing).new_keys == 3
-}
-
-type Call = read | cut | merge
-
-// Gives a finger to a call that has nothing to do, and returns true if that panics.
-fn refuses(map: Ints, call: Call, key: Int?, finger: Finger) -> Bool {
-  tasks.isolated(() => {
-    var edited = copy map, empty = Ints.new()
-    match call {
-      :read => _ = map.entries_between(key, key, finger: finger)
-      :cut => _ = edited.cut(key, key, finger)
-      :merge => _ = edited.merge(edit empty, :incoming, finger)
-    }
-
-    false
-  }) catch _ {
-    true
-  }
-}
-
-test "a dropped finger panics, even if there's nothing to do" {
-  sim.allow_panics(1)
-  call = each(Call.all)
-  key = each(some(30), none)
-  var map = fresh_cues().map
-  editor = try map.finger_named("editor")
-  expect not refuses(map, call, key, editor)
-  map.drop_finger(editor)
-  expect refuses(map, call, key, editor)
 }

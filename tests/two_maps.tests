@@ -1,87 +1,18 @@
 // Fingers that are given to a map which didn't make them, or to another copy of one that did.
+// refusals.tests has the panics.
 
 import fingermap { Finger }
-import sim
-import tasks
-import ./helpers { Ints, map_of, pairs_of }
-
-// The left finger is on 5 in `a`, and the right one is on 2 in `b`.
-type Merge { a: Ints, left: Finger, b: Ints, right: Finger }
-
-fn Merge.new() -> Merge {
-  var a = map_of([1, 3, 5]), b = map_of([2, 4, 6])
-  left = a.add_finger("left")
-  right = b.add_finger("right")
-  _ = a.seek(5, left)
-  Merge { a, left, b, right }
-}
+import ./helpers { Ints, TwoMaps, pairs_of }
 
 test "each map has its own finger, and not the other's" {
-  Merge { a, left, b, right } = Merge()
+  TwoMaps { a, left, b, right } = TwoMaps()
   expect a.has_finger(left) and b.has_finger(right)
   expect not b.has_finger(left) and not a.has_finger(right)
   expect left != right
 }
 
-type Call =
-  | seek
-  | get
-  | peek
-  | put
-  | remove
-  | remove_at
-  | rekey
-  | key_at
-  | value_at
-  | advance
-  | retreat
-  | move_to_first
-  | move_to_end
-  | move_to_it
-  | move_it_to
-  | entries_from
-  | drop_finger
-
-// Gives a finger to a copy of `b`, and returns true if that panics.
-fn Merge.b_refuses(self, call: Call, finger: Finger) -> Bool {
-  tasks.isolated(() => {
-    var b = copy @b
-    match call {
-      :seek => _ = b.seek(4, finger)
-      :get => _ = b.get(4, finger)
-      :peek => _ = b.peek(4, finger)
-      :put => _ = b.put(3, 30, finger)
-      :remove => _ = b.remove(4, finger)
-      :remove_at => _ = b.remove_at(finger)
-      :rekey => _ = b.rekey(finger, 3)
-      :key_at => _ = b.key_at(finger)
-      :value_at => _ = b.value_at(finger)
-      :advance => _ = b.advance(finger)
-      :retreat => _ = b.retreat(finger)
-      :move_to_first => b.move_to_first(finger)
-      :move_to_end => b.move_to_end(finger)
-      :move_to_it => b.move_to(@right, finger)
-      :move_it_to => b.move_to(finger, @right)
-      :entries_from => _ = b.entries_from(finger)
-      :drop_finger => b.drop_finger(finger)
-    }
-
-    false
-  }) catch _ {
-    true
-  }
-}
-
-test "every call panics on the other map's finger" {
-  sim.allow_panics(1)
-  merge = Merge()
-  call = each(Call.all)
-  expect not merge.b_refuses(call, merge.right)
-  expect merge.b_refuses(call, merge.left)
-}
-
 test "a finger that was undone isn't taken for the next one" {
-  var a = Merge().a
+  var a = TwoMaps().a
   left = try a.finger_named("left")
   saved = copy a
   mark = a.add_finger("mark")
@@ -92,7 +23,7 @@ test "a finger that was undone isn't taken for the next one" {
 }
 
 test "a finger that was made before a copy works in both maps, separately" {
-  Merge { a, left, .. } = Merge()
+  TwoMaps { a, left, .. } = TwoMaps()
   var c = copy a
   expect c.remove_at(left).value == 50
   expect c.key_at(left) is none and a.key_at(left) == 5
@@ -101,11 +32,11 @@ test "a finger that was made before a copy works in both maps, separately" {
 }
 
 test "a finger that's made again under its name has a new handle" {
-  var merge = Merge()
-  merge.a.drop_finger(merge.left)
-  again = merge.a.add_finger("left")
-  expect not merge.a.has_finger(merge.left)
-  expect merge.a.key_at(again) == 1 and merge.a.finger_named("left") == again
+  var maps = TwoMaps()
+  maps.a.drop_finger(maps.left)
+  again = maps.a.add_finger("left")
+  expect not maps.a.has_finger(maps.left)
+  expect maps.a.key_at(again) == 1 and maps.a.finger_named("left") == again
 }
 
 test "new maps with different names have none of each other's fingers" {
@@ -124,17 +55,25 @@ test "new maps with different names have none of each other's fingers" {
   expect b_fingers.all(finger => b.has_finger(finger) and not a.has_finger(finger))
 }
 
-test "one map merges into another, with a finger in each" {
-  var merge = Merge()
-  merge.a.move_to_first(merge.left)
-  while merge.a.key_at(merge.left) is some(key) {
-    value = try merge.a.remove_at(merge.left).value
-    merge.b.put(key, value, merge.right)
+test "entries are moved one at a time from one map to another, with a finger in each" {
+  var maps = TwoMaps()
+  maps.a.move_to_first(maps.left)
+  while maps.a.key_at(maps.left) is some(key) {
+    value = try maps.a.remove_at(maps.left).value
+    maps.b.put(key, value, maps.right)
   }
 
-  expect merge.a.is_empty()
-  expect pairs_of(merge.b) == List.filled_by(6, n => (n + 1, 10 * (n + 1)))
-  expect merge.b.key_at(merge.right) == 5
+  expect maps.a.is_empty()
+  expect pairs_of(maps.b) == List.filled_by(6, n => (n + 1, 10 * (n + 1)))
+  expect maps.b.key_at(maps.right) == 5
+}
+
+test "one map merges into another, with a finger in each" {
+  var maps = TwoMaps()
+  expect maps.b.merge(edit maps.a, :incoming, maps.right).new_keys == 3
+  expect maps.a.is_empty() and pairs_of(maps.b) == List.filled_by(6, n => (n + 1, 10 * (n + 1)))
+  expect maps.b.key_at(maps.right) == 1 and maps.a.key_at(maps.left) is none
+  expect not maps.b.has_finger(maps.left)
 }
 
 // Which of three maps, or of three names. With so few, steps often meet.
@@ -211,11 +150,11 @@ test "names that differ only in one byte, or in their size, make unequal fingers
   expect fingers.size == names.size
 }
 
-const made_at_build_time = Merge.new() catch _ { panic("the names are new") }
+const made_at_build_time = TwoMaps.new() catch _ { panic("the names are new") }
 
 fn twice<T: Plain>(value: T) -> [T; 2] { [value; 2] }
 
 test "a finger is a plain value, and one that's a constant works in its own map alone" {
-  Merge { a, left, b, .. } = made_at_build_time
+  TwoMaps { a, left, b, .. } = made_at_build_time
   expect twice(left).all(finger => a.key_at(finger) == 5 and not b.has_finger(finger))
 }
