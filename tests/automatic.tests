@@ -1,5 +1,5 @@
 import fingermap { FingerMap }
-import ./helpers { Ints, counting, load }
+import ./helpers { Ints, counting, is_cheap, load }
 
 test "the map works with no named finger" {
   var map = FingerMap<Text, Int>.new()
@@ -85,7 +85,7 @@ test "a move of up to 20 entries takes its finger along, and a longer one takes 
       var map = copy parked
       _ = map.seek(start)
       _ = map.seek(start + step)
-      expect (map.peek(1001).comparisons <= 5) == (step.abs() == 20)
+      expect is_cheap(map, 1001) == (step.abs() == 20)
     }
   }
 }
@@ -111,7 +111,7 @@ test "a sweep that reads each key's neighbors leaves a resting finger, whichever
     for offset in [-1, 0, 1] { _ = map.get(start + step * (n + offset)) }
   }
 
-  expect map.peek(50_001).comparisons <= 5
+  expect is_cheap(map, 50_001)
 }
 
 test "scrubbing back and forth over a resting finger leaves it" {
@@ -121,7 +121,7 @@ test "scrubbing back and forth over a resting finger leaves it" {
     for key in reverse 49_001..=51_000 { _ = map.get(key) }
   }
 
-  expect map.peek(50_001).comparisons <= 5
+  expect is_cheap(map, 50_001)
 }
 
 test "a finger rests after 100 calls that took others, and then stays even if it's the nearest" {
@@ -130,7 +130,7 @@ test "a finger rests after 100 calls that took others, and then stays even if it
   for _ in 1..calls { _ = map.get(49_970) }
   _ = map.get(49_985)
   _ = map.get(49_994)
-  expect (map.peek(50_001).comparisons <= 5) == (calls == 100)
+  expect is_cheap(map, 50_001) == (calls == 100)
 }
 
 test "a sweep that closes in on another keeps its own finger" {
@@ -139,7 +139,7 @@ test "a sweep that closes in on another keeps its own finger" {
     for key in [1000 + n, max(1200, 1010 + n)] { expect map.get(key).comparisons <= 5 or n == 0 }
   }
 
-  expect map.peek(50_001).comparisons <= 5
+  expect is_cheap(map, 50_001)
 }
 
 test "nearly ascending puts leave a resting finger" {
@@ -149,7 +149,7 @@ test "nearly ascending puts leave a resting finger" {
     for key in [20 * n + 15, 20 * n + 5] { map.put(key, n) }
   }
 
-  expect map.peek(500_005).comparisons <= 5
+  expect is_cheap(map, 500_005)
 }
 
 test "a short move takes a resting finger if no other is near" {
@@ -157,5 +157,46 @@ test "a short move takes a resting finger if no other is near" {
   for n in [1, 2, 3, 4, 6, 7] { _ = map.seek(10_000 * n) }
   for _ in 0..200 { _ = map.get(70_000) }
   _ = map.get(30_010)
-  expect map.peek(30_011).comparisons <= 5 and map.peek(50_001).comparisons <= 5
+  expect is_cheap(map, 30_011) and is_cheap(map, 50_001)
+}
+
+test "of two fingers that are equally near, the earlier one is taken" {
+  var map = counting(1000)
+  for key in [500, 530, 515] { _ = map.seek(key) }
+  expect is_cheap(map, 516) and is_cheap(map, 531) and not is_cheap(map, 501)
+}
+
+test "a finger that's up to 5 entries before the key is taken ahead of a nearer one after it" {
+  (goal, cheap, dear) = each((505, 508, 501), (506, 501, 508))
+  var map = counting(1000)
+
+  // This leaves fingers on 500 and 507.
+  for key in [500, 530, 520, 512, 507] { _ = map.seek(key) }
+  _ = map.seek(goal)
+  expect is_cheap(map, cheap) and not is_cheap(map, dear)
+}
+
+test "peeks, reads and calls through a named finger don't bring an automatic one to rest" {
+  gets = each(98, 99)
+  var map = counting(1000)
+  reader = map.add_finger("reader")
+  _ = map.seek(500)
+  for _ in 0..gets { _ = map.get(470) }
+  for _ in 0..200 {
+    expect map.peek(470).value == 470 and map.entries_between(470, 480).count() == 10
+    expect map.get(470, reader).value == 470
+  }
+
+  for key in [485, 494] { _ = map.get(key) }
+  expect is_cheap(map, 501) == (gets == 99)
+}
+
+test "a copy of a map has its own automatic fingers, and its own values under them" {
+  var map = counting(1000)
+  _ = map.seek(500)
+  var other = copy map
+  _ = other.seek(510)
+  if edit other.value_at() is some(value) { value = -1 }
+  expect map.key_at() == 500 and other.key_at() == 510
+  expect map.peek(510).value == 510 and other.peek(510).value == -1
 }

@@ -39,6 +39,9 @@ pub fn keys_on(map: Ints, fingers: [Finger]) -> List<Int> {
   fingers.map(finger => map.key_at(finger) else 0)
 }
 
+// Shows where the automatic fingers are, since the entry just after one costs at most 5.
+pub fn is_cheap(map: Ints, key: Int) -> Bool { map.peek(key).comparisons <= 5 }
+
 // The keys 10 to 60, with three fingers on the keys that a test asks for, and the tail at the end.
 pub data Cues { map: Ints, editor: Finger, playhead: Finger, mark: Finger, tail: Finger }
 

@@ -1,7 +1,7 @@
 // Giving an entry a new key, as a user sees it. fingermap.tests compares it with a model.
 
 import fingermap { FingerMap, Rekeyed }
-import ./helpers { Cues, Take, finger_on, map_of, pairs_of }
+import ./helpers { Cues, Take, finger_on, is_cheap, map_of, pairs_of }
 
 fn fresh_cues() -> Cues { Cues(editor: 30, playhead: 40, mark: 20) }
 
@@ -74,11 +74,11 @@ test "an automatic finger that passes the others with its entry leaves every swe
   key = each(1001, 15_001)
   expect map.rekey(editor, key).has_key and map.key_at() == 12_000
   others = [2002, 4002, 8002, 10_002, 12_002, 14_002]
-  expect map.peek(key + 1).comparisons <= 5 and others.all(it => map.peek(it).comparisons <= 5)
+  expect is_cheap(map, key + 1) and others.all(it => is_cheap(map, it))
 
   // It's still the one that has gone unused longest, so a long jump takes it.
   _ = map.seek(5000)
-  expect map.peek(key + 1).comparisons > 5 and others.all(it => map.peek(it).comparisons <= 5)
+  expect not is_cheap(map, key + 1) and others.all(it => is_cheap(map, it))
 }
 
 test "a map's only entry takes any key" {

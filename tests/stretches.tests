@@ -85,6 +85,21 @@ test "a cut with no low key leaves its finger on the first entry" {
   expect map.key_at(finger) == first
 }
 
+test "the least and the greatest Int can be the ends of a stretch" {
+  (least, greatest) = (Int.min_value(), Int.max_value())
+  var map = load([least, 0, greatest], key => key)
+  expect map.entries_between(least, greatest, :descending).map(((key, _)) => copy key) == [0, least]
+
+  audio = map.add_finger("audio")
+  expect pairs_of(map.cut(greatest, none, audio).map) == [(greatest, greatest)]
+  expect keys_of(map) == [least, 0] and map.key_at(audio) is none
+
+  // The finger still has its name, and asking for that again doesn't move it.
+  var shown = ""
+  _ = map.add_finger("audio") catch failure { shown = "{failure}" }
+  expect shown == `there's already a finger named "audio"` and map.key_at(audio) is none
+}
+
 test "a merge leaves the losing values in the other map, whose fingers stay there" {
   (winner, won, lost) = each((Winner.incoming, (2, 4), (300, 600)), (:existing, (300, 600), (2, 4)))
   var cues = fresh_cues(), other = Ints.new()
