@@ -88,8 +88,8 @@ pub fn FingerMap.seek(edit self, key: K, finger: Finger? = none) -> Search {
   claim (old self).holds(finger)
   claim result.is_found == @keys().has(key)
   claim @key_on(finger) == @first_from(key)
-  claim @kept_other_fingers(old self, finger, none), @kept_far_automatic(old self, key, none)
-  claim if finger is none { @kept_resting_automatic(old self, key, none) }
+  claim @kept_other_fingers(old self, finger), @kept_far_automatic(old self, key)
+  claim if finger is none { @kept_resting_automatic(old self, key) }
   claim (old self).is_cheap(result.comparisons, key, finger)
   tested claim result.comparisons == comparisons_made()
   claim identical(@tree, old @tree)
@@ -108,8 +108,8 @@ pub inline fn FingerMap.get<K, V: Owned + Copy>(
   claim (old self).holds(finger)
   claim identical(result.value, @lookup(key))
   claim @key_on(finger) == @first_from(key)
-  claim @kept_other_fingers(old self, finger, none), @kept_far_automatic(old self, key, none)
-  claim if finger is none { @kept_resting_automatic(old self, key, none) }
+  claim @kept_other_fingers(old self, finger), @kept_far_automatic(old self, key)
+  claim if finger is none { @kept_resting_automatic(old self, key) }
   claim (old self).is_cheap(result.comparisons, key, finger)
   tested claim result.comparisons == comparisons_made()
   claim identical(@tree, old @tree)
@@ -145,14 +145,17 @@ pub fn FingerMap.put(
   claim @kept_other_entries(old self, key)
   claim @keys().size == (old self).keys().size + Int(result.value is none)
   claim @key_on(finger) == key, identical(@value_on(finger), some(value))
-  claim @kept_other_fingers(old self, finger, none), @kept_far_automatic(old self, key, none)
-  claim if finger is none { @kept_resting_automatic(old self, key, none) }
+  claim @kept_other_fingers(old self, finger), @kept_far_automatic(old self, key)
+  claim if finger is none { @kept_resting_automatic(old self, key) }
   claim (old self).is_cheap(result.comparisons, key, finger)
   tested claim result.comparisons == comparisons_made()
 
   Landing { place, is_found, comparisons, follower } = @locate(key, finger)
   if not is_found {
-    @move(follower, @insert_entry(place, key, value))
+    inserted = @insert_entry(place, key, value)
+    spec grown = self
+    @move(follower, inserted)
+    proof @takes_after_keeping(grown, old self)
     return Outcome { value: none, comparisons }
   }
 
@@ -168,14 +171,18 @@ pub fn FingerMap.remove(edit self, key: K, finger: Finger? = none) -> ignorable 
   claim @kept_other_entries(old self, key)
   claim @keys().size == (old self).keys().size - Int(result.value is not none)
   claim @key_on(finger) == (old self).first_after(key)
-  claim @kept_other_fingers(old self, finger, key), @kept_far_automatic(old self, key, key)
-  claim if finger is none { @kept_resting_automatic(old self, key, key) }
+  claim @kept_other_fingers(old self, finger), @kept_far_automatic(old self, key)
+  claim if finger is none { @kept_resting_automatic(old self, key) }
   claim (old self).is_cheap(result.comparisons, key, finger)
   tested claim result.comparisons == comparisons_made()
 
   Landing { place, is_found, comparisons, follower } = @locate(key, finger)
   @move(follower, place)
-  Outcome { value: if is_found { @remove_entry(place) } else { none }, comparisons }
+  if not is_found { return Outcome { value: none, comparisons } }
+  spec moved = self
+  value = @remove_entry(place)
+  proof @keeps_again(moved, old self)
+  Outcome { value, comparisons }
 }
 
 // Makes a finger on the first entry, or at the end if the map is empty.
@@ -294,8 +301,8 @@ pub fn FingerMap.remove_at(edit self, finger: Finger) -> ignorable Outcome<V> {
     identical(result.value, (old self).lookup(key))
       and @lookup(key) is none
       and @kept_other_entries(old self, key)
-      and @kept_named(old self, none, key)
-      and @kept_automatic(old self, key)
+      and @kept_named(old self, none)
+      and @kept_automatic(old self)
   } else {
     identical(self, old self)
   }
@@ -404,12 +411,12 @@ inline fn FingerMap.search(self, finger: Finger?, edit wanted: Counted<K>) -> (P
 
 inline fn FingerMap.move(edit self, follower: Follower, place: Place) {
   proved require @tree.has_slot(place), @can_move(follower, @tree.rank(place))
-  claim identical(@tree, old @tree)
+  claim identical(@tree, old @tree), @has_keys_of(old self)
   claim every finger: Finger? {
     if follower.is_for(finger) {
       @holds(finger)
         and @rank_on(finger) == @tree.rank(place)
-        and @kept_other_fingers(old self, finger, none)
+        and @kept_other_fingers(old self, finger)
     }
   }
 
@@ -417,8 +424,9 @@ inline fn FingerMap.move(edit self, follower: Follower, place: Place) {
     if follower.leaves_alone(seat) { @rank_in(seat) == (old self).rank_in(seat) }
   }
 
-  claim if follower.near_seat() is some(seat) { @took_automatic(old self, seat, none) }
+  claim if follower.near_seat() is some(seat) { @took_automatic(old self, seat) }
 
+  proof @fingers_are_on_their_keys()
   match follower {
     :named(id) => @fingers.named.move(id, place)
     :automatic(choice) => @fingers.automatic.move(choice, place)
@@ -431,10 +439,11 @@ inline fn FingerMap.insert_entry(edit self, place: Place, take key: K, take valu
   proved require @tree.has_place(place, at), @keys().get(at) != key
   claim @tree.added(old @tree, at, key, value), @tree.has_place(result, at)
   claim (old self).slid_to(@tree, @fingers, at, 1)
-  claim @kept_named(old self, none, none), @kept_automatic(old self, none)
+  claim @kept_named(old self, none), @kept_automatic(old self), @has_keys_of(old self)
 
   inserted = @tree.insert(place, key, value, edit @fingers)
   proof fingers_slide(@tree, @fingers, old self, at, 1)
+  proof @gain_keeps(old self, at, 1)
   inserted
 }
 
@@ -445,10 +454,12 @@ inline fn FingerMap.replace_value(edit self, place: Place, take value: V) -> V {
   claim identical((old @tree).value_of(at), some(result)),
     identical(@tree.value_of(at), some(value))
   claim identical(@keys(), (old self).keys()), (old self).slid_to(@tree, @fingers, 0, 0)
+  claim @kept_named(old self, none), @kept_automatic(old self)
   claim every rank in 0..@tree.size {
     rank == at or identical(@tree.value_of(rank), (old @tree).value_of(rank))
   }
 
+  proof @fingers_are_on_their_keys()
   edit stored = @tree.value_at(place) else panic("an entry that has a key has a value")
   replace(edit stored, value)
 }
@@ -459,9 +470,11 @@ inline fn FingerMap.remove_entry(edit self, place: Place) -> V {
   proved require @tree.has_slot(place)
   claim @tree.removed(old @tree, at), identical((old @tree).value_of(at), some(result))
   claim (old self).slid_to(@tree, @fingers, at + 1, -1)
+  claim @kept_named(old self, none), @kept_automatic(old self)
 
   Removed { value, .. } = take @tree.remove(place, edit @fingers)
   proof fingers_slide(@tree, @fingers, old self, at + 1, -1)
+  proof @removal_keeps(old self, at)
   value
 }
 
@@ -618,76 +631,66 @@ inline spec fn FingerMap.key_on(self, finger: Finger?) -> K? { @keys().get(@rank
 
 inline spec fn FingerMap.value_on(self, finger: Finger?) -> V? { @tree.value_of(@rank_on(finger)) }
 
-// A finger that had the rank `was` is still on its key, or at the end. But if that key was removed,
-// it's on the next greater one, or at the end.
-spec fn FingerMap.stayed(self, now: Int, before: FingerMap<K, V>, was: Int, removed: K?) -> Bool {
-  @keys().get(now)
-    == if removed is some(key) and before.keys().get(was) == key {
-      before.first_after(key)
-    } else {
-      before.keys().get(was)
-    }
+// A finger that had the rank `was` is on the first entry at or after its old key, or else at the
+// end. So it has stayed if that key is still there, and has otherwise fallen to the next entry. A
+// finger is *kept* if this is true of it.
+inline spec fn FingerMap.stayed_or_fell(self, now: Int, before: FingerMap<K, V>, was: Int) -> Bool {
+  now == if before.keys().get(was) is some(key) { @rank_of(key) } else { @keys().size }
 }
 
-// Every named finger but `used` has stayed, and none has come or gone.
-spec fn FingerMap.kept_named(self, before: FingerMap<K, V>, used: Finger?, removed: K?) -> Bool {
+// Every named finger but `used` is kept, and none has come or gone.
+spec fn FingerMap.kept_named(self, before: FingerMap<K, V>, used: Finger?) -> Bool {
   every id: named.FingerId {
     finger = Finger { id }
     finger == used
       or (@holds(finger) == before.holds(finger)
         and if @holds(finger) {
-          @stayed(@rank_on(finger), before, before.rank_on(finger), removed)
+          @stayed_or_fell(@rank_on(finger), before, before.rank_on(finger))
         })
   }
 }
 
-spec fn FingerMap.kept_automatic(self, before: FingerMap<K, V>, removed: K?) -> Bool {
+spec fn FingerMap.kept_automatic(self, before: FingerMap<K, V>) -> Bool {
   @fingers.automatic.history() == before.fingers.automatic.history()
     and every seat in 1..=automatic.finger_count {
-      @stayed(@rank_in(seat), before, before.rank_in(seat), removed)
+      @stayed_or_fell(@rank_in(seat), before, before.rank_in(seat))
     }
 }
 
-// The one in the seat `moved` was taken. The other six have stayed, though they may have slid along
+// The one in the seat `moved` was taken. The other six are kept, though they may have slid along
 // by a seat.
-spec fn FingerMap.took_automatic(self, before: FingerMap<K, V>, moved: Int, removed: K?) -> Bool {
+spec fn FingerMap.took_automatic(self, before: FingerMap<K, V>, moved: Int) -> Bool {
   @fingers.automatic.took(before.fingers.automatic, moved)
     and every seat in 1..=automatic.finger_count {
       seat == moved
-        or @stayed(
+        or @stayed_or_fell(
           @rank_in(@fingers.automatic.seat_after(seat, moved)),
           before,
           before.rank_in(seat),
-          removed,
         )
     }
 }
 
-spec fn FingerMap.kept_six_automatic(self, before: FingerMap<K, V>, removed: K?) -> Bool {
-  any moved in 1..=automatic.finger_count { @took_automatic(before, moved, removed) }
+spec fn FingerMap.kept_six_automatic(self, before: FingerMap<K, V>) -> Bool {
+  any moved in 1..=automatic.finger_count { @took_automatic(before, moved) }
 }
 
 // Going on with one sweep never costs another its finger. If any of the seven was within 20 entries
-// of the key, then all those that were further away have stayed.
-spec fn FingerMap.kept_far_automatic(self, before: FingerMap<K, V>, key: K, removed: K?) -> Bool {
+// of the key, then all those that were further away are kept.
+spec fn FingerMap.kept_far_automatic(self, before: FingerMap<K, V>, key: K) -> Bool {
   if (any seat in 1..=automatic.finger_count { before.is_near(seat, key) }) {
     every seat in 1..=automatic.finger_count {
-      before.is_near(seat, key) or @stayed(@rank_in(seat), before, before.rank_in(seat), removed)
+      before.is_near(seat, key) or @stayed_or_fell(@rank_in(seat), before, before.rank_in(seat))
     }
   }
 }
 
-// A sweep never carries off a finger that was left to rest. If any that wasn't resting was within
+// A sweep never takes a finger that was left to rest. If any that wasn't resting was within
 // 20 entries of the key, then one of those was taken.
-spec fn FingerMap.kept_resting_automatic(
-  self,
-  before: FingerMap<K, V>,
-  key: K,
-  removed: K?,
-) -> Bool {
+spec fn FingerMap.kept_resting_automatic(self, before: FingerMap<K, V>, key: K) -> Bool {
   if (any seat in 1..=automatic.finger_count { before.is_busy_near(seat, key) }) {
     any moved in 1..=automatic.finger_count {
-      before.is_busy_near(moved, key) and @took_automatic(before, moved, removed)
+      before.is_busy_near(moved, key) and @took_automatic(before, moved)
     }
   }
 }
@@ -704,20 +707,11 @@ inline spec fn FingerMap.is_busy_near(self, seat: Int, key: K) -> Bool {
   @is_near(seat, key) and not @is_resting(seat)
 }
 
-// Every finger has stayed, except the one that a search was given, or else the one that it picked.
-spec fn FingerMap.kept_other_fingers(
-  self,
-  before: FingerMap<K, V>,
-  used: Finger?,
-  removed: K?,
-) -> Bool {
+// Every finger is kept, except the one that a search was given, or else the one that it picked.
+spec fn FingerMap.kept_other_fingers(self, before: FingerMap<K, V>, used: Finger?) -> Bool {
   @holds(used)
-    and @kept_named(before, used, removed)
-    and if used is none {
-      @kept_six_automatic(before, removed)
-    } else {
-      @kept_automatic(before, removed)
-    }
+    and @kept_named(before, used)
+    and if used is none { @kept_six_automatic(before) } else { @kept_automatic(before) }
 }
 
 // The slot with the rank `now` has the entry that had the rank `was`, or both are the end.
@@ -755,7 +749,7 @@ spec fn FingerMap.fingers_went_along(self, before: FingerMap<K, V>, from: K, to:
 spec fn FingerMap.only_moved(self, before: FingerMap<K, V>, finger: Finger?) -> Bool {
   identical(@tree, before.tree)
     and identical(@fingers.automatic, before.fingers.automatic)
-    and @kept_named(before, finger, none)
+    and @kept_named(before, finger)
 }
 
 // The limits on a search. Without a named finger, it's within the limit for each automatic one.

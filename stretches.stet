@@ -88,13 +88,13 @@ pub fn FingerMap.cut(
   claim result.map.has_fresh_fingers()
   claim @holds(finger),
     @key_on(finger) == if low is some(key) { @first_from(key) } else { @keys().first() }
-  claim @carried_named(old self, finger)
+  claim @kept_named(old self, finger)
   claim if finger is none and (low else high) is some(key) {
-    @carried_six_automatic(old self)
-      and @carried_far_automatic(old self, key)
-      and @carried_resting_automatic(old self, key)
+    @kept_six_automatic(old self)
+      and @kept_far_automatic(old self, key)
+      and @kept_resting_automatic(old self, key)
   } else {
-    @carried_automatic(old self)
+    @kept_automatic(old self)
   }
 
   claim (old self).is_cheap_stretch(result.comparisons, low, high, finger)
@@ -106,7 +106,7 @@ pub fn FingerMap.cut(
   spec (whole, blank) = (self, map)
   _ = @move_entries(start, end, edit map, tree.first)
   proof whole.fingers_are_on_their_keys()
-  proof @six_are_carried(whole, old self)
+  proof @keeps_again(whole, old self)
   proof @cut_between(map, whole, blank, low, high)
   Cut { map, comparisons }
 }
@@ -139,12 +139,12 @@ pub fn FingerMap.merge(
       or identical(@both_values(other, key), (incoming, own))
   }
 
-  claim other.carried_named(old other, none), other.carried_automatic(old other)
+  claim other.kept_named(old other, none), other.kept_automatic(old other)
   claim if (old other).keys().first() is some(lowest) {
     @key_on(finger) == lowest
-      and @kept_other_fingers(old self, finger, none)
-      and @kept_far_automatic(old self, lowest, none)
-      and if finger is none { @kept_resting_automatic(old self, lowest, none) }
+      and @kept_other_fingers(old self, finger)
+      and @kept_far_automatic(old self, lowest)
+      and if finger is none { @kept_resting_automatic(old self, lowest) }
   } else {
     identical(self, old self) and identical(other, old other)
   }
@@ -178,16 +178,17 @@ inline fn FingerMap.take_the_rest(
   origin: ProofOnly<FingerMap<K, V>>,
 ) {
   proved require @is_behind(other, front)
-  proved require other.carried_named(origin, none), other.carried_automatic(origin)
+  proved require other.kept_named(origin, none), other.kept_automatic(origin)
   claim @keys().size + other.keys().size == (old self).keys().size + (old other).keys().size
   claim every key: K {
     identical(@both_values(other, key), (old self).final_values(old other, old front, key, winner))
   }
 
-  claim @kept_named(old self, none, none), @kept_automatic(old self, none)
-  claim other.carried_named(origin, none), other.carried_automatic(origin)
+  claim @kept_named(old self, none), @kept_automatic(old self), @has_keys_of(old self)
+  claim other.kept_named(origin, none), other.kept_automatic(origin)
   claim front.comparisons <= (old self).cost_from_behind(old other, old front)
 
+  proof @fingers_are_on_their_keys()
   while other.tree.key_at(front.there) is some(key) {
     invariant @is_behind(other, front)
     invariant @keys().size + other.keys().size == (old self).keys().size + (old other).keys().size
@@ -198,14 +199,15 @@ inline fn FingerMap.take_the_rest(
       )
     }
 
-    invariant @kept_named(old self, none, none), @kept_automatic(old self, none)
-    invariant other.carried_named(origin, none), other.carried_automatic(origin)
+    invariant @kept_named(old self, none), @kept_automatic(old self), @has_keys_of(old self)
+    invariant other.kept_named(origin, none), other.kept_automatic(origin)
     invariant @cost_from_behind(other, front) <= (old self).cost_from_behind(old other, old front)
 
     is_shared = @skip_run(other, key, edit front)
-    spec (before, from) = (other, other.tree.rank(front.there))
+    spec (own, before, from) = (self, other, other.tree.rank(front.there))
     _ = @take_run(edit other, edit front, is_shared, winner)
-    proof other.carries_on(before, origin, from, before.keys().size - other.keys().size)
+    proof @keeps_again(own, old self)
+    proof other.keeps_after_loss(before, origin, from, before.keys().size - other.keys().size)
   }
 
   prove other.key_from(front.there) is none
@@ -252,9 +254,8 @@ inline fn FingerMap.take_run(
     )
   }
 
-  claim (old self).slid_to(@tree, @fingers, at, added),
-    @kept_named(old self, none, none),
-    @kept_automatic(old self, none)
+  claim (old self).slid_to(@tree, @fingers, at, added)
+  claim @kept_named(old self, none), @kept_automatic(old self), @has_keys_of(old self)
   claim other.closed_up(old other, from, added)
   claim @cost_from_behind(other, front)
     <= (old self).cost_from_level(old other, old front, is_shared)
@@ -274,6 +275,7 @@ inline fn FingerMap.take_run(
       (old other).rank_tells(key)
     }
 
+    proof @gain_keeps(old self, at, 0)
     return 1
   }
 
@@ -290,6 +292,7 @@ inline fn FingerMap.take_run(
   spec end_rank = (old other).tree.rank(end)
   prove identical(@keys_from(here), (old self).keys()[at..])
   prove identical(other.keys_from(there), (old other).keys()[end_rank..])
+  proof @gain_keeps(old self, at, end_rank - from)
   @size() - old_size
 }
 
@@ -481,63 +484,6 @@ spec fn FingerMap.has_fresh_fingers(self) -> Bool {
     and every seat in 1..=automatic.finger_count {
       @rank_in(seat) == @keys().size and @is_resting(seat)
     }
-}
-
-// A finger that had the rank `was` is on the first entry that's left at or after its key, or at the
-// end. So if its key is still there, it has stayed.
-inline spec fn FingerMap.carried(self, now: Int, before: FingerMap<K, V>, was: Int) -> Bool {
-  now == if before.keys().get(was) is some(key) { @rank_of(key) } else { @keys().size }
-}
-
-// That's true of every named finger but `used`, and none has come or gone.
-spec fn FingerMap.carried_named(self, before: FingerMap<K, V>, used: Finger?) -> Bool {
-  every id: named.FingerId {
-    finger = Finger { id }
-    finger == used
-      or (@holds(finger) == before.holds(finger)
-        and if @holds(finger) { @carried(@rank_on(finger), before, before.rank_on(finger)) })
-  }
-}
-
-spec fn FingerMap.carried_automatic(self, before: FingerMap<K, V>) -> Bool {
-  @fingers.automatic.history() == before.fingers.automatic.history()
-    and every seat in 1..=automatic.finger_count {
-      @carried(@rank_in(seat), before, before.rank_in(seat))
-    }
-}
-
-// These four are like `took_automatic`, `kept_six_automatic` and the two after that.
-
-spec fn FingerMap.carried_all_but(self, before: FingerMap<K, V>, moved: Int) -> Bool {
-  @fingers.automatic.took(before.fingers.automatic, moved)
-    and every seat in 1..=automatic.finger_count {
-      seat == moved
-        or @carried(
-          @rank_in(@fingers.automatic.seat_after(seat, moved)),
-          before,
-          before.rank_in(seat),
-        )
-    }
-}
-
-spec fn FingerMap.carried_six_automatic(self, before: FingerMap<K, V>) -> Bool {
-  any moved in 1..=automatic.finger_count { @carried_all_but(before, moved) }
-}
-
-spec fn FingerMap.carried_far_automatic(self, before: FingerMap<K, V>, key: K) -> Bool {
-  if (any seat in 1..=automatic.finger_count { before.is_near(seat, key) }) {
-    every seat in 1..=automatic.finger_count {
-      before.is_near(seat, key) or @carried(@rank_in(seat), before, before.rank_in(seat))
-    }
-  }
-}
-
-spec fn FingerMap.carried_resting_automatic(self, before: FingerMap<K, V>, key: K) -> Bool {
-  if (any seat in 1..=automatic.finger_count { before.is_busy_near(seat, key) }) {
-    any moved in 1..=automatic.finger_count {
-      before.is_busy_near(moved, key) and @carried_all_but(before, moved)
-    }
-  }
 }
 
 // What a stretch or a run of this many entries may cost.

@@ -80,6 +80,71 @@ proof fn fingers_slide<K: Key + Ordered + Copy + Owned, V: Owned>(
   }
 }
 
+// A key's rank divides the keys, and says where its value is.
+proof fn FingerMap.rank_tells(self, key: K) {
+  rank = @rank_of(key)
+
+  claim 0 <= rank <= @keys().size, @keys().size == @tree.size
+  claim every at, other in @keys() { (other < key) == (at < rank) }
+  claim identical(@lookup(key), if @keys().get(rank) == key { @tree.value_of(rank) } else { none })
+  claim (@lookup(key) is not none) == (@keys().get(rank) == key)
+}
+
+// Fingers that haven't moved are kept.
+proof fn FingerMap.fingers_are_on_their_keys(self) {
+  claim every rank, key in @keys() { @rank_of(key) == rank }
+  claim @kept_named(self, none), @kept_automatic(self)
+}
+
+// No key has gone, so a finger that's kept has stayed.
+spec fn FingerMap.has_keys_of(self, before: FingerMap<K, V>) -> Bool {
+  every key in before.keys() { @first_from(key) == key }
+}
+
+// Fingers that slide along with their keys, to make room for some new entries, are kept.
+proof fn FingerMap.gain_keeps(self, before: FingerMap<K, V>, at: Int, count: Int) {
+  require before.slid_to(@tree, @fingers, at, count), 0 <= at <= before.keys().size, count >= 0
+  require @keys().size == before.keys().size + count
+  require every rank, key in before.keys() { @keys().get(tree.slide(rank, at, count)) == key }
+  claim @kept_named(before, none), @kept_automatic(before), @has_keys_of(before)
+
+  @fingers_are_on_their_keys()
+}
+
+// So are those that slide back over an entry that has gone.
+proof fn FingerMap.removal_keeps(self, before: FingerMap<K, V>, at: Int) {
+  require before.slid_to(@tree, @fingers, at + 1, -1), @tree.removed(before.tree, at)
+  claim @kept_named(before, none), @kept_automatic(before)
+
+  prove every rank, key in before.keys() { @rank_of(key) == tree.slide(rank, at + 1, -1) } by {
+    @rank_tells(key)
+  }
+}
+
+// What a change did to the fingers still holds after another that keeps them all, so long as the
+// first lost no key.
+proof fn FingerMap.keeps_again(self, middle: FingerMap<K, V>, before: FingerMap<K, V>) {
+  require middle.has_keys_of(before), @kept_named(middle, none), @kept_automatic(middle)
+  claim every used: Finger? {
+    if middle.kept_named(before, used) { @kept_named(before, used) }
+  }
+
+  claim if middle.kept_automatic(before) { @kept_automatic(before) }
+  claim every seat in 1..=automatic.finger_count {
+    if middle.took_automatic(before, seat) { @took_automatic(before, seat) }
+  }
+
+  claim if @has_keys_of(middle) { @has_keys_of(before) }
+}
+
+// The same, when it's the second change that takes an automatic finger.
+proof fn FingerMap.takes_after_keeping(self, middle: FingerMap<K, V>, before: FingerMap<K, V>) {
+  require middle.has_keys_of(before), middle.kept_automatic(before)
+  claim every seat in 1..=automatic.finger_count {
+    if @took_automatic(middle, seat) { @took_automatic(before, seat) }
+  }
+}
+
 // Where a rank goes when the entry at `from` is taken out, and put back so that it's at `to`.
 inline spec fn rank_after_move(rank: Int, from: Int, to: Int) -> Int {
   if rank == from { to } else { tree.slide(tree.slide(rank, from + 1, -1), to, 1) }

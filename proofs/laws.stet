@@ -40,6 +40,30 @@ fn _remove_under(
   map.key_at(holder)
 }
 
+// A finger never moves because another entry is removed.
+fn _remove_beside(edit map: FingerMap<Int, Int>, key: Int, holder: Finger, remover: Finger?) {
+  require remover != holder, map.key_at(holder) != key
+  claim map.key_on(holder) == (old map).key_on(holder)
+
+  map.remove(key, remover)
+  proof if (old map).key_on(holder) is some(own) {
+    (old map).rank_tells(own)
+    map.rank_tells(own)
+  }
+}
+
+// A finger never moves because of what's put through another.
+fn _put_beside(edit map: FingerMap<Int, Int>, key: Int, holder: Finger, putter: Finger?) {
+  require putter != holder, map.has_finger(holder)
+  claim map.key_on(holder) == (old map).key_on(holder)
+
+  map.put(key, 0, putter)
+  proof if (old map).key_on(holder) is some(own) {
+    (old map).rank_tells(own)
+    map.rank_tells(own)
+  }
+}
+
 // Whichever maps made two fingers, they're only equal if their names have the same fingerprint.
 fn _make_in_both(edit a: FingerMap<Int, Int>, edit b: FingerMap<Int, Int>, x: Str, y: Str) -> Bool {
   claim if succeeds and result { named.fingerprint_of(x) == named.fingerprint_of(y) }
@@ -63,7 +87,7 @@ fn _write_at(edit map: FingerMap<Int, Int>, finger: Finger?, value: Int) {
     identical(map, old map)
   }
 
-  claim map.kept_named(old map, none, none), map.kept_automatic(old map, none)
+  claim map.kept_named(old map, none), map.kept_automatic(old map)
 
   if edit map.value_at(finger) is some(stored) { stored = value }
 }

@@ -93,22 +93,6 @@ spec fn FingerMap.cost_from_level(
     - 3 * Int(is_shared)
 }
 
-// A key's rank divides the keys, and says where its value is.
-proof fn FingerMap.rank_tells(self, key: K) {
-  rank = @rank_of(key)
-
-  claim 0 <= rank <= @keys().size, @keys().size == @tree.size
-  claim every at, other in @keys() { (other < key) == (at < rank) }
-  claim identical(@lookup(key), if @keys().get(rank) == key { @tree.value_of(rank) } else { none })
-  claim (@lookup(key) is not none) == (@keys().get(rank) == key)
-}
-
-// A map's fingers are carried to where they already are.
-proof fn FingerMap.fingers_are_on_their_keys(self) {
-  claim every rank, key in @keys() { @rank_of(key) == rank }
-  claim @carried_named(self, none), @carried_automatic(self)
-}
-
 inline spec fn FingerMap.has_in_run(self, key: K, from: Int, count: Int) -> Bool {
   from <= @rank_of(key) < from + count and @lookup(key) is not none
 }
@@ -187,18 +171,18 @@ proof fn FingerMap.cut_between(
   claim every key: K { @is_cut_from(whole, piece, key, is_inside(key, low, high)) }
 }
 
-// Fingers that have been carried so far still are, after another run has gone.
-proof fn FingerMap.carries_on(
+// Fingers that have been kept so far still are, after another run has gone.
+proof fn FingerMap.keeps_after_loss(
   self,
   middle: FingerMap<K, V>,
   before: FingerMap<K, V>,
   at: Int,
   count: Int,
 ) {
-  require middle.carried_named(before, none),
-    middle.carried_automatic(before),
+  require middle.kept_named(before, none),
+    middle.kept_automatic(before),
     @closed_up(middle, at, count)
-  claim @carried_named(before, none), @carried_automatic(before)
+  claim @kept_named(before, none), @kept_automatic(before)
 }
 
 // A finger is moved between two changes that leave them all alone.
@@ -209,10 +193,16 @@ proof fn FingerMap.only_one_moves(
   before: FingerMap<K, V>,
   finger: Finger?,
 ) {
-  require begun.kept_named(before, none, none), begun.kept_automatic(before, none)
-  require moved.kept_other_fingers(begun, finger, none)
-  require @kept_named(moved, none, none), @kept_automatic(moved, none)
-  claim @kept_other_fingers(before, finger, none), @key_on(finger) == moved.key_on(finger)
+  require begun.kept_named(before, none), begun.kept_automatic(before), begun.has_keys_of(before)
+  require moved.kept_other_fingers(begun, finger), identical(moved.tree, begun.tree)
+  require @kept_named(moved, none), @kept_automatic(moved), @has_keys_of(moved)
+  claim @kept_other_fingers(before, finger), @key_on(finger) == moved.key_on(finger)
+  claim every seat in 1..=automatic.finger_count {
+    if moved.took_automatic(begun, seat) { @took_automatic(before, seat) }
+  }
+
+  moved.takes_after_keeping(begun, before)
+  @keeps_again(moved, before)
 }
 
 // The limit on a merge's runs is that of the first, and then of the rest.
@@ -232,12 +222,4 @@ proof fn FingerMap.first_run(self, here: Int, other: FingerMap<K, V>, there: Int
     } else {
       run_limit(end - there) + limit_for_runs(own, other.keys()[end..])
     }
-}
-
-// Whichever automatic finger was taken before a cut, the cut carries the others.
-proof fn FingerMap.six_are_carried(self, whole: FingerMap<K, V>, before: FingerMap<K, V>) {
-  require identical(whole.tree, before.tree), @carried_automatic(whole)
-  claim every moved in 1..=automatic.finger_count {
-    if whole.took_automatic(before, moved, none) { @carried_all_but(before, moved) }
-  }
 }
