@@ -9,7 +9,8 @@
 
 pub module
 
-part rekey, stretches, proofs/fingermap, proofs/laws, proofs/rekey, proofs/stretches
+part finger_tables, rekey, stretches
+part proofs/fingermap, proofs/laws, proofs/rekey, proofs/stretches
 
 import ./automatic
 import ./level { Place }
@@ -22,7 +23,10 @@ import ./wanted { Counted, comparisons_made }
 const min_node_width = 32
 
 // Keys can't be floats, since a NaN has no place in the order.
-pub type FingerMap<K: Key + Ordered + Copy + Owned, V: Owned> { tree: Tree<K, V>, fingers: Fingers }
+pub type FingerMap<K: Key + Ordered + Copy + Owned, V: Owned> {
+  tree: Tree<K, V>,
+  fingers: FingerTables,
+}
   // The keys ascend, so none is there twice.
   claim every j in 0..@keys().size {
     every i in 0..j { @keys()[i] < @keys()[j] }
@@ -33,8 +37,6 @@ pub type FingerMap<K: Key + Ordered + Copy + Owned, V: Owned> { tree: Tree<K, V>
   claim every id: named.FingerId {
     if @fingers.named.position(id) is some(place) { @tree.has_slot(place) }
   }
-
-type Fingers { named: named.Fingers, automatic: automatic.Fingers }
 
 // A handle for a named finger. It works in the map that made it, and in later copies. Any other map
 // refuses it, unless that has a finger of the same name, which it may take this one for.
@@ -62,10 +64,7 @@ type Follower = named(named.FingerId) | automatic(automatic.Choice)
 pub fn FingerMap.new() -> FingerMap<K, V> {
   claim result.keys().is_empty(), result.has_fresh_fingers()
 
-  FingerMap {
-    tree: Tree.new(min_node_width),
-    fingers: Fingers { named: named.Fingers.new(), automatic: automatic.Fingers.new() },
-  }
+  FingerMap { tree: Tree.new(min_node_width), fingers: FingerTables.new() }
 }
 
 pub fn FingerMap.size(self) -> Size {
@@ -439,62 +438,6 @@ inline fn FingerMap.remove_entry(edit self, place: Place) -> V {
   proof fingers_slide(@tree, @fingers, old self, at + 1, -1)
   proof @removal_keeps(old self, at)
   value
-}
-
-// Moves all the fingers that are at one place to another, and says whether any was automatic.
-inline fn Fingers.carry(edit self, from: Place, to: Place) -> Bool {
-  proved require @is_valid(), @place_of(:seat(automatic.finger_count + 1)) != from
-  claim @is_valid(), @rest() == (old self).rest()
-  claim every id: AnyFinger {
-    @place_of(id)
-      == if (old self).place_of(id) == from { some(to) } else { (old self).place_of(id) }
-  }
-
-  claim result
-    == any seat in 1..=automatic.finger_count { (old self).place_of(:seat(seat)) == from }
-
-  @named.carry(from, to)
-  @automatic.carry(from, to)
-}
-
-inline fn Fingers.move_named(edit self, finger: Finger, to: Place) {
-  proved require @is_valid()
-  claim @is_valid(), @rest() == (old self).rest()
-  claim every id: AnyFinger {
-    @place_of(id) == if id == :named(finger.id) { some(to) } else { (old self).place_of(id) }
-  }
-
-  @named.move(finger.id, to)
-}
-
-// Keeps every finger on its entry while the tree changes.
-Fingers is Followers {
-  Id = AnyFinger
-  Rest = (automatic.History, Place)
-
-  inline fn follow(edit self, shift: Shift) {
-    @named.follow(shift)
-    @automatic.follow(shift)
-  }
-
-  spec fn place_of(self, id: AnyFinger) -> Place? {
-    opaque
-
-    match id {
-      :named(finger) => @named.position(finger)
-      :seat(seat) => if 1 <= seat <= automatic.finger_count + 1 {
-        @automatic.place_in(seat)
-      } else {
-        none
-      }
-    }
-  }
-
-  spec fn is_valid(self) -> Bool { @named.is_valid() }
-
-  spec fn rest(self) -> (automatic.History, Place) {
-    (@automatic.history(), @automatic.place_in(0))
-  }
 }
 
 fn FingerMap.place_of(self, finger: Finger?) -> Place {

@@ -34,14 +34,11 @@ spec fn FingerMap.spares_resting_seats(self, follower: Follower, key: K) -> Bool
   }
 }
 
-// A named finger, or a seat among the automatic ones.
-type AnyFinger = named(named.FingerId) | seat(Int)
-
 // The fingers from a rank on have slid by `change`, and swept up any that were in the way.
 spec fn FingerMap.slid_to(
   self,
   after: Tree<K, V>,
-  fingers: Fingers,
+  fingers: FingerTables,
   from: Int,
   change: Int,
 ) -> Bool {
@@ -60,7 +57,7 @@ spec fn FingerMap.slid_to(
 }
 
 // What the tree says of its followers is said of each kind of finger.
-proof fn Fingers.are_followers(self) {
+proof fn FingerTables.are_followers(self) {
   claim every seat in 1..=automatic.finger_count + 1 {
     @place_of(:seat(seat)) == @automatic.place_in(seat)
   }
@@ -70,7 +67,7 @@ proof fn Fingers.are_followers(self) {
 
 proof fn fingers_slide<K: Key + Ordered + Copy + Owned, V: Owned>(
   after: Tree<K, V>,
-  fingers: Fingers,
+  fingers: FingerTables,
   before: FingerMap<K, V>,
   from: Int,
   change: Int,

@@ -87,7 +87,7 @@ proof fn FingerMap.move_renames(self, before: FingerMap<K, V>, from: Int, to: In
 spec fn FingerMap.waits_for_move(
   self,
   after: Tree<K, V>,
-  fingers: Fingers,
+  fingers: FingerTables,
   used: Finger,
   from: Place,
   to: Int,
@@ -118,7 +118,13 @@ proof fn FingerMap.followers_are_on_slots(self) {
 }
 
 // What it means for each kind of finger that all the followers have gone with their entries.
-proof fn FingerMap.fingers_move(self, after: Tree<K, V>, fingers: Fingers, from: Int, to: Int) {
+proof fn FingerMap.fingers_move(
+  self,
+  after: Tree<K, V>,
+  fingers: FingerTables,
+  from: Int,
+  to: Int,
+) {
   require after.has_valid_row()
   require fingers.rest() == @fingers.rest(),
     after.size == @keys().size,
