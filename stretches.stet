@@ -436,104 +436,3 @@ inline fn FingerMap.move_entries(
 fn FingerMap.check_finger(self, finger: Finger?) {
   if finger is some(held) and not @has_finger(held) { panic("the map doesn't have this finger") }
 }
-
-// The claims are written in these terms, which are never compiled.
-
-spec fn is_inside<K: Exact + Ordered>(key: K, low: K?, high: K?) -> Bool {
-  (if low is some(limit) { limit <= key }) and if high is some(limit) { key < limit }
-}
-
-inline spec fn Stretch.low_rank(self) -> Int { @tree.rank(@start) }
-
-inline spec fn Stretch.high_rank(self) -> Int { @tree.rank(@end) }
-
-inline spec fn Stretch.has_rank(self, rank: Int) -> Bool { @low_rank() <= rank < @high_rank() }
-
-// If the key was to be cut, its value has gone to the piece, and otherwise it has stayed.
-spec fn FingerMap.is_cut_from(
-  self,
-  before: FingerMap<K, V>,
-  piece: FingerMap<K, V>,
-  key: K,
-  is_cut: Bool,
-) -> Bool {
-  identical(
-    @both_values(piece, key),
-    if is_cut { (none, before.lookup(key)) } else { (before.lookup(key), none) },
-  )
-}
-
-// A key's value in this map, and in the other.
-inline spec fn FingerMap.both_values(self, other: FingerMap<K, V>, key: K) -> (V?, V?) {
-  (@lookup(key), other.lookup(key))
-}
-
-// What those should be after a merge.
-spec fn FingerMap.merged_values(self, other: FingerMap<K, V>, key: K, winner: Winner) -> (V?, V?) {
-  (own, incoming) = @both_values(other, key)
-  if own is none or (incoming is not none and winner is :incoming) {
-    (incoming, own)
-  } else {
-    (own, incoming)
-  }
-}
-
-// It has no named fingers, and the automatic ones are resting at the end.
-spec fn FingerMap.has_fresh_fingers(self) -> Bool {
-  (every id: named.FingerId { not @holds(Finger { id }) })
-    and every seat in 1..=automatic.finger_count {
-      @rank_in(seat) == @keys().size and @is_resting(seat)
-    }
-}
-
-// What a stretch or a run of this many entries may cost.
-inline spec fn run_limit(size: Int) -> Int { 3 + 3 * log2(size + 1) }
-
-// The limits on a read or a cut.
-spec fn FingerMap.is_cheap_stretch(
-  self,
-  comparisons: Int,
-  low: K?,
-  high: K?,
-  finger: Finger?,
-) -> Bool {
-  match (low, high) {
-    (some(from), some(to)) =>
-      @is_cheap(comparisons - run_limit(max(@rank_of(to) - @rank_of(from), 0)), from, finger)
-    (some(key), none) | (none, some(key)) => @is_cheap(comparisons, key, finger)
-    (none, none) => comparisons == 0
-  }
-}
-
-// The limit on a merge.
-spec fn FingerMap.is_cheap_merge(
-  self,
-  comparisons: Int,
-  other: FingerMap<K, V>,
-  finger: Finger?,
-) -> Bool {
-  lowest = other.keys().first() else return comparisons == 0
-  @is_cheap(comparisons - limit_for_runs(@keys()[@rank_of(lowest)..], other.keys()), lowest, finger)
-}
-
-// Adds up the limit for each run in the merge of two lists, until the incoming one is used up.
-spec fn limit_for_runs<K: Exact + Ordered>(own: [K], incoming: [K]) -> Int {
-  opaque
-
-  claim result >= 0
-  decreases own.size + incoming.size
-
-  next = incoming.first() else return 0
-  own_next = own.first() else return run_limit(incoming.size)
-  if own_next == next {
-    return run_limit(1) + limit_for_runs(own[1..], incoming[1..])
-  }
-
-  if own_next < next {
-    size = own.find_where(key => key >= next) else own.size
-    run_limit(size) + limit_for_runs(own[size..], incoming)
-  } else {
-    size = incoming.find_where(key => key >= own_next) else incoming.size
-    run_limit(size) + limit_for_runs(own, incoming[size..])
-  }
-}
