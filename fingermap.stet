@@ -343,7 +343,7 @@ pub Entries<K, V> is Iterator {
     }
 
     key = try @tree.key_at(@place)
-    value = @tree.value_at(@place) else panic("an entry that has a key has a value")
+    value = @tree.entry_value(@place)
     @place = @tree.step(@place, 1)
     (key, value)
   }
@@ -424,8 +424,7 @@ inline fn FingerMap.replace_value(edit self, place: Place, take value: V) -> V {
   }
 
   proof @fingers_are_on_their_keys()
-  edit stored = @tree.value_at(place) else panic("an entry that has a key has a value")
-  replace(edit stored, value)
+  replace(edit @tree.entry_value(place), value)
 }
 
 inline fn FingerMap.remove_entry(edit self, place: Place) -> V {

@@ -63,8 +63,7 @@ pub Stretch<K, V> is Iterator {
     }
 
     key = @tree.key_at(place) else panic("only the end has no key")
-    value = @tree.value_at(place) else panic("an entry that has a key has a value")
-    (key, value)
+    (key, @tree.entry_value(place))
   }
 }
 
@@ -333,9 +332,7 @@ inline fn FingerMap.swap_values(edit self, here: Place, edit other: FingerMap<K,
 
   claim @only_changed_values(old self), other.only_changed_values(old other)
 
-  edit own = @tree.value_at(here) else panic("an entry that has a key has a value")
-  edit incoming = other.tree.value_at(there) else panic("an entry that has a key has a value")
-  swap(edit own, edit incoming)
+  swap(edit @tree.entry_value(here), edit other.tree.entry_value(there))
 }
 
 // A stretch's first slot, and the one after its last.

@@ -169,6 +169,11 @@ pub fn Tree.value_at(self, place: Place) -> edit V? {
   @leaves.at(place.node).items.get(place.index)
 }
 
+// The same, for a place that's known not to be the end.
+pub fn Tree.entry_value(self, place: Place) -> edit V {
+  @value_at(place) else panic("an entry that has a key has a value")
+}
+
 // Returns the slot that holds a node, or none for the root.
 pub fn Tree.place_above(self, id: NodeId, height: Int) -> Place? {
   if height == 0 { @leaves.at(id).place_above() } else { @branches.at(id).place_above() }
