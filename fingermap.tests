@@ -1,8 +1,7 @@
-// Compares the map with a sorted list that's searched from its start. tests/ has the examples.
+// Compares the map with the sorted list in model.tests, step by step. tests/ has the examples.
 
 import random
-
-type Hand = first | second | third
+import ./model { Hand, Model, is_between, seat }
 
 const hands_or_none: [Hand?; 4] = [none, some(Hand.first), some(Hand.second), some(Hand.third)]
 
@@ -23,97 +22,6 @@ type Step =
   | read(Int?, Int?, Order, Hand?)
   | cut(Int?, Int?, Hand?)
   | merge(List<Int>, Winner, Hand?)
-
-type Model {
-  keys: List<Int> = [],
-  values: List<Int> = [],
-  // How many entries are before each hand's finger, and then before the latest automatic one.
-  ranks: [Int; 4] = [0; 4],
-  // The same for all seven automatic fingers, which keep their positions in this list.
-  automatic: List<Int> = List.filled(7, 0),
-  // Which of those was taken, by each call that took one.
-  taken: List<Int> = [],
-}
-
-fn seat(hand: Hand?) -> Int {
-  if hand is some(held) { Int(held) } else { 3 }
-}
-
-fn Model.rank_of(self, key: Int) -> Int { @keys.find_where(other => other >= key) else @keys.size }
-
-fn Model.value_of(self, key: Int) -> Int? { @values[try @keys.find(key)] }
-
-fn Model.entries(self) -> List<(Int, Int)> {
-  List.filled_by(@keys.size, rank => (@keys[rank], @values[rank]))
-}
-
-fn is_between(key: Int, low: Int?, high: Int?) -> Bool {
-  (low else key) <= key and (high is none or key < (high else key))
-}
-
-fn Model.put(edit self, key: Int, value: Int) {
-  at = @rank_of(key)
-  if @keys.has(key) {
-    @values[at] = value
-    return
-  }
-
-  @keys.insert(at, key)
-  @values.insert(at, value)
-  for edit rank in @ranks { rank += Int(rank >= at) }
-  for edit rank in @automatic { rank += Int(rank >= at) }
-}
-
-fn Model.remove(edit self, key: Int) {
-  at = @keys.find(key) else return
-  @keys.remove(at)
-  @values.remove(at)
-  for edit rank in @ranks { rank -= Int(rank > at) }
-  for edit rank in @automatic { rank -= Int(rank > at) }
-}
-
-// The entry keeps its value, and each finger keeps its entry.
-fn Model.rekey(edit self, from: Int, to: Int) {
-  renamed = @keys.map(key => if key == from { to } else { key })
-  entries = List.filled_by(renamed.size, at => (renamed[at], @values[at])).sorted()
-  @keys = entries.map(entry => entry.0)
-  @values = entries.map(entry => entry.1)
-  for edit rank in @ranks { rank = rank_among(@keys, renamed.get(rank)) }
-  @automatic = @automatic.map(rank => rank_among(@keys, renamed.get(rank)))
-}
-
-// Takes on other entries. Each finger goes to its own key, or else the next, or else the end.
-fn Model.become(edit self, entries: [(Int, Int)]) {
-  was = replace(edit @keys, entries.map(entry => entry.0))
-  @values = entries.map(entry => entry.1)
-  for edit rank in @ranks { rank = rank_among(@keys, was.get(rank)) }
-  for edit rank in @automatic { rank = rank_among(@keys, was.get(rank)) }
-}
-
-fn rank_among(keys: [Int], key: Int?) -> Int {
-  if key is some(known) { keys.count(other => other < known) } else { keys.size }
-}
-
-fn Model.is_resting(self, finger: Int) -> Bool { not @taken.last_items(100).has(finger) }
-
-// The automatic fingers that a search for the key may take.
-fn Model.choices(self, key: Int) -> List<Int> {
-  (all, goal) = (List.filled_by(7, finger => finger), @rank_of(key))
-  near = all.filter(finger => (@automatic[finger] - goal).abs() <= 20)
-  in_use = near.filter(finger => not @is_resting(finger))
-  if not in_use.is_empty() { return in_use }
-  if not near.is_empty() { return near }
-  turns = all.map(finger => @taken.find_last_where(it => it == finger) else -1)
-  all.filter(finger => turns[finger] == turns.min())
-}
-
-// Each automatic finger's rank, and how many calls have taken another since one took it.
-fn Model.ranks_and_waits(self) -> List<(Int, Int?)> {
-  List.filled_by(7, finger => {
-    wait = @taken.find_last_where(it => it == finger).map(turn => @taken.size - 1 - turn)
-    (@automatic[finger], wait)
-  })
-}
 
 // Narrow nodes make a deep tree out of a few entries.
 fn empty_map(min_width: Int) -> FingerMap<Int, Int> {
