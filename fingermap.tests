@@ -1,7 +1,7 @@
 // Compares the map with the sorted list in model.tests, step by step. tests/ has the examples.
 
 import random
-import ./model { Hand, Model, is_between, seat }
+import ./model { Hand, Model, is_between }
 
 const hands_or_none: [Hand?; 4] = [none, some(Hand.first), some(Hand.second), some(Hand.third)]
 
@@ -38,132 +38,153 @@ fn Trial.new(min_width: Int) -> Trial {
 
 fn Trial.finger(self, hand: Hand?) -> Finger? { @fingers[Int(try hand)] }
 
-// The map measures a short move across two leaves at most, which takes nodes of the real width.
-fn Trial.choices(self, key: Int) -> List<Int> {
-  if @map.tree.min_width == min_node_width { @model.choices(key) } else { [0, 1, 2, 3, 4, 5, 6] }
-}
-
-fn Trial.take_step(edit self, step: Step) {
-  sought: Int? = match step {
-    :get(key, none) | :put(key, none) | :remove(key, none) => key
-    :cut(low, high, none) => low else high
-    :merge(keys, _, none) => keys.min()
-    else => none
-  }
-
-  choices = if sought is some(key) { @choices(key) } else { List<Int>() }
-  match step {
-    :get(key, hand) => {
-      @check_outcome(@map.get(key, @finger(hand)), key, hand)
-      @model.ranks[seat(hand)] = @model.rank_of(key)
-    }
-    :peek(key, hand) => {
-      found = @map.peek(key, @finger(hand))
-      @check_outcome(Outcome { value: found.value, comparisons: found.comparisons }, key, hand)
-    }
-    :put(key, hand) => {
-      @serial += 1
-      @check_outcome(@map.put(key, @serial, @finger(hand)), key, hand)
-      @model.put(key, @serial)
-      @model.ranks[seat(hand)] = @model.rank_of(key)
-    }
-    :remove(key, hand) => {
-      @check_outcome(@map.remove(key, @finger(hand)), key, hand)
-      @model.remove(key)
-      @model.ranks[seat(hand)] = @model.rank_of(key)
-    }
-    :remove_at(hand) => {
-      rank = @model.ranks[seat(hand)]
-      expect @map.remove_at(@fingers[Int(hand)]).value == @model.values.get(rank)
-      if rank < @model.keys.size { @model.remove(@model.keys[rank]) }
-    }
-    :rekey(hand, key) => {
-      Rekeyed { has_key, comparisons } = @map.rekey(@fingers[Int(hand)], key)
-      if @model.keys.get(@model.ranks[seat(hand)]) is some(own) {
-        @check_cost(comparisons, key, hand, 0)
-        expect has_key == (own == key or not @model.keys.has(key))
-        if has_key { @model.rekey(own, key) }
-      } else {
-        expect not has_key and comparisons == 0
-      }
-    }
-    :advance(hand) => {
-      can_move = @model.ranks[seat(hand)] < @model.keys.size
-      expect @map.advance(@fingers[Int(hand)]) == can_move
-      @model.ranks[seat(hand)] += Int(can_move)
-    }
-    :retreat(hand) => {
-      can_move = @model.ranks[seat(hand)] > 0
-      expect @map.retreat(@fingers[Int(hand)]) == can_move
-      @model.ranks[seat(hand)] -= Int(can_move)
-    }
-    :move_to_first(hand) => {
-      @map.move_to_first(@fingers[Int(hand)])
-      @model.ranks[seat(hand)] = 0
-    }
-    :move_to_end(hand) => {
-      @map.move_to_end(@fingers[Int(hand)])
-      @model.ranks[seat(hand)] = @model.keys.size
-    }
-    :move_to(hand, other) => {
-      @map.move_to(@fingers[Int(hand)], @finger(other))
-      @model.ranks[seat(hand)] = @model.ranks[seat(other)]
-    }
-    :make_again(hand) => {
-      @map.drop_finger(@fingers[Int(hand)])
-      @fingers[Int(hand)] = @map.add_finger(hand.name)
-      @model.ranks[seat(hand)] = 0
-    }
-    :read(low, high, order, hand) => {
-      stretch = @map.entries_between(low, high, order, @finger(hand))
-      @check_stretch_cost(stretch.comparisons, low, high, hand)
-      expected = @model.entries().filter(((key, _)) => is_between(key, low, high))
-      expect stretch.map(((key, value)) => (copy key, copy value))
-        == if order is :ascending { expected } else { expected.reversed() }
-    }
-    :cut(low, high, hand) => {
-      Cut { map, comparisons } = @map.cut(low, high, @finger(hand))
-      @check_stretch_cost(comparisons, low, high, hand)
-      var piece = Trial { map, fingers: [], model: Model {} }
-      piece.model.become(@model.entries().filter(((key, _)) => is_between(key, low, high)))
-      piece.check_everything()
-      piece.check_automatic([])
-      expect not @fingers.any(finger => piece.map.has_finger(finger))
-      @model.become(@model.entries().filter(((key, _)) => not is_between(key, low, high)))
-      @model.ranks[seat(hand)] = if low is some(key) { @model.rank_of(key) } else { 0 }
-    }
-    :merge(keys, winner, hand) => {
-      // The other map's fingers are spread over its entries.
-      var other = Trial { ..Trial(@map.tree.min_width), serial: -1_000_000 }
-      other.fill(keys)
-      for at, held in hands_or_none {
-        other.take_step(:get(keys.get(keys.size * at / 4) else 0, held))
-      }
-
-      @merge(edit other, winner, hand)
-    }
-  }
-
-  @check_fingers(choices)
-}
-
 // Loads an empty map, which leaves the first hand's finger on the last entry.
 fn Trial.fill(edit self, keys: [Int]) {
   var ascending = keys.sorted()
   ascending.dedup()
   for at, key in ascending { @map.put(key, @serial + at + 1, @finger(:first)) }
   @model.become(List.filled_by(ascending.size, at => (ascending[at], @serial + at + 1)))
-  @model.ranks[seat(:first)] = max(ascending.size - 1, 0)
+  @model.move(:first, max(ascending.size - 1, 0))
   @serial += ascending.size
 }
 
-fn Trial.merge(edit self, edit other: Trial, winner: Winner, hand: Hand?) {
+fn Trial.take_step(edit self, step: Step) {
+  match step {
+    :get(key, hand) => @get(key, hand)
+    :peek(key, hand) => @peek(key, hand)
+    :put(key, hand) => @put(key, hand)
+    :remove(key, hand) => @remove(key, hand)
+    :remove_at(hand) => @remove_at(hand)
+    :rekey(hand, key) => @rekey(hand, key)
+    :advance(hand) => @advance(hand)
+    :retreat(hand) => @retreat(hand)
+    :move_to_first(hand) => @move_to_first(hand)
+    :move_to_end(hand) => @move_to_end(hand)
+    :move_to(hand, other) => @move_to(hand, other)
+    :make_again(hand) => @make_again(hand)
+    :read(low, high, order, hand) => @read(low, high, order, hand)
+    :cut(low, high, hand) => @cut(low, high, hand)
+    :merge(keys, winner, hand) => @merge(keys, winner, hand)
+  }
+
+  @check_fingers()
+}
+
+// Each of these makes a call, checks what it returns, and then does the same to the model.
+
+fn Trial.get(edit self, key: Int, hand: Hand?) {
+  choices = @choices(key, hand)
+  @check_outcome(@map.get(key, @finger(hand)), key, hand)
+  @land(hand, choices, @model.rank_of(key))
+}
+
+fn Trial.peek(self, key: Int, hand: Hand?) {
+  found = @map.peek(key, @finger(hand))
+  @check_outcome(Outcome { value: found.value, comparisons: found.comparisons }, key, hand)
+}
+
+fn Trial.put(edit self, key: Int, hand: Hand?) {
+  choices = @choices(key, hand)
+  @serial += 1
+  @check_outcome(@map.put(key, @serial, @finger(hand)), key, hand)
+  @model.put(key, @serial)
+  @land(hand, choices, @model.rank_of(key))
+}
+
+fn Trial.remove(edit self, key: Int, hand: Hand?) {
+  choices = @choices(key, hand)
+  @check_outcome(@map.remove(key, @finger(hand)), key, hand)
+  @model.remove(key)
+  @land(hand, choices, @model.rank_of(key))
+}
+
+fn Trial.remove_at(edit self, hand: Hand) {
+  expect @map.remove_at(@fingers[Int(hand)]).value == @model.value_on(hand)
+  if @model.key_on(hand) is some(key) { @model.remove(key) }
+}
+
+fn Trial.rekey(edit self, hand: Hand, key: Int) {
+  Rekeyed { has_key, comparisons } = @map.rekey(@fingers[Int(hand)], key)
+  if @model.key_on(hand) is some(own) {
+    @check_cost(comparisons, key, hand, 0)
+    expect has_key == (own == key or not @model.keys.has(key))
+    if has_key { @model.rekey(own, key) }
+  } else {
+    expect not has_key and comparisons == 0
+  }
+}
+
+fn Trial.advance(edit self, hand: Hand) {
+  can_move = @model.rank_on(hand) < @model.keys.size
+  expect @map.advance(@fingers[Int(hand)]) == can_move
+  @model.move(hand, @model.rank_on(hand) + Int(can_move))
+}
+
+fn Trial.retreat(edit self, hand: Hand) {
+  can_move = @model.rank_on(hand) > 0
+  expect @map.retreat(@fingers[Int(hand)]) == can_move
+  @model.move(hand, @model.rank_on(hand) - Int(can_move))
+}
+
+fn Trial.move_to_first(edit self, hand: Hand) {
+  @map.move_to_first(@fingers[Int(hand)])
+  @model.move(hand, 0)
+}
+
+fn Trial.move_to_end(edit self, hand: Hand) {
+  @map.move_to_end(@fingers[Int(hand)])
+  @model.move(hand, @model.keys.size)
+}
+
+fn Trial.move_to(edit self, hand: Hand, other: Hand?) {
+  @map.move_to(@fingers[Int(hand)], @finger(other))
+  @model.move(hand, @model.rank_on(other))
+}
+
+fn Trial.make_again(edit self, hand: Hand) {
+  @map.drop_finger(@fingers[Int(hand)])
+  @fingers[Int(hand)] = @map.add_finger(hand.name)
+  @model.move(hand, 0)
+}
+
+fn Trial.read(self, low: Int?, high: Int?, order: Order, hand: Hand?) {
+  stretch = @map.entries_between(low, high, order, @finger(hand))
+  @check_stretch_cost(stretch.comparisons, low, high, hand)
+  expected = @model.entries().filter(((key, _)) => is_between(key, low, high))
+  expect stretch.map(((key, value)) => (copy key, copy value))
+    == if order is :ascending { expected } else { expected.reversed() }
+}
+
+fn Trial.cut(edit self, low: Int?, high: Int?, hand: Hand?) {
+  choices = if (low else high) is some(key) { @choices(key, hand) } else { List<Int>() }
+  Cut { map, comparisons } = @map.cut(low, high, @finger(hand))
+  @check_stretch_cost(comparisons, low, high, hand)
+
+  var piece = Trial { map, fingers: [], model: Model {} }
+  piece.model.become(@model.entries().filter(((key, _)) => is_between(key, low, high)))
+  piece.check_everything()
+  piece.check_automatic()
+  expect not @fingers.any(finger => piece.map.has_finger(finger))
+
+  @model.become(@model.entries().filter(((key, _)) => not is_between(key, low, high)))
+  @land(hand, choices, if low is some(key) { @model.rank_of(key) } else { 0 })
+}
+
+fn Trial.merge(edit self, keys: [Int], winner: Winner, hand: Hand?) {
+  // The other map's fingers are spread over its entries.
+  var other = Trial { ..Trial(@map.tree.min_width), serial: -1_000_000 }
+  other.fill(keys)
+  for at, held in hands_or_none {
+    other.take_step(:get(keys.get(keys.size * at / 4) else 0, held))
+  }
+
   merged = @map.merge(edit other.map, winner, @finger(hand))
   lowest = other.model.keys.first() else {
     expect merged == Merged { new_keys: 0, comparisons: 0 }
     return
   }
 
+  choices = @choices(lowest, hand)
   @check_cost(merged.comparisons, lowest, hand, limit_by_runs(@model.keys, other.model.keys))
 
   // The sort is stable, so a key's winner comes first.
@@ -176,9 +197,9 @@ fn Trial.merge(edit self, edit other: Trial, winner: Winner, hand: Hand?) {
 
   expect merged.new_keys == winners.size - own.size
   @model.become(winners)
-  @model.ranks[seat(hand)] = @model.rank_of(lowest)
+  @land(hand, choices, @model.rank_of(lowest))
   other.model.become(losers)
-  other.check_fingers([])
+  other.check_fingers()
   other.check_everything()
 }
 
@@ -196,36 +217,50 @@ fn limit_by_runs(own: [Int], incoming: [Int]) -> Int {
   limit
 }
 
-fn Trial.check_fingers(edit self, choices: [Int]) {
-  expect @map.size() == @model.keys.size
-  for hand in hands_or_none {
-    expect @map.key_at(@finger(hand)) == @model.keys.get(@model.ranks[seat(hand)])
-    expect @map.value_at(@finger(hand)) == @model.values.get(@model.ranks[seat(hand)])
-  }
+// The automatic fingers that a search for the key may take, before the model has taken the step.
+fn Trial.choices(self, key: Int, hand: Hand?) -> List<Int> {
+  if hand is not none { return [] }
 
-  @check_automatic(choices)
+  // The map measures a short move across two leaves at most, which takes nodes of the real width.
+  if @map.tree.min_width == min_node_width { @model.choices(key) } else { [0, 1, 2, 3, 4, 5, 6] }
 }
 
-// The map has to have taken one of the choices, if there are any. The others have to be where the
-// model is, and to have waited as long.
-fn Trial.check_automatic(edit self, choices: [Int]) {
-  (ranks, waits) = (@automatic_ranks(), automatic.waits_in_row(@map.fingers.automatic))
-  expect ranks.is_sorted()
-  actual = List.filled_by(7, at => (ranks[at], waits[at]))
-  if not choices.is_empty() {
-    before = @model.ranks_and_waits()
-    fitting = choices.filter(finger => {
-      var after = before.map(((rank, wait)) => (rank, wait.map(calls => calls + 1)))
-      after[finger] = (@model.ranks[seat(none)], 0)
-      in_order(after) == in_order(actual)
-    })
+// Puts the model's finger where a call should have left it. That's the hand's, or else whichever of
+// the choices the map took. If there were any, it has to have taken one.
+fn Trial.land(edit self, hand: Hand?, choices: [Int], rank: Int) {
+  if hand is some(held) { return @model.move(held, rank) }
+  if choices.is_empty() { return }
+  (before, actual) = (@model.ranks_and_waits(), in_order(@ranks_and_waits()))
+  fitting = choices.filter(finger => {
+    var after = before.map(((own, wait)) => (own, wait.map(calls => calls + 1)))
+    after[finger] = (rank, 0)
+    in_order(after) == actual
+  })
 
-    expect not fitting.is_empty()
-    @model.automatic[fitting[0]] = @model.ranks[seat(none)]
-    @model.taken.push(fitting[0])
+  expect not fitting.is_empty()
+  @model.take_automatic(fitting[0], rank)
+}
+
+fn Trial.check_fingers(self) {
+  expect @map.size() == @model.keys.size
+  for hand in hands_or_none {
+    expect @map.key_at(@finger(hand)) == @model.key_on(hand)
+    expect @map.value_at(@finger(hand)) == @model.value_on(hand)
   }
 
-  expect in_order(actual) == in_order(@model.ranks_and_waits())
+  @check_automatic()
+}
+
+// The seven are in key order, are where the model's are, and have waited as long.
+fn Trial.check_automatic(self) {
+  expect @automatic_ranks().is_sorted()
+  expect in_order(@ranks_and_waits()) == in_order(@model.ranks_and_waits())
+}
+
+// What the model's method of this name says, read from the map.
+fn Trial.ranks_and_waits(self) -> List<(Int, Int?)> {
+  (ranks, waits) = (@automatic_ranks(), automatic.waits_in_row(@map.fingers.automatic))
+  List.filled_by(7, at => (ranks[at], waits[at]))
 }
 
 fn in_order(fingers: [(Int, Int?)]) -> List<(Int, Int?)> {
@@ -240,9 +275,11 @@ fn Trial.check_outcome(self, outcome: Outcome<Int>, key: Int, hand: Hand?) {
 
 // The count is at most a search for the key, and `more`.
 fn Trial.check_cost(self, comparisons: Int, key: Int, hand: Hand?, more: Int) {
+  // The limits are only promised for nodes of the real width. Half of that is near enough to meet
+  // them, but among the narrowest a search climbs many more levels, and doesn't have to.
   if @map.tree.min_width < 16 { return }
   goal = @model.rank_of(key)
-  starts: List<Int> = if hand is none { copy @model.automatic } else { [@model.ranks[seat(hand)]] }
+  starts: List<Int> = if hand is none { copy @model.automatic } else { [@model.rank_on(hand)] }
   for start in starts {
     expect comparisons
       <= comparison_limit((goal - start).abs()) + more + if hand is none { 6 } else { 0 }
@@ -294,7 +331,7 @@ fn Trial.random_step(self, edit rng: random.Rng, percent_puts: Int) -> Step {
   hand = Hand.all[rng.below(3)]
   either: Hand? = if rng.below(2) == 0 { hand } else { none }
   reach = 1 << rng.below(15)
-  key = (@model.keys.get(@model.ranks[rng.below(4)]) else 0) + rng.below(2 * reach + 1) - reach
+  key = (@model.key_on(Hand.all.get(rng.below(4))) else 0) + rng.below(2 * reach + 1) - reach
   if rng.below(100) < percent_puts { return :put(key, either) }
   match rng.below(16) {
     0 => :get(key, either)

@@ -6,16 +6,29 @@ pub type Hand = first | second | third
 pub data Model {
   keys: List<Int> = [],
   values: List<Int> = [],
-  // How many entries are before each hand's finger, and then before the latest automatic one.
-  ranks: [Int; 4] = [0; 4],
-  // The same for all seven automatic fingers, which keep their positions in this list.
+  // How many entries are before each hand's finger.
+  named: [Int; 3] = [0; 3],
+  // The same for the seven automatic fingers, which keep their positions in this list.
   automatic: List<Int> = List.filled(7, 0),
   // Which of those was taken, by each call that took one.
   taken: List<Int> = [],
 }
 
-pub fn seat(hand: Hand?) -> Int {
-  if hand is some(held) { Int(held) } else { 3 }
+// With no hand, it's the automatic finger that was taken last. Until one is, they're all at the
+// end.
+pub fn Model.rank_on(self, hand: Hand?) -> Int {
+  if hand is some(held) { @named[Int(held)] } else { @automatic[@taken.last() else 0] }
+}
+
+pub fn Model.key_on(self, hand: Hand?) -> Int? { @keys.get(@rank_on(hand)) }
+
+pub fn Model.value_on(self, hand: Hand?) -> Int? { @values.get(@rank_on(hand)) }
+
+pub fn Model.move(edit self, hand: Hand, rank: Int) { @named[Int(hand)] = rank }
+
+pub fn Model.take_automatic(edit self, finger: Int, rank: Int) {
+  @automatic[finger] = rank
+  @taken.push(finger)
 }
 
 pub fn Model.rank_of(self, key: Int) -> Int {
@@ -41,7 +54,7 @@ pub fn Model.put(edit self, key: Int, value: Int) {
 
   @keys.insert(at, key)
   @values.insert(at, value)
-  for edit rank in @ranks { rank += Int(rank >= at) }
+  for edit rank in @named { rank += Int(rank >= at) }
   for edit rank in @automatic { rank += Int(rank >= at) }
 }
 
@@ -49,7 +62,7 @@ pub fn Model.remove(edit self, key: Int) {
   at = @keys.find(key) else return
   @keys.remove(at)
   @values.remove(at)
-  for edit rank in @ranks { rank -= Int(rank > at) }
+  for edit rank in @named { rank -= Int(rank > at) }
   for edit rank in @automatic { rank -= Int(rank > at) }
 }
 
@@ -59,15 +72,15 @@ pub fn Model.rekey(edit self, from: Int, to: Int) {
   entries = List.filled_by(renamed.size, at => (renamed[at], @values[at])).sorted()
   @keys = entries.map(entry => entry.0)
   @values = entries.map(entry => entry.1)
-  for edit rank in @ranks { rank = rank_among(@keys, renamed.get(rank)) }
-  @automatic = @automatic.map(rank => rank_among(@keys, renamed.get(rank)))
+  for edit rank in @named { rank = rank_among(@keys, renamed.get(rank)) }
+  for edit rank in @automatic { rank = rank_among(@keys, renamed.get(rank)) }
 }
 
 // Takes on other entries. Each finger goes to its own key, or else the next, or else the end.
 pub fn Model.become(edit self, entries: [(Int, Int)]) {
   was = replace(edit @keys, entries.map(entry => entry.0))
   @values = entries.map(entry => entry.1)
-  for edit rank in @ranks { rank = rank_among(@keys, was.get(rank)) }
+  for edit rank in @named { rank = rank_among(@keys, was.get(rank)) }
   for edit rank in @automatic { rank = rank_among(@keys, was.get(rank)) }
 }
 
