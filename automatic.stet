@@ -3,7 +3,7 @@
 
 import ./level { Place }
 import ./search { distance, log2 }
-import ./tree { Shift, Tree, first }
+import ./tree { Shift, Tree, first, siding }
 import ./wanted { Wanted }
 
 // Three comparisons place a key among seven fingers.
@@ -19,7 +19,10 @@ const short_move = 20
 // A finger is resting once this many calls in a row have taken others. Until then it's busy.
 const calls_to_rest = 100
 
-const before_first = Place { ..first, index: -1 }
+// Seat 0 stays in the first leaf's siding, which is always one step before the first entry. Fingers
+// may wait there too while `rekey` moves their entry, but seat 0 is never taken for one of them:
+// `carry` leaves it out, and no search can start until they're all back on slots.
+const before_first = siding(first.node)
 
 type Seat = Int where 1 <= it <= finger_count
 

@@ -9,7 +9,7 @@ part proofs/named
 
 import sha256
 import ./level { NodeId, Place }
-import ./tree { Shift }
+import ./tree { Shift, siding_index }
 
 type MarkId = distinct u32
 
@@ -245,25 +245,26 @@ fn Fingers.mark(self, id: MarkId) -> edit Mark { @marks[u32(id)] }
 
 fn Fingers.chain_of(self, leaf: NodeId) -> MarkId? { try @chains.get(u32(leaf)) }
 
-// Leaves at most one mark on each entry of a leaf, and one in its siding, whose index is -1.
+// Leaves at most one mark on each entry of a leaf, and one in its siding.
 fn Fingers.gather(edit self, leaf: NodeId) {
   proved require @is_valid()
   claim @is_valid()
   claim @kept_others(old self, none)
 
-  var rest = @chain_of(leaf), by_index = List<MarkId?>()
+  // A place's offset counts from the siding, so that the siding has a position in the list too.
+  var rest = @chain_of(leaf), by_offset = List<MarkId?>()
   while rest is some(id) {
     invariant @is_valid(), @kept_others(old self, none), @is_rest_of_chain(rest, leaf)
-    invariant every at in 0..by_index.size {
-      if by_index[at] is some(kept) {
-        @is_passed(kept, rest, leaf) and @mark(kept).place.index == at - 1
+    invariant every at in 0..by_offset.size {
+      if by_offset[at] is some(kept) {
+        @is_passed(kept, rest, leaf) and @mark(kept).place.index - siding_index == at
       }
     }
 
     rest = @mark(id).next
-    index = @mark(id).place.index + 1
-    by_index.grow_to(index + 1, none)
-    by_index[index] = if by_index[index] is some(other) { @unite(id, other) } else { id }
+    offset = @mark(id).place.index - siding_index
+    by_offset.grow_to(offset + 1, none)
+    by_offset[offset] = if by_offset[offset] is some(other) { @unite(id, other) } else { id }
   }
 }
 

@@ -37,9 +37,11 @@ pub spec fn Shift.sends(self, before: Place, after: Place) -> Bool {
   }
 }
 
-// A place where a follower can wait out a change. It's just before a leaf's first slot, so no shift
-// reaches it, even if the leaf is merged away.
-pub fn siding(leaf: NodeId) -> Place { Place { node: leaf, index: -1 } }
+// A siding is the place just before a leaf's first slot. Every shift starts at a slot, so none
+// reaches a siding, even if its leaf is merged away. A follower can wait out a change there.
+pub const siding_index = -1
+
+pub fn siding(leaf: NodeId) -> Place { Place { node: leaf, index: siding_index } }
 
 // The places that have to keep up with a change. The tree tells them of each shift.
 internal trait Followers {
@@ -240,7 +242,7 @@ inline fn Tree.add_slot(edit self, place: Place, take key: K, take value: V) -> 
   claim @min_width == old @min_width, @size == old @size + 1
   claim @has_slot(place), @rank(place) == at, not @is_narrow_leaf(place.node)
   claim @leaves.at(place.node).slots() <= 4 * @min_width + 1
-  claim @added(old self, at, key, value), result.from.index >= 0
+  claim @added(old self, at, key, value), result.spares_sidings()
   claim every was: Place {
     every now: Place {
       if (old self).has_slot(was) and result.sends(was, now) {
@@ -733,16 +735,20 @@ pub spec fn Tree.slid<K: Copy + Owned, V: Owned, F: Followers>(
   }
 }
 
+inline spec fn is_in_siding(place: Place) -> Bool { place.index <= siding_index }
+
+inline spec fn Shift.spares_sidings(self) -> Bool { not is_in_siding(@from) }
+
 // Each follower that was in a siding is still there.
 pub spec fn kept_sidings<F: Followers>(followers: F, before: F) -> Bool {
   every id: F.Id {
-    if before.place_of(id) is some(was) and was.index < 0 { followers.place_of(id) == was }
+    if before.place_of(id) is some(was) and is_in_siding(was) { followers.place_of(id) == was }
   }
 }
 
 // The shift takes every slot to where its entry now is, and doesn't reach a siding.
 spec fn Tree.kept_ranks(self, before: Tree<K, V>, shift: Shift) -> Bool {
-  shift.from.index >= 0 and every was: Place {
+  shift.spares_sidings() and every was: Place {
     every now: Place {
       if before.has_slot(was) and shift.sends(was, now) {
         @has_slot(now) and @rank(now) == before.rank(was)

@@ -67,6 +67,14 @@ test "every finger on the entry goes with it, named or automatic" {
   expect cues.map.key_at() == key and cues.map.value_at() == 300
 }
 
+test "an automatic finger on the first entry goes with it, and searches still reach the front" {
+  var cues = fresh_cues()
+  for finger in [some(cues.editor), none] { _ = cues.map.seek(10, finger) }
+  key = each(5, 15, 70)
+  expect cues.map.rekey(cues.editor, key).has_key and cues.map.key_at() == key
+  expect not cues.map.seek(0).is_found and cues.map.key_at() == min(key, 20)
+}
+
 test "an automatic finger that passes the others with its entry leaves every sweep its own" {
   var map = map_of(List.filled_by(8000, n => 2 * n))
   for n in [3, 1, 4, 7, 5, 2, 6] { _ = map.seek(2000 * n) }
