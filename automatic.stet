@@ -16,7 +16,12 @@ const seat_count = finger_count + 2
 // A search that ends within this many entries of any fingers takes one of those along.
 const short_move = 20
 
-// A finger is resting once this many calls in a row have taken others. Until then it's busy.
+// A short move takes a finger that's up to this many entries before the key, even if one that's on
+// or after the key is nearer. Changing it changes which finger is taken, and so the counts that
+// follow.
+const forward_reach = 5
+
+// A finger is resting once this many calls in a row have taken others. Until then it's awake.
 const calls_to_rest = 100
 
 // Seat 0 stays in the first leaf's siding, which is always one step before the first entry. Fingers
@@ -76,12 +81,12 @@ internal inline fn Fingers.search<K: Copy + Owned, V: Owned>(
   }
 
   place = search.between(tree, @row[gap], @row[gap + 1], edit wanted)
-  (place, @choose(tree, gap, place))
+  (place, @short_move_choice(tree, gap, place))
 }
 
-// Picks a finger that's only a short move from `place`, if there is one. It only picks a resting
-// one if no busy one is that near.
-inline fn Fingers.choose<K: Copy + Owned, V: Owned>(
+// Decides which finger a short move to `place` takes, if any is that near. The two beside the gap
+// are the nearest, so it's one of those, unless that one is resting and an awake one is near too.
+inline fn Fingers.short_move_choice<K: Copy + Owned, V: Owned>(
   self,
   tree: Tree<K, V>,
   gap: Int,
@@ -91,13 +96,13 @@ inline fn Fingers.choose<K: Copy + Owned, V: Owned>(
   proved require @has_room_for(Choice { gap, near: none }, tree, tree.rank(place))
   claim result.is_valid(), result.gap == gap, @prefers_near(result, tree, tree.rank(place))
 
-  near = @pick(tree, gap, gap + 1, place) else return Choice { gap, near: none }
+  near = @pick_of_two(tree, gap, gap + 1, place) else return Choice { gap, near: none }
   if not @is_resting(near) { return Choice { gap, near } }
-  Choice { gap, near: @pick_busy(tree, gap, place) else near }
+  Choice { gap, near: @pick_among_awake(tree, gap, place) else near }
 }
 
-// Picks as if the resting fingers weren't there.
-fn Fingers.pick_busy<K: Copy + Owned, V: Owned>(
+// Picks as if the resting fingers weren't there, so of the nearest awake one on each side.
+fn Fingers.pick_among_awake<K: Copy + Owned, V: Owned>(
   self,
   tree: Tree<K, V>,
   gap: Int,
@@ -108,20 +113,21 @@ fn Fingers.pick_busy<K: Copy + Owned, V: Owned>(
   proved require tree.is_valid(), tree.min_width == 32, @is_valid(tree), tree.has_slot(place)
   proved require @has_room_for(Choice { gap, near: none }, tree, rank)
   claim if result is some(seat) {
-    @is_busy_near(seat, tree, rank)
+    @is_awake_and_near(seat, tree, rank)
   } else {
-    every seat in 1..=finger_count { not @is_busy_near(seat, tree, rank) }
+    every seat in 1..=finger_count { not @is_awake_and_near(seat, tree, rank) }
   }
 
   var low = gap, high = gap + 1
   while low > 0 and @is_resting(low) { low -= 1 }
   while high <= finger_count and @is_resting(high) { high += 1 }
-  @pick(tree, low, high, place)
+  @pick_of_two(tree, low, high, place)
 }
 
 // Picks between a seat that's before `place` and one that isn't, if either is a short move from it.
-// The outer seats don't count, since they can't be taken along.
-inline fn Fingers.pick<K: Copy + Owned, V: Owned>(
+// The earlier one wins if it's within `forward_reach`, or is no further than the other. The outer
+// seats don't count, since they can't be taken along.
+inline fn Fingers.pick_of_two<K: Copy + Owned, V: Owned>(
   self,
   tree: Tree<K, V>,
   low: Int,
@@ -131,8 +137,8 @@ inline fn Fingers.pick<K: Copy + Owned, V: Owned>(
   too_far = short_move + 1
   behind = if low > 0 { tree.steps_between(@row[low], place, too_far) } else { too_far }
 
-  // Most sweeps go forward by a few entries, and measuring both ways slowed those by a tenth.
-  if behind <= 5 { return low }
+  // Most sweeps end here. Measuring the other way before this slowed them by a tenth.
+  if behind <= forward_reach { return low }
   ahead = if high <= finger_count {
     tree.steps_between(place, @row[high], too_far)
   } else {
@@ -355,7 +361,7 @@ pub spec fn Fingers.has_room_for<K: Copy + Owned, V: Owned>(
   choice.is_valid() and tree.rank(@row[choice.gap]) < rank <= tree.rank(@row[choice.gap + 1])
 }
 
-inline spec fn Fingers.is_busy_near<K: Copy + Owned, V: Owned>(
+inline spec fn Fingers.is_awake_and_near<K: Copy + Owned, V: Owned>(
   self,
   seat: Int,
   tree: Tree<K, V>,
@@ -364,7 +370,7 @@ inline spec fn Fingers.is_busy_near<K: Copy + Owned, V: Owned>(
   distance(rank, tree.rank(@place_in(seat))) <= short_move and @wait_in(seat) < calls_to_rest
 }
 
-// The choice is of a finger that's a short move from this rank, unless there's none. It's a busy
+// The choice is of a finger that's a short move from this rank, unless there's none. It's an awake
 // one if it can be.
 pub spec fn Fingers.prefers_near<K: Copy + Owned, V: Owned>(
   self,
@@ -374,7 +380,7 @@ pub spec fn Fingers.prefers_near<K: Copy + Owned, V: Owned>(
 ) -> Bool {
   if choice.near is some(near) {
     return distance(rank, tree.rank(@row[near])) <= short_move and every seat in 1..=finger_count {
-      if @is_busy_near(seat, tree, rank) { @is_busy_near(near, tree, rank) }
+      if @is_awake_and_near(seat, tree, rank) { @is_awake_and_near(near, tree, rank) }
     }
   }
 

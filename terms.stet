@@ -61,7 +61,7 @@ inline spec fn FingerMap.is_resting(self, seat: Int) -> Bool {
   @fingers.automatic.wait_in(seat) >= 100
 }
 
-inline spec fn FingerMap.is_busy_near(self, seat: Int, key: K) -> Bool {
+inline spec fn FingerMap.is_awake_and_near(self, seat: Int, key: K) -> Bool {
   @is_near(seat, key) and not @is_resting(seat)
 }
 
@@ -129,12 +129,12 @@ spec fn FingerMap.kept_far_automatic(self, before: FingerMap<K, V>, key: K) -> B
   }
 }
 
-// A sweep never takes a finger that was left to rest. If any that wasn't resting was within
+// A sweep never takes a finger that was left to rest. If any that was awake was within
 // 20 entries of the key, then one of those was taken.
 spec fn FingerMap.kept_resting_automatic(self, before: FingerMap<K, V>, key: K) -> Bool {
-  if (any seat in 1..=automatic.finger_count { before.is_busy_near(seat, key) }) {
+  if (any seat in 1..=automatic.finger_count { before.is_awake_and_near(seat, key) }) {
     any moved in 1..=automatic.finger_count {
-      before.is_busy_near(moved, key) and @took_automatic(before, moved)
+      before.is_awake_and_near(moved, key) and @took_automatic(before, moved)
     }
   }
 }

@@ -29,8 +29,8 @@ inline spec fn Follower.near_seat(self) -> Int? {
 
 spec fn FingerMap.spares_resting_seats(self, follower: Follower, key: K) -> Bool {
   if follower is :automatic(_)
-      and (any seat in 1..=automatic.finger_count { @is_busy_near(seat, key) }) {
-    follower.near_seat() is some(near) and @is_busy_near(near, key)
+      and (any seat in 1..=automatic.finger_count { @is_awake_and_near(seat, key) }) {
+    follower.near_seat() is some(near) and @is_awake_and_near(near, key)
   }
 }
 
