@@ -106,6 +106,8 @@ pub fn FingerMap.cut(
   _ = @move_entries(start, end, edit map, tree.first)
   proof whole.fingers_are_on_their_keys()
   proof @keeps_again(whole, old self)
+
+  // What moved was a run of ranks, but the claims speak of keys.
   proof @cut_between(map, whole, blank, low, high)
   Cut { map, comparisons }
 }
@@ -209,7 +211,8 @@ inline fn FingerMap.take_the_rest(
     proof other.keeps_after_loss(before, origin, from, before.keys().size - other.keys().size)
   }
 
-  prove other.key_from(front.there) is none
+  // The loop only ends at the other map's end, where there's nothing left to move or to pay for.
+  proof @merge_ends(other, front)
 }
 
 // How far a merge has got: the first slot that it hasn't dealt with, in this map and in the other.

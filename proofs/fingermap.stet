@@ -75,6 +75,7 @@ proof fn fingers_slide<K: Key + Ordered + Copy + Owned, V: Owned>(
   require after.slid(fingers, before.tree, before.fingers, from, change)
   claim before.slid_to(after, fingers, from, change)
 
+  // The tree speaks of followers, both before and after.
   before.fingers.are_followers()
   fingers.are_followers()
 }
@@ -106,8 +107,6 @@ proof fn FingerMap.gain_keeps(self, before: FingerMap<K, V>, at: Int, count: Int
   require @keys().size == before.keys().size + count
   require every rank, key in before.keys() { @keys().get(tree.slide(rank, at, count)) == key }
   claim @kept_named(before, none), @kept_automatic(before), @has_keys_of(before)
-
-  @fingers_are_on_their_keys()
 }
 
 // So are those that slide back over an entry that has gone.
@@ -115,9 +114,7 @@ proof fn FingerMap.removal_keeps(self, before: FingerMap<K, V>, at: Int) {
   require before.slid_to(@tree, @fingers, at + 1, -1), @tree.removed(before.tree, at)
   claim @kept_named(before, none), @kept_automatic(before)
 
-  prove every rank, key in before.keys() { @rank_of(key) == tree.slide(rank, at + 1, -1) } by {
-    @rank_tells(key)
-  }
+  prove every rank, key in before.keys() { @rank_of(key) == tree.slide(rank, at + 1, -1) }
 }
 
 // What a change did to the fingers still holds after another that keeps them all, so long as the

@@ -205,6 +205,12 @@ proof fn FingerMap.only_one_moves(
   @keeps_again(moved, before)
 }
 
+// A merge is done once the other map has no key at the front.
+proof fn FingerMap.merge_ends(self, other: FingerMap<K, V>, front: Front) {
+  require @is_behind(other, front), other.tree.key_in(front.there) is none
+  claim other.key_from(front.there) is none, @cost_from_behind(other, front) == front.comparisons
+}
+
 // The limit on a merge's runs is that of the first, and then of the rest.
 proof fn FingerMap.first_run(self, here: Int, other: FingerMap<K, V>, there: Int) {
   require 0 <= here <= @keys().size, 0 <= there < other.keys().size
